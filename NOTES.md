@@ -1,0 +1,42 @@
+# Notes
+
+## Open questions about the spec
+
+1. **Is a missing note counted once, or each time that it's played?** We count each time, since that's how many changes the family will hear.
+2. **Which wins if the same shift up and down is equally good?** Up. Lighter bells carry a tune more clearly.
+3. **Is a change to the tower's bells an "edit"?** Only for the tunes that it spoils. If an approved arrangement needs a bell that's gone, its approval is canceled. If it can still be played, it stays just as it was approved, even if new bells would suit it better. The player can then choose to fit it again, which is an edit.
+4. **Does "any edit" include the title, the date and the wishes?** Yes. A message isn't an edit, and nor is saving a form with nothing changed.
+5. **Does a melody that fits with no changes wait for the player?** No. The family can approve it at once.
+
+## Rules that must always hold
+
+Who may do what:
+
+- A visitor can join or sign in, and sees nothing else. Everyone who joins is a family.
+- A family sees the tower's bells and its own tunes, and can't tell what other tunes there are.
+- Only a family commissions a tune. Only that family edits it, approves it, asks for changes or deletes it.
+- A player sees every tune. Only a player lists the bells, proposes replacements, or marks a tune as played.
+- An admin is a player who also gives out roles. Not even an admin can approve for a family.
+
+The music:
+
+- A shift moves every note by the same amount.
+- No shift, up or down, has fewer missing notes than the one that's chosen, and ties go to the smallest shift. That stays true as the bells change, until the tune is approved.
+- Only a missing note is replaced, and only by a bell that the tower has.
+
+Approval:
+
+- An arrangement is never approved while it uses a missing bell.
+- Any edit cancels the approval, whoever makes it.
+- A family approves just the version that it was shown.
+- A tune that has been played stays as it was played.
+
+## Other rules
+
+- Notes run from C0 to B8, and C4 is middle C. A note with no octave stays in that of the note before it, or is in octave 4 if it's the first. A dash holds a note for one more beat, up to 16. Bar lines and commas are ignored.
+- The app spells black keys as C♯, E♭, F♯, G♯ and B♭, however they were typed.
+- A melody has up to 300 notes, and a family has up to 20 tunes.
+- A tune can't be given a day that has passed. The server doesn't know the tower's time zone, so a day has passed once it's over everywhere, and has come once it has begun anywhere.
+- When a melody or the bells change, a replacement is kept if the shift is the same, the same note is still in that place and still missing, and the replacing bell is still there.
+- A player can mark an approved tune as played from its day on. Its family can still write about it, or delete it.
+- Deleting a tune deletes its conversation.
