@@ -1,0 +1,16 @@
+// The first screen, which lists the tunes.
+import locale
+import ../../src/tunes
+import ./layout { Shell }
+
+view HomeScreen() at "/" in Shell {
+  live listed = await Server.tunes.list()
+
+  <h1>"Tunes"</h1>
+  if @listed.is_empty() { <p class="empty">"No tunes yet"</p> }
+  <ul class="list">
+    for tune in @listed {
+      <li>{tune.title} <small>{locale.date(tune.day)}</small></li>
+    }
+  </ul>
+}
