@@ -1,0 +1,49 @@
+fn pitches(text: Str) -> List<Int> { read(text).map(note => Int(note.pitch)) }
+fn beats(text: Str) -> List<Int> { read(text).map(note => Int(note.beats)) }
+
+fn mistake(text: Str) -> Text {
+  _ = read(text) catch wrong { return wrong.message }
+  "no mistake"
+}
+
+test "note names are read in either case, with sharps and flats written either way" {
+  expect pitches("C4 D4 E4 F4 G4 A4 B4 C5") == [60, 62, 64, 65, 67, 69, 71, 72]
+  expect pitches("f#4 F♯4 Gb4 G♭4") == [66, 66, 66, 66]
+  expect pitches("b4 bb4 Bb b") == [71, 70, 70, 71]
+  expect pitches("Cb4 B#3 E#4 C0 B8") == [59, 60, 65, 12, 119]
+}
+
+test "a note with no octave stays in the one that was last written" {
+  expect pitches("C G C5 E B3 C") == [60, 67, 72, 76, 59, 48]
+  expect pitches("Cb4 D") == [59, 62]
+}
+
+test "a dash holds a note, and bar lines, commas and new lines are ignored" {
+  expect beats("C - - D|E-,F--\n G — A –") == [3, 1, 2, 3, 3, 2]
+  expect pitches("C4\u{a0}D4\r\n\tE4") == [60, 62, 64]
+  expect beats("C" + " -".repeat(15)) == [16]
+}
+
+test "each mistake is explained" {
+  expect mistake(each("", " | , ")) == "Type the melody as note names, such as C4 E4 G4."
+  expect mistake("- C4") == "A dash holds the note before it, so begin with a note."
+  expect mistake("C" + " -".repeat(16)) == "A note can be held for up to 16 beats."
+  for word in ["H4", "C##4", "C44", "4", "é", "CD"] {
+    expect mistake("C4 {word}").starts_with("“{word}” isn't a note.")
+  }
+
+  for word in ["C9", "Cb0", "B#8"] {
+    expect mistake(word) == "“{word}” is out of range. Notes go from C0 to B8."
+  }
+
+  expect read("C ".repeat(300)).size == 300
+  expect mistake("C ".repeat(301)) == "A melody can have up to 300 notes, and this has 301."
+}
+
+test "a melody that's written with the app's own names reads back" (first: Note, rest: List<Note>) {
+  notes = [first] + rest[..min(rest.size, max_notes - 1)]
+  written = notes.map(note => pitch.name(note.pitch) + " -".repeat(note.beats - 1))
+  expect read(written.join(" ")) == notes
+}
+
+test "any text is either read or explained" (text: Text) { expect not mistake(text).is_blank() }
