@@ -3,8 +3,10 @@ import server/members
 import server/private_rows { Private }
 import server/saved_state
 import server/store
+import ../share/fitting { Bells }
 import ./roles { Role }
 import ./tune { Tune }
+import ./tune_rules { Change }
 
 // A form shows the message that follows each `where`.
 pub type UserName = Text
@@ -18,6 +20,7 @@ pub TuneIndexes is store.Indexes<Text, Private<Tune>> {
 
 pub type State {
   pub names: store.Table<Text, UserName> = store.Table(),  // by user id
+  pub bells: Bells = Set(),
 
   // By id. Each row's owner is the family that commissioned it.
   pub tunes: store.Table<Text, Private<Tune>, store.InMemory, TuneIndexes> = store.Table(),
@@ -44,13 +47,73 @@ pub State is saved_state.Stored {
 
   // This runs after every change. If a rule is broken, nothing is saved.
   fn rules(before: State, after: State, edit tx: saved_state.Tx) {
-    State { names, tunes } = after
+    State { names, bells, tunes } = after
     is_player = roles.is_player(tx.role)
 
     only_own_name = names.all_changes(before.names, (member_id, _, _) => member_id == tx.user_id)
     tx.guard_rule("only a player can set someone else's name", only_own_name or is_player)
+    tx.guard_rule("only a player changes the bells", is_player or bells == before.bells)
 
-    in_own_name = tunes.all_new_values(before.tunes, row => row.owner, id => id == tx.user_id)
-    tx.guard_rule("nobody commissions a tune in someone else's name", in_own_name)
+    same_family = tunes.all_changes(before.tunes, (_, old_row, new_row) => {
+      new_row is none or new_row?.owner == (old_row?.owner else tx.user_id)
+    })
+
+    tx.guard_rule("a tune belongs to whoever commissioned it", same_family)
+
+    family_edits = all_tune_changes(before, after, tx, it => it.only_family_edits())
+    tx.guard_rule("only its family edits or deletes a tune", family_edits)
+
+    family_approves = all_tune_changes(before, after, tx, it => it.only_family_approves())
+    tx.guard_rule("only its family approves a tune", family_approves)
+
+    player_proposes = all_tune_changes(before, after, tx, it => it.only_player_proposes())
+    tx.guard_rule("only a player proposes replacements", player_proposes)
+
+    edit_cancels = all_tune_changes(before, after, tx, it => it.edit_cancels_approval())
+    tx.guard_rule("any edit cancels the approval", edit_cancels)
+
+    played_is_final = all_tune_changes(before, after, tx, it => it.played_is_final())
+    tx.guard_rule("a player marks an approved tune as played, and that's final", played_is_final)
   }
+
+  // These are also tested on the rows that a new release starts with.
+  fn invariants(before: State, after: State, edit checks: saved_state.Checks) {
+    playable = all_tunes(before, after, it => tune_rules.is_playable_if_approved(it, after.bells))
+    checks.guard_rule("an approved arrangement uses no missing bell", playable)
+
+    fitted = all_tunes(before, after, it => tune_rules.is_fitted_until_approved(it, after.bells))
+    checks.guard_rule("a tune has the best fit until it's approved", fitted)
+  }
+}
+
+// Tests each tune that has changed, or all of them if the bells have.
+fn all_tunes(before: State, after: State, holds: fn(Tune) -> Bool) -> Bool {
+  if after.bells != before.bells {
+    return after.tunes.all().values().all(row => holds(opened(row)))
+  }
+
+  after.tunes.all_changes(before.tunes, (_, _, new_row) => {
+    row = new_row else return true
+    holds(opened(row))
+  })
+}
+
+fn all_tune_changes(
+  before: State,
+  after: State,
+  tx: saved_state.Tx,
+  holds: fn(Change) -> Bool,
+) -> Bool {
+  after.tunes.all_changes(before.tunes, (_, old_row, new_row) => {
+    holds(Change {
+      before: old_row.map(row => opened(row)),
+      after: new_row.map(row => opened(row)),
+      is_by_family: (old_row else new_row)?.owner == tx.user_id,
+      is_by_player: roles.is_player(tx.role),
+    })
+  })
+}
+
+fn opened(row: Private<Tune>) -> Tune {
+  row.read(private_rows.read_as(row.owner)) else panic("its owner can always read a row")
 }

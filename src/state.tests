@@ -1,25 +1,109 @@
 // These tests break each rule on purpose. The mutations never do, so nothing else would notice if
 // a rule were weakened or removed.
 import time
-import ./tune { Details }
+import ../share/arrangement { Arrangement }
+import ../share/fitting { tower }
+import ../share/notation
+import ./tune { Details, Status }
 
-// Ann and Bo are families, and Pia is the player.
-fn is_allowed(user_id: Str, make_edit: fn(edit State)) -> Bool {
-  before = State {}
+const few_bells = tower("C4 D4 E4")
+
+// Its second note is missing, and has been replaced by a D.
+fn sample(status: Status) -> Tune {
+  details = Details { title: "Ours", day: time.date(Moment.epoch()), notation: "C4 C#4 D4 E4" }
+  var arranged = Arrangement(notation.read(details.notation), few_bells)
+  arranged.replacements[1] = 62
+  Tune { details, arrangement: arranged, status }
+}
+
+// Returns the rule that this edit breaks, or "none". Ann's family has one tune, with the given
+// status. Bo is another family, and Pia is the player.
+fn broken_by(user_id: Str, status: Status, make_edit: fn(edit State)) -> Text {
+  var before = State { bells: few_bells }
+  before.tunes.insert("1", Private("ann", sample(status)))
   role = if user_id == "pia" { Role.player } else { Role.family }
   var after = copy before, tx = saved_state.fake_tx(user_id, Moment.epoch(), role.rank())
   make_edit(edit after)
   saved_state.run_rules(before, after, edit tx)
-  tx.broken_rule is none
+  if tx.broken_rule is some(rule) { "{rule.text()}" } else { "none" }
 }
 
-test "only a player can set someone else's name" {
-  expect is_allowed(each("ann", "pia"), db => db.names.put("ann", "Ann"))
-  expect not is_allowed("bo", db => db.names.put("ann", "Ann"))
+fn broken_by_edit(user_id: Str, status: Status, change: fn(edit Tune)) -> Text {
+  var edited = sample(status)
+  change(edit edited)
+  broken_by(user_id, status, db => db.tunes.put("1", Private("ann", edited)))
 }
 
-test "nobody commissions a tune in someone else's name" {
-  row = Private("ann", Tune { details: Details { title: "Ours", day: time.date(Moment.epoch()) } })
-  expect is_allowed("ann", db => db.tunes.put("1", row))
-  expect not is_allowed(each("bo", "pia"), db => db.tunes.put("1", row))
+test "only a player sets someone else's name, or changes the bells" {
+  expect broken_by(each("ann", "pia"), :open, db => db.names.put("ann", "Ann")) == "none"
+  expect broken_by("bo", :open, db => db.names.put("ann", "Ann")).contains("someone else's name")
+  expect broken_by("pia", :open, db => _ = db.bells.add(100)) == "none"
+  expect broken_by("ann", :open, db => _ = db.bells.add(100)).contains("changes the bells")
+}
+
+test "a tune belongs to whoever commissioned it" {
+  var fresh = sample(:open)
+  fresh.arrangement.replacements.clear()
+  expect broken_by("bo", :open, db => db.tunes.put("2", Private("bo", fresh))) == "none"
+  expect broken_by("bo", :open, db => db.tunes.put("2", Private("ann", fresh))).contains("belongs")
+  taker = each("bo", "pia")
+  expect broken_by(taker, :open, db => db.tunes.put("1", Private(taker, fresh))).contains("belongs")
+}
+
+test "only its family edits or deletes a tune" {
+  expect broken_by_edit("ann", :open, it => it.details.title = "New") == "none"
+  expect broken_by("ann", :played, db => db.tunes.remove("1")) == "none"
+  other = each("bo", "pia")
+  rule = "only its family edits or deletes a tune"
+  expect broken_by_edit(other, :open, it => it.details.title = "New") == rule
+  expect broken_by_edit(other, :open, it => it.arrangement.melody[0].beats = 2) == rule
+  expect broken_by(other, :open, db => db.tunes.remove("1")) == rule
+  expect broken_by_edit("bo", :approved, it => it.status = :open) == rule
+}
+
+test "only its family approves a tune, and only a player proposes replacements" {
+  expect broken_by_edit("ann", :open, it => it.status = :approved) == "none"
+  expect broken_by_edit("pia", :open, it => it.status = :approved).contains("family approves")
+  expect broken_by_edit("pia", :open, it => it.arrangement.replacements[1] = 60) == "none"
+  expect broken_by_edit("ann", :open, it => it.arrangement.replacements[1] = 60)
+    .contains("proposes")
+}
+
+test "any edit cancels the approval" {
+  rule = "any edit cancels the approval"
+  expect broken_by_edit("ann", :approved, it => it.details.wishes = "Slowly") == rule
+  expect broken_by_edit("ann", :approved, it => it.arrangement.melody[0].beats = 2) == rule
+  expect broken_by_edit("pia", :approved, it => it.arrangement.replacements[1] = 60) == rule
+  expect broken_by_edit("ann", :open, it => (it.details.title, it.status) = ("New", :approved))
+    == rule
+  expect broken_by_edit("ann", :approved, it => (it.details.title, it.status) = ("New", :open))
+    == "none"
+}
+
+test "a player marks an approved tune as played, and that's final" {
+  expect broken_by_edit("pia", :approved, it => it.status = :played) == "none"
+  expect broken_by_edit("pia", :open, it => it.status = :played).contains("final")
+  expect broken_by_edit("ann", :approved, it => it.status = :played).contains("final")
+  expect broken_by_edit(each("ann", "pia"), :played, it => it.status = :open).contains("final")
+}
+
+test "an approved arrangement uses no missing bell" {
+  rule = "an approved arrangement uses no missing bell"
+  expect broken_by("pia", :approved, db => db.bells = tower("C4 D4")) == rule
+  expect broken_by("pia", :played, db => db.bells = tower("C4 D4")) == "none"
+
+  var unplayable = State { bells: tower("C4 D4") }, tx = saved_state.fake_tx("ann", Moment.epoch())
+  unplayable.tunes.insert("1", Private("ann", sample(:open)))
+  var approved = copy unplayable
+  approved.tunes.put("1", Private("ann", sample(:approved)))
+  saved_state.run_rules(unplayable, approved, edit tx)
+  expect tx.broken_rule is some(broken) and "{broken.text()}" == rule
+}
+
+test "a tune has the best fit until it's approved" {
+  expect broken_by_edit("pia", :open, it => it.arrangement.shift = 1).contains("best fit")
+  expect broken_by_edit("pia", :open, it => it.arrangement.replacements[0] = 62)
+    .contains("best fit")
+  expect broken_by("pia", :open, db => _ = db.bells.add(61)).contains("best fit")
+  expect broken_by("pia", :approved, db => _ = db.bells.add(61)) == "none"
 }

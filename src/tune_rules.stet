@@ -1,0 +1,52 @@
+// What has to be true of every saved tune, and of every change to one. state.stet enforces these.
+// They're written apart from the steps in tune.stet, so that one slip can't change both.
+import ../share/fitting { Bells }
+import ./tune { Tune }
+
+// ## One tune
+
+pub fn is_playable_if_approved(saved: Tune, bells: Bells) -> Bool {
+  saved.status is not :approved or saved.arrangement.is_playable_on(bells)
+}
+
+pub fn is_fitted_until_approved(saved: Tune, bells: Bells) -> Bool {
+  saved.status is :approved | :played or saved.arrangement.is_fitted_to(bells)
+}
+
+// ## One change
+
+// `before` is none for a new tune, and `after` is none for one that's being deleted.
+pub data Change { before: Tune?, after: Tune?, is_by_family: Bool, is_by_player: Bool }
+
+pub fn Change.edit_cancels_approval(self) -> Bool {
+  new = @after else return true
+  if new.status is :open | :changes_asked { return true }
+  previous = @before else return false
+  new.details == previous.details and new.arrangement == previous.arrangement
+}
+
+pub fn Change.only_family_approves(self) -> Bool {
+  @is_by_family or @after?.status != :approved or @before?.status == :approved
+}
+
+// A player may change the shift and the replacements, but nothing that the family wrote.
+pub fn Change.only_family_edits(self) -> Bool {
+  if @is_by_family { return true }
+  (some(previous), some(new)) = (@before, @after) else return false
+  @is_by_player
+    and new.details == previous.details
+    and new.arrangement.melody == previous.arrangement.melody
+}
+
+pub fn Change.only_player_proposes(self) -> Bool {
+  new = @after else return true
+  @is_by_player or new.arrangement.replacements.all((position, bell) => {
+    @before is some(previous) and previous.arrangement.replacements.get(position) == bell
+  })
+}
+
+pub fn Change.played_is_final(self) -> Bool {
+  new = @after else return true
+  if @before?.status == :played { return @before == new }
+  new.status is not :played or (@is_by_player and @before?.status == :approved)
+}
