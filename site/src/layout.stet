@@ -37,6 +37,10 @@ pub view Shell(children: view()) in Layout {
           <Icon name={icons.music}/>
           "Tunes"
         </a>
+        <a href="/bells" aria-current={if @section == "bells" { "page" }}>
+          <Icon name={icons.bell_ring}/>
+          "Bells"
+        </a>
         if @is_player {
           <a href="/people" aria-current={if @section == "people" { "page" }}>
             <Icon name={icons.users}/>
