@@ -1,5 +1,6 @@
 // Who may see and do what. Queries and mutations get their tunes from these functions, and don't
 // test the user themselves.
+import calls
 import server/backend { User }
 import server/private_rows { Private }
 import ./roles { Role }
@@ -18,6 +19,8 @@ pub fn look_inside<T>(user: User, row: Private<T>) -> read T? {
 // A tune that a user is allowed to see.
 pub data Found { id: Text, family_id: Text, tune: Tune }
 
+pub fn Found.save(self, edit db: State) { db.tunes.put(@id, Private(@family_id, @tune)) }
+
 // Every tune for a player, and their own for a family.
 pub fn visible_tunes(db: State, user: User) -> List<Found> {
   ids = if roles.is_player(user.role) {
@@ -32,4 +35,30 @@ pub fn visible_tunes(db: State, user: User) -> List<Found> {
 fn find(db: State, user: User, id: Str) -> Found? {
   row = try db.tunes.get(id)
   Found { id, family_id: row.owner, tune: try look_inside(user, row) }
+}
+
+pub type Action = read | revise | delete
+
+// Why someone who can see a tune may not do this to it, or none if they may.
+table refusal(action: Action, is_its_family: Bool) -> Str? {
+  :read              | _     => none
+  :revise or :delete | true  => none
+  :revise or :delete | false => "Only the family that commissioned a tune can change or delete it."
+}
+
+// The page offers only these.
+pub fn allowed(user: User, found: Found) -> List<Action> {
+  Action.all.filter(action => refusal(action, found.family_id == user.id) is none)
+}
+
+// Another family's tune gets the same answer as one that doesn't exist.
+pub fn tune(db: State, user: User, id: Str, action: Action) -> Found {
+  found = find(db, user, id)
+    else fail calls.not_found("We can't find that tune. It may have been deleted.")
+  if refusal(action, found.family_id == user.id) is some(reason) { fail calls.forbidden(reason) }
+  found
+}
+
+pub fn check_may_commission(user: User) {
+  if roles.is_player(user.role) { fail calls.forbidden("Only a family can commission a tune.") }
 }

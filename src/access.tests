@@ -2,12 +2,12 @@ import server/access_test { Customer }
 import server/scenarios { anonymous }
 import server/two_worlds
 import ./account { joined, signed_in }
+import ./commissions { commission, details }
 import ./main { play }
 import ./people { invited }
 
-// This fails if a user can see or change what's another's, or use what's only for staff. It finds
-// each export by itself, so keep it when you replace the example. If the app is meant to share
-// something, list that here.
+// This finds each export by itself, and fails if a family can see or change what's another's, or
+// use what's only for players.
 test "each route keeps users apart" with scenarios {
   set_time_limit(5m)
   access_test.run(play, set_up_users, [
@@ -17,9 +17,18 @@ test "each route keeps users apart" with scenarios {
   ])
 }
 
-// The test above lets a `:shared` route send anything. This one plays a scene twice, changing only
-// a secret, and fails if any route then sends an outsider something different. Copy it for each
-// thing that your app hides, such as a private title or a bid.
+// This plays a scene twice, changing only a secret, and fails if any route then sends an outsider
+// something different.
+test "nothing that a family reads depends on another family's tune" with scenarios {
+  set_time_limit(5m)
+  two_worlds.run(play, worlds => {
+    (ann, bo) = (joined("ann"), joined("bo"))
+    _ = worlds.secretly(owner: ann, outsiders: [bo, anonymous()], () => {
+      ann.post_call(Server.commissions.add(details("C4 D4", title: "Our secret")))
+    })
+  })
+}
+
 test "only staff can tell what a member's email address is" with scenarios {
   set_time_limit(5m)
   two_worlds.run(play, worlds => {
@@ -39,13 +48,13 @@ const only_for_admins = """
   /_calls/people/set_disabled
   """
 
-// This is called for each of two users, on one server. If the test can't make an export work, it
-// prints a line to add here, and a release waits for that.
+// This is called for each of two families, on one server.
 fn set_up_users(name: Str) -> Customer {
   (user, signed_out, admin) = (joined(name), joined("old-{name}"), signed_in("admin"))
   expect signed_out.post("/_calls/sign_out", "").status() == 204
   ((clerk, _), (leaver, leaver_id)) =
     (invited("clerk-{name}", :player), invited("left-{name}", :player))
+  _ = commission(user, "C4 C#4 D4 E4", title: "Song of {name}")
   Customer {
     people: [user],
     staff: [copy admin, copy clerk],  // They may see every user's data.

@@ -1,7 +1,10 @@
 // A tune that a family has commissioned, and the steps that it goes through. Who may take each step
 // is in access.stet.
+import calls
 import time
 import ../share/arrangement { Arrangement }
+import ../share/fitting { Bells }
+import ../share/notation { Melody }
 
 // A form shows the message that follows each `where`.
 pub type Title = Text
@@ -30,9 +33,61 @@ pub data Tune {
   revision: Int = 1,
 }
 
-// Whether the family has said yes to it as it is.
-pub fn Tune.is_agreed(self) -> Bool { @status is :approved | :played }
+// Where a tune stands, as people are told it.
+pub type Stage = needs_replacements | changes_asked | ready | approved | played
 
-pub fn Tune.has_same_content(self, other: Tune) -> Bool {
-  @details == other.details and @arrangement == other.arrangement
+pub fn Tune.stage(self, bells: Bells) -> Stage {
+  match @status {
+    :open => if @arrangement.is_playable_on(bells) { :ready } else { :needs_replacements }
+    :changes_asked => :changes_asked
+    :approved => :approved
+    :played => :played
+  }
+}
+
+// ## The family's steps
+
+pub fn Tune.new(take details: Details, bells: Bells, now: Moment) -> Tune {
+  check_not_passed(details.day, now)
+  Tune { arrangement: Arrangement(melody_of(details), bells), details }
+}
+
+pub fn Tune.revise(edit self, take details: Details, bells: Bells, now: Moment) {
+  if details == @details { return }
+  @check_not_played()
+  if details.day != @details.day { check_not_passed(details.day, now) }
+  @reopen(@arrangement.refitted(melody_of(details), bells))
+  @details = details
+}
+
+// ## Helpers
+
+// Every edit comes through here, which is what cancels an approval.
+fn Tune.reopen(edit self, take arranged: Arrangement) {
+  @arrangement = arranged
+  @move_to(:open)
+}
+
+fn Tune.move_to(edit self, status: Status) {
+  @status = status
+  @revision += 1
+}
+
+fn Tune.check_not_played(self) {
+  if @status is :played {
+    fail calls.invalid("This tune has been played, so it can't be changed.")
+  }
+}
+
+fn melody_of(details: Details) -> Melody {
+  notation.read(details.notation) catch mistake {
+    fail calls.invalid(mistake.message, field: "notation")
+  }
+}
+
+// The server doesn't know the tower's time zone, so it allows for the last one on Earth.
+fn check_not_passed(day: time.Date, now: Moment) {
+  if day < time.date(now - 12h) {
+    fail calls.invalid("That day has already passed.", field: "day")
+  }
 }

@@ -1,22 +1,55 @@
-// Reading tunes.
-import time
+// Tunes as the page is shown them.
+import calls { Seen }
 import server/backend { User }
-import ./access { Found }
+import ../share/arrangement { Arrangement }
+import ../share/fitting { Bells }
+import ./access { Action, Found }
 import ./account
 import ./state { State }
+import ./tune { Details, Stage }
 
-pub data Summary { key id: Text, title: Text, family: Text, day: time.Date }
+// A screen may be out of date, so a decision comes with the version that was on it.
+pub data Version { key id: Text, revision: Int }
 
-// The soonest comes first.
-export query list(user: User, db: State) -> List<Summary> {
-  access.visible_tunes(db, user).map(found => summary(db, found)).sorted_by(it => it.day)
+pub data ShownTune {
+  version: Version,
+  family: Text,
+  details: Details,
+  arrangement: Arrangement,
+  stage: Stage,
+  allowed: List<Action>,
 }
 
-fn summary(db: State, found: Found) -> Summary {
-  Summary {
-    id: found.id,
-    title: found.tune.details.title,
+// The bells come with the tune, so that the page never draws one against an older list.
+pub data TuneAndBells { tune: ShownTune, bells: Bells }
+
+// The soonest comes first.
+export query list(user: User, db: State) -> List<ShownTune> {
+  access.visible_tunes(db, user)
+    .map(found => shown(db, user, found))
+    .sorted_by(it => it.details.day)
+}
+
+export query one(user: User, db: State, id: Text) -> TuneAndBells {
+  TuneAndBells { tune: shown(db, user, access.tune(db, user, id, :read)), bells: db.bells }
+}
+
+fn shown(db: State, user: User, found: Found) -> ShownTune {
+  ShownTune {
+    version: version_of(found),
     family: account.name_of(db, found.family_id),
-    day: found.tune.details.day,
+    details: found.tune.details,
+    arrangement: found.tune.arrangement,
+    stage: found.tune.stage(db.bells),
+    allowed: access.allowed(user, found),
   }
+}
+
+fn version_of(found: Found) -> Version { Version { id: found.id, revision: found.tune.revision } }
+
+// Returns the tune that someone is deciding on, unless it has changed since they saw it.
+pub fn as_seen(db: State, user: User, seen: Seen<Version>, action: Action) -> Found {
+  found = access.tune(db, user, seen.value.id, action)
+  seen.check_unchanged(version_of(found))
+  found
 }

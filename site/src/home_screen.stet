@@ -9,8 +9,8 @@ view HomeScreen() at "/" in Shell {
   <h1>"Tunes"</h1>
   if @listed.is_empty() { <p class="empty">"No tunes yet"</p> }
   <ul class="list">
-    for tune in @listed {
-      <li>{tune.title} <small>{locale.date(tune.day)}</small></li>
+    for tune in @listed key tune.version.id {
+      <li>{tune.details.title} <small>{locale.date(tune.details.day)}</small></li>
     }
   </ul>
 }

@@ -1,0 +1,112 @@
+import time
+import server/scenarios { TestClient, kill, start, wait }
+import ./account { joined, signed_in }
+import ./main { play }
+import ./tower { set_bells }
+import ./tunes { ShownTune }
+
+with scenarios
+
+// A scene starts on 2027-03-01, just after 09:00 UTC.
+pub fn details(notation: Str, title: Str = "Our song", day: Str = "2027-06-12") -> Details {
+  Details { title, day: time.Date.parse(day) else panic("a bad date"), notation }
+}
+
+pub fn commission(
+  family: TestClient,
+  notation: Str,
+  title: Str = "Our song",
+  day: Str = "2027-06-12",
+) -> Text {
+  family.send(Server.commissions.add(details(notation, title, day)))
+}
+
+pub fn look_at(client: TestClient, id: Str) -> ShownTune { client.send(Server.tunes.one(id)).tune }
+
+pub fn seen_by(client: TestClient, id: Str) -> Seen<Version> {
+  Seen.of(look_at(client, id).version)
+}
+
+pub fn revise_to(family: TestClient, id: Str, new: Details) {
+  _ = family.send(Server.commissions.revise(id, Edit.of(look_at(family, id).details, new)))
+}
+
+test "a melody is fitted to the bells when it's commissioned, and again when it's edited" {
+  play(() => {
+    set_bells(signed_in("admin"), "C4 D4 E4 G4")
+    ann = joined("ann")
+    id = commission(ann, "D4 E4 F#4 A4")
+    expect look_at(ann, id).arrangement.shift == -2 and look_at(ann, id).stage is :ready
+
+    revise_to(ann, id, details("B3 C#4 D4 Eb4 F#4"))
+    expect look_at(ann, id).arrangement.struck() == [60, 62, 63, 64, 67]
+    expect look_at(ann, id).stage is :needs_replacements
+  })
+}
+
+test "a family sees only its own tunes, and a player sees all but can't edit them" {
+  play(() => {
+    (admin, ann, bo) = (signed_in("admin"), joined("ann"), joined("bo"))
+    id = commission(ann, "C4", title: "Ann's", day: "2027-07-01")
+    _ = commission(bo, "C4", title: "Bo's", day: "2027-04-01")
+    expect bo.send(Server.tunes.list()).map(it => copy it.details.title) == ["Bo's"]
+    expect admin.send(Server.tunes.list()).map(it => copy it.family) == ["bo", "ann"]
+
+    editing = Server.commissions.revise(id, Edit.of(look_at(ann, id).details, details("D4")))
+    deleting = Server.commissions.delete(seen_by(ann, id))
+    expect look_at(bo, id) fails e and e.kind is :not_found
+    expect bo.send(editing) fails e and e.kind is :not_found
+    expect bo.send(deleting) fails e and e.kind is :not_found
+    expect admin.send(editing) fails e and e.kind is :forbidden
+    expect admin.send(deleting) fails e and e.kind is :forbidden
+    expect commission(admin, "C4") fails e and e.message == "Only a family can commission a tune."
+  })
+}
+
+test "a day is refused once it's over everywhere, but an old tune keeps its own" {
+  play(() => {
+    ann = joined("ann")
+    id = commission(ann, "C4", day: "2027-02-28")
+    wait(3h)
+    expect commission(ann, "C4", day: "2027-02-28") fails e
+      and e.message == "That day has already passed."
+    revise_to(ann, id, details("D4", day: "2027-02-28"))
+    expect revise_to(ann, id, details("D4", day: "2027-02-27")) fails e
+      and e.message == "That day has already passed."
+  })
+}
+
+test "a melody that can't be read is refused, and so is a twenty-first tune" {
+  play(() => {
+    ann = joined("ann")
+    expect commission(ann, "C4 H4") fails e and e.message.starts_with("“H4” isn't a note.")
+    for _ in 0..20 { _ = commission(ann, "C4") }
+    expect commission(ann, "C4") fails e and e.message.contains("up to 20 tunes")
+    _ = commission(joined("bo"), "C4")
+  })
+}
+
+test "a tune isn't edited or deleted from a screen that's out of date" {
+  play(() => {
+    ann = joined("ann")
+    id = commission(ann, "C4")
+    seen = seen_by(ann, id)
+    revise_to(ann, id, details("D4"))
+    expect ann.send(Server.commissions.revise(id, Edit.of(details("C4"), details("E4")))) fails e
+      and e.code == "changed_elsewhere"
+    expect ann.send(Server.commissions.delete(seen)) fails e and e.code == "changed_elsewhere"
+    ann.send(Server.commissions.delete(seen_by(ann, id)))
+    expect ann.send(Server.tunes.list()).is_empty()
+  })
+}
+
+test "a tune is added once, even if it's sent again after the server is killed" {
+  play(() => {
+    same_call = joined("ann").with_header("idempotency-key", "k1")
+    id = commission(same_call, "C4")
+    kill()
+    start([])
+    expect commission(same_call, "C4") == id
+    expect signed_in("ann").send(Server.tunes.list()).size == 1
+  })
+}
