@@ -4,7 +4,19 @@
 @palette { color: #8a5a17; gray: warm }
 
 
-:root { --font-heading: "Iowan Old Style", "Palatino Linotype", Palatino, Georgia, serif }
+:root {
+  --font-heading: "Iowan Old Style", "Palatino Linotype", Palatino, Georgia, serif;
+
+  /* The colors of the music, wherever it's drawn. */
+  --original: light-dark(#3b64a3, #8fb2ea);
+  --bell: light-dark(#c48a22, #dfae55);
+  --replaced: light-dark(#0d7a68, #4fd1b8);
+  --missing: light-dark(#c22f2f, #ff8b80);
+  --lane: light-dark(#f6f1e7, #2a2520);
+  --no-bell: light-dark(#f3d9d6, #4a2826);
+}
+
+h1, h2 { overflow-wrap: anywhere }
 
 .sign-in { width: 100%; max-width: 24rem; margin-inline: auto }
 .signed-out { visibility: hidden }

@@ -37,6 +37,8 @@ fn find(db: State, user: User, id: Str) -> Found? {
   Found { id, family_id: row.owner, tune: try look_inside(user, row) }
 }
 
+pub fn is_own(user: User, found: Found) -> Bool { found.family_id == user.id }
+
 pub type Action = read | revise | delete
 
 // Why someone who can see a tune may not do this to it, or none if they may.
@@ -48,14 +50,14 @@ table refusal(action: Action, is_its_family: Bool) -> Str? {
 
 // The page offers only these.
 pub fn allowed(user: User, found: Found) -> List<Action> {
-  Action.all.filter(action => refusal(action, found.family_id == user.id) is none)
+  Action.all.filter(action => refusal(action, is_own(user, found)) is none)
 }
 
 // Another family's tune gets the same answer as one that doesn't exist.
 pub fn tune(db: State, user: User, id: Str, action: Action) -> Found {
   found = find(db, user, id)
     else fail calls.not_found("We can't find that tune. It may have been deleted.")
-  if refusal(action, found.family_id == user.id) is some(reason) { fail calls.forbidden(reason) }
+  if refusal(action, is_own(user, found)) is some(reason) { fail calls.forbidden(reason) }
   found
 }
 

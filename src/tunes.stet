@@ -14,6 +14,7 @@ pub data Version { key id: Text, revision: Int }
 pub data ShownTune {
   version: Version,
   family: Text,
+  is_own: Bool,
   details: Details,
   arrangement: Arrangement,
   stage: Stage,
@@ -38,6 +39,7 @@ fn shown(db: State, user: User, found: Found) -> ShownTune {
   ShownTune {
     version: version_of(found),
     family: account.name_of(db, found.family_id),
+    is_own: access.is_own(user, found),
     details: found.tune.details,
     arrangement: found.tune.arrangement,
     stage: found.tune.stage(db.bells),

@@ -1,7 +1,9 @@
-import test_tabs { open_tab }
+import test_tabs { BrowserTab, css, open_tab }
 import server/scenarios { anonymous }
-import ./account { join_by_form }
+import ./account { join_by_form, joined, signed_in }
+import ./commissions { commission }
 import ./main { play }
+import ./tower { set_bells }
 
 with scenarios
 
@@ -13,5 +15,51 @@ test "a new family has no tunes, and signing out clears every tab" with test_tab
     open_tab("/").click("Sign out")
     expect tab.is_visible("Sign in") and not tab.is_visible("No tunes yet")
     expect anonymous().send(Server.tunes.list()) fails e and e.kind is :signed_out
+  })
+}
+
+// Reads a note's two marks off the chart, as the names on the rows that they're drawn in.
+pub fn drawn(tab: BrowserTab, number: Int) -> (Text, Text) {
+  note = ".note:nth-of-type({number})"
+  (row_at(tab, css("{note} .original"), 11), row_at(tab, css("{note} .struck"), 8))
+}
+
+// `down_to_label` is how far the baseline of a row's name is below the top of the mark.
+fn row_at(tab: BrowserTab, mark: Str, down_to_label: Int) -> Text {
+  top = tab.attribute(mark, "y")?.to_int() else panic("the mark isn't drawn")
+  tab.texts(css(".axis text[y='{top + down_to_label}']")).join("")
+}
+
+test "the chart shows both melodies, lined up or at their true pitch" with test_tabs {
+  play(() => {
+    set_bells(signed_in("admin"), "C4 D4 E4 G4")
+    ann = joined("ann")
+    tab = ann.open_tab("/tunes/{commission(ann, "B3 - C#4 D4 Eb4 - - - F#4 -")}")
+    expect tab.texts(css(".summary"))
+      == ["Every note moves up 1 semitone. Of its 5 notes, 1 has no bell."]
+    expect tab.texts(css(".missing .number")) == ["3"] and tab.count(css(".note.kept")) == 4
+    expect tab.count(css(".lane")) == 8 and tab.count(css(".lane.no-bell")) == 4
+    expect drawn(tab, 1) == ("C4", "C4") and drawn(tab, 5) == ("G4", "G4")
+    expect tab.attribute(css(".note:nth-of-type(4) .column"), "x") == "40%"
+    expect tab.attribute(css(".note:nth-of-type(4) .column"), "width") == "40%"
+
+    tab.click("At true pitch")
+    expect drawn(tab, 1) == ("B3", "C4") and drawn(tab, 5) == ("F♯4", "G4")
+  })
+}
+
+test "a family deletes its tune, which another family can't open" with test_tabs {
+  play(() => {
+    ann = joined("ann")
+    address = "/tunes/{commission(ann, "C4")}"
+    expect joined("bo")
+      .open_tab(address)
+      .is_visible("We can't find that tune. It may have been deleted.")
+    expect not signed_in("admin").open_tab(address).is_visible("Delete")
+
+    tab = ann.open_tab(address)
+    tab.click("Delete")
+    tab.click("Delete it")
+    expect tab.address() == "/" and ann.send(Server.tunes.list()).is_empty()
   })
 }

@@ -1,0 +1,75 @@
+// Works out where each note goes on a chart. Time runs to the right, in beats, and a long melody
+// wraps onto more lines, as printed music does.
+import ../../share/arrangement { Arrangement }
+import ../../share/fitting { Bells }
+
+pub type Fate = kept | missing | replaced
+
+pub data Placed {
+  key position: Int,
+  start: Int,  // in beats from the start of its line
+  beats: Int,
+  typed: Int,
+  shifted: Int,
+  struck: Int,
+  fate: Fate,
+}
+
+// The whole melody, on one line.
+pub fn place(arranged: Arrangement, bells: Bells) -> List<Placed> {
+  var placed = List<Placed>(), start = 0
+  for position, note in arranged.melody {
+    (shifted, struck) = (arranged.shifted(position), arranged.struck_at(position))
+    fate = fate_of(shifted, struck, bells)
+    placed.push(Placed {
+      position,
+      start,
+      beats: note.beats,
+      typed: note.pitch,
+      shifted,
+      struck,
+      fate,
+    })
+
+    start += note.beats
+  }
+
+  placed
+}
+
+fn fate_of(shifted: Int, struck: Int, bells: Bells) -> Fate {
+  if not fitting.has_bell(bells, struck) { return :missing }
+  if struck == shifted { :kept } else { :replaced }
+}
+
+pub fn length(notes: [Placed]) -> Int { notes.sum(note => note.beats) }
+
+// Makes lines of about the same length, so that the last isn't left with a note or two.
+pub fn wrap(notes: [Placed], most_beats: Int) -> List<List<Placed>> {
+  total = length(notes)
+  even_share = total.ceil_div(max(1, total.ceil_div(most_beats)))
+  var lines = List<List<Placed>>(), line = List<Placed>(), start = 0
+  for note in notes {
+    line.push(Placed { ..note, start })
+    start += note.beats
+    if start >= even_share {
+      lines.push(replace(edit line, []))
+      start = 0
+    }
+  }
+
+  if not line.is_empty() { lines.push(line) }
+  lines
+}
+
+// Lined up, the family's melody is drawn after the shift, so that only the changes stand out.
+pub fn Placed.original(self, is_lined_up: Bool) -> Int {
+  if is_lined_up { @shifted } else { @typed }
+}
+
+// The pitches that a line has rows for, from the top down.
+pub fn rows(line: [Placed], is_lined_up: Bool) -> List<Int> {
+  drawn = line.flat_map(note => [note.original(is_lined_up), note.struck])
+  (some(lowest), some(highest)) = (drawn.min(), drawn.max()) else return []
+  List.filled_by(highest - lowest + 1, row => highest - row)
+}

@@ -1,0 +1,36 @@
+import ../../share/notation
+
+// Up 2, its notes are D4, E♭4, E4 and G4. The tower has only D4, E4 and F4.
+fn sample() -> List<Placed> {
+  var arranged = Arrangement { melody: notation.read("C4 - C#4 D4 - - F4"), shift: 2 }
+  arranged.replacements[3] = 65
+  place(arranged, Set.of([62, 64, 65]))
+}
+
+test "each note starts when the last one ends, and is kept, missing or replaced" {
+  expect sample().map(it => (it.start, it.beats)) == [(0, 2), (2, 1), (3, 3), (6, 1)]
+  expect sample().map(it => it.struck) == [62, 63, 64, 65]
+  expect sample().map(it => it.fate) == [:kept, :missing, :kept, :replaced]
+}
+
+test "the rows cover both melodies" {
+  expect rows(sample(), is_lined_up: true) == [67, 66, 65, 64, 63, 62]
+  expect rows(sample(), is_lined_up: false) == [65, 64, 63, 62, 61, 60]
+}
+
+test "a long melody wraps onto even lines" {
+  notes = place(Arrangement { melody: notation.read("C ".repeat(50)), shift: 0 }, Set())
+  expect wrap(notes, 48).map(line => length(line)) == [25, 25]
+  expect wrap(notes, 50).size == 1
+}
+
+test "wrapping loses no note, and leaves no gap" (
+  melody: notation.Melody,
+  most_beats: notation.Beats,
+) {
+  lines = wrap(place(Arrangement { melody, shift: 0 }, Set()), most_beats)
+  expect lines.flat_map(line => line.map(it => it.typed)) == melody.map(it => Int(it.pitch))
+  for line in lines {
+    for i, note in line { expect note.start == length(line[..i]) }
+  }
+}

@@ -1,0 +1,45 @@
+// One tune, as its family and the player both see it.
+import calls
+import icons { Icon }
+import locale
+import router
+import widgets/dialog
+import ../../src/commissions
+import ../../src/tunes { ShownTune }
+import ./comparison { Comparison }
+import ./layout { Shell }
+import ./stages { StageBadge }
+
+view TuneScreen(id: Text) at "/tunes/{id}" in Shell {
+  live shown = await Server.tunes.one(id)
+
+  <title>{@shown.tune.details.title}</title>
+  <Heading tune={@shown.tune}/>
+  <Comparison arranged={@shown.tune.arrangement} bells={@shown.bells}/>
+}
+
+view Heading(tune: ShownTune) {
+  live decision = calls.deciding_on(tune.version)
+  live facts = [tune.family, tune.details.occasion, locale.date(tune.details.day, :full)]
+
+  fn delete() {
+    question = "Delete “{tune.details.title}”?"
+    detail = "Its arrangement and its conversation go too, for the player as well as for you."
+    if await dialog.confirm(question, detail, accept: "Delete it", is_destructive: true) {
+      await Server.commissions.delete(@decision.seen)
+      router.push("/")
+    }
+  }
+
+  <header>
+    <hgroup>
+      <div class="row">
+        <h1>{tune.details.title}</h1><StageBadge stage={tune.stage} is_own={tune.is_own}/>
+      </div>
+      <p>{@facts.filter(it => not it.is_blank()).join(" · ")}</p>
+    </hgroup>
+    if tune.allowed.has(:delete) {
+      <button class="ghost" on.click={await delete()}><Icon name={icons.trash}/>"Delete"</button>
+    }
+  </header>
+}
