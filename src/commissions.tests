@@ -1,3 +1,4 @@
+import test_tabs { css }
 import time
 import server/scenarios { TestClient, kill, start, wait }
 import ./account { joined, signed_in }
@@ -108,5 +109,73 @@ test "a tune is added once, even if it's sent again after the server is killed" 
     start([])
     expect commission(same_call, "C4") == id
     expect signed_in("ann").send(Server.tunes.list()).size == 1
+  })
+}
+
+// ## Through the page
+
+test "a family sees the fit as it types, commissions the tune and edits it" with test_tabs {
+  play(() => {
+    set_bells(signed_in("admin"), "C4 D4 E4 G4")
+    tab = joined("ann").open_tab("/")
+    tab.click("Commission a tune")
+    tab.type("Title", "Moon River")
+    tab.type("Occasion", "Our wedding")
+    tab.type("Day to play it", "2027-06-12")
+    tab.type("Melody", "D4 E F# A")
+    fit = "Every note moves down 2 semitones. The tower has a bell for every note."
+    expect tab.texts(css(".summary")) == [fit]
+    tab.click("Send it to the player")
+    expect tab.texts(css(".summary")) == [fit]
+    expect tab.is_visible("ann · Our wedding · Saturday, June 12, 2027")
+
+    tab.click("Edit")
+    tab.type("Melody", "C4 C# D Eb E G")
+    tab.click("Save")
+    tab.click("Tunes")
+    expect tab.texts(css(".tunes h2, .tunes p, .tunes .badge"))
+      == ["Moon River", "Our wedding · Jun 12, 2027", "With the player"]
+  })
+}
+
+test "a mistake is explained, and what was typed stays" with test_tabs {
+  play(() => {
+    tab = joined("ann").open_tab("/commission")
+    tab.type("Title", "Ours")
+    tab.type("Day to play it", "2026-06-12")
+    tab.type("Melody", "C4 H4")
+    expect tab.has_text(css(".alert"), "“H4” isn't a note.")
+    tab.click("Send it to the player")
+    expect tab.texts(css(".field-error")) == ["That day has already passed."]
+    tab.type("Day to play it", "2027-06-12")
+    tab.click("Send it to the player")
+    expect tab.has_text(css(".field-error"), "“H4” isn't a note.")
+      and tab.value("Melody") == "C4 H4"
+  })
+}
+
+test "a melody can be picked out on the keyboard, or start from a well-known one" with test_tabs {
+  play(() => {
+    tab = joined("ann").open_tab("/commission")
+    tab.click("Pick it out on a keyboard")
+    for button in ["C4", "Hold for a beat", "F♯5", "G3", "Take back the last"] { tab.click(button) }
+    expect tab.value("Melody") == "C4 - F♯5"
+
+    tab.type("Melody", "")
+    tab.click("Ode to Joy")
+    expect tab.value("Title") == "Ode to Joy" and tab.count(css(".note")) == 30
+  })
+}
+
+test "a tune is commissioned once, whatever the network does" with test_tabs {
+  play(() => {
+    ann = joined("ann")
+    tab = ann.open_tab("/commission")
+    tab.click("Canon in D")
+    tab.type("Day to play it", "2027-06-12")
+    tab.set_network(each(:lost_request(1), :lost_reply(1), :repeat(5s)))
+    tab.click("Send it to the player")
+    wait(45s)
+    expect ann.send(Server.tunes.list()).size == 1 and tab.address().starts_with("/tunes/")
   })
 }

@@ -9,6 +9,7 @@ import ./home_screen
 import ./people_screen
 import ./reset_screens
 import ./sign_in { SignInForm }
+import ./tune_form
 import ./tune_screen
 
 const config = site.Config {}

@@ -38,8 +38,15 @@ view Heading(tune: ShownTune) {
       </div>
       <p>{@facts.filter(it => not it.is_blank()).join(" · ")}</p>
     </hgroup>
-    if tune.allowed.has(:delete) {
-      <button class="ghost" on.click={await delete()}><Icon name={icons.trash}/>"Delete"</button>
-    }
+    <div class="row">
+      if tune.allowed.has(:revise) and tune.stage is not :played {
+        <a class="button ghost" href="/tunes/{tune.version.id}/edit">
+          <Icon name={icons.pencil}/>"Edit"
+        </a>
+      }
+      if tune.allowed.has(:delete) {
+        <button class="ghost" on.click={await delete()}><Icon name={icons.trash}/>"Delete"</button>
+      }
+    </div>
   </header>
 }

@@ -1,0 +1,55 @@
+// A family's first screen, with a card for each of its tunes.
+import icons { Icon }
+import locale
+import ../../share/arrangement { Arrangement }
+import ../../src/tunes { ShownTune }
+import ./stages { StageBadge }
+
+pub view FamilyHome(listed: List<ShownTune>) {
+  <header>
+    <hgroup>
+      <h1>"Your tunes"</h1>
+      <p>"Only you and the tower's players can see these."</p>
+    </hgroup>
+    <a class="button primary" href="/commission"><Icon name={icons.plus}/>"Commission a tune"</a>
+  </header>
+  if listed.is_empty() {
+    <div class="empty">
+      <Icon name={icons.music}/>
+      <h2>"No tunes yet"</h2>
+      <p>
+        "Type your song as note names, and we'll fit it to the bells. You have the last word on any note that has to change."
+      </p>
+    </div>
+  }
+  <ul class="tunes">
+    for tune in listed key tune.version.id { <TuneCard tune={tune}/> }
+  </ul>
+}
+
+view TuneCard(tune: ShownTune) {
+  <li>
+    <a class="card" href="/tunes/{tune.version.id}" aria-label={tune.details.title}>
+      <Outline arranged={tune.arrangement}/>
+      <h2>{tune.details.title}</h2>
+      <p class="muted">
+        if not tune.details.occasion.is_blank() { "{tune.details.occasion} · " }
+        {locale.date(tune.details.day)}
+      </p>
+      <StageBadge stage={tune.stage} is_own={tune.is_own}/>
+    </a>
+  </li>
+}
+
+// The shape of a melody's opening, by which to know it.
+view Outline(arranged: Arrangement) {
+  live opening = arranged.melody[..min(arranged.melody.size, 20)].map(note => Int(note.pitch))
+  live highest = @opening.max() else 0
+  live span = max(1, @highest - (@opening.min() else 0))
+
+  <svg viewBox="0 0 300 64" aria-hidden="true">
+    for i, note in @opening key i {
+      <circle cx={8 + i * 15} cy={8 + (@highest - note) * 48 / @span} r="5"/>
+    }
+  </svg>
+}
