@@ -5,6 +5,7 @@
 
 
 :root {
+  --font-size: 15px;
   --font-heading: "Iowan Old Style", "Palatino Linotype", Palatino, Georgia, serif;
 
   /* The colors of the music, wherever it's drawn. */
@@ -12,8 +13,8 @@
   --bell: light-dark(#c48a22, #dfae55);
   --replaced: light-dark(#0d7a68, #4fd1b8);
   --missing: light-dark(#c22f2f, #ff8b80);
-  --lane: light-dark(#f6f1e7, #2a2520);
-  --no-bell: light-dark(#f3d9d6, #4a2826);
+  --lane: light-dark(#faf5ea, #2f2922);
+  --no-bell: light-dark(#e3e1de, #100f0e);
 }
 
 h1, h2 { overflow-wrap: anywhere }

@@ -7,14 +7,16 @@
 .lane.no-bell { fill: var(--no-bell) }
 
 .column { fill: transparent }
-.note:hover .column, .sounding .column { fill: var(--bell); opacity: 0.25 }
+.missing .column { fill: var(--missing); opacity: 0.12 }
+.replaced .column { fill: var(--replaced); opacity: 0.12 }
+.note:hover .column, .note.sounding .column { fill: var(--bell); opacity: 0.35 }
 .note .original { fill: var(--card); stroke: var(--original); stroke-width: 1.25 }
 .struck { fill: var(--bell) }
 .number { font-size: 11px; font-weight: 700; text-anchor: middle }
 .replaced .struck, .replaced .number { fill: var(--replaced) }
 .replaced .struck { stroke: var(--replaced); stroke-width: 3 }
 .replaced line { stroke: var(--replaced); stroke-width: 1.5; stroke-dasharray: 2 2 }
-.missing .struck { fill: none; stroke: var(--missing); stroke-width: 2; stroke-dasharray: 3 2 }
+.missing .struck { fill: var(--card); stroke: var(--missing); stroke-width: 2.5 }
 .missing .number { fill: var(--missing) }
 
 .legend {
@@ -26,5 +28,5 @@
 .swatch.original { border: 1.5px solid var(--original) }
 .swatch.kept { background: var(--bell) }
 .swatch.replaced { background: var(--replaced) }
-.swatch.missing { border: 2px dashed var(--missing) }
-.swatch.no-bell { background: var(--no-bell) }
+.swatch.missing { border: 2.5px solid var(--missing) }
+.swatch.no-bell { background: var(--no-bell); border: 1px solid var(--border) }

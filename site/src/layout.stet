@@ -25,7 +25,7 @@ pub view Layout(children: view()) {
 pub view Shell(children: view()) in Layout {
   live name = await Server.account.my_name()
   live is_player = await Server.account.is_player()
-  live section = router.segments().first() else "tunes"
+  live section = router.segments().first() else ""
 
   task live { await Server.follow_changes() }
 
@@ -33,7 +33,7 @@ pub view Shell(children: view()) in Layout {
     <header>
       <Brand/>
       <nav>
-        <a href="/" aria-current={if @section == "tunes" { "page" }}>
+        <a href="/" aria-current={if @section is "" | "tunes" | "commission" { "page" }}>
           <Icon name={icons.music}/>
           "Tunes"
         </a>

@@ -77,7 +77,7 @@ view TuneFields(edit draft: Draft<Details>, bells: Bells, earlier: Arrangement? 
 
   <div class="facts">
     <Field label="Title" value={edit @draft.title} required placeholder="The song's name"/>
-    <Field label="Occasion" value={edit @draft.occasion} placeholder="Maya and Tom's wedding"/>
+    <Field label="Occasion" value={edit @draft.occasion} placeholder="Whose wedding, or what else"/>
     <Field label="Day to play it" type="date" value={edit @draft.day} required/>
   </div>
   <div>
