@@ -1,4 +1,4 @@
-import test_tabs { BrowserTab, css, open_tab }
+import test_tabs { BrowserTab, css, open_tab, wait }
 import server/scenarios { anonymous }
 import ./account { join_by_form, joined, signed_in }
 import ./commissions { commission }
@@ -61,5 +61,27 @@ test "a family deletes its tune, which another family can't open" with test_tabs
     tab.click("Delete")
     tab.click("Delete it")
     expect tab.address() == "/" and ann.send(Server.tunes.list()).is_empty()
+  })
+}
+
+test "the chart follows the notes as they're played, until the end or a second press"
+    with test_tabs {
+  play(() => {
+    ann = joined("ann")
+    tab = ann.open_tab("/tunes/{commission(ann, "C4 - D E")}")
+    sounding = css(".sounding .number")
+    tab.type("Speed", "60")
+    tab.click("Hear the original")
+    wait(1500ms)
+    expect tab.texts(sounding) == ["1"]
+    wait(1s)
+    expect tab.texts(sounding) == ["2"]
+
+    tab.click("Hear the bells")
+    expect tab.texts(sounding) == ["1"]
+    wait(4500ms)
+    expect tab.count(sounding) == 0
+    for _ in 0..2 { tab.click("Hear the bells") }
+    expect tab.count(sounding) == 0
   })
 }

@@ -1,13 +1,15 @@
-// Both melodies on a chart, with a sentence on how they differ.
+// Both melodies on a chart, with a sentence on how they differ and buttons to hear them.
 import ../../share/arrangement { Arrangement }
 import ../../share/fitting { Bells }
 import ../../share/pitch
 import ./chart { Chart, Legend }
 import ./chart_layout { Placed }
+import ./playback { PlaybackControls, playback }
 
 pub view Comparison(arranged: Arrangement, bells: Bells) {
   var is_lined_up = true
   live notes = chart_layout.place(arranged, bells)
+  live player = playback(@notes)
 
   <section class="card stack comparison">
     <div class="row">
@@ -26,7 +28,8 @@ pub view Comparison(arranged: Arrangement, bells: Bells) {
         </div>
       }
     </div>
-    <Chart notes={@notes} bells={bells} is_lined_up={@is_lined_up}/>
+    <PlaybackControls player={@player}/>
+    <Chart notes={@notes} bells={bells} is_lined_up={@is_lined_up} sounding={@player.sounding}/>
     <Legend notes={@notes}/>
   </section>
 }
