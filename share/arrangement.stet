@@ -91,3 +91,5 @@ pub fn Arrangement.refitted(self, take melody: Melody, bells: Bells) -> Arrangem
 
   Arrangement { ..fresh, replacements: kept }
 }
+
+pub fn Arrangement.refitted_to(self, bells: Bells) -> Arrangement { @refitted(@melody, bells) }

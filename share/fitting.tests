@@ -1,6 +1,9 @@
 import ./notation
 
-pub fn tower(names: Str) -> Bells { Set.of(notation.read(names).map(note => note.pitch)) }
+pub fn tower(names: Str) -> Bells {
+  notes = notation.read(names) catch _ { panic("those aren't note names") }
+  Set.of(notes.map(note => note.pitch))
+}
 
 fn fit(melody: Str, bells: Str) -> Int { best_shift(notation.read(melody), tower(bells)) }
 

@@ -39,25 +39,33 @@ fn find(db: State, user: User, id: Str) -> Found? {
 
 pub fn is_own(user: User, found: Found) -> Bool { found.family_id == user.id }
 
-pub type Action = read | revise | delete
+pub type Action = read | revise | delete | decide | arrange
 
 // Why someone who can see a tune may not do this to it, or none if they may.
-table refusal(action: Action, is_its_family: Bool) -> Str? {
-  :read              | _     => none
-  :revise or :delete | true  => none
-  :revise or :delete | false => "Only the family that commissioned a tune can change or delete it."
+table refusal(action: Action, is_its_family: Bool, is_player: Bool) -> Str? {
+  :read              | _     | _     => none
+  :revise or :delete | true  | _     => none
+  :revise or :delete | false | _     => "Only its family can change or delete a tune."
+  :decide            | true  | _     => none
+  :decide            | false | _     => "Only its family can approve a tune, or ask for changes."
+  :arrange           | _     | true  => none
+  :arrange           | _     | false => "Only a player can do that."
+}
+
+fn refusal_for(user: User, found: Found, action: Action) -> Str? {
+  refusal(action, is_own(user, found), roles.is_player(user.role))
 }
 
 // The page offers only these.
 pub fn allowed(user: User, found: Found) -> List<Action> {
-  Action.all.filter(action => refusal(action, is_own(user, found)) is none)
+  Action.all.filter(action => refusal_for(user, found, action) is none)
 }
 
 // Another family's tune gets the same answer as one that doesn't exist.
 pub fn tune(db: State, user: User, id: Str, action: Action) -> Found {
   found = find(db, user, id)
     else fail calls.not_found("We can't find that tune. It may have been deleted.")
-  if refusal(action, is_own(user, found)) is some(reason) { fail calls.forbidden(reason) }
+  if refusal_for(user, found, action) is some(reason) { fail calls.forbidden(reason) }
   found
 }
 

@@ -2,9 +2,11 @@ import server/access_test { Customer }
 import server/scenarios { anonymous }
 import server/two_worlds
 import ./account { joined, signed_in }
+import ./arranging { send_replacements }
 import ./commissions { commission, details }
 import ./main { play }
 import ./people { invited }
+import ./tower { set_bells }
 
 // This finds each export by itself, and fails if a family can see or change what's another's, or
 // use what's only for players.
@@ -54,11 +56,13 @@ fn set_up_users(name: Str) -> Customer {
   expect signed_out.post("/_calls/sign_out", "").status() == 204
   ((clerk, _), (leaver, leaver_id)) =
     (invited("clerk-{name}", :player), invited("left-{name}", :player))
-  _ = commission(user, "C4 C#4 D4 E4", title: "Song of {name}")
+  set_bells(admin, "C4 D4 E4 F4 G4")
+  id = commission(user, arranging.melody, title: "Song of {name}")
+  send_replacements(admin, id, [(1, 62), (5, 60)])
   Customer {
     people: [user],
     staff: [copy admin, copy clerk],  // They may see every user's data.
-    staff_only: ["/_calls/people/*", "/_calls/tower/save_bells"],
+    staff_only: ["/_calls/people/*", "/_calls/tower/save_bells", "/_calls/arranging/*"],
     refused: [(signed_out, "/_calls/account/my_name"), (clerk, only_for_admins)],
     leavers: [(leaver, admin.new_call(Server.people.set_disabled(leaver_id, true)))],
   }

@@ -38,3 +38,15 @@ export mutation delete(user: User, edit db: State, seen: Seen<Version>) {
   found = tunes.as_seen(db, user, seen, :delete)
   db.tunes.remove(found.id)
 }
+
+export mutation approve(user: User, edit db: State, seen: Seen<Version>) {
+  var found = tunes.as_seen(db, user, seen, :decide)
+  found.tune.approve(db.bells)
+  found.save(edit db)
+}
+
+export mutation ask_for_changes(user: User, edit db: State, seen: Seen<Version>) {
+  var found = tunes.as_seen(db, user, seen, :decide)
+  found.tune.ask_for_changes(db.bells)
+  found.save(edit db)
+}

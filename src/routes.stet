@@ -5,6 +5,7 @@ import ./account
 import ./account_mail
 import ./tower
 import ./tunes
+import ./arranging
 import ./commissions
 import ./people
 import ./reset
@@ -22,6 +23,7 @@ pub fn add(edit router: backend.Router) {
   account.add_routes(edit router)
   tower.add_routes(edit router)
   tunes.add_routes(edit router)
+  arranging.add_routes(edit router)
   commissions.add_routes(edit router)
   people.add_routes(edit router)
   reset.add_routes(edit router)

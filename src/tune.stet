@@ -2,9 +2,10 @@
 // is in access.stet.
 import calls
 import time
-import ../share/arrangement { Arrangement }
+import ../share/arrangement { Arrangement, Replacements }
 import ../share/fitting { Bells }
 import ../share/notation { Melody }
+import ../share/pitch
 
 // A form shows the message that follows each `where`.
 pub type Title = Text
@@ -38,10 +39,11 @@ pub type Stage = needs_replacements | changes_asked | ready | approved | played
 
 pub fn Tune.stage(self, bells: Bells) -> Stage {
   match @status {
-    :open => if @arrangement.is_playable_on(bells) { :ready } else { :needs_replacements }
-    :changes_asked => :changes_asked
     :approved => :approved
     :played => :played
+    _ if not @arrangement.is_playable_on(bells) => :needs_replacements
+    :changes_asked => :changes_asked
+    :open => :ready
   }
 }
 
@@ -53,11 +55,57 @@ pub fn Tune.new(take details: Details, bells: Bells, now: Moment) -> Tune {
 }
 
 pub fn Tune.revise(edit self, take details: Details, bells: Bells, now: Moment) {
+  claim if succeeds { @details == details }
+  claim if succeeds and details != (old self).details { @status is :open }
+
   if details == @details { return }
   @check_not_played()
   if details.day != @details.day { check_not_passed(details.day, now) }
   @reopen(@arrangement.refitted(melody_of(details), bells))
   @details = details
+}
+
+pub fn Tune.approve(edit self, bells: Bells) {
+  // The rules would all hold if nothing could be approved, so this says exactly when a tune can be.
+  claim succeeds == old (@status is not :played and @arrangement.is_playable_on(bells))
+  claim if succeeds { @status is :approved and @arrangement == old @arrangement }
+
+  @check_not_played()
+  if not @arrangement.is_playable_on(bells) {
+    fail calls.invalid("This can't be approved while it uses a bell that the tower doesn't have.")
+  }
+
+  if @status is not :approved { @move_to(:approved) }
+}
+
+// This also takes back an approval.
+pub fn Tune.ask_for_changes(edit self, bells: Bells) {
+  @check_not_played()
+  @arrangement = @arrangement.refitted_to(bells)
+  @move_to(:changes_asked)
+}
+
+// ## The player's steps
+
+pub fn Tune.propose(edit self, take replacements: Replacements, bells: Bells) {
+  claim if succeeds {
+    @arrangement == Arrangement { ..old @arrangement, replacements }
+  }
+
+  @check_not_played()
+  for position, bell in replacements {
+    if not @arrangement.is_missing(position, bells) {
+      fail calls.invalid("Only a note that has no bell can be replaced.")
+    }
+
+    if not bells.has(bell) {
+      fail calls.invalid("The tower has no {pitch.name(bell)} bell.")
+    }
+  }
+
+  // Sending the same replacements again answers a request for changes, but isn't an edit.
+  if replacements == @arrangement.replacements and @status is not :changes_asked { return }
+  @reopen(Arrangement { ..@arrangement, replacements })
 }
 
 // ## Helpers

@@ -1,0 +1,18 @@
+// What a player does with a family's tune.
+import calls { Seen }
+import server/backend { Staff, User }
+import ../share/arrangement { Replacements }
+import ./state { State }
+import ./tunes { Version }
+
+// These take the place of all the earlier replacements. Some notes may be left for later.
+export mutation propose(
+  player: Staff,
+  edit db: State,
+  seen: Seen<Version>,
+  replacements: Replacements,
+) {
+  var found = tunes.as_seen(db, User.of_staff(player), seen, :arrange)
+  found.tune.propose(replacements, db.bells)
+  found.save(edit db)
+}

@@ -1,0 +1,155 @@
+// How a player and a family get a tune approved, and what can come between them.
+import tasks
+import server/scenarios { TestClient, kill, start }
+import ../share/pitch { Pitch }
+import ./account { joined, signed_in }
+import ./commissions { commission, details, look_at, revise_to, seen_by }
+import ./main { play }
+import ./tower { set_bells }
+import ./tune
+
+with scenarios
+
+// On these bells it stays where it is, and lacks the C♯s at positions 1 and 5.
+pub const melody = "C4 C#4 D4 E4 G4 C#4 C4 E4"
+
+// Returns the player, Ann, and the id of her tune.
+pub fn set_up() -> (TestClient, TestClient, Text) {
+  (player, ann) = (signed_in("admin"), joined("ann"))
+  set_bells(player, "C4 D4 E4 F4 G4")
+  id = commission(ann, melody)
+  (player, ann, id)
+}
+
+pub fn set_up_ready() -> (TestClient, TestClient, Text) {
+  (player, ann, id) = set_up()
+  send_replacements(player, id, [(1, 62), (5, 60)])
+  (player, ann, id)
+}
+
+pub fn set_up_approved() -> (TestClient, TestClient, Text) {
+  (player, ann, id) = set_up_ready()
+  approve(ann, id)
+  (player, ann, id)
+}
+
+pub fn send_replacements(player: TestClient, id: Str, choices: [(Int, Pitch)]) {
+  player.send(Server.arranging.propose(seen_by(player, id), Map.of(choices, it => it)))
+}
+
+pub fn approve(family: TestClient, id: Str) {
+  family.send(Server.commissions.approve(seen_by(family, id)))
+}
+
+test "a tune can't be approved until every missing note has been replaced" {
+  play(() => {
+    (player, ann, id) = set_up()
+    refusal = "This can't be approved while it uses a bell that the tower doesn't have."
+    expect approve(ann, id) fails e and e.message == refusal
+    send_replacements(player, id, [(1, 62)])
+    expect approve(ann, id) fails e and e.message == refusal
+    send_replacements(player, id, [(1, 62), (5, 60)])
+    approve(ann, id)
+
+    kill()
+    start([])
+    expect look_at(player, id).stage is :approved
+    expect look_at(player, id).arrangement.struck() == [60, 62, 62, 64, 67, 60, 60, 64]
+  })
+}
+
+test "only a missing note is replaced, and only by a bell that the tower has" {
+  play(() => {
+    (player, _, id) = set_up()
+    for position in [0, -1, 8] {
+      expect send_replacements(player, id, [(position, 62)]) fails e
+        and e.message == "Only a note that has no bell can be replaced."
+    }
+
+    expect send_replacements(player, id, [(1, 63)]) fails e
+      and e.message == "The tower has no E♭4 bell."
+  })
+}
+
+test "only a player proposes, and only the tune's family decides" {
+  play(() => {
+    (player, ann, id) = set_up_ready()
+    expect send_replacements(ann, id, [(1, 60), (5, 60)]) fails e and e.kind is :forbidden
+    bo = joined("bo")
+    for call in [
+      Server.commissions.approve(seen_by(ann, id)),
+      Server.commissions.ask_for_changes(seen_by(ann, id)),
+    ] {
+      expect player.send(call) fails e and e.kind is :forbidden
+      expect bo.send(call) fails e and e.kind is :not_found
+    }
+  })
+}
+
+test "any edit cancels the approval, and putting it back doesn't restore that" {
+  play(() => {
+    (_, ann, id) = set_up_approved()
+    edited = each(
+      details(melody, title: "Another"),
+      details(melody, day: "2027-06-13"),
+      details("{melody} -"),
+      tune.Details { ..details(melody), wishes: "Slowly" },
+      tune.Details { ..details(melody), occasion: "A jubilee" },
+    )
+    revise_to(ann, id, edited)
+    expect look_at(ann, id).stage is :ready
+    revise_to(ann, id, details(melody))
+    expect look_at(ann, id).stage is :ready
+  })
+}
+
+test "new replacements cancel the approval, but a save that changes nothing doesn't" {
+  play(() => {
+    (player, ann, id) = set_up_approved()
+    revise_to(ann, id, details(melody))
+    send_replacements(player, id, [(5, 60), (1, 62)])
+    expect look_at(ann, id).stage is :approved
+    send_replacements(player, id, [(1, 62), (5, 62)])
+    expect look_at(ann, id).stage is :ready
+  })
+}
+
+test "asking for changes takes back an approval, and a late Approve can't undo that" {
+  play(() => {
+    (player, ann, id) = set_up_ready()
+    late_approval = Server.commissions.approve(seen_by(ann, id))
+    approve(ann, id)
+    ann.send(Server.commissions.ask_for_changes(seen_by(ann, id)))
+    expect look_at(ann, id).stage is :changes_asked
+    send_replacements(player, id, [(1, 62), (5, 60)])
+    expect ann.send(late_approval) fails e and e.code == "changed_elsewhere"
+    expect look_at(ann, id).stage is :ready
+  })
+}
+
+test "replacements aren't saved onto a melody that has changed since the player saw it" {
+  play(() => {
+    (player, ann, id) = set_up()
+    proposal = Server.arranging.propose(seen_by(player, id), Map.of([1], it => (it, Pitch(62))))
+    revise_to(ann, id, details("C4 Eb4 D4 E4 G4 F4 C4 E4 G4"))
+    expect player.send(proposal) fails e and e.code == "changed_elsewhere"
+  })
+}
+
+test "if a family approves just as the player proposes again, only one of them succeeds" {
+  play(() => {
+    simulate(only: [], () => {
+      (player, ann, id) = set_up_ready()
+      seen = seen_by(ann, id)
+      racing = [
+        (copy ann, Server.commissions.approve(seen)),
+        (copy player, Server.arranging.propose(seen, Map.of([1, 5], it => (it, Pitch(64))))),
+      ]
+      won = tasks.map_index(2, i => racing[i].0.post_call(racing[i].1).status() == 200)
+      after = look_at(ann, id)
+      expect won[0] != won[1]
+      expect (after.stage, after.arrangement.struck_at(1))
+        == if won[0] { (:approved, 62) } else { (:ready, 64) }
+    })
+  })
+}
