@@ -22,7 +22,7 @@ The music:
 
 - A shift moves every note by the same amount.
 - No shift, up or down, has fewer missing notes than the one that's chosen, and ties go to the smallest shift. That stays true as the bells change, until the tune is approved.
-- Only a missing note is replaced, and only by a bell that the tower has.
+- Only a missing note is replaced, and only by a bell that the tower has. An approved tune keeps its replacements if the tower later gains their notes.
 
 Approval:
 

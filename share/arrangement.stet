@@ -92,4 +92,4 @@ pub fn Arrangement.refitted(self, take melody: Melody, bells: Bells) -> Arrangem
   Arrangement { ..fresh, replacements: kept }
 }
 
-pub fn Arrangement.refitted_to(self, bells: Bells) -> Arrangement { @refitted(@melody, bells) }
+pub fn Arrangement.refitted_to(self, bells: Bells) -> Arrangement { @refitted(copy @melody, bells) }

@@ -16,3 +16,9 @@ export mutation propose(
   found.tune.propose(replacements, db.bells)
   found.save(edit db)
 }
+
+export mutation fit_again(player: Staff, edit db: State, seen: Seen<Version>) {
+  var found = tunes.as_seen(db, User.of_staff(player), seen, :arrange)
+  found.tune.fit_again(db.bells)
+  found.save(edit db)
+}

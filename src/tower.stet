@@ -2,11 +2,26 @@
 import calls { Edit }
 import server/backend { Staff, User }
 import ../share/fitting { Bells }
+import ./access
 import ./state { State }
 
 export query bells(_: User, db: State) -> Bells { db.bells }
 
-export mutation save_bells(_: Staff, edit db: State, change: Edit<Bells>) -> Bells {
+// The titles of the tunes that would lose their approval if the tower had just these bells.
+export query approvals_at_risk(player: Staff, db: State, new_bells: Bells) -> List<Text> {
+  access.visible_tunes(db, User.of_staff(player))
+    .filter(found => found.tune.would_lose_approval(new_bells))
+    .map(found => Text(found.tune.details.title))
+}
+
+// The tunes follow in the same change, so none is ever approved with a bell that has gone.
+export mutation save_bells(player: Staff, edit db: State, change: Edit<Bells>) -> Bells {
   db.bells = change.over(db.bells)
+  for id in db.tunes.all().keys() {
+    var found = access.tune(db, User.of_staff(player), id, :arrange)
+    found.tune.follow_bells(db.bells)
+    found.save(edit db)
+  }
+
   db.bells
 }

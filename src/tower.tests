@@ -1,9 +1,13 @@
+import tasks
 import test_tabs { css }
 import server/scenarios { TestClient, anonymous }
 import ../share/fitting
 import ./account { joined, signed_in }
+import ./arranging { approve, send_replacements, set_up_approved, set_up_ready }
+import ./commissions { commission, look_at, seen_by }
 import ./main { play }
 import ./people { invited }
+import ./tunes
 
 with scenarios
 
@@ -70,5 +74,79 @@ test "two players edit the bells at once, and the second is asked which to keep"
     second.click("Keep mine")
     second.click("Save the bells")
     expect admin.send(Server.tower.bells()) == fitting.tower("D4")
+  })
+}
+
+// ## What a change to the bells does to the tunes
+
+test "tunes that aren't approved are fitted again" {
+  play(() => {
+    (player, ann, id) = set_up_ready()
+    set_bells(player, "C5 C#5 D5 E5 G5")
+    tune = look_at(ann, id)
+    expect tune.arrangement.shift == 12 and tune.arrangement.replacements.is_empty()
+    expect tune.stage is :ready
+  })
+}
+
+test "the player is warned before taking a bell that an approved tune needs" with test_tabs {
+  play(() => {
+    (player, ann, id) = set_up_approved()
+    unharmed = commission(ann, "C4 D4", title: "Short")
+    approve(ann, unharmed)
+    tab = player.open_tab("/bells")
+    tab.click("F4")
+    expect tab.count(css(".alert")) == 0
+    tab.click("G4")
+    expect tab.texts(css(".alert"))
+      == ["Saving will cancel the approval of “Our song”, since a bell would be missing."]
+
+    tab.click("Save the bells")
+    expect look_at(ann, id).stage is :needs_replacements
+    expect look_at(ann, unharmed).stage is :approved
+
+    set_bells(player, "C4 D4 E4 F4 G4")
+    expect look_at(ann, id).stage is :ready and look_at(ann, id).arrangement.replacements.size == 2
+  })
+}
+
+test "a new bell leaves an approved tune alone, until the player fits it again" {
+  play(() => {
+    (player, ann, id) = set_up_approved()
+    fitting_again = Server.arranging.fit_again(seen_by(player, id))
+    expect player.send(fitting_again) fails e
+      and e.message == "There's no better fit for this tune."
+
+    set_bells(player, "C4 C#4 D4 E4 F4 G4")
+    expect look_at(ann, id).stage is :approved and look_at(ann, id).arrangement.struck_at(1) == 62
+    expect send_replacements(player, id, []) fails e and e.message.contains("fit it again first")
+    expect ann.send(fitting_again) fails e and e.kind is :forbidden
+
+    player.send(fitting_again)
+    expect look_at(ann, id).stage is :ready and look_at(ann, id).arrangement.struck_at(1) == 61
+  })
+}
+
+test "if a bell is taken away just as a family approves, the tune doesn't end up approved" {
+  play(() => {
+    simulate(only: [], () => {
+      (player, ann, id) = set_up_ready()
+      approving = Server.commissions.approve(seen_by(ann, id))
+      _ = tasks.map_index(2, i => {
+        if i == 0 { _ = ann.post_call(approving) } else { set_bells(player, "C4 D4 E4") }
+      })
+
+      expect look_at(ann, id).stage is :needs_replacements
+    })
+  })
+}
+
+test "the bells and the approvals change together, even if the server crashes" {
+  play(() => {
+    (player, ann, id) = set_up_approved()
+    change = Edit.of(player.send(Server.tower.bells()), fitting.tower("C4 D4 E4"))
+    _ = simulate(() => player.post_call(Server.tower.save_bells(change)))
+    after = ann.send(Server.tunes.one(id))
+    expect after.bells.has(67) == (after.tune.stage is :approved)
   })
 }

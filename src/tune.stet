@@ -93,6 +93,10 @@ pub fn Tune.propose(edit self, take replacements: Replacements, bells: Bells) {
   }
 
   @check_not_played()
+  if @has_better_fit(bells) {
+    fail calls.invalid("The bells have changed since this was approved, so fit it again first.")
+  }
+
   for position, bell in replacements {
     if not @arrangement.is_missing(position, bells) {
       fail calls.invalid("Only a note that has no bell can be replaced.")
@@ -106,6 +110,32 @@ pub fn Tune.propose(edit self, take replacements: Replacements, bells: Bells) {
   // Sending the same replacements again answers a request for changes, but isn't an edit.
   if replacements == @arrangement.replacements and @status is not :changes_asked { return }
   @reopen(Arrangement { ..@arrangement, replacements })
+}
+
+// ## When the bells change
+
+pub fn Tune.follow_bells(edit self, bells: Bells) {
+  // A family never loses an approval that the tower can still honor.
+  claim if old (@status is :approved and @arrangement.is_playable_on(bells)) { self == old self }
+
+  if @status is :played { return }
+  if @status is :approved and not @would_lose_approval(bells) { return }
+  refitted = @arrangement.refitted_to(bells)
+  if @status is :approved or refitted != @arrangement { @reopen(refitted) }
+}
+
+pub fn Tune.would_lose_approval(self, bells: Bells) -> Bool {
+  @status is :approved and not @arrangement.is_playable_on(bells)
+}
+
+// An approved tune is left alone when the tower gains a bell that would suit it.
+pub fn Tune.has_better_fit(self, bells: Bells) -> Bool {
+  @status is :approved and not @arrangement.is_fitted_to(bells)
+}
+
+pub fn Tune.fit_again(edit self, bells: Bells) {
+  if not @has_better_fit(bells) { fail calls.invalid("There's no better fit for this tune.") }
+  @reopen(@arrangement.refitted_to(bells))
 }
 
 // ## Helpers

@@ -51,6 +51,7 @@ view BellsEditor(saved: Bells) {
   var draft = Draft.of(saved)
   var shows_all = false
   live chosen = @draft.value() else saved
+  live at_risk = Server.tower.approvals_at_risk(@chosen)
 
   fn switch(notes: [Pitch], is_on: Bool) {
     others = compass.in_order(@chosen).filter(it => not notes.has(it))
@@ -100,6 +101,11 @@ view BellsEditor(saved: Bells) {
       <input type="checkbox" role="switch" checked={edit @shows_all}/>
       "Show every octave, from C0 to B8"
     </label>
+    if @at_risk is some(titles) and not titles.is_empty() {
+      <p class="alert warning" role="status">
+        "Saving will cancel the approval of {locale.list(titles.map(title => "“{title}”"))}, since a bell would be missing."
+      </p>
+    }
     <footer>
       <button class="primary">"Save the bells"</button>
       if @chosen != saved {
