@@ -18,6 +18,7 @@ pub data ShownTune {
   details: Details,
   arrangement: Arrangement,
   stage: Stage,
+  has_better_fit: Bool,
   allowed: List<Action>,
 }
 
@@ -43,6 +44,7 @@ fn shown(db: State, user: User, found: Found) -> ShownTune {
     details: found.tune.details,
     arrangement: found.tune.arrangement,
     stage: found.tune.stage(db.bells),
+    has_better_fit: found.tune.has_better_fit(db.bells),
     allowed: access.allowed(user, found),
   }
 }

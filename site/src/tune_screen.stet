@@ -6,16 +6,23 @@ import router
 import widgets/dialog
 import ../../src/commissions
 import ../../src/tunes { ShownTune }
-import ./comparison { Comparison }
 import ./layout { Shell }
 import ./stages { StageBadge }
+import ./workbench { Workbench }
 
 view TuneScreen(id: Text) at "/tunes/{id}" in Shell {
   live shown = await Server.tunes.one(id)
 
   <title>{@shown.tune.details.title}</title>
   <Heading tune={@shown.tune}/>
-  <Comparison arranged={@shown.tune.arrangement} bells={@shown.bells}/>
+  <Workbench tune={@shown.tune} bells={@shown.bells}>
+    if not @shown.tune.details.wishes.is_blank() {
+      <section>
+        <h2>"The family's wishes"</h2>
+        <p class="as-typed">{@shown.tune.details.wishes}</p>
+      </section>
+    }
+  </Workbench>
 }
 
 view Heading(tune: ShownTune) {

@@ -1,0 +1,3 @@
+.missing { color: var(--missing) }
+.replaced { color: var(--replaced) }
+select { width: 100%; min-width: 7rem }
