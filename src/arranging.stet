@@ -1,6 +1,6 @@
 // What a player does with a family's tune.
 import calls { Seen }
-import server/backend { Staff, User }
+import server/backend { Now, Staff, User }
 import ../share/arrangement { Replacements }
 import ./state { State }
 import ./tunes { Version }
@@ -20,5 +20,11 @@ export mutation propose(
 export mutation fit_again(player: Staff, edit db: State, seen: Seen<Version>) {
   var found = tunes.as_seen(db, User.of_staff(player), seen, :arrange)
   found.tune.fit_again(db.bells)
+  found.save(edit db)
+}
+
+export mutation mark_played(player: Staff, now: Now, edit db: State, seen: Seen<Version>) {
+  var found = tunes.as_seen(db, User.of_staff(player), seen, :arrange)
+  found.tune.mark_played(db.bells, now)
   found.save(edit db)
 }

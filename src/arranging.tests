@@ -1,7 +1,7 @@
 // How a player and a family get a tune approved, and what can come between them.
 import tasks
 import test_tabs { becomes_true, css }
-import server/scenarios { TestClient, kill, start }
+import server/scenarios { TestClient, kill, start, wait }
 import ../share/pitch { Pitch }
 import ./account { joined, signed_in }
 import ./commissions { commission, details, look_at, revise_to, seen_by }
@@ -191,5 +191,69 @@ test "a player's unsent choices are dropped if the family changes the melody" wi
     revise_to(ann, id, details("C4 Eb4 D4 E4 G4 F4 C4 E4 G4"))
     expect becomes_true(15s, () => desk.has_text(css("body"), "please choose again"))
     expect desk.value("Bell for note 2") == "" and not desk.is_visible("Send to the family")
+  })
+}
+
+test "a family approves, edits, and is asked to approve again" with test_tabs {
+  play(() => {
+    (player, ann, id) = set_up()
+    home = ann.open_tab("/tunes/{id}")
+    expect not home.is_visible("Approve")
+    send_replacements(player, id, [(1, 62), (5, 60)])
+    expect not player.open_tab("/tunes/{id}").is_visible("Approve")
+    expect player.open_tab("/tunes/{id}/edit")
+      .is_visible("Only its family can change or delete a tune.")
+
+    home.reload()
+    home.click("Approve")
+    expect home.texts(css("header .badge")) == ["Approved"]
+    home.click("Edit")
+    expect home.has_text(css(".alert"), "you'll need to approve it again")
+    home.type("Wishes for the player", "Slowly, please")
+    home.click("Save")
+    expect home.texts(css("header .badge")) == ["Ready for you to approve"]
+    expect home.is_visible("Slowly, please")
+  })
+}
+
+test "Approve is stopped once if the replacements changed while the family looked away"
+    with test_tabs {
+  play(() => {
+    (player, ann, id) = set_up_ready()
+    home = ann.open_tab("/tunes/{id}")
+    home.hide()
+    send_replacements(player, id, [(1, 67), (5, 67)])
+    home.show()
+    home.click("Approve")
+    expect home.has_text(css("body"), "has changed since") and look_at(ann, id).stage is :ready
+    home.click("Approve")
+    expect look_at(ann, id).stage is :approved
+  })
+}
+
+test "a tune is marked as played from its day on, and then nothing changes it" with test_tabs {
+  play(() => {
+    (player, ann, id) = set_up_ready()
+    revise_to(ann, id, details(melody, day: "2027-03-02"))
+    approve(ann, id)
+    marking = Server.arranging.mark_played(seen_by(player, id))
+    expect player.send(marking) fails e and e.message.contains("not before its day")
+    expect not player.open_tab("/tunes/{id}").is_visible("Mark as played")
+
+    wait(1h)
+    expect ann.send(marking) fails e and e.kind is :forbidden
+    desk = player.open_tab("/tunes/{id}")
+    desk.click("Mark as played")
+    desk.click("Yes, it's been played")
+
+    refusal = "This tune has been played, so it can't be changed."
+    expect revise_to(ann, id, details("C4")) fails e and e.message == refusal
+    expect send_replacements(player, id, []) fails e and e.message == refusal
+    set_bells(player, "C6")
+    expect look_at(ann, id).stage is :played and look_at(ann, id).arrangement.shift == 0
+
+    // It's still drawn as it was played, though those bells have gone.
+    desk.reload()
+    expect desk.count(css(".note.missing")) == 0 and desk.count(css(".note.replaced")) == 2
   })
 }

@@ -52,7 +52,7 @@ test "a tune belongs to whoever commissioned it" {
 
 test "only its family edits or deletes a tune" {
   expect broken_by_edit("ann", :open, it => it.details.title = "New") == "none"
-  expect broken_by("ann", :played, db => db.tunes.remove("1")) == "none"
+  expect broken_by("ann", :played(few_bells), db => db.tunes.remove("1")) == "none"
   other = each("bo", "pia")
   rule = "only its family edits or deletes a tune"
   expect broken_by_edit(other, :open, it => it.details.title = "New") == rule
@@ -81,16 +81,17 @@ test "any edit cancels the approval" {
 }
 
 test "a player marks an approved tune as played, and that's final" {
-  expect broken_by_edit("pia", :approved, it => it.status = :played) == "none"
-  expect broken_by_edit("pia", :open, it => it.status = :played).contains("final")
-  expect broken_by_edit("ann", :approved, it => it.status = :played).contains("final")
-  expect broken_by_edit(each("ann", "pia"), :played, it => it.status = :open).contains("final")
+  expect broken_by_edit("pia", :approved, it => it.status = :played(few_bells)) == "none"
+  expect broken_by_edit("pia", :open, it => it.status = :played(few_bells)).contains("final")
+  expect broken_by_edit("ann", :approved, it => it.status = :played(few_bells)).contains("final")
+  expect broken_by_edit(each("ann", "pia"), :played(few_bells), it => it.status = :open)
+    .contains("final")
 }
 
 test "an approved arrangement uses no missing bell" {
   rule = "an approved arrangement uses no missing bell"
   expect broken_by("pia", :approved, db => db.bells = tower("C4 D4")) == rule
-  expect broken_by("pia", :played, db => db.bells = tower("C4 D4")) == "none"
+  expect broken_by("pia", :played(few_bells), db => db.bells = tower("C4 D4")) == "none"
 
   var unplayable = State { bells: tower("C4 D4") }, tx = saved_state.fake_tx("ann", Moment.epoch())
   unplayable.tunes.insert("1", Private("ann", sample(:open)))

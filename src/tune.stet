@@ -24,7 +24,8 @@ pub data Details {
   wishes: Wishes = "",
 }
 
-pub type Status = open | changes_asked | approved | played
+// A played tune keeps the bells that the tower had on the day.
+pub type Status = open | changes_asked | approved | played(Bells)
 
 // `revision` goes up with every change, so that a decision can say which version it's about.
 pub data Tune {
@@ -40,11 +41,16 @@ pub type Stage = needs_replacements | changes_asked | ready | approved | played
 pub fn Tune.stage(self, bells: Bells) -> Stage {
   match @status {
     :approved => :approved
-    :played => :played
+    :played(_) => :played
     _ if not @arrangement.is_playable_on(bells) => :needs_replacements
     :changes_asked => :changes_asked
     :open => :ready
   }
+}
+
+// The bells to draw it against.
+pub fn Tune.bells(self, current: Bells) -> Bells {
+  if @status is :played(on_the_day) { on_the_day } else { current }
 }
 
 // ## The family's steps
@@ -67,7 +73,7 @@ pub fn Tune.revise(edit self, take details: Details, bells: Bells, now: Moment) 
 
 pub fn Tune.approve(edit self, bells: Bells) {
   // The rules would all hold if nothing could be approved, so this says exactly when a tune can be.
-  claim succeeds == old (@status is not :played and @arrangement.is_playable_on(bells))
+  claim succeeds == old (@status is not :played(_) and @arrangement.is_playable_on(bells))
   claim if succeeds { @status is :approved and @arrangement == old @arrangement }
 
   @check_not_played()
@@ -112,13 +118,26 @@ pub fn Tune.propose(edit self, take replacements: Replacements, bells: Bells) {
   @reopen(Arrangement { ..@arrangement, replacements })
 }
 
+// The day has come once it has begun in the first time zone on Earth.
+pub fn Tune.can_be_marked_played(self, now: Moment) -> Bool {
+  @status is :approved and @details.day <= time.date(now + 14h)
+}
+
+pub fn Tune.mark_played(edit self, bells: Bells, now: Moment) {
+  if not @can_be_marked_played(now) {
+    fail calls.invalid("Only an approved tune can be marked as played, and not before its day.")
+  }
+
+  @move_to(:played(bells))
+}
+
 // ## When the bells change
 
 pub fn Tune.follow_bells(edit self, bells: Bells) {
   // A family never loses an approval that the tower can still honor.
   claim if old (@status is :approved and @arrangement.is_playable_on(bells)) { self == old self }
 
-  if @status is :played { return }
+  if @status is :played(_) { return }
   if @status is :approved and not @would_lose_approval(bells) { return }
   refitted = @arrangement.refitted_to(bells)
   if @status is :approved or refitted != @arrangement { @reopen(refitted) }
@@ -146,13 +165,13 @@ fn Tune.reopen(edit self, take arranged: Arrangement) {
   @move_to(:open)
 }
 
-fn Tune.move_to(edit self, status: Status) {
+fn Tune.move_to(edit self, take status: Status) {
   @status = status
   @revision += 1
 }
 
-fn Tune.check_not_played(self) {
-  if @status is :played {
+pub fn Tune.check_not_played(self) {
+  if @status is :played(_) {
     fail calls.invalid("This tune has been played, so it can't be changed.")
   }
 }

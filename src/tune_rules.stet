@@ -10,7 +10,7 @@ pub fn is_playable_if_approved(saved: Tune, bells: Bells) -> Bool {
 }
 
 pub fn is_fitted_until_approved(saved: Tune, bells: Bells) -> Bool {
-  saved.status is :approved | :played or saved.arrangement.is_fitted_to(bells)
+  saved.status is :approved | :played(_) or saved.arrangement.is_fitted_to(bells)
 }
 
 // ## One change
@@ -47,6 +47,6 @@ pub fn Change.only_player_proposes(self) -> Bool {
 
 pub fn Change.played_is_final(self) -> Bool {
   new = @after else return true
-  if @before?.status == :played { return @before == new }
-  new.status is not :played or (@is_by_player and @before?.status == :approved)
+  if @before?.status is some(:played(_)) { return @before == new }
+  new.status is not :played(_) or (@is_by_player and @before?.status == :approved)
 }

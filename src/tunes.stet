@@ -1,6 +1,6 @@
 // Tunes as the page is shown them.
 import calls { Seen }
-import server/backend { User }
+import server/backend { Now, User }
 import ../share/arrangement { Arrangement }
 import ../share/fitting { Bells }
 import ./access { Action, Found }
@@ -19,6 +19,7 @@ pub data ShownTune {
   arrangement: Arrangement,
   stage: Stage,
   has_better_fit: Bool,
+  can_be_marked_played: Bool,
   allowed: List<Action>,
 }
 
@@ -26,17 +27,25 @@ pub data ShownTune {
 pub data TuneAndBells { tune: ShownTune, bells: Bells }
 
 // The soonest comes first.
-export query list(user: User, db: State) -> List<ShownTune> {
+export query list(user: User, now: Now, db: State) -> List<ShownTune> {
   access.visible_tunes(db, user)
-    .map(found => shown(db, user, found))
+    .map(found => shown(db, user, found, now))
     .sorted_by(it => it.details.day)
 }
 
-export query one(user: User, db: State, id: Text) -> TuneAndBells {
-  TuneAndBells { tune: shown(db, user, access.tune(db, user, id, :read)), bells: db.bells }
+export query one(user: User, now: Now, db: State, id: Text) -> TuneAndBells {
+  found = access.tune(db, user, id, :read)
+  TuneAndBells { tune: shown(db, user, found, now), bells: found.tune.bells(db.bells) }
 }
 
-fn shown(db: State, user: User, found: Found) -> ShownTune {
+// This spares someone from filling in a form that they couldn't save.
+export query to_revise(user: User, now: Now, db: State, id: Text) -> TuneAndBells {
+  found = access.tune(db, user, id, :revise)
+  found.tune.check_not_played()
+  TuneAndBells { tune: shown(db, user, found, now), bells: db.bells }
+}
+
+fn shown(db: State, user: User, found: Found, now: Moment) -> ShownTune {
   ShownTune {
     version: version_of(found),
     family: account.name_of(db, found.family_id),
@@ -45,6 +54,7 @@ fn shown(db: State, user: User, found: Found) -> ShownTune {
     arrangement: found.tune.arrangement,
     stage: found.tune.stage(db.bells),
     has_better_fit: found.tune.has_better_fit(db.bells),
+    can_be_marked_played: found.tune.can_be_marked_played(now),
     allowed: access.allowed(user, found),
   }
 }

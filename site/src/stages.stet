@@ -12,7 +12,7 @@ pub table stage_label(stage: Stage, is_own: Bool) -> Str {
 }
 
 // Whoever has to act next sees a warning's color.
-table tone(stage: Stage, is_own: Bool) -> Literal {
+pub table tone(stage: Stage, is_own: Bool) -> Literal {
   :needs_replacements or :changes_asked | false => "warning"
   :ready                                | true  => "warning"
   :approved                             | _     => "success"

@@ -39,7 +39,7 @@ view NewTuneScreen() at "/commission" in Shell {
 }
 
 view EditTuneScreen(id: Text) at "/tunes/{id}/edit" in Shell {
-  live shown = await Server.tunes.one(id)
+  live shown = await Server.tunes.to_revise(id)
   var draft = Draft.of(@shown.tune.details)
 
   <title>"Edit {@shown.tune.details.title}"</title>
@@ -53,6 +53,11 @@ view EditTuneScreen(id: Text) at "/tunes/{id}/edit" in Shell {
     }
   >
     <TuneFields draft={edit @draft} bells={@shown.bells} earlier={@shown.tune.arrangement}/>
+    if @shown.tune.stage is :approved {
+      <p class="alert warning">
+        "You've approved this tune. If you save any change, you'll need to approve it again."
+      </p>
+    }
     <footer>
       <button class="primary">"Save"</button>
       <button type="button" on.click={router.push("/tunes/{id}")}>"Cancel"</button>

@@ -7,6 +7,7 @@ import widgets/dialog
 import ../../src/commissions
 import ../../src/tunes { ShownTune }
 import ./layout { Shell }
+import ./next_step { NextStep }
 import ./stages { StageBadge }
 import ./workbench { Workbench }
 
@@ -15,6 +16,7 @@ view TuneScreen(id: Text) at "/tunes/{id}" in Shell {
 
   <title>{@shown.tune.details.title}</title>
   <Heading tune={@shown.tune}/>
+  <NextStep tune={@shown.tune}/>
   <Workbench tune={@shown.tune} bells={@shown.bells}>
     if not @shown.tune.details.wishes.is_blank() {
       <section>

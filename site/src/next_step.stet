@@ -1,0 +1,76 @@
+// Says where a tune stands, and has the buttons for whoever has to decide next.
+import calls
+import icons { Icon }
+import widgets/dialog
+import ../../src/arranging
+import ../../src/commissions
+import ../../src/tune { Stage }
+import ../../src/tunes { ShownTune }
+import ./stages
+
+pub view NextStep(tune: ShownTune) {
+  live decision = calls.deciding_on(tune.version)
+
+  fn fit_again() {
+    detail = "That changes the arrangement, so the family will have to approve it again."
+    if await dialog.confirm("Fit it to the bells again?", detail, accept: "Yes, fit it") {
+      await Server.arranging.fit_again(@decision.seen)
+    }
+  }
+
+  fn mark_played() {
+    detail = "It will be kept just as it is, and this can't be undone."
+    if await dialog.confirm("Has it been played?", detail, accept: "Yes, it's been played") {
+      await Server.arranging.mark_played(@decision.seen)
+    }
+  }
+
+  <div class="next-step {stages.tone(tune.stage, tune.is_own)}" tabindex="-1">
+    <Icon name={symbol(tune.stage)}/>
+    <p role="status">
+      {advice(tune.stage, tune.is_own)}
+      if tune.has_better_fit {
+        " The tower's bells have changed since, and the tune could now fit them better."
+      }
+    </p>
+    <div class="row">
+      if tune.allowed.has(:decide) and tune.stage is :ready | :changes_asked {
+        <button class="primary" on.click={await Server.commissions.approve(@decision.seen)}>
+          <Icon name={icons.check}/>
+          "Approve"
+        </button>
+      }
+      if tune.allowed.has(:decide) and tune.stage is :ready | :approved {
+        <button on.click={await Server.commissions.ask_for_changes(@decision.seen)}>
+          "Ask for changes"
+        </button>
+      }
+      if tune.allowed.has(:arrange) and tune.has_better_fit {
+        <button on.click={await fit_again()}>"Fit it again"</button>
+      }
+      if tune.allowed.has(:arrange) and tune.can_be_marked_played {
+        <button class="primary" on.click={await mark_played()}>"Mark as played"</button>
+      }
+    </div>
+  </div>
+}
+
+table advice(stage: Stage, is_own: Bool) -> Str {
+  :needs_replacements | true  => "The tower lacks some of your notes. You can approve the tune once the player has chosen bells to replace them."
+  :needs_replacements | false => "Choose a bell for each missing note below. The family can't approve it until you have."
+  :changes_asked      | true  => "You've asked the player for changes. You can still approve it as it is."
+  :changes_asked      | false => "The family has asked for changes. See what they wrote, and send it again."
+  :ready              | true  => "The bells can play this. Compare the two melodies, and approve it if you're happy."
+  :ready              | false => "The bells can play this, and it's waiting for the family's approval."
+  :approved           | true  => "You've approved this, and it will be played as it's shown. Any edit cancels your approval."
+  :approved           | false => "The family has approved this. Any edit cancels their approval."
+  :played             | _     => "This has rung out over the town. It's kept here just as it was played."
+}
+
+table symbol(stage: Stage) -> icons.Drawing {
+  :needs_replacements => icons.bell_off
+  :changes_asked      => icons.message_circle
+  :ready              => icons.ear
+  :approved           => icons.badge_check
+  :played             => icons.bell_ring
+}
