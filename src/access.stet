@@ -19,8 +19,6 @@ pub fn look_inside<T>(user: User, row: Private<T>) -> read T? {
 // A tune that a user is allowed to see.
 pub data Found { id: Text, family_id: Text, tune: Tune }
 
-pub fn Found.save(self, edit db: State) { db.tunes.put(@id, Private(@family_id, @tune)) }
-
 // Every tune for a player, and their own for a family.
 pub fn visible_tunes(db: State, user: User) -> List<Found> {
   ids = if roles.is_player(user.role) {
@@ -39,11 +37,11 @@ fn find(db: State, user: User, id: Str) -> Found? {
 
 pub fn is_own(user: User, found: Found) -> Bool { found.family_id == user.id }
 
-pub type Action = read | revise | delete | decide | arrange
+pub type Action = read | write | revise | delete | decide | arrange
 
 // Why someone who can see a tune may not do this to it, or none if they may.
 table refusal(action: Action, is_its_family: Bool, is_player: Bool) -> Str? {
-  :read              | _     | _     => none
+  :read or :write    | _     | _     => none
   :revise or :delete | true  | _     => none
   :revise or :delete | false | _     => "Only its family can change or delete a tune."
   :decide            | true  | _     => none

@@ -1,7 +1,8 @@
 // What a player does with a family's tune.
 import calls { Seen }
-import server/backend { Now, Staff, User }
+import server/backend { Now, Staff, Tx, User }
 import ../share/arrangement { Replacements }
+import ./history { take_step }
 import ./state { State }
 import ./tunes { Version }
 
@@ -9,22 +10,26 @@ import ./tunes { Version }
 export mutation propose(
   player: Staff,
   edit db: State,
+  edit tx: Tx,
   seen: Seen<Version>,
   replacements: Replacements,
 ) {
-  var found = tunes.as_seen(db, User.of_staff(player), seen, :arrange)
-  found.tune.propose(replacements, db.bells)
-  found.save(edit db)
+  found = tunes.as_seen(db, User.of_staff(player), seen, :arrange)
+  take_step(edit db, edit tx, found, :proposed, (tune, bells) => tune.propose(replacements, bells))
 }
 
-export mutation fit_again(player: Staff, edit db: State, seen: Seen<Version>) {
-  var found = tunes.as_seen(db, User.of_staff(player), seen, :arrange)
-  found.tune.fit_again(db.bells)
-  found.save(edit db)
+export mutation fit_again(player: Staff, edit db: State, edit tx: Tx, seen: Seen<Version>) {
+  found = tunes.as_seen(db, User.of_staff(player), seen, :arrange)
+  take_step(edit db, edit tx, found, :fitted_again, (tune, bells) => tune.fit_again(bells))
 }
 
-export mutation mark_played(player: Staff, now: Now, edit db: State, seen: Seen<Version>) {
-  var found = tunes.as_seen(db, User.of_staff(player), seen, :arrange)
-  found.tune.mark_played(db.bells, now)
-  found.save(edit db)
+export mutation mark_played(
+  player: Staff,
+  now: Now,
+  edit db: State,
+  edit tx: Tx,
+  seen: Seen<Version>,
+) {
+  found = tunes.as_seen(db, User.of_staff(player), seen, :arrange)
+  take_step(edit db, edit tx, found, :played, (tune, bells) => tune.mark_played(bells, now))
 }

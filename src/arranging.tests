@@ -80,7 +80,7 @@ test "only a player proposes, and only the tune's family decides" {
     bo = joined("bo")
     for call in [
       Server.commissions.approve(seen_by(ann, id)),
-      Server.commissions.ask_for_changes(seen_by(ann, id)),
+      Server.commissions.ask_for_changes(seen_by(ann, id), "Higher, please"),
     ] {
       expect player.send(call) fails e and e.kind is :forbidden
       expect bo.send(call) fails e and e.kind is :not_found
@@ -121,7 +121,7 @@ test "asking for changes takes back an approval, and a late Approve can't undo t
     (player, ann, id) = set_up_ready()
     late_approval = Server.commissions.approve(seen_by(ann, id))
     approve(ann, id)
-    ann.send(Server.commissions.ask_for_changes(seen_by(ann, id)))
+    ann.send(Server.commissions.ask_for_changes(seen_by(ann, id), "Higher, please"))
     expect look_at(ann, id).stage is :changes_asked
     send_replacements(player, id, [(1, 62), (5, 60)])
     expect ann.send(late_approval) fails e and e.code == "changed_elsewhere"

@@ -1,7 +1,10 @@
 // What a family does with its own tunes.
 import calls { Edit, Seen }
 import server/backend { Now, Tx, User }
+import server/private_rows { Private }
 import ./access { Found }
+import ./entry { Message }
+import ./history { take_step }
 import ./state { State }
 import ./tune { Details, Tune }
 import ./tunes { Version }
@@ -17,7 +20,8 @@ export mutation add(user: User, now: Now, edit db: State, edit tx: Tx, details: 
   }
 
   found = Found { id: tx.new_id(), family_id: user.id, tune: Tune(details, db.bells, now) }
-  found.save(edit db)
+  db.tunes.insert(found.id, Private(found.family_id, found.tune))
+  history.record(edit db, edit tx, found, :commissioned)
   found.id
 }
 
@@ -25,28 +29,40 @@ export mutation revise(
   user: User,
   now: Now,
   edit db: State,
+  edit tx: Tx,
   id: Text,
   change: Edit<Details>,
 ) -> Details {
-  var found = access.tune(db, user, id, :revise)
-  found.tune.revise(change.over(found.tune.details), db.bells, now)
-  found.save(edit db)
-  found.tune.details
+  found = access.tune(db, user, id, :revise)
+  details = change.over(found.tune.details)
+  take_step(edit db, edit tx, found, :revised, (tune, bells) => tune.revise(details, bells, now))
+  details
 }
 
 export mutation delete(user: User, edit db: State, seen: Seen<Version>) {
   found = tunes.as_seen(db, user, seen, :delete)
   db.tunes.remove(found.id)
+  history.erase(edit db, found.id)
 }
 
-export mutation approve(user: User, edit db: State, seen: Seen<Version>) {
-  var found = tunes.as_seen(db, user, seen, :decide)
-  found.tune.approve(db.bells)
-  found.save(edit db)
+export mutation approve(user: User, edit db: State, edit tx: Tx, seen: Seen<Version>) {
+  found = tunes.as_seen(db, user, seen, :decide)
+  take_step(edit db, edit tx, found, :approved, (tune, bells) => tune.approve(bells))
 }
 
-export mutation ask_for_changes(user: User, edit db: State, seen: Seen<Version>) {
-  var found = tunes.as_seen(db, user, seen, :decide)
-  found.tune.ask_for_changes(db.bells)
-  found.save(edit db)
+export mutation ask_for_changes(
+  user: User,
+  edit db: State,
+  edit tx: Tx,
+  seen: Seen<Version>,
+  message: Message,
+) {
+  found = tunes.as_seen(db, user, seen, :decide)
+  take_step(
+    edit db,
+    edit tx,
+    found,
+    :asked_for_changes(message),
+    (tune, bells) => tune.ask_for_changes(bells),
+  )
 }

@@ -17,7 +17,8 @@ import ./people
 import ./routes
 import ./state { database }
 
-// Only `access.look_inside` shows anyone a saved tune. The rules read them too, but show nothing.
+// Only `access.look_inside` shows anyone a tune or its history. The rules read them too, but show
+// nothing.
 claim never uses private_rows.read_as except [
   access.look_inside,
   state.State.rules,

@@ -7,6 +7,7 @@ import ./tower
 import ./tunes
 import ./arranging
 import ./commissions
+import ./history
 import ./people
 import ./reset
 import ./state { database }
@@ -25,6 +26,7 @@ pub fn add(edit router: backend.Router) {
   tunes.add_routes(edit router)
   arranging.add_routes(edit router)
   commissions.add_routes(edit router)
+  history.add_routes(edit router)
   people.add_routes(edit router)
   reset.add_routes(edit router)
   backend.add_sign_out(edit router, database)

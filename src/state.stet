@@ -4,6 +4,7 @@ import server/private_rows { Private }
 import server/saved_state
 import server/store
 import ../share/fitting { Bells }
+import ./entry { Entry }
 import ./roles { Role }
 import ./tune { Tune }
 import ./tune_rules { Change }
@@ -24,6 +25,9 @@ pub type State {
 
   // By id. Each row's owner is the family that commissioned it.
   pub tunes: store.Table<Text, Private<Tune>, store.InMemory, TuneIndexes> = store.Table(),
+
+  // By the tune's id and then the entry's. These belong to the tune's family too.
+  pub history: store.Table<(Text, Text), Private<Entry>> = store.Table(),
 }
 
 pub State is store.Tables
@@ -47,7 +51,7 @@ pub State is saved_state.Stored {
 
   // This runs after every change. If a rule is broken, nothing is saved.
   fn rules(before: State, after: State, edit tx: saved_state.Tx) {
-    State { names, bells, tunes } = after
+    State { names, bells, tunes, history } = after
     is_player = roles.is_player(tx.role)
 
     only_own_name = names.all_changes(before.names, (member_id, _, _) => member_id == tx.user_id)
@@ -74,6 +78,19 @@ pub State is saved_state.Stored {
 
     played_is_final = all_tune_changes(before, after, tx, it => it.played_is_final())
     tx.guard_rule("a player marks an approved tune as played, and that's final", played_is_final)
+
+    is_honest = history.all_changes(before.history, (key, old_row, new_row) => {
+      row = new_row else return not tunes.has(key.0)
+      old_row is none
+        and opened(row).author_id == tx.user_id
+        and tunes.get(key.0)?.owner == row.owner
+    })
+
+    tx.guard_rule("a tune's history is only added to, in the writer's own name", is_honest)
+
+    leaves_nothing =
+      tunes.all_changes(before.tunes, (id, _, _) => tunes.has(id) or history.count_under(id) == 0)
+    tx.guard_rule("a deleted tune leaves no history", leaves_nothing)
   }
 
   // These are also tested on the rows that a new release starts with.
@@ -114,6 +131,6 @@ fn all_tune_changes(
   })
 }
 
-fn opened(row: Private<Tune>) -> Tune {
+fn opened<T: Copy + Owned>(row: Private<T>) -> T {
   row.read(private_rows.read_as(row.owner)) else panic("its owner can always read a row")
 }

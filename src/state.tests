@@ -16,11 +16,22 @@ fn sample(status: Status) -> Tune {
   Tune { details, arrangement: arranged, status }
 }
 
+fn add_line(edit db: State, id: Str, author: Str, owner: Str = "ann") {
+  line = Entry { at: Moment.epoch(), author_id: author, step: :wrote("Hello") }
+  db.history.put(("1", id), Private(owner, line))
+}
+
+fn delete_tune(edit db: State) {
+  db.tunes.remove("1")
+  db.history.remove(("1", "a"))
+}
+
 // Returns the rule that this edit breaks, or "none". Ann's family has one tune, with the given
 // status. Bo is another family, and Pia is the player.
 fn broken_by(user_id: Str, status: Status, make_edit: fn(edit State)) -> Text {
   var before = State { bells: few_bells }
   before.tunes.insert("1", Private("ann", sample(status)))
+  add_line(edit before, "a", author: "ann")
   role = if user_id == "pia" { Role.player } else { Role.family }
   var after = copy before, tx = saved_state.fake_tx(user_id, Moment.epoch(), role.rank())
   make_edit(edit after)
@@ -52,12 +63,12 @@ test "a tune belongs to whoever commissioned it" {
 
 test "only its family edits or deletes a tune" {
   expect broken_by_edit("ann", :open, it => it.details.title = "New") == "none"
-  expect broken_by("ann", :played(few_bells), db => db.tunes.remove("1")) == "none"
+  expect broken_by("ann", :played(few_bells), db => delete_tune(edit db)) == "none"
   other = each("bo", "pia")
   rule = "only its family edits or deletes a tune"
   expect broken_by_edit(other, :open, it => it.details.title = "New") == rule
   expect broken_by_edit(other, :open, it => it.arrangement.melody[0].beats = 2) == rule
-  expect broken_by(other, :open, db => db.tunes.remove("1")) == rule
+  expect broken_by(other, :open, db => delete_tune(edit db)) == rule
   expect broken_by_edit("bo", :approved, it => it.status = :open) == rule
 }
 
@@ -107,4 +118,14 @@ test "a tune has the best fit until it's approved" {
     .contains("best fit")
   expect broken_by("pia", :open, db => _ = db.bells.add(61)).contains("best fit")
   expect broken_by("pia", :approved, db => _ = db.bells.add(61)) == "none"
+}
+
+test "a tune's history is only added to, in the writer's own name, and goes with the tune" {
+  expect broken_by("pia", :open, db => add_line(edit db, "b", author: "pia")) == "none"
+  rule = "a tune's history is only added to, in the writer's own name"
+  expect broken_by("pia", :open, db => add_line(edit db, "b", author: "ann")) == rule
+  expect broken_by("bo", :open, db => add_line(edit db, "b", author: "bo", owner: "bo")) == rule
+  expect broken_by("pia", :open, db => add_line(edit db, "a", author: "pia")) == rule
+  expect broken_by("ann", :open, db => db.history.remove(("1", "a"))) == rule
+  expect broken_by("ann", :open, db => db.tunes.remove("1")) == "a deleted tune leaves no history"
 }

@@ -1,8 +1,9 @@
 // The tower's bells, which everyone who is signed in can see and a player lists.
 import calls { Edit }
-import server/backend { Staff, User }
+import server/backend { Staff, Tx, User }
 import ../share/fitting { Bells }
 import ./access
+import ./history { take_step }
 import ./state { State }
 
 export query bells(_: User, db: State) -> Bells { db.bells }
@@ -15,12 +16,22 @@ export query approvals_at_risk(player: Staff, db: State, new_bells: Bells) -> Li
 }
 
 // The tunes follow in the same change, so none is ever approved with a bell that has gone.
-export mutation save_bells(player: Staff, edit db: State, change: Edit<Bells>) -> Bells {
-  db.bells = change.over(db.bells)
+export mutation save_bells(
+  player: Staff,
+  edit db: State,
+  edit tx: Tx,
+  change: Edit<Bells>,
+) -> Bells {
+  earlier = replace(edit db.bells, change.over(db.bells))
   for id in db.tunes.all().keys() {
-    var found = access.tune(db, User.of_staff(player), id, :arrange)
-    found.tune.follow_bells(db.bells)
-    found.save(edit db)
+    found = access.tune(db, User.of_staff(player), id, :arrange)
+    take_step(
+      edit db,
+      edit tx,
+      found,
+      :changed_bells,
+      (tune, bells) => tune.follow_bells(earlier, bells),
+    )
   }
 
   db.bells

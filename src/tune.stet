@@ -133,14 +133,15 @@ pub fn Tune.mark_played(edit self, bells: Bells, now: Moment) {
 
 // ## When the bells change
 
-pub fn Tune.follow_bells(edit self, bells: Bells) {
+pub fn Tune.follow_bells(edit self, earlier: Bells, bells: Bells) {
   // A family never loses an approval that the tower can still honor.
   claim if old (@status is :approved and @arrangement.is_playable_on(bells)) { self == old self }
 
   if @status is :played(_) { return }
   if @status is :approved and not @would_lose_approval(bells) { return }
   refitted = @arrangement.refitted_to(bells)
-  if @status is :approved or refitted != @arrangement { @reopen(refitted) }
+  is_affected = refitted != @arrangement or @stage(earlier) != @stage(bells)
+  if is_affected or @status is :approved { @reopen(refitted) }
 }
 
 pub fn Tune.would_lose_approval(self, bells: Bells) -> Bool {

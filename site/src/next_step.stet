@@ -10,6 +10,7 @@ import ./stages
 
 pub view NextStep(tune: ShownTune) {
   live decision = calls.deciding_on(tune.version)
+  var is_asking = false
 
   fn fit_again() {
     detail = "That changes the arrangement, so the family will have to approve it again."
@@ -41,9 +42,7 @@ pub view NextStep(tune: ShownTune) {
         </button>
       }
       if tune.allowed.has(:decide) and tune.stage is :ready | :approved {
-        <button on.click={await Server.commissions.ask_for_changes(@decision.seen)}>
-          "Ask for changes"
-        </button>
+        <button on.click={@is_asking = true}>"Ask for changes"</button>
       }
       if tune.allowed.has(:arrange) and tune.has_better_fit {
         <button on.click={await fit_again()}>"Fit it again"</button>
@@ -53,6 +52,29 @@ pub view NextStep(tune: ShownTune) {
       }
     </div>
   </div>
+  if @is_asking {
+    <dialog.Dialog aria-label="Ask for changes" on.close={@is_asking = false}>
+      <form
+        on.submit={
+          await Server.commissions.ask_for_changes(@decision.seen, form)
+          @is_asking = false
+        }
+      >
+        <h2>"Ask for changes"</h2>
+        if tune.stage is :approved {
+          <p class="alert warning">"This takes back your approval."</p>
+        }
+        <label>
+          "What would you like changed?"
+          <textarea name="message" rows="3" required autofocus></textarea>
+        </label>
+        <footer>
+          <button class="primary">"Send to the player"</button>
+          <button type="button" on.click={@is_asking = false}>"Cancel"</button>
+        </footer>
+      </form>
+    </dialog.Dialog>
+  }
 }
 
 table advice(stage: Stage, is_own: Bool) -> Str {

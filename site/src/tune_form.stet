@@ -1,4 +1,5 @@
 // The screens where a family commissions a tune, and edits one.
+import drafts
 import editing { Draft }
 import icons { Icon }
 import router
@@ -31,9 +32,18 @@ view NewTuneScreen() at "/commission" in Shell {
     }
   >
     <TuneFields draft={edit @draft} bells={@bells}/>
+    <drafts.Autosave name="new tune"/>
     <footer>
       <button class="primary">"Send it to the player"</button>
-      <button type="button" on.click={router.push("/")}>"Cancel"</button>
+      <button
+        type="button"
+        on.click={
+          form.reset()
+          router.push("/")
+        }
+      >
+        "Cancel"
+      </button>
     </footer>
   </form>
 }

@@ -5,7 +5,9 @@ import locale
 import router
 import widgets/dialog
 import ../../src/commissions
+import ../../src/history
 import ../../src/tunes { ShownTune }
+import ./conversation { Conversation }
 import ./layout { Shell }
 import ./next_step { NextStep }
 import ./stages { StageBadge }
@@ -13,17 +15,21 @@ import ./workbench { Workbench }
 
 view TuneScreen(id: Text) at "/tunes/{id}" in Shell {
   live shown = await Server.tunes.one(id)
+  live entries = await Server.history.of_tune(id)
 
   <title>{@shown.tune.details.title}</title>
   <Heading tune={@shown.tune}/>
   <NextStep tune={@shown.tune}/>
   <Workbench tune={@shown.tune} bells={@shown.bells}>
-    if not @shown.tune.details.wishes.is_blank() {
-      <section>
-        <h2>"The family's wishes"</h2>
-        <p class="as-typed">{@shown.tune.details.wishes}</p>
-      </section>
-    }
+    <div class="stack beside">
+      if not @shown.tune.details.wishes.is_blank() {
+        <section class="stack">
+          <h2>"The family's wishes"</h2>
+          <p class="as-typed">{@shown.tune.details.wishes}</p>
+        </section>
+      }
+      <Conversation id={id} entries={@entries}/>
+    </div>
   </Workbench>
 }
 

@@ -1,0 +1,65 @@
+// Each tune's history, in which its family and the player also write to each other.
+import calls
+import server/backend { Tx, User }
+import server/private_rows { Private }
+import ../share/fitting { Bells }
+import ./access { Found }
+import ./account
+import ./entry { Entry, Message, Step }
+import ./state { State }
+import ./tune { Tune }
+
+const most_shown = 200
+
+pub data ShownEntry { key id: Text, at: Moment, author: Text, step: Step, canceled_approval: Bool }
+
+// The newest comes first.
+export query of_tune(user: User, db: State, id: Text) -> List<ShownEntry> {
+  found = access.tune(db, user, id, :read)
+  db.history.all().under(found.id).reversed().limit(most_shown).map(row => {
+    stored = row.value()
+    saved = access.look_inside(user, stored) else panic("an entry has the same owner as its tune")
+    ShownEntry {
+      id: row.key().1,
+      at: saved.at,
+      author: account.name_of(db, saved.author_id),
+      step: saved.step,
+      canceled_approval: saved.canceled_approval,
+    }
+  })
+}
+
+export mutation write(user: User, edit db: State, edit tx: Tx, id: Text, message: Message) {
+  record(edit db, edit tx, access.tune(db, user, id, :write), :wrote(message))
+}
+
+// Makes a change to a tune. If that changes anything, it's saved with a line in the history.
+pub fn take_step(
+  edit db: State,
+  edit tx: Tx,
+  found: Found,
+  step: Step,
+  change: fn(edit Tune, Bells) fails calls.CallError,
+) {
+  var changed = copy found.tune
+  change(edit changed, db.bells)
+  if changed == found.tune { return }
+  canceled_approval = found.tune.status is :approved and changed.status is :open | :changes_asked
+  db.tunes.put(found.id, Private(found.family_id, changed))
+  record(edit db, edit tx, found, step, canceled_approval)
+}
+
+pub fn record(
+  edit db: State,
+  edit tx: Tx,
+  found: Found,
+  step: Step,
+  canceled_approval: Bool = false,
+) {
+  line = Entry { at: tx.now, author_id: tx.user_id, step, canceled_approval }
+  db.history.insert((found.id, tx.new_id()), Private(found.family_id, line))
+}
+
+pub fn erase(edit db: State, id: Str) {
+  for key in db.history.all().under(id).keys() { db.history.remove(key) }
+}

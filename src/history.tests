@@ -1,0 +1,61 @@
+import test_tabs { becomes_true, css }
+import server/scenarios
+import ./account { joined }
+import ./arranging { approve, melody, set_up_approved, set_up_ready }
+import ./commissions { details, look_at, revise_to }
+import ./main { play }
+import ./tower { set_bells }
+
+with scenarios
+
+test "the history says who did what, and what canceled an approval" with test_tabs {
+  play(() => {
+    (player, ann, id) = set_up_approved()
+    revise_to(ann, id, details(melody))
+    set_bells(player, "C4 D4 E4 G4")
+    revise_to(ann, id, details(melody, title: "Another"))
+    approve(ann, id)
+    set_bells(player, "C4 D4 E4")
+    set_bells(player, "C4 D4 E4 G4")
+    expect ann.open_tab("/tunes/{id}").texts(css(".what")) == [
+      "Admin changed the tower's bells",
+      "Admin changed the tower's bells, which canceled the approval",
+      "ann approved the arrangement",
+      "ann edited the tune, which canceled the approval",
+      "ann approved the arrangement",
+      "Admin proposed replacements",
+      "ann commissioned the tune",
+    ]
+  })
+}
+
+test "a family asks for changes, and the player answers and sends it back" with test_tabs {
+  play(() => {
+    (player, ann, id) = set_up_ready()
+    home = ann.open_tab("/tunes/{id}")
+    home.click("Ask for changes")
+    home.type("What would you like changed?", "Could note 6 go up?")
+    home.click("Send to the player")
+    expect home.texts(css("header .badge")) == ["Changes asked for"]
+
+    desk = player.open_tab("/tunes/{id}")
+    desk.type("Message", "It would clash.")
+    desk.click("Send")
+    desk.click("Send it back as it is")
+    expect desk.value("Message") == ""
+    expect becomes_true(15s, () => home.is_visible("Ready for you to approve"))
+    expect home.texts(css("blockquote")) == ["It would clash.", "Could note 6 go up?"]
+  })
+}
+
+test "a message isn't an edit, and another family can't read it or add one" {
+  play(() => {
+    (_, ann, id) = set_up_approved()
+    ann.send(Server.history.write(id, "Thank you!"))
+    expect look_at(ann, id).stage is :approved
+
+    bo = joined("bo")
+    expect bo.send(Server.history.of_tune(id)) fails e and e.kind is :not_found
+    expect bo.send(Server.history.write(id, "Hello")) fails e and e.kind is :not_found
+  })
+}
