@@ -50,7 +50,7 @@ test "a family sees only its own tunes, and a player sees all but can't edit the
     (admin, ann, bo) = (signed_in("admin"), joined("ann"), joined("bo"))
     id = commission(ann, "C4", title: "Ann's", day: "2027-07-01")
     _ = commission(bo, "C4", title: "Bo's", day: "2027-04-01")
-    expect bo.send(Server.tunes.list()).map(it => copy it.details.title) == ["Bo's"]
+    expect bo.send(Server.tunes.list()).map(it => copy it.title) == ["Bo's"]
     expect admin.send(Server.tunes.list()).map(it => copy it.family) == ["bo", "ann"]
 
     editing = Server.commissions.revise(id, Edit.of(look_at(ann, id).details, details("D4")))

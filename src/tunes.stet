@@ -1,5 +1,6 @@
 // Tunes as the page is shown them.
 import calls { Seen }
+import time
 import server/backend { Now, User }
 import ../share/arrangement { Arrangement }
 import ../share/fitting { Bells }
@@ -26,11 +27,25 @@ pub data ShownTune {
 // The bells come with the tune, so that the page never draws one against an older list.
 pub data TuneAndBells { tune: ShownTune, bells: Bells }
 
+// A tune in a list. `changes` counts the notes that are missing or replaced, and `opening` has the
+// first few pitches.
+pub data Summary {
+  key id: Text,
+  title: Text,
+  occasion: Text,
+  family: Text,
+  day: time.Date,
+  stage: Stage,
+  shift: Int,
+  changes: Int,
+  opening: List<Int>,
+}
+
+const opening_size = 20
+
 // The soonest comes first.
-export query list(user: User, now: Now, db: State) -> List<ShownTune> {
-  access.visible_tunes(db, user)
-    .map(found => shown(db, user, found, now))
-    .sorted_by(it => it.details.day)
+export query list(user: User, db: State) -> List<Summary> {
+  access.visible_tunes(db, user).map(found => summary(db, found)).sorted_by(it => it.day)
 }
 
 export query one(user: User, now: Now, db: State, id: Text) -> TuneAndBells {
@@ -56,6 +71,23 @@ fn shown(db: State, user: User, found: Found, now: Moment) -> ShownTune {
     has_better_fit: found.tune.has_better_fit(db.bells),
     can_be_marked_played: found.tune.can_be_marked_played(now),
     allowed: access.allowed(user, found),
+  }
+}
+
+fn summary(db: State, found: Found) -> Summary {
+  tune.Tune { details, arrangement: arranged, .. } = found.tune
+  Summary {
+    id: found.id,
+    title: details.title,
+    occasion: details.occasion,
+    family: account.name_of(db, found.family_id),
+    day: details.day,
+    stage: found.tune.stage(db.bells),
+    shift: arranged.shift,
+    changes: arranged.replacements.size + arranged.unplayable_count(found.tune.bells(db.bells)),
+    opening: arranged.melody[..min(arranged.melody.size, opening_size)].map(
+      note => Int(note.pitch)
+    ),
   }
 }
 

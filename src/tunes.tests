@@ -1,6 +1,7 @@
 import test_tabs { BrowserTab, css, open_tab, wait }
 import server/scenarios { anonymous }
 import ./account { join_by_form, joined, signed_in }
+import ./arranging { approve, melody, send_replacements }
 import ./commissions { commission }
 import ./main { play }
 import ./tower { set_bells }
@@ -83,5 +84,32 @@ test "the chart follows the notes as they're played, until the end or a second p
     expect tab.count(sounding) == 0
     for _ in 0..2 { tab.click("Hear the bells") }
     expect tab.count(sounding) == 0
+  })
+}
+
+test "the player's list has every family's tunes, with those that need work first" with test_tabs {
+  play(() => {
+    (player, ann, bo) = (signed_in("admin"), joined("ann"), joined("bo"))
+    desk = player.open_tab("/")
+    expect desk.is_visible("List the bells") and desk.texts(css("dd")) == ["0", "0", "0"]
+
+    set_bells(player, "C4 D4 E4 F4 G4")
+    approve(ann, commission(ann, "D4 E4 F#4 A4", title: "Agreed", day: "2027-04-01"))
+    for day in ["2027-05-02", "2027-05-01"] {
+      _ = commission(bo, "C5 D5 E5 G5", title: "Easy", day)
+    }
+
+    send_replacements(player, commission(bo, melody, title: "Hard", day: "2027-09-01"), [(1, 62)])
+
+    desk.reload()
+    expect not desk.is_visible("List the bells") and desk.texts(css("dd")) == ["1", "2", "1"]
+    expect desk.texts(css("tbody td")).chunks(6).map(row => row.join(" | ")) == [
+      "Hard | bo | Sep 1, 2027 | none | 2 | Needs replacements",
+      "Agreed | ann | Apr 1, 2027 | down 2 semitones | 0 | Approved",
+      "Easy | bo | May 1, 2027 | down an octave | 0 | With the family",
+      "Easy | bo | May 2, 2027 | down an octave | 0 | With the family",
+    ]
+    desk.click("Hard")
+    expect desk.title() == "Hard"
   })
 }

@@ -1,11 +1,10 @@
 // A family's first screen, with a card for each of its tunes.
 import icons { Icon }
 import locale
-import ../../share/arrangement { Arrangement }
-import ../../src/tunes { ShownTune }
+import ../../src/tunes { Summary }
 import ./stages { StageBadge }
 
-pub view FamilyHome(listed: List<ShownTune>) {
+pub view FamilyHome(listed: List<Summary>) {
   <header>
     <hgroup>
       <h1>"Your tunes"</h1>
@@ -23,32 +22,31 @@ pub view FamilyHome(listed: List<ShownTune>) {
     </div>
   }
   <ul class="tunes">
-    for tune in listed key tune.version.id { <TuneCard tune={tune}/> }
+    for tune in listed { <TuneCard tune={tune}/> }
   </ul>
 }
 
-view TuneCard(tune: ShownTune) {
+view TuneCard(tune: Summary) {
   <li>
-    <a class="card" href="/tunes/{tune.version.id}" aria-label={tune.details.title}>
-      <Outline arranged={tune.arrangement}/>
-      <h2>{tune.details.title}</h2>
+    <a class="card" href="/tunes/{tune.id}" aria-label={tune.title}>
+      <Outline opening={tune.opening}/>
+      <h2>{tune.title}</h2>
       <p class="muted">
-        if not tune.details.occasion.is_blank() { "{tune.details.occasion} · " }
-        {locale.date(tune.details.day)}
+        if not tune.occasion.is_blank() { "{tune.occasion} · " }
+        {locale.date(tune.day)}
       </p>
-      <StageBadge stage={tune.stage} is_own={tune.is_own}/>
+      <StageBadge stage={tune.stage} is_own={true}/>
     </a>
   </li>
 }
 
 // The shape of a melody's opening, by which to know it.
-view Outline(arranged: Arrangement) {
-  live opening = arranged.melody[..min(arranged.melody.size, 20)].map(note => Int(note.pitch))
-  live highest = @opening.max() else 0
-  live span = max(1, @highest - (@opening.min() else 0))
+view Outline(opening: List<Int>) {
+  live highest = opening.max() else 0
+  live span = max(1, @highest - (opening.min() else 0))
 
   <svg viewBox="0 0 300 64" aria-hidden="true">
-    for i, note in @opening key i {
+    for i, note in opening key i {
       <circle cx={8 + i * 15} cy={8 + (@highest - note) * 48 / @span} r="5"/>
     }
   </svg>

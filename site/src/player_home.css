@@ -1,0 +1,2 @@
+.row-link { font-weight: 600 }
+small { display: block }
