@@ -18,6 +18,7 @@
 }
 
 h1, h2 { overflow-wrap: anywhere }
+.sections { gap: 2.5rem }
 .as-typed { white-space: pre-wrap; overflow-wrap: anywhere }
 
 .sign-in { width: 100%; max-width: 24rem; margin-inline: auto }

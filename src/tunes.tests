@@ -113,3 +113,23 @@ test "the player's list has every family's tunes, with those that need work firs
     expect desk.title() == "Hard"
   })
 }
+
+test "the page lists the bells to strike, and what each nearby shift would miss" with test_tabs {
+  play(() => {
+    (player, ann) = (signed_in("admin"), joined("ann"))
+    set_bells(player, "C4 D4 E4 G4")
+    id = commission(ann, "B3 - C#4 D4 Eb4 - - F#4")
+    tab = ann.open_tab("/tunes/{id}")
+    expect tab.texts(css(".sheet .missing small")) == ["3", "missing"]
+    expect tab.texts(css(".shifts .chosen span")) == ["1", "", "+1"]
+    expect tab.texts(css(".shifts .shift"))[10..16] == ["-2", "-1", "0", "+1", "+2", "+3"]
+    expect tab.texts(css(".shifts .count"))[10..16] == ["3", "3", "4", "1", "4", "3"]
+
+    send_replacements(player, id, [(2, 62)])
+    tab.reload()
+    expect tab.texts(css(".sheet span")) == ["C4 –", "D4", "D4", "E4 – –", "G4"]
+
+    far = ann.open_tab("/tunes/{commission(ann, "C7 D7 E7 G7")}")
+    expect far.texts(css(".shifts .chosen span")) == ["0", "", "-36"]
+  })
+}

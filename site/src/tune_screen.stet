@@ -21,7 +21,7 @@ view TuneScreen(id: Text) at "/tunes/{id}" in Shell {
   <Heading tune={@shown.tune}/>
   <NextStep tune={@shown.tune}/>
   <Workbench tune={@shown.tune} bells={@shown.bells}>
-    <div class="stack beside">
+    <div class="stack sections">
       if not @shown.tune.details.wishes.is_blank() {
         <section class="stack">
           <h2>"The family's wishes"</h2>

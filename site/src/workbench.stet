@@ -8,6 +8,8 @@ import ../../src/arranging
 import ../../src/tunes { ShownTune }
 import ./changes { ChangesTable, Choice }
 import ./comparison { Comparison }
+import ./playing_sheet { PlayingSheet }
+import ./shift_chart { ShiftChart }
 import ./sound
 import ./suggestions { Suggestion }
 
@@ -63,37 +65,41 @@ pub view Workbench(tune: ShownTune, bells: Bells, children: view()) {
 
   <Comparison arranged={@arranged} bells={bells}/>
   <div class="columns">
-    <section class="wide stack">
-      <h2>"Notes that change"</h2>
-      if @is_editable and not @missing.is_empty() and bells.size > 0 {
-        <div class="row">
-          for suggestion in Suggestion.all {
-            <button class="small" on.click={suggest(suggestion)}>{suggestion.label}</button>
-          }
-        </div>
-      }
-      <ChangesTable
-        arranged={@arranged}
-        bells={bells}
-        is_editable={@is_editable}
-        on.choose={choose(value)}
-      />
-      is_changed = @arranged != @saved
-      if @is_editable and (is_changed or tune.stage is :changes_asked) {
-        <div class="row">
-          <button
-            class="primary"
-            on.click={await Server.arranging.propose(@decision.seen, @arranged.replacements)}
-          >
-            {sending_label(is_changed, is_complete: @arranged.is_playable_on(bells))}
-          </button>
-          if is_changed { <button on.click={@unsent = none}>"Undo changes"</button> }
-          if tune.stage is :approved {
-            <span class="status warning">"This cancels the family's approval."</span>
-          }
-        </div>
-      }
-    </section>
+    <div class="wide stack sections">
+      <section class="stack">
+        <h2>"Notes that change"</h2>
+        if @is_editable and not @missing.is_empty() and bells.size > 0 {
+          <div class="row">
+            for suggestion in Suggestion.all {
+              <button class="small" on.click={suggest(suggestion)}>{suggestion.label}</button>
+            }
+          </div>
+        }
+        <ChangesTable
+          arranged={@arranged}
+          bells={bells}
+          is_editable={@is_editable}
+          on.choose={choose(value)}
+        />
+        is_changed = @arranged != @saved
+        if @is_editable and (is_changed or tune.stage is :changes_asked) {
+          <div class="row">
+            <button
+              class="primary"
+              on.click={await Server.arranging.propose(@decision.seen, @arranged.replacements)}
+            >
+              {sending_label(is_changed, is_complete: @arranged.is_playable_on(bells))}
+            </button>
+            if is_changed { <button on.click={@unsent = none}>"Undo changes"</button> }
+            if tune.stage is :approved {
+              <span class="status warning">"This cancels the family's approval."</span>
+            }
+          </div>
+        }
+      </section>
+      <PlayingSheet arranged={@arranged} bells={bells}/>
+      if @saved.is_fitted_to(bells) { <ShiftChart arranged={@saved} bells={bells}/> }
+    </div>
     children()
   </div>
 }
