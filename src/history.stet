@@ -6,6 +6,7 @@ import ../share/fitting { Bells }
 import ./access { Found }
 import ./account
 import ./entry { Entry, Message, Step }
+import ./news
 import ./state { State }
 import ./tune { Tune }
 
@@ -46,9 +47,10 @@ pub fn take_step(
   if changed == found.tune { return }
   canceled_approval = found.tune.status is :approved and changed.status is :open | :changes_asked
   db.tunes.put(found.id, Private(found.family_id, changed))
-  record(edit db, edit tx, found, step, canceled_approval)
+  record(edit db, edit tx, Found { ..found, tune: changed }, step, canceled_approval)
 }
 
+// Adds a line to the history, and tells the family if it's news to them.
 pub fn record(
   edit db: State,
   edit tx: Tx,
@@ -58,6 +60,10 @@ pub fn record(
 ) {
   line = Entry { at: tx.now, author_id: tx.user_id, step, canceled_approval }
   db.history.insert((found.id, tx.new_id()), Private(found.family_id, line))
+
+  if tx.user_id == found.family_id { return }
+  kind = news.kind_for(step, found.tune.stage(db.bells), canceled_approval) else return
+  news.queue(edit tx, found.family_id, found.id, kind)
 }
 
 pub fn erase(edit db: State, id: Str) {
