@@ -8,9 +8,9 @@ import ./bells_screen
 import ./home_screen
 import ./people_screen
 import ./reset_screens
-import ./sign_in { SignInForm }
 import ./tune_form
 import ./tune_screen
+import ./welcome { Welcome }
 
 const config = site.Config {}
 
@@ -19,7 +19,7 @@ const config = site.Config {}
 view ErrorPage(error: CallError) at else in Layout {
   // If a session has just ended, the layout is already offering a sign-in.
   if error.kind is :signed_out and not Server.session_ended {
-    <Plain><SignInForm/></Plain>
+    <Welcome/>
   } else {
     <Plain>
       <h1>{error.message}</h1>
