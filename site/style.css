@@ -19,9 +19,13 @@
 
 h1, h2 { overflow-wrap: anywhere }
 .sections { gap: 2.5rem }
+.sections section { gap: 0.75rem }
+.sections section > * { margin-block: 0 }
+@media print { main :is(button, .button, .segmented) { display: none } }
 .as-typed { white-space: pre-wrap; overflow-wrap: anywhere }
 
 .sign-in { width: 100%; max-width: 24rem; margin-inline: auto }
+.sign-in button { width: 100% }
 .signed-out { visibility: hidden }
 .sign-in-again { width: 26rem; border: 0; background: none; box-shadow: none }
 .sign-in-again[open] { display: grid; gap: 1rem }

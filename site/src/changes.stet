@@ -13,11 +13,12 @@ data Row { position: Int, typed: Int, shifted: Int, bell: Pitch? }
 
 Row is fields.Fields
 
+// The cells are drawn below, so these name no field of a Row.
 const columns = [
-  data_table.column("position", "Note", sortable: false),
-  data_table.column("typed", "As typed", sortable: false),
-  data_table.column("shifted", "Would need", sortable: false),
-  data_table.column("bell", "Replaced by", sortable: false),
+  data_table.column("number", "Note", sortable: false, has_data: false),
+  data_table.column("as_typed", "As typed", sortable: false, has_data: false),
+  data_table.column("needs", "Would need", sortable: false, has_data: false),
+  data_table.column("replacement", "Replaced by", sortable: false, has_data: false),
 ]
 
 pub view ChangesTable(arranged: Arrangement, bells: Bells, is_editable: Bool, on.choose: Choice) {
@@ -36,11 +37,11 @@ pub view ChangesTable(arranged: Arrangement, bells: Bells, is_editable: Bool, on
     <data_table.Table table={@table} label="Notes that change" cards={false} class="changes">
       view cell(row, field) {
         match field {
-          "position" => <strong class={if row.bell is none { "missing" } else { "replaced" }}>
+          "number" => <strong class={if row.bell is none { "missing" } else { "replaced" }}>
             "{row.position + 1}"
           </strong>
-          "typed" => "{pitch.name(row.typed)}"
-          "shifted" => "{pitch.name(row.shifted)}"
+          "as_typed" => "{pitch.name(row.typed)}"
+          "needs" => "{pitch.name(row.shifted)}"
           else => if is_editable {
             <BellPicker
               row={row}

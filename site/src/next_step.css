@@ -7,6 +7,6 @@
 .next-step.warning { --tone: var(--bell) }
 .next-step.success { --tone: var(--replaced) }
 .next-step > :global(svg) { width: 1.5rem; height: 1.5rem; color: var(--tone) }
-p { flex: 1 1 14rem; margin: 0 }
+p { flex: 1 1 14rem; max-width: none; margin: 0 }
 .row:empty { display: none }
 @media print { .next-step { display: none } }

@@ -10,4 +10,3 @@ small { font-size: 0.7rem; color: var(--muted-foreground) }
 .replaced { border-color: var(--replaced); color: var(--replaced) }
 .missing { border-color: var(--missing); color: var(--missing) }
 .fate { color: inherit }
-@media print { button { display: none } }

@@ -15,7 +15,7 @@ pub view Welcome() {
           " as note names. We shift it to fit the tower's bells."
         </li>
         <li><strong>"The player replaces"</strong> " any note that the tower lacks."</li>
-        <li><strong>"You listen, compare and approve."</strong> " Nothing changes without you."</li>
+        <li><strong>"You listen, compare and approve."</strong> " You have the last word."</li>
       </ol>
     </div>
     <div class="door"><SignInForm/></div>

@@ -64,8 +64,8 @@ pub view Workbench(tune: ShownTune, bells: Bells, children: view()) {
   }
 
   <Comparison arranged={@arranged} bells={bells}/>
-  <div class="columns">
-    <div class="wide stack sections">
+  <div class="workbench">
+    <div class="stack sections">
       <section class="stack">
         <h2>"Notes that change"</h2>
         if @is_editable and not @missing.is_empty() and bells.size > 0 {
@@ -97,7 +97,7 @@ pub view Workbench(tune: ShownTune, bells: Bells, children: view()) {
           </div>
         }
       </section>
-      <PlayingSheet arranged={@arranged} bells={bells}/>
+      <PlayingSheet arranged={@saved} bells={bells}/>
       if @saved.is_fitted_to(bells) { <ShiftChart arranged={@saved} bells={bells}/> }
     </div>
     children()
