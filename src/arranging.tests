@@ -257,3 +257,18 @@ test "a tune is marked as played from its day on, and then nothing changes it" w
     expect desk.count(css(".note.missing")) == 0 and desk.count(css(".note.replaced")) == 2
   })
 }
+
+test "a player's choices outlast an approval, which they're told of before sending" with test_tabs {
+  play(() => {
+    (player, ann, id) = set_up_ready()
+    desk = player.open_tab("/tunes/{id}")
+    desk.click("Use the nearest bells")
+    approve(ann, id)
+    expect becomes_true(15s, () => desk.is_visible("Sending these cancels the family's approval."))
+    expect desk.value("Bell for note 2") == "60"
+    desk.click("Send to the family")
+    expect look_at(ann, id).stage is :approved
+    desk.click("Undo changes")
+    expect desk.value("Bell for note 2") == "62"
+  })
+}

@@ -1,107 +1,69 @@
 // The chart and the notes that change. A player's choices show on the chart, and can be heard,
 // before they're sent.
 import calls
-import widgets/toasts
-import ../../share/arrangement { Arrangement, Replacements }
 import ../../share/fitting { Bells }
 import ../../src/arranging
 import ../../src/tunes { ShownTune }
-import ./changes { ChangesTable, Choice }
+import ./changes { ChangesTable }
+import ./choosing { choosing }
 import ./comparison { Comparison }
 import ./playing_sheet { PlayingSheet }
 import ./shift_chart { ShiftChart }
-import ./sound
 import ./suggestions { Suggestion }
 
 // `children` go beside the table of changes.
 pub view Workbench(tune: ShownTune, bells: Bells, children: view()) {
-  var unsent: Replacements? = none
-  live saved = tune.arrangement
-  live arranged = Arrangement { ..@saved, replacements: @unsent else @saved.replacements }
-  live missing = List.filled_by(@saved.melody.size, i => i).filter(i => @saved.is_missing(i, bells))
+  live choices = choosing(tune.arrangement, bells)
+
+  <Comparison arranged={@choices.arranged} bells={bells}/>
+  <div class="workbench">
+    <div class="stack sections">
+      <NotesThatChange tune={tune} bells={bells} choices={@choices}/>
+      <PlayingSheet arranged={tune.arrangement} bells={bells}/>
+      if tune.arrangement.is_fitted_to(bells) {
+        <ShiftChart arranged={tune.arrangement} bells={bells}/>
+      }
+    </div>
+    children()
+  </div>
+}
+
+view NotesThatChange(tune: ShownTune, bells: Bells, choices: choosing) {
   live is_editable =
     tune.allowed.has(:arrange) and tune.stage is not :played and not tune.has_better_fit
   live decision = calls.deciding_on(tune.version)
 
-  // A choice goes by its note's position, so it means nothing once the arrangement has changed.
-  task start_over {
-    restart on @saved, bells
-
-    if @unsent is not none and @unsent != @saved.replacements {
-      toasts.show(
-        "The tune or the bells have just changed, so please choose again.",
-        kind: :warning,
-      )
-    }
-
-    @unsent = none
+  fn send() {
+    await Server.arranging.propose(@decision.seen, choices.arranged.replacements)
   }
 
-  // The same note usually gets the same bell, so this also fills its repeats that have none yet.
-  fn choose(choice: Choice) {
-    var chosen = copy @arranged.replacements
-    if choice.bell is some(bell) {
-      sound.ring(bell)
-      chosen[choice.position] = bell
-      repeats = @missing.filter(it => @saved.shifted(it) == @saved.shifted(choice.position))
-      for position in repeats { _ = chosen.get_or_insert(position, bell) }
-    } else {
-      _ = chosen.swap_remove(choice.position)
-    }
-
-    @unsent = chosen
-  }
-
-  fn suggest(suggestion: Suggestion) {
-    var chosen: Replacements = Map()
-    for position in @missing {
-      if suggestion.bell_for(@saved.shifted(position), bells) is some(bell) {
-        chosen[position] = bell
-      }
-    }
-
-    @unsent = chosen
-  }
-
-  <Comparison arranged={@arranged} bells={bells}/>
-  <div class="workbench">
-    <div class="stack sections">
-      <section class="stack">
-        <h2>"Notes that change"</h2>
-        if @is_editable and not @missing.is_empty() and bells.size > 0 {
-          <div class="row">
-            for suggestion in Suggestion.all {
-              <button class="small" on.click={suggest(suggestion)}>{suggestion.label}</button>
-            }
-          </div>
+  <section class="stack">
+    <h2>"Notes that change"</h2>
+    if @is_editable and not choices.missing.is_empty() and bells.size > 0 {
+      <div class="row">
+        for suggestion in Suggestion.all {
+          <button class="small" on.click={choices.suggest(suggestion)}>{suggestion.label}</button>
         }
-        <ChangesTable
-          arranged={@arranged}
-          bells={bells}
-          is_editable={@is_editable}
-          on.choose={choose(value)}
-        />
-        is_changed = @arranged != @saved
-        if @is_editable and (is_changed or tune.stage is :changes_asked) {
-          <div class="row">
-            <button
-              class="primary"
-              on.click={await Server.arranging.propose(@decision.seen, @arranged.replacements)}
-            >
-              {sending_label(is_changed, is_complete: @arranged.is_playable_on(bells))}
-            </button>
-            if is_changed { <button on.click={@unsent = none}>"Undo changes"</button> }
-            if tune.stage is :approved {
-              <span class="status warning">"This cancels the family's approval."</span>
-            }
-          </div>
+      </div>
+    }
+    <ChangesTable
+      arranged={choices.arranged}
+      bells={bells}
+      is_editable={@is_editable}
+      on.choose={choices.choose(value.position, value.bell)}
+    />
+    if @is_editable and (choices.is_changed or tune.stage is :changes_asked) {
+      <div class="row">
+        <button class="primary" on.click={await send()}>
+          {sending_label(choices.is_changed, is_complete: choices.arranged.is_playable_on(bells))}
+        </button>
+        if choices.is_changed { <button on.click={choices.undo()}>"Undo changes"</button> }
+        if tune.stage is :approved {
+          <span class="status warning">"Sending these cancels the family's approval."</span>
         }
-      </section>
-      <PlayingSheet arranged={@saved} bells={bells}/>
-      if @saved.is_fitted_to(bells) { <ShiftChart arranged={@saved} bells={bells}/> }
-    </div>
-    children()
-  </div>
+      </div>
+    }
+  </section>
 }
 
 table sending_label(is_changed: Bool, is_complete: Bool) -> Str {

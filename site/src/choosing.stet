@@ -1,0 +1,57 @@
+// The replacements that a player has chosen on the page, and hasn't sent yet.
+import widgets/toasts
+import ../../share/arrangement { Arrangement, Replacements }
+import ../../share/fitting { Bells }
+import ../../share/pitch { Pitch }
+import ./sound
+import ./suggestions { Suggestion }
+
+pub helper choosing(saved: Arrangement, bells: Bells) {
+  var unsent: Replacements? = none
+
+  pub live arranged = Arrangement { ..saved, replacements: @unsent else saved.replacements }
+  pub live is_changed = @arranged != saved
+
+  pub live missing =
+    List.filled_by(saved.melody.size, i => i).filter(i => saved.is_missing(i, bells))
+
+  // A choice goes by its note's position, so it means nothing once the arrangement has changed.
+  task start_over {
+    restart on saved, bells
+
+    if @is_changed {
+      toasts.show(
+        "The tune or the bells have just changed, so please choose again.",
+        kind: :warning,
+      )
+    }
+
+    undo()
+  }
+
+  // The same note usually gets the same bell, so this also fills its repeats that have none yet.
+  pub fn choose(position: Size, choice: Pitch?) {
+    var chosen = copy @arranged.replacements
+    _ = chosen.swap_remove(position)
+    if choice is some(bell) {
+      sound.ring(bell)
+      same_notes = @missing.filter(it => saved.shifted(it) == saved.shifted(position))
+      for other in same_notes { _ = chosen.get_or_insert(other, bell) }
+    }
+
+    @unsent = chosen
+  }
+
+  pub fn suggest(suggestion: Suggestion) {
+    var chosen: Replacements = Map()
+    for position in @missing {
+      if suggestion.bell_for(saved.shifted(position), bells) is some(bell) {
+        chosen[position] = bell
+      }
+    }
+
+    @unsent = chosen
+  }
+
+  pub fn undo() { @unsent = none }
+}
