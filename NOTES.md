@@ -42,3 +42,5 @@ Approval:
 - A family can ask for changes, with a message. That takes back its approval, and fits the tune to the bells as they are now. It can still approve without waiting for an answer.
 - A tune shows the latest 200 lines of its conversation. Nobody can edit or remove a line, but deleting the tune deletes them all.
 - A family is mailed a link when a player's step makes its tune ready to approve or cancels its approval, and when a player writes to it. Players aren't mailed.
+- A list marks a tune with "Message" while the last thing in its conversation is a message from someone else.
+- A family that's made a player keeps its say over the tunes that it had commissioned.

@@ -30,6 +30,15 @@ export query of_tune(user: User, db: State, id: Text) -> List<ShownEntry> {
   })
 }
 
+// Whether the last thing to happen was that someone else wrote.
+pub fn ends_with_message_for(db: State, user: User, found: Found) -> Bool {
+  db.history.all().under(found.id).reversed().limit(1).values().any(row => {
+    access.look_inside(user, row) is some(last)
+      and last.step is :wrote(_)
+      and last.author_id != user.id
+  })
+}
+
 export mutation write(user: User, edit db: State, edit tx: Tx, id: Text, message: Message) {
   record(edit db, edit tx, access.tune(db, user, id, :write), :wrote(message))
 }

@@ -59,3 +59,16 @@ test "a message isn't an edit, and another family can't read it or add one" {
     expect bo.send(Server.history.write(id, "Hello")) fails e and e.kind is :not_found
   })
 }
+
+test "a list marks a tune whose last word is someone else's message" with test_tabs {
+  play(() => {
+    (player, ann, id) = set_up_approved()
+    badges = css("main .badge")
+    ann.send(Server.history.write(id, "At three, please."))
+    expect player.open_tab("/").texts(badges) == ["Approved", "Message"]
+    expect ann.open_tab("/").texts(badges) == ["Approved"]
+    player.send(Server.history.write(id, "At three."))
+    expect player.open_tab("/").texts(badges) == ["Approved"]
+    expect ann.open_tab("/").texts(badges) == ["Approved", "Message"]
+  })
+}

@@ -6,6 +6,7 @@ import ../share/arrangement { Arrangement }
 import ../share/fitting { Bells }
 import ./access { Action, Found }
 import ./account
+import ./history
 import ./state { State }
 import ./tune { Details, Stage }
 
@@ -39,13 +40,14 @@ pub data Summary {
   shift: Int,
   changes: Int,
   opening: List<Int>,
+  has_new_message: Bool,
 }
 
 const opening_size = 20
 
 // The soonest comes first.
 export query list(user: User, db: State) -> List<Summary> {
-  access.visible_tunes(db, user).map(found => summary(db, found)).sorted_by(it => it.day)
+  access.visible_tunes(db, user).map(found => summary(db, user, found)).sorted_by(it => it.day)
 }
 
 export query one(user: User, now: Now, db: State, id: Text) -> TuneAndBells {
@@ -74,7 +76,7 @@ fn shown(db: State, user: User, found: Found, now: Moment) -> ShownTune {
   }
 }
 
-fn summary(db: State, found: Found) -> Summary {
+fn summary(db: State, user: User, found: Found) -> Summary {
   tune.Tune { details, arrangement: arranged, .. } = found.tune
   Summary {
     id: found.id,
@@ -83,6 +85,7 @@ fn summary(db: State, found: Found) -> Summary {
     family: account.name_of(db, found.family_id),
     day: details.day,
     stage: found.tune.stage(db.bells),
+    has_new_message: history.ends_with_message_for(db, user, found),
     shift: arranged.shift,
     changes: arranged.replacements.size + arranged.unplayable_count(found.tune.bells(db.bells)),
     opening: arranged.melody[..min(arranged.melody.size, opening_size)].map(

@@ -2,7 +2,7 @@
 import icons { Icon }
 import locale
 import ../../src/tunes { Summary }
-import ./stages { StageBadge }
+import ./stages { MessageBadge, StageBadge }
 
 pub view FamilyHome(listed: List<Summary>) {
   <header>
@@ -35,7 +35,10 @@ view TuneCard(tune: Summary) {
         if not tune.occasion.is_blank() { "{tune.occasion} · " }
         {locale.date(tune.day)}
       </p>
-      <StageBadge stage={tune.stage} is_own={true}/>
+      <div class="row">
+        <StageBadge stage={tune.stage} is_own={true}/>
+        if tune.has_new_message { <MessageBadge/> }
+      </div>
     </a>
   </li>
 }

@@ -6,7 +6,7 @@ import extra/data_table { DataTable }
 import ../../share/pitch
 import ../../src/tune { Stage }
 import ../../src/tunes { Summary }
-import ./stages { StageBadge }
+import ./stages { MessageBadge, StageBadge }
 
 pub view PlayerHome(listed: List<Summary>, has_bells: Bool) {
   <hgroup>
@@ -44,6 +44,7 @@ data Row {
   shift: Int,
   changes: Int,
   stage: Stage,
+  has_new_message: Bool,
 }
 
 Row is fields.Fields
@@ -59,6 +60,7 @@ view Commissions(listed: List<Summary>) {
     shift: it.shift,
     changes: it.changes,
     stage: it.stage,
+    has_new_message: it.has_new_message,
   })
 
   live stage_options = Stage.all.map(stage => data_table.FilterOption {
@@ -85,7 +87,10 @@ view Commissions(listed: List<Summary>) {
         </div>
         "day" => "{locale.date(row.day)}"
         "shift" => "{if row.shift == 0 { "none" } else { pitch.distance_in_words(row.shift) }}"
-        "stage" => <StageBadge stage={row.stage} is_own={false}/>
+        "stage" => <div class="row">
+          <StageBadge stage={row.stage} is_own={false}/>
+          if row.has_new_message { <MessageBadge/> }
+        </div>
         else => "{@table.cell_text(row, field)}"
       }
     }

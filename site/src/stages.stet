@@ -1,4 +1,5 @@
 // How each stage of a tune is put to its family, and to the player.
+import icons { Icon }
 import ../../src/tune { Stage }
 
 pub table stage_label(stage: Stage, is_own: Bool) -> Str {
@@ -21,4 +22,8 @@ pub table tone(stage: Stage, is_own: Bool) -> Literal {
 
 pub view StageBadge(stage: Stage, is_own: Bool) {
   <span class="badge {tone(stage, is_own)}">{stage_label(stage, is_own)}</span>
+}
+
+pub view MessageBadge() {
+  <span class="badge primary"><Icon name={icons.message_circle}/>"Message"</span>
 }
