@@ -22,7 +22,7 @@ pub view PlayerHome(listed: List<Summary>, has_bells: Bool) {
   <dl class="stats">
     <div><dt>"Need you"</dt><dd>"{listed.count(it => needs_player(it.stage))}"</dd></div>
     <div><dt>"With families"</dt><dd>"{listed.count(it => it.stage is :ready)}"</dd></div>
-    <div><dt>"Approved, to play"</dt><dd>"{listed.count(it => it.stage is :approved)}"</dd></div>
+    <div><dt>"To play"</dt><dd>"{listed.count(it => it.stage is :approved)}"</dd></div>
   </dl>
   if listed.is_empty() {
     <p class="empty">
