@@ -69,7 +69,7 @@ test "only a missing note is replaced, and only by a bell that the tower has" {
     }
 
     expect send_replacements(player, id, [(1, 63)]) fails e
-      and e.message == "The tower has no E♭4 bell."
+      and e.message == "The tower doesn't have one of those bells."
   })
 }
 

@@ -56,28 +56,38 @@ pub State is saved_state.Stored {
 
     only_own_name = names.all_changes(before.names, (member_id, _, _) => member_id == tx.user_id)
     tx.guard_rule("only a player can set someone else's name", only_own_name or is_player)
-    tx.guard_rule("only a player changes the bells", is_player or bells == before.bells)
+
+    kept_bells =
+      tx.keeps_rule("only a player changes the bells", is_player or bells == before.bells)
+    proved require kept_bells
 
     same_family = tunes.all_changes(before.tunes, (_, old_row, new_row) => {
       new_row is none or new_row?.owner == (old_row?.owner else tx.user_id)
     })
 
-    tx.guard_rule("a tune belongs to whoever commissioned it", same_family)
+    kept_same_family = tx.keeps_rule("a tune belongs to whoever commissioned it", same_family)
+    proved require kept_same_family
 
     family_edits = all_tune_changes(before, after, tx, it => it.only_family_edits())
-    tx.guard_rule("only its family edits or deletes a tune", family_edits)
+    kept_family_edits = tx.keeps_rule("only its family edits or deletes a tune", family_edits)
+    proved require kept_family_edits
 
     family_approves = all_tune_changes(before, after, tx, it => it.only_family_approves())
-    tx.guard_rule("only its family approves a tune", family_approves)
+    kept_family_approves = tx.keeps_rule("only its family approves a tune", family_approves)
+    proved require kept_family_approves
 
     player_proposes = all_tune_changes(before, after, tx, it => it.only_player_proposes())
-    tx.guard_rule("only a player proposes replacements", player_proposes)
+    kept_player_proposes = tx.keeps_rule("only a player proposes replacements", player_proposes)
+    proved require kept_player_proposes
 
     edit_cancels = all_tune_changes(before, after, tx, it => it.edit_cancels_approval())
-    tx.guard_rule("any edit cancels the approval", edit_cancels)
+    kept_edit_cancels = tx.keeps_rule("any edit cancels the approval", edit_cancels)
+    proved require kept_edit_cancels
 
     played_is_final = all_tune_changes(before, after, tx, it => it.played_is_final())
-    tx.guard_rule("a player marks an approved tune as played, and that's final", played_is_final)
+    kept_played_is_final =
+      tx.keeps_rule("a player marks an approved tune as played, and that's final", played_is_final)
+    proved require kept_played_is_final
 
     is_honest = history.all_changes(before.history, (key, old_row, new_row) => {
       row = new_row else return not tunes.has(key.0)
@@ -96,10 +106,12 @@ pub State is saved_state.Stored {
   // These are also tested on the rows that a new release starts with.
   fn invariants(before: State, after: State, edit checks: saved_state.Checks) {
     playable = all_tunes(before, after, it => tune_rules.is_playable_if_approved(it, after.bells))
-    checks.guard_rule("an approved arrangement uses no missing bell", playable)
+    kept_playable = checks.keeps_rule("an approved arrangement uses no missing bell", playable)
+    proved require kept_playable
 
     fitted = all_tunes(before, after, it => tune_rules.is_fitted_until_approved(it, after.bells))
-    checks.guard_rule("a tune has the best fit until it's approved", fitted)
+    kept_fitted = checks.keeps_rule("a tune has the best fit until it's approved", fitted)
+    proved require kept_fitted
   }
 }
 
@@ -134,3 +146,6 @@ fn all_tune_changes(
 fn opened<T: Copy + Owned>(row: Private<T>) -> T {
   row.read(private_rows.read_as(row.owner)) else panic("its owner can always read a row")
 }
+
+// This is never built, so it can't show anyone a row.
+pub spec fn contents(row: Private<Tune>) -> Tune { opened(row) }

@@ -3,7 +3,7 @@ import calls { Edit }
 import server/backend { Staff, Tx, User }
 import ../share/fitting { Bells }
 import ./access
-import ./history { take_step }
+import ./refitting { refit_every_tune }
 import ./state { State }
 
 export query bells(_: User, db: State) -> Bells { db.bells }
@@ -23,16 +23,6 @@ export mutation save_bells(
   change: Edit<Bells>,
 ) -> Bells {
   earlier = replace(edit db.bells, change.over(db.bells))
-  for id in db.tunes.all().keys() {
-    found = access.tune(db, User.of_staff(player), id, :arrange)
-    take_step(
-      edit db,
-      edit tx,
-      found,
-      :changed_bells,
-      (tune, bells) => tune.follow_bells(earlier, bells),
-    )
-  }
-
+  refit_every_tune(edit db, edit tx, User.of_staff(player), earlier)
   db.bells
 }

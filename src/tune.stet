@@ -5,7 +5,6 @@ import time
 import ../share/arrangement { Arrangement, Replacements }
 import ../share/fitting { Bells }
 import ../share/notation { Melody }
-import ../share/pitch
 
 // A form shows the message that follows each `where`.
 pub type Title = Text
@@ -99,19 +98,11 @@ pub fn Tune.propose(edit self, take replacements: Replacements, bells: Bells) {
   }
 
   @check_not_played()
-  if @has_better_fit(bells) {
+  if not @arrangement.is_fitted_to(bells) {
     fail calls.invalid("The bells have changed since this was approved, so fit it again first.")
   }
 
-  for position, bell in replacements {
-    if not @arrangement.is_missing(position, bells) {
-      fail calls.invalid("Only a note that has no bell can be replaced.")
-    }
-
-    if not bells.has(bell) {
-      fail calls.invalid("The tower has no {pitch.name(bell)} bell.")
-    }
-  }
+  check_replacements(@arrangement, replacements, bells)
 
   // Sending the same replacements again answers a request for changes, but isn't an edit.
   if replacements == @arrangement.replacements and @status is not :changes_asked { return }
@@ -135,13 +126,17 @@ pub fn Tune.mark_played(edit self, bells: Bells, now: Moment) {
 
 pub fn Tune.follow_bells(edit self, earlier: Bells, bells: Bells) {
   // A family never loses an approval that the tower can still honor.
-  claim if old (@status is :approved and @arrangement.is_playable_on(bells)) { self == old self }
+  claim if old (@status is :approved and @arrangement.is_playable_on(bells)) {
+    identical(self, old self)
+  }
 
-  if @status is :played(_) { return }
-  if @status is :approved and not @would_lose_approval(bells) { return }
-  refitted = @arrangement.refitted_to(bells)
-  is_affected = refitted != @arrangement or @stage(earlier) != @stage(bells)
-  if is_affected or @status is :approved { @reopen(refitted) }
+  is_unaffected = match @status {
+    :played(_) => true
+    :approved => not @would_lose_approval(bells)
+    :open | :changes_asked => @arrangement.is_fitted_to(bells) and @stage(earlier) == @stage(bells)
+  }
+
+  if not is_unaffected { @reopen(@arrangement.refitted_to(bells)) }
 }
 
 pub fn Tune.would_lose_approval(self, bells: Bells) -> Bool {
@@ -174,6 +169,16 @@ fn Tune.move_to(edit self, take status: Status) {
 pub fn Tune.check_not_played(self) {
   if @status is :played(_) {
     fail calls.invalid("This tune has been played, so it can't be changed.")
+  }
+}
+
+fn check_replacements(arranged: Arrangement, replacements: Replacements, bells: Bells) {
+  if not replacements.all((position, _) => arranged.is_missing(position, bells)) {
+    fail calls.invalid("Only a note that has no bell can be replaced.")
+  }
+
+  if not replacements.all((_, bell) => bells.has(bell)) {
+    fail calls.invalid("The tower doesn't have one of those bells.")
   }
 }
 

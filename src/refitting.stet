@@ -1,0 +1,62 @@
+// Brings every tune up to date after a change to the bells.
+import server/backend { Tx, User }
+import server/private_rows { Private }
+import ../share/fitting { Bells }
+import ./access
+import ./history { take_step }
+import ./state { State }
+import ./tune { Tune }
+import ./tune_rules
+
+// `earlier` is the bells as they were, and `db` already has the new ones.
+pub fn refit_every_tune(edit db: State, edit tx: Tx, player: User, earlier: Bells) {
+  spec start = db
+  ids = db.tunes.all().keys()
+  for done, id in ids {
+    invariant every any_id: Text {
+      is_same_or_reopened(start.tunes.row(any_id), db.tunes.row(any_id))
+    }
+
+    invariant every i in 0..done { suits(db.tunes.row(ids[i]), db.bells) }
+
+    refit(edit db, edit tx, player, id, earlier)
+  }
+}
+
+fn refit(edit db: State, edit tx: Tx, player: User, id: Str, earlier: Bells) {
+  claim if succeeds { db.tunes.differs_only_at(old db.tunes, id) }
+  claim if succeeds {
+    is_same_or_reopened((old db).tunes.row(id), db.tunes.row(id))
+  }
+
+  claim if succeeds { suits(db.tunes.row(id), db.bells) }
+
+  found = access.tune(db, player, id, :arrange)
+  take_step(
+    edit db,
+    edit tx,
+    found,
+    :changed_bells,
+    (tune, bells) => tune.follow_bells(earlier, bells),
+  )
+}
+
+// ## What the proof of the rules needs to know about that loop
+
+spec fn is_same_or_reopened(old_row: Private<Tune>?, new_row: Private<Tune>?) -> Bool {
+  (some(before), some(after)) = (old_row, new_row) else return old_row is none and new_row is none
+  (was, is_now) = (state.contents(before), state.contents(after))
+  identical(before, after)
+    or (before.owner == after.owner
+      and was.status is not :played(_)
+      and is_now.status is :open
+      and is_now.details == was.details
+      and is_now.arrangement.melody == was.arrangement.melody)
+}
+
+spec fn suits(row: Private<Tune>?, bells: Bells) -> Bool {
+  stored = row else return false
+  saved = state.contents(stored)
+  tune_rules.is_playable_if_approved(saved, bells)
+    and tune_rules.is_fitted_until_approved(saved, bells)
+}
