@@ -1,4 +1,5 @@
 import server/access_test { Customer }
+import server/request_search
 import server/scenarios { anonymous }
 import server/two_worlds
 import ./account { joined, signed_in }
@@ -7,6 +8,8 @@ import ./commissions { commission, details }
 import ./main { play }
 import ./people { invited }
 import ./tower { set_bells }
+import ./history
+import ./tunes
 
 // This finds each export by itself, and fails if a family can see or change what's another's, or
 // use what's only for players.
@@ -17,6 +20,11 @@ test "each route keeps users apart" with scenarios {
     :shared("/_calls/reset/*"),
     :shared("/_calls/tower/bells"),
   ])
+}
+
+test "no request breaks a rule, panics or gets a 500" (seed: request_search.Seed) with scenarios {
+  set_time_limit(5m)
+  request_search.run(play, seed, set_up_users)
 }
 
 // This plays a scene twice, changing only a secret, and fails if any route then sends an outsider
@@ -31,7 +39,29 @@ test "nothing that a family reads depends on another family's tune" with scenari
   })
 }
 
-test "only staff can tell what a member's email address is" with scenarios {
+test "nor on what the player writes to that family, or chooses for it" with scenarios {
+  set_time_limit(5m)
+  two_worlds.run(play, worlds => {
+    ((player, _, id), bo) = (arranging.set_up(), joined("bo"))
+    _ = commission(bo, arranging.melody)
+    _ = worlds.secretly(owner: player, outsiders: [bo, anonymous()], () => {
+      send_replacements(player, id, [(1, 62), (5, 60)])
+      player.post_call(Server.history.write(id, "Between us"))
+    })
+  })
+}
+
+test "a player who is made a family again can't see other families' tunes" with scenarios {
+  play(() => {
+    ((admin, _, id), (pia, pia_id)) = (arranging.set_up(), invited("pia", :player))
+    expect pia.send(Server.tunes.list()).size == 1
+    admin.send(Server.people.set_role(pia_id, :family))
+    expect pia.send(Server.tunes.list()).is_empty()
+    expect pia.send(Server.tunes.one(id)) fails e and e.kind is :not_found
+  })
+}
+
+test "only a player can tell what a member's email address is" with scenarios {
   set_time_limit(5m)
   two_worlds.run(play, worlds => {
     (admin, (bo, _)) = (signed_in("admin"), invited("bo"))

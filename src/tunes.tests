@@ -133,3 +133,28 @@ test "the page lists the bells to strike, and what each nearby shift would miss"
     expect far.texts(css(".shifts .chosen span")) == ["0", "", "-36"]
   })
 }
+
+test "the longest and widest melody is drawn in full, and fits a phone" with test_tabs {
+  set_time_limit(120s)
+  play(() => {
+    (player, ann) = (signed_in("admin"), joined("ann"))
+    set_bells(player, "C4 D4")
+    id = commission(ann, "C0 B8 - ".repeat(150), title: "W".repeat(80), day: "9999-12-31")
+    tab = player.open_tab("/tunes/{id}")
+    tab.resize(390, 800)
+    expect tab.count(css(".note")) == 300 and tab.count(css(".note.missing")) == 150
+    for address in ["/tunes/{id}", "/", "/bells"] {
+      tab.visit(address)
+      expect not tab.overflows_horizontally(css("html"))
+    }
+  })
+}
+
+test "nothing that a family or a player presses makes the page panic" with test_tabs {
+  set_time_limit(120s)
+  play(() => {
+    (player, ann, id) = arranging.set_up_ready()
+    tab = [ann, player][each(0, 1)].open_tab(["/tunes/{id}", "/commission", "/bells"][each(0..3)])
+    tab.run_random_steps(40)
+  })
+}

@@ -1,0 +1,78 @@
+#!/usr/bin/env python3
+"""Fills the built server with the longest melodies, and times a change to the bells, which fits
+every tune again in one request. To try a larger town, set FAMILIES."""
+import json
+import os
+import re
+import subprocess
+import time
+import urllib.request
+
+URL = os.environ["URL"]
+FAMILIES = int(os.environ.get("FAMILIES", "5"))
+PASSWORD = "a-long-password"
+LETTERS = "C C# D Eb E F F# G G# A Bb B".split()
+
+# This has 300 notes and uses every pitch, so no shift fits it and none can be skipped.
+PITCHES = [12 + i * 7 % 108 for i in range(300)]
+MELODY = " ".join(f"{LETTERS[pitch % 12]}{pitch // 12 - 1}" for pitch in PITCHES)
+
+
+def new_client():
+    opener = urllib.request.build_opener(
+        urllib.request.ProxyHandler({}), urllib.request.HTTPCookieProcessor()
+    )
+
+    def call(export, **arguments):
+        headers = {"content-type": "application/json", "origin": URL}
+        request = urllib.request.Request(f"{URL}/_calls/{export}", json.dumps(arguments).encode(), headers)
+        return json.loads(opener.open(request, timeout=60).read() or "null")
+
+    return call
+
+
+def wait_for(attempt):
+    for _ in range(300):
+        try:
+            return attempt()
+        except (OSError, IndexError):
+            time.sleep(0.1)
+    return attempt()
+
+
+def invited_family(player, number):
+    email = f"family{number}@example.com"
+    player("people/invite", name=f"Family {number}", email=email, role="family")
+    code = wait_for(lambda: re.findall(r"/reset#([\w.-]+)", open("server.log").read())[number])
+    family = new_client()
+    family("reset/set_password", code=code, password=PASSWORD)
+    family("account/sign_in", email=email, password=PASSWORD)
+    return family
+
+
+def play():
+    player = new_client()
+    wait_for(lambda: player("account/sign_in", email="admin@example.com", password=PASSWORD))
+    details = {"title": "Long", "day": "9999-12-31", "notation": MELODY}
+    for number in range(FAMILIES):
+        family = invited_family(player, number)
+        for _ in range(20):
+            family("commissions/add", details=details)
+
+    bells = [pitch for pitch in range(12, 120) if pitch != 60]
+    started = time.monotonic()
+    player("tower/save_bells", change={"was": [], "now": bells})
+    print(f"{FAMILIES * 20} tunes were fitted again in {time.monotonic() - started:.2f} s")
+
+    fewest = min(sum(pitch + shift not in bells for pitch in PITCHES) for shift in range(-120, 121))
+    assert [tune["changes"] for tune in player("tunes/list")] == [fewest] * FAMILIES * 20
+
+
+settings = {"ADMIN_EMAIL": "admin@example.com", "ADMIN_PASSWORD": PASSWORD, "SMTP": "log"}
+with open("server.log", "w") as log:
+    server = subprocess.Popen([os.environ["PROGRAM"]], env={**os.environ, **settings}, stdout=log, stderr=log)
+try:
+    play()
+finally:
+    server.terminate()
+    server.wait()
