@@ -208,6 +208,7 @@ test "a family approves, edits, and is asked to approve again" with test_tabs {
     home.click("Approve")
     expect home.texts(css("header .badge")) == ["Approved"]
     home.click("Edit")
+    expect home.texts(css(".replaced .number")) == ["2", "6"]
     expect home.has_text(css(".alert"), "you'll need to approve it again")
     home.type("Wishes for the player", "Slowly, please")
     home.click("Save")

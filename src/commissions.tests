@@ -179,3 +179,13 @@ test "a tune is commissioned once, whatever the network does" with test_tabs {
     expect ann.send(Server.tunes.list()).size == 1 and tab.address().starts_with("/tunes/")
   })
 }
+
+test "a family's card outlines its melody, with the high notes at the top" with test_tabs {
+  play(() => {
+    ann = joined("ann")
+    _ = commission(ann, "C4 G#4 D4")
+    tab = ann.open_tab("/")
+    heights = [1, 2, 3].map(n => tab.attribute(css(".tunes circle:nth-of-type({n})"), "cy") else "")
+    expect heights == ["56", "8", "44"]
+  })
+}

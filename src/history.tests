@@ -38,7 +38,9 @@ test "a family asks for changes, and the player answers and sends it back" with 
     home.click("Send to the player")
     expect home.texts(css("header .badge")) == ["Changes asked for"]
 
-    desk = player.open_tab("/tunes/{id}")
+    desk = player.open_tab("/")
+    expect desk.texts(css("dd")) == ["1", "0", "0"]
+    desk.click("Our song")
     desk.type("Message", "It would clash.")
     desk.click("Send")
     desk.click("Send it back as it is")

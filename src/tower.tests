@@ -110,7 +110,7 @@ test "the player is warned before taking a bell that an approved tune needs" wit
   })
 }
 
-test "a new bell leaves an approved tune alone, until the player fits it again" {
+test "a new bell leaves an approved tune alone, until the player fits it again" with test_tabs {
   play(() => {
     (player, ann, id) = set_up_approved()
     fitting_again = Server.arranging.fit_again(seen_by(player, id))
@@ -121,8 +121,12 @@ test "a new bell leaves an approved tune alone, until the player fits it again" 
     expect look_at(ann, id).stage is :approved and look_at(ann, id).arrangement.struck_at(1) == 62
     expect send_replacements(player, id, []) fails e and e.message.contains("fit it again first")
     expect ann.send(fitting_again) fails e and e.kind is :forbidden
+    expect not ann.open_tab("/tunes/{id}").is_visible("Fit it again")
 
-    player.send(fitting_again)
+    desk = player.open_tab("/tunes/{id}")
+    expect desk.count(css("select")) == 0
+    desk.click("Fit it again")
+    desk.click("Yes, fit it")
     expect look_at(ann, id).stage is :ready and look_at(ann, id).arrangement.struck_at(1) == 61
   })
 }

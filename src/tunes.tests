@@ -124,10 +124,12 @@ test "the page lists the bells to strike, and what each nearby shift would miss"
     expect tab.texts(css(".shifts .chosen span")) == ["1", "", "+1"]
     expect tab.texts(css(".shifts .shift"))[10..16] == ["-2", "-1", "0", "+1", "+2", "+3"]
     expect tab.texts(css(".shifts .count"))[10..16] == ["3", "3", "4", "1", "4", "3"]
+    expect tab.attribute(css(".chosen .bar"), "style")?.contains("16px") == true
 
     send_replacements(player, id, [(2, 62)])
     tab.reload()
     expect tab.texts(css(".sheet span")) == ["C4 –", "D4", "D4", "E4 – –", "G4"]
+    expect tab.texts(css(".changes td")) == ["3", "D4", "E♭4", "D4, down 1 semitone"]
 
     far = ann.open_tab("/tunes/{commission(ann, "C7 D7 E7 G7")}")
     expect far.texts(css(".shifts .chosen span")) == ["0", "", "-36"]
