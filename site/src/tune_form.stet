@@ -1,20 +1,13 @@
 // The screens where a family commissions a tune, and edits one.
 import drafts
 import editing { Draft }
-import icons { Icon }
 import router
-import ../../share/arrangement { Arrangement }
-import ../../share/fitting { Bells }
-import ../../share/notation { Melody }
-import ../../share/pitch
 import ../../src/commissions
 import ../../src/tower
 import ../../src/tune { Details }
 import ../../src/tunes
-import ./comparison { Comparison }
-import ./keyboard { Octave }
-import ./layout { Field, Shell }
-import ./well_known { WellKnown }
+import ./layout { Shell }
+import ./tune_fields { TuneFields }
 
 view NewTuneScreen() at "/commission" in Shell {
   live bells = await Server.tower.bells()
@@ -74,105 +67,3 @@ view EditTuneScreen(id: Text) at "/tunes/{id}/edit" in Shell {
     </footer>
   </form>
 }
-
-view TuneFields(edit draft: Draft<Details>, bells: Bells, earlier: Arrangement? = none) {
-  live typed = @draft.notation.text()
-
-  fn append(word: Str) {
-    longer = if @typed.is_blank() { Text(word) } else { "{@typed} {word}" }
-    if tune.Notation.of(longer) is some(fitting) { @draft.notation.set(fitting) }
-  }
-
-  fn start_from(known: WellKnown) {
-    if tune.Notation.of(known.notation) is some(text) { @draft.notation.set(text) }
-    if @draft.title.text().is_blank() and tune.Title.of(known.title) is some(title) {
-      @draft.title.set(title)
-    }
-  }
-
-  <div class="facts">
-    <Field label="Title" value={edit @draft.title} required placeholder="The song's name"/>
-    <Field label="Occasion" value={edit @draft.occasion} placeholder="Whose wedding, or what else"/>
-    <Field label="Day to play it" type="date" value={edit @draft.day} required/>
-  </div>
-  <div>
-    <label>
-      "Melody"
-      <textarea
-        class="notation"
-        rows="3"
-        value={edit @draft.notation}
-        required
-        spellcheck="false"
-        autocapitalize="off"
-        placeholder="C4 F - F F - - | C G - E F - -"
-      ></textarea>
-    </label>
-    <small class="muted">
-      "Put spaces between the notes. C4 is middle C, F#4 is a sharp and Bb4 is a flat. A note with no number stays in the same octave, and each dash holds a note for one more beat."
-    </small>
-  </div>
-  if @typed.is_blank() {
-    <div class="row">
-      <span class="muted">"Or start from:"</span>
-      for known in WellKnown.all {
-        <button type="button" class="small" on.click={start_from(known)}>{known.title}</button>
-      }
-    </div>
-  }
-  <details>
-    <summary>"Pick it out on a keyboard"</summary>
-    <div class="keyboard">
-      for number in 3..=5 {
-        <Octave number={number} keys={:plain} on.press={append(pitch.name(value))}/>
-      }
-    </div>
-    <div class="row">
-      <button type="button" class="small" on.click={append("-")}>"Hold for a beat"</button>
-      <button type="button" class="small" on.click={@draft.notation.set(without_last_word(@typed))}>
-        <Icon name={icons.delete}/>
-        "Take back the last"
-      </button>
-    </div>
-  </details>
-  <Preview typed={@typed} bells={bells} earlier={earlier}/>
-  <label>
-    "Wishes for the player"
-    <textarea
-      rows="2"
-      value={edit @draft.wishes}
-      placeholder="When to play it, how fast, and which notes matter most"
-    ></textarea>
-  </label>
-}
-
-// This is what the server will work out when the form is saved.
-view Preview(typed: Str, bells: Bells, earlier: Arrangement?) {
-  live reading = read(typed)
-
-  if typed.is_blank() {
-    <p class="empty">"As you type, you'll see here how your melody fits the tower's bells."</p>
-  } else {
-    match @reading {
-      :mistake(message) => <p class="alert warning" role="status">{message}</p>
-      :melody(melody) => <Comparison
-        arranged={earlier?.refitted(melody, bells) else Arrangement(melody, bells)}
-        bells={bells}
-      />
-    }
-  }
-}
-
-type Reading = melody(Melody) | mistake(Text)
-
-fn read(typed: Str) -> Reading {
-  :melody(notation.read(typed) catch wrong { return :mistake(wrong.message) })
-}
-
-fn without_last_word(typed: Str) -> Text {
-  trimmed = typed.trim()
-  last = trimmed.words().list().last() else ""
-  (trimmed.strip_suffix(last) else "").trim()
-}
-
-expect ["C4 D4\nE4 ", "C4 -", "C4", ""].map(it => without_last_word(it)) == ["C4 D4", "C4", "", ""]
