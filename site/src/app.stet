@@ -1,8 +1,9 @@
 // The page. Each screen is a view with an address. To add one, write it in a file of its own and
 // import that file here.
 import calls { CallError }
+import icons { Icon }
 import site
-import ./layout { Layout, Plain }
+import ./layout { Layout }
 import ./account_screen
 import ./bells_screen
 import ./home_screen
@@ -21,9 +22,10 @@ view ErrorPage(error: CallError) at else in Layout {
   if error.kind is :signed_out and not Server.session_ended {
     <Welcome/>
   } else {
-    <Plain>
+    <div class="empty">
+      <Icon name={icons.bell_off}/>
       <h1>{error.message}</h1>
-      <a href="/">"Back to the tunes"</a>
-    </Plain>
+      <a class="button" href="/">"Back to the tunes"</a>
+    </div>
   }
 }

@@ -72,9 +72,7 @@ pub view Shell(children: view()) in Layout {
 }
 
 // Goes around the short screens that a visitor can open.
-pub view PlainLayout(children: view()) in Layout { <Plain>children()</Plain> }
-
-pub view Plain(children: view()) {
+pub view PlainLayout(children: view()) in Layout {
   <main class="flow narrow">
     <Brand/>
     children()
