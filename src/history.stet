@@ -53,7 +53,7 @@ pub fn take_step(
 ) {
   var changed = copy found.tune
   change(edit changed, db.bells)
-  if changed.revision == found.tune.revision { return }
+  if changed == found.tune { return }
   canceled_approval = found.tune.status is :approved and changed.status is :open | :changes_asked
   db.tunes.put(found.id, Private(found.family_id, changed))
   record(edit db, edit tx, Found { ..found, tune: changed }, step, canceled_approval)

@@ -50,6 +50,7 @@ spec fn is_same_or_reopened(old_row: Private<Tune>?, new_row: Private<Tune>?) ->
     or (before.owner == after.owner
       and was.status is not :played(_)
       and is_now.status is :open
+      and is_now.revision > was.revision
       and is_now.details == was.details
       and is_now.arrangement.melody == was.arrangement.melody)
 }

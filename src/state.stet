@@ -84,6 +84,10 @@ pub State is saved_state.Stored {
     kept_edit_cancels = tx.keeps_rule("any edit cancels the approval", edit_cancels)
     proved require kept_edit_cancels
 
+    raises_revision = all_tune_changes(before, after, tx, it => it.raises_revision())
+    kept_raises_revision = tx.keeps_rule("every change raises a tune's revision", raises_revision)
+    proved require kept_raises_revision
+
     played_is_final = all_tune_changes(before, after, tx, it => it.played_is_final())
     kept_played_is_final =
       tx.keeps_rule("a player marks an approved tune as played, and that's final", played_is_final)

@@ -41,6 +41,7 @@ fn broken_by(user_id: Str, status: Status, make_edit: fn(edit State)) -> Text {
 
 fn broken_by_edit(user_id: Str, status: Status, change: fn(edit Tune)) -> Text {
   var edited = sample(status)
+  edited.revision += 1
   change(edit edited)
   broken_by(user_id, status, db => db.tunes.put("1", Private("ann", edited)))
 }
@@ -91,6 +92,18 @@ test "any edit cancels the approval" {
     == "none"
 }
 
+test "every change raises a tune's revision" {
+  rule = "every change raises a tune's revision"
+  stale = each(1, 0)
+  expect broken_by_edit("ann", :open, it => (it.details.title, it.revision) = ("New", stale))
+    == rule
+  expect broken_by_edit("ann", :open, it => (it.status, it.revision) = (:approved, stale)) == rule
+  expect broken_by_edit("pia", :open, it => {
+    it.arrangement.replacements[1] = 60
+    it.revision = stale
+  }) == rule
+}
+
 test "a player marks an approved tune as played, and that's final" {
   expect broken_by_edit("pia", :approved, it => it.status = :played(few_bells)) == "none"
   expect broken_by_edit("pia", :open, it => it.status = :played(few_bells)).contains("final")
@@ -107,7 +120,7 @@ test "an approved arrangement uses no missing bell" {
   var unplayable = State { bells: tower("C4 D4") }, tx = saved_state.fake_tx("ann", Moment.epoch())
   unplayable.tunes.insert("1", Private("ann", sample(:open)))
   var approved = copy unplayable
-  approved.tunes.put("1", Private("ann", sample(:approved)))
+  approved.tunes.put("1", Private("ann", Tune { ..sample(:approved), revision: 2 }))
   saved_state.run_rules(unplayable, approved, edit tx)
   expect tx.broken_rule is some(broken) and "{broken.text()}" == rule
 }

@@ -25,6 +25,12 @@ pub fn Change.edit_cancels_approval(self) -> Bool {
   new.details == previous.details and new.arrangement == previous.arrangement
 }
 
+// A decision names a revision, so two versions of one tune must never share that number.
+pub fn Change.raises_revision(self) -> Bool {
+  (some(previous), some(new)) = (@before, @after) else return true
+  new == previous or new.revision > previous.revision
+}
+
 pub fn Change.only_family_approves(self) -> Bool {
   @is_by_family or @after?.status != :approved or @before?.status == :approved
 }
