@@ -46,6 +46,23 @@ export mutation delete(user: User, edit db: State, seen: Seen<Version>) {
 }
 
 export mutation approve(user: User, edit db: State, edit tx: Tx, seen: Seen<Version>) {
+  spec id = seen.value.id
+
+  // A family can approve the version that it was shown if the bells can play it, and no other.
+  claim succeeds
+    == ((old db).tunes.row(id)?.owner == user.id
+      and (old db).saved_tune(id) is some(shown)
+      and shown.revision == seen.value.revision
+      and shown.status is not :played(_)
+      and shown.arrangement.is_playable_on((old db).bells))
+
+  claim if succeeds {
+    (old db).saved_tune(id) is some(shown)
+      and db.saved_tune(id) is some(saved)
+      and saved.status is :approved
+      and (saved.details, saved.arrangement) == (shown.details, shown.arrangement)
+  }
+
   found = tunes.as_seen(db, user, seen, :decide)
   take_step(edit db, edit tx, found, :approved, (tune, bells) => tune.approve(bells))
 }

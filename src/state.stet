@@ -151,5 +151,6 @@ fn opened<T: Copy + Owned>(row: Private<T>) -> T {
   row.read(private_rows.read_as(row.owner)) else panic("its owner can always read a row")
 }
 
-// This is never built, so it can't show anyone a row.
+// These are never built, so they can't show anyone a row.
 pub spec fn contents(row: Private<Tune>) -> Tune { opened(row) }
+pub spec fn State.saved_tune(self, id: Str) -> Tune? { @tunes.row(id).map(row => opened(row)) }
