@@ -116,6 +116,14 @@ pub State is saved_state.Stored {
     fitted = all_tunes(before, after, it => tune_rules.is_fitted_until_approved(it, after.bells))
     kept_fitted = checks.keeps_rule("a tune has the best fit until it's approved", fitted)
     proved require kept_fitted
+
+    as_typed = after.tunes.all_changes(before.tunes, (_, old_row, new_row) => {
+      row = new_row else return true
+      tune_rules.has_typed_melody(old_row.map(it => opened(it)), opened(row))
+    })
+
+    kept_as_typed = checks.keeps_rule("a tune's melody is the one that its family typed", as_typed)
+    proved require kept_as_typed
   }
 }
 

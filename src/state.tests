@@ -133,6 +133,19 @@ test "a tune has the best fit until it's approved" {
   expect broken_by("pia", :approved, db => _ = db.bells.add(61)) == "none"
 }
 
+test "a tune's melody is the one that its family typed" {
+  rule = "a tune's melody is the one that its family typed"
+  expect broken_by_edit("ann", :open, it => it.arrangement.melody[0].beats = 2) == rule
+  expect broken_by_edit("ann", :open, it => it.arrangement.melody[0].pitch = 62) == rule
+  expect broken_by_edit("ann", :open, it => it.details.notation = each("C4 C#4 D4", "H4")) == rule
+  expect broken_by_edit("ann", :open, it => it.details.notation = "c c# | d e") == "none"
+
+  var fresh = sample(:open)
+  fresh.arrangement.replacements.clear()
+  fresh.details.notation = "E4 D4 C#4 C4"
+  expect broken_by("bo", :open, db => db.tunes.put("2", Private("bo", fresh))) == rule
+}
+
 test "a tune's history is only added to, in the writer's own name, and goes with the tune" {
   expect broken_by("pia", :open, db => add_line(edit db, "b", author: "pia")) == "none"
   rule = "a tune's history is only added to, in the writer's own name"

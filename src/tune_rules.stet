@@ -1,6 +1,7 @@
 // What has to be true of every saved tune, and of every change to one. state.stet enforces these.
 // They're written apart from the steps in tune.stet, so that one slip can't change both.
 import ../share/fitting { Bells }
+import ../share/notation
 import ./tune { Tune }
 
 // ## One tune
@@ -11,6 +12,18 @@ pub fn is_playable_if_approved(saved: Tune, bells: Bells) -> Bool {
 
 pub fn is_fitted_until_approved(saved: Tune, bells: Bells) -> Bool {
   saved.status is :approved | :played(_) or saved.arrangement.is_fitted_to(bells)
+}
+
+// `before` is none for a new tune. A melody isn't read again while it and its notation stay the same.
+pub fn has_typed_melody(before: Tune?, saved: Tune) -> Bool {
+  if before is some(previous)
+      and previous.details.notation == saved.details.notation
+      and previous.arrangement.melody == saved.arrangement.melody {
+    return true
+  }
+
+  typed = notation.read(saved.details.notation) catch _ { return false }
+  saved.arrangement.melody == typed
 }
 
 // ## One change
