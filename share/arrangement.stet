@@ -78,6 +78,17 @@ pub fn Arrangement.is_fitted_to(self, bells: Bells) -> Bool {
 pub fn Arrangement.refitted(self, take melody: Melody, bells: Bells) -> Arrangement {
   claim result.melody == melody and result.is_fitted_to(bells)
   claim every position, bell in result.replacements { @replacements.get(position) == bell }
+  claim every position, bell in @replacements {
+    result.replacements.has(position)
+      == (result.shift == @shift
+        and 0 <= position < min(@melody.size, melody.size)
+        and melody[position].pitch == @melody[position].pitch
+        and not fitting.is_in_tower(bells, melody[position].pitch + @shift)
+        and bells.has(bell))
+  }
+
+  // This is the harm: the player's work isn't lost when neither the melody nor the fit has changed.
+  claim if melody == @melody and @is_fitted_to(bells) { result == self }
 
   fresh = Arrangement(melody, bells)
   if fresh.shift != @shift { return fresh }

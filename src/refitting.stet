@@ -14,10 +14,11 @@ pub fn refit_every_tune(edit db: State, edit tx: Tx, player: User, earlier: Bell
   ids = db.tunes.all().keys()
   for done, id in ids {
     invariant every any_id: Text {
-      is_same_or_reopened(start.tunes.row(any_id), db.tunes.row(any_id))
+      is_same_or_reopened(start.tunes.row(any_id), db.tunes.row(any_id), db.bells)
     }
 
     invariant every i in 0..done { suits(db.tunes.row(ids[i]), db.bells) }
+    invariant every i in done..ids.size { identical(db.tunes.row(ids[i]), start.tunes.row(ids[i])) }
 
     refit(edit db, edit tx, player, id, earlier)
   }
@@ -26,7 +27,7 @@ pub fn refit_every_tune(edit db: State, edit tx: Tx, player: User, earlier: Bell
 fn refit(edit db: State, edit tx: Tx, player: User, id: Str, earlier: Bells) {
   claim if succeeds { db.tunes.differs_only_at(old db.tunes, id) }
   claim if succeeds {
-    is_same_or_reopened((old db).tunes.row(id), db.tunes.row(id))
+    is_same_or_reopened((old db).tunes.row(id), db.tunes.row(id), db.bells)
   }
 
   claim if succeeds { suits(db.tunes.row(id), db.bells) }
@@ -43,7 +44,7 @@ fn refit(edit db: State, edit tx: Tx, player: User, id: Str, earlier: Bells) {
 
 // ## What the proof of the rules needs to know about that loop
 
-spec fn is_same_or_reopened(old_row: Private<Tune>?, new_row: Private<Tune>?) -> Bool {
+spec fn is_same_or_reopened(old_row: Private<Tune>?, new_row: Private<Tune>?, bells: Bells) -> Bool {
   (some(before), some(after)) = (old_row, new_row) else return old_row is none and new_row is none
   (was, is_now) = (state.contents(before), state.contents(after))
   identical(before, after)
@@ -52,7 +53,8 @@ spec fn is_same_or_reopened(old_row: Private<Tune>?, new_row: Private<Tune>?) ->
       and is_now.status is :open
       and is_now.revision > was.revision
       and is_now.details == was.details
-      and is_now.arrangement.melody == was.arrangement.melody)
+      and is_now.arrangement.melody == was.arrangement.melody
+      and tune_rules.keeps_just_what_stands(was.arrangement, is_now.arrangement, bells))
 }
 
 spec fn suits(row: Private<Tune>?, bells: Bells) -> Bool {

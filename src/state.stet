@@ -80,6 +80,10 @@ pub State is saved_state.Stored {
     kept_player_proposes = tx.keeps_rule("only a player proposes replacements", player_proposes)
     proved require kept_player_proposes
 
+    carried_over = all_tune_changes(before, after, tx, it => it.carries_replacements_over())
+    kept_carried_over = tx.keeps_rule("a replacement is kept just while it stands", carried_over)
+    proved require kept_carried_over
+
     edit_cancels = all_tune_changes(before, after, tx, it => it.edit_cancels_approval())
     kept_edit_cancels = tx.keeps_rule("any edit cancels the approval", edit_cancels)
     proved require kept_edit_cancels
@@ -149,6 +153,8 @@ fn all_tune_changes(
     holds(Change {
       before: old_row.map(row => opened(row)),
       after: new_row.map(row => opened(row)),
+      bells: after.bells,
+      has_new_bells: after.bells != before.bells,
       is_by_family: (old_row else new_row)?.owner == tx.user_id,
       is_by_player: roles.is_player(tx.role),
     })

@@ -4,7 +4,8 @@ import time
 import ../share/arrangement { Arrangement }
 import ../share/fitting { tower }
 import ../share/notation
-import ./tune { Details, Status }
+import ../share/pitch { Pitch }
+import ./tune { Details, Notation, Status }
 
 const few_bells = tower("C4 D4 E4")
 
@@ -81,6 +82,38 @@ test "only its family approves a tune, and only a player proposes replacements" 
     .contains("proposes")
 }
 
+// Ann types another melody, and keeps these replacements.
+fn broken_by_retyping(typed: Str, kept: [(Int, Pitch)]) -> Text {
+  melody = notation.read(typed)
+  broken_by_edit("ann", :open, it => {
+    it.details.notation = Notation.of(typed) else panic("that's short enough")
+    it.arrangement = Arrangement(copy melody, few_bells)
+    it.arrangement.replacements = Map.of(kept, pair => pair)
+  })
+}
+
+test "a replacement is kept just while it stands" {
+  rule = "a replacement is kept just while it stands"
+  (same_note, other_note, other_shift) = ("C4 C#4 - D4 E4", "C4 F#4 D4 E4", "D4 C#4 E4 F#4")
+  expect broken_by_retyping(same_note, [(1, 62)]) == "none"
+  expect broken_by_retyping(same_note, []) == rule
+  for typed in [other_note, other_shift] {
+    expect broken_by_retyping(typed, []) == "none"
+    expect broken_by_retyping(typed, [(1, 62)]) == rule
+  }
+
+  var cleared = Tune { ..sample(:open), revision: 2 }
+  cleared.arrangement.replacements.clear()
+  expect broken_by("pia", :open, db => db.tunes.put("1", Private("ann", cleared))) == "none"
+  expect broken_by("ann", :open, db => db.tunes.put("1", Private("ann", cleared))) == rule
+  for (new_bell, broken) in [(Pitch(100), rule), (Pitch(61), "none")] {
+    expect broken_by("pia", :open, db => {
+      _ = db.bells.add(new_bell)
+      db.tunes.put("1", Private("ann", cleared))
+    }) == broken
+  }
+}
+
 test "any edit cancels the approval" {
   rule = "any edit cancels the approval"
   expect broken_by_edit("ann", :approved, it => it.details.wishes = "Slowly") == rule
@@ -126,7 +159,10 @@ test "an approved arrangement uses no missing bell" {
 }
 
 test "a tune has the best fit until it's approved" {
-  expect broken_by_edit("pia", :open, it => it.arrangement.shift = 1).contains("best fit")
+  expect broken_by_edit("pia", :open, it => {
+    it.arrangement = Arrangement { melody: it.arrangement.melody, shift: 1 }
+  }).contains("best fit")
+
   expect broken_by_edit("pia", :open, it => it.arrangement.replacements[0] = 62)
     .contains("best fit")
   expect broken_by("pia", :open, db => _ = db.bells.add(61)).contains("best fit")

@@ -1,5 +1,6 @@
 // What has to be true of every saved tune, and of every change to one. state.stet enforces these.
 // They're written apart from the steps in tune.stet, so that one slip can't change both.
+import ../share/arrangement { Arrangement }
 import ../share/fitting { Bells }
 import ../share/notation
 import ./tune { Tune }
@@ -29,7 +30,14 @@ pub fn has_typed_melody(before: Tune?, saved: Tune) -> Bool {
 // ## One change
 
 // `before` is none for a new tune, and `after` is none for one that's being deleted.
-pub data Change { before: Tune?, after: Tune?, is_by_family: Bool, is_by_player: Bool }
+pub data Change {
+  before: Tune?,
+  after: Tune?,
+  bells: Bells,  // as they are afterward
+  has_new_bells: Bool,
+  is_by_family: Bool,
+  is_by_player: Bool,
+}
 
 pub fn Change.edit_cancels_approval(self) -> Bool {
   new = @after else return true
@@ -62,6 +70,26 @@ pub fn Change.only_player_proposes(self) -> Bool {
   @is_by_player or new.arrangement.replacements.all((position, bell) => {
     @before is some(previous) and previous.arrangement.replacements.get(position) == bell
   })
+}
+
+// A player chooses freely only for the melody, the shift and the bells that were there already.
+pub fn Change.carries_replacements_over(self) -> Bool {
+  (some(previous), some(new)) = (@before, @after) else return true
+  (was, is_now) = (previous.arrangement, new.arrangement)
+  is_proposal =
+    @is_by_player and not @has_new_bells and is_now.melody == was.melody and is_now.shift == was.shift
+  is_now == was or is_proposal or keeps_just_what_stands(was, is_now, @bells)
+}
+
+pub fn keeps_just_what_stands(was: Arrangement, is_now: Arrangement, bells: Bells) -> Bool {
+  is_now.replacements.all((position, bell) => was.replacements.get(position) == bell)
+    and was.replacements.all((position, bell) => {
+      still_stands = is_now.shift == was.shift
+        and is_now.melody.get(position)?.pitch == was.melody.get(position)?.pitch
+        and is_now.is_missing(position, bells)
+        and bells.has(bell)
+      is_now.replacements.has(position) == still_stands
+    })
 }
 
 pub fn Change.played_is_final(self) -> Bool {
