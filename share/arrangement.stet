@@ -49,6 +49,7 @@ pub fn Arrangement.unplayable_count(self, bells: Bells) -> Size {
 
 pub fn Arrangement.is_playable_on(self, bells: Bells) -> Bool {
   claim result == (every wanted in @struck() { fitting.is_in_tower(bells, wanted) })
+  claim result == has_every_bell(self, bells)
 
   @unplayable_count(bells) == 0
 }
@@ -104,3 +105,14 @@ pub fn Arrangement.refitted(self, take melody: Melody, bells: Bells) -> Arrangem
 }
 
 pub fn Arrangement.refitted_to(self, bells: Bells) -> Arrangement { @refitted(copy @melody, bells) }
+
+// The brief's rule, for the claims.
+pub spec fn has_every_bell(arranged: Arrangement, bells: Bells) -> Bool {
+  every position, note in arranged.melody {
+    if arranged.replacements.get(position) is some(bell) {
+      fitting.is_in_tower(bells, bell)
+    } else {
+      fitting.is_in_tower(bells, note.pitch + arranged.shift)
+    }
+  }
+}

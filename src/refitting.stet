@@ -1,6 +1,7 @@
 // Brings every tune up to date after a change to the bells.
 import server/backend { Tx, User }
 import server/private_rows { Private }
+import ../share/arrangement
 import ../share/fitting { Bells }
 import ./access
 import ./history { take_step }
@@ -10,6 +11,12 @@ import ./tune_rules
 
 // `earlier` is the bells as they were, and `db` already has the new ones.
 pub fn refit_every_tune(edit db: State, edit tx: Tx, player: User, earlier: Bells) {
+  claim if succeeds {
+    every id: Text {
+      db.tunes.row(id) is none or suits(db.tunes.row(id), db.bells)
+    }
+  }
+
   spec start = db
   ids = db.tunes.all().keys()
   for done, id in ids {
@@ -44,7 +51,11 @@ fn refit(edit db: State, edit tx: Tx, player: User, id: Str, earlier: Bells) {
 
 // ## What the proof of the rules needs to know about that loop
 
-spec fn is_same_or_reopened(old_row: Private<Tune>?, new_row: Private<Tune>?, bells: Bells) -> Bool {
+spec fn is_same_or_reopened(
+  old_row: Private<Tune>?,
+  new_row: Private<Tune>?,
+  bells: Bells,
+) -> Bool {
   (some(before), some(after)) = (old_row, new_row) else return old_row is none and new_row is none
   (was, is_now) = (state.contents(before), state.contents(after))
   identical(before, after)
@@ -60,6 +71,6 @@ spec fn is_same_or_reopened(old_row: Private<Tune>?, new_row: Private<Tune>?, be
 spec fn suits(row: Private<Tune>?, bells: Bells) -> Bool {
   stored = row else return false
   saved = state.contents(stored)
-  tune_rules.is_playable_if_approved(saved, bells)
+  (saved.status is not :approved or arrangement.has_every_bell(saved.arrangement, bells))
     and tune_rules.is_fitted_until_approved(saved, bells)
 }

@@ -3,6 +3,7 @@ import server/members
 import server/private_rows { Private }
 import server/saved_state
 import server/store
+import ../share/arrangement
 import ../share/fitting { Bells }
 import ./entry { Entry }
 import ./roles { Role }
@@ -97,6 +98,21 @@ pub State is saved_state.Stored {
       tx.keeps_rule("a player marks an approved tune as played, and that's final", played_is_final)
     proved require kept_played_is_final
 
+    as_on_the_day = all_tune_changes(before, after, tx, it => it.played_on_the_towers_bells())
+    kept_as_on_the_day = tx.keeps_rule(
+      "a tune is played from its day on, and records the tower's bells",
+      as_on_the_day,
+    )
+    proved require kept_as_on_the_day
+
+    // This follows from the tune's having been approved, so its proof rests on an invariant.
+    rang_true = all_tune_changes(before, after, tx, it => it.played_with_no_missing_bell())
+    tx.guard_rule("the bells that a played tune records can play it", rang_true)
+    if not tx.skips_proof {
+      proved require if before.approvals_are_playable() { rang_true }
+      proved require if before.approvals_are_playable() { after.approvals_are_playable() }
+    }
+
     is_honest = history.all_changes(before.history, (key, old_row, new_row) => {
       row = new_row else return not tunes.has(key.0)
       old_row is none
@@ -131,6 +147,17 @@ pub State is saved_state.Stored {
   }
 }
 
+// The first invariant, said of all the tunes at once.
+spec fn State.approvals_are_playable(self) -> Bool {
+  every id: Text {
+    if @tunes.row(id) is some(row) and opened(row).status is :approved {
+      arrangement.has_every_bell(opened(row).arrangement, @bells)
+    }
+  }
+}
+
+pub proof fn a_new_server_has_no_unplayable_approval() { claim State {}.approvals_are_playable() }
+
 // Tests each tune that has changed, or all of them if the bells have.
 fn all_tunes(before: State, after: State, holds: fn(Tune) -> Bool) -> Bool {
   if after.bells != before.bells {
@@ -155,6 +182,7 @@ fn all_tune_changes(
       after: new_row.map(row => opened(row)),
       bells: after.bells,
       has_new_bells: after.bells != before.bells,
+      now: tx.now,
       is_by_family: (old_row else new_row)?.owner == tx.user_id,
       is_by_player: roles.is_player(tx.role),
     })

@@ -33,8 +33,28 @@ fn broken_by(user_id: Str, status: Status, make_edit: fn(edit State)) -> Text {
   var before = State { bells: few_bells }
   before.tunes.insert("1", Private("ann", sample(status)))
   add_line(edit before, "a", author: "ann")
+  broken_from(before, user_id, Moment.epoch(), make_edit)
+}
+
+// The same, for a tune that goes from `was` to `new` in a tower with these bells.
+fn broken_by_saving(
+  user_id: Str,
+  bells: Bells,
+  was: Tune,
+  new: Tune,
+  now: Moment = Moment.epoch(),
+) -> Text {
+  var before = State { bells }
+  before.tunes.insert("1", Private("ann", was))
+  broken_from(before, user_id, now, db => db.tunes.put("1", Private("ann", Tune {
+    ..new,
+    revision: 2,
+  })))
+}
+
+fn broken_from(before: State, user_id: Str, now: Moment, make_edit: fn(edit State)) -> Text {
   role = if user_id == "pia" { Role.player } else { Role.family }
-  var after = copy before, tx = saved_state.fake_tx(user_id, Moment.epoch(), role.rank())
+  var after = copy before, tx = saved_state.fake_tx(user_id, now, role.rank())
   make_edit(edit after)
   saved_state.run_rules(before, after, edit tx)
   if tx.broken_rule is some(rule) { "{rule.text()}" } else { "none" }
@@ -145,17 +165,29 @@ test "a player marks an approved tune as played, and that's final" {
     .contains("final")
 }
 
+test "a tune is played from its day on, and records the tower's bells" {
+  rule = "a tune is played from its day on, and records the tower's bells"
+  for recorded in [Set<Pitch>(), tower("C4 D4"), tower("C4 D4 E4 F4")] {
+    expect broken_by_edit("pia", :approved, it => it.status = :played(recorded)) == rule
+  }
+
+  // Its day is 1 January 1970, which began in Kiribati at 10:00 UTC on the day before.
+  (approved, played) = (sample(:approved), sample(:played(few_bells)))
+  expect broken_by_saving("pia", few_bells, approved, played, Moment.epoch() - 14h) == "none"
+  expect broken_by_saving("pia", few_bells, approved, played, Moment.epoch() - 14h - 1s) == rule
+}
+
+test "the bells that a played tune records can play it" {
+  too_few = tower("C4 D4")
+  expect broken_by_saving("pia", too_few, sample(:approved), sample(:played(too_few)))
+    == "the bells that a played tune records can play it"
+}
+
 test "an approved arrangement uses no missing bell" {
   rule = "an approved arrangement uses no missing bell"
   expect broken_by("pia", :approved, db => db.bells = tower("C4 D4")) == rule
   expect broken_by("pia", :played(few_bells), db => db.bells = tower("C4 D4")) == "none"
-
-  var unplayable = State { bells: tower("C4 D4") }, tx = saved_state.fake_tx("ann", Moment.epoch())
-  unplayable.tunes.insert("1", Private("ann", sample(:open)))
-  var approved = copy unplayable
-  approved.tunes.put("1", Private("ann", Tune { ..sample(:approved), revision: 2 }))
-  saved_state.run_rules(unplayable, approved, edit tx)
-  expect tx.broken_rule is some(broken) and "{broken.text()}" == rule
+  expect broken_by_saving("ann", tower("C4 D4"), sample(:open), sample(:approved)) == rule
 }
 
 test "a tune has the best fit until it's approved" {

@@ -5,6 +5,7 @@ import time
 import ../share/arrangement { Arrangement, Replacements }
 import ../share/fitting { Bells }
 import ../share/notation { Melody }
+import ./tune_rules
 
 // A form shows the message that follows each `where`.
 pub type Title = Text
@@ -62,6 +63,10 @@ pub fn Tune.new(take details: Details, bells: Bells, now: Moment) -> Tune {
 pub fn Tune.revise(edit self, take details: Details, bells: Bells, now: Moment) {
   claim if succeeds { @details == details }
   claim if succeeds and details != (old self).details { @status is :open }
+  claim if succeeds and details == (old self).details { identical(self, old self) }
+  claim if succeeds and details != (old self).details {
+    tune_rules.keeps_just_what_stands(old @arrangement, @arrangement, bells)
+  }
 
   if details == @details { return }
   @check_not_played()
@@ -115,6 +120,11 @@ pub fn Tune.can_be_marked_played(self, now: Moment) -> Bool {
 }
 
 pub fn Tune.mark_played(edit self, bells: Bells, now: Moment) {
+  claim succeeds == old (@status is :approved and @details.day <= time.date(now + 14h))
+  claim if succeeds {
+    identical(self, Tune { ..old self, status: :played(bells), revision: old @revision + 1 })
+  }
+
   if not @can_be_marked_played(now) {
     fail calls.invalid("Only an approved tune can be marked as played, and not before its day.")
   }

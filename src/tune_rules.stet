@@ -1,5 +1,6 @@
 // What has to be true of every saved tune, and of every change to one. state.stet enforces these.
 // They're written apart from the steps in tune.stet, so that one slip can't change both.
+import time
 import ../share/arrangement { Arrangement }
 import ../share/fitting { Bells }
 import ../share/notation
@@ -15,7 +16,8 @@ pub fn is_fitted_until_approved(saved: Tune, bells: Bells) -> Bool {
   saved.status is :approved | :played(_) or saved.arrangement.is_fitted_to(bells)
 }
 
-// `before` is none for a new tune. A melody isn't read again while it and its notation stay the same.
+// `before` is none for a new tune. A melody isn't read again while it and its notation stay the
+// same.
 pub fn has_typed_melody(before: Tune?, saved: Tune) -> Bool {
   if before is some(previous)
       and previous.details.notation == saved.details.notation
@@ -35,6 +37,7 @@ pub data Change {
   after: Tune?,
   bells: Bells,  // as they are afterward
   has_new_bells: Bool,
+  now: Moment,
   is_by_family: Bool,
   is_by_player: Bool,
 }
@@ -76,8 +79,10 @@ pub fn Change.only_player_proposes(self) -> Bool {
 pub fn Change.carries_replacements_over(self) -> Bool {
   (some(previous), some(new)) = (@before, @after) else return true
   (was, is_now) = (previous.arrangement, new.arrangement)
-  is_proposal =
-    @is_by_player and not @has_new_bells and is_now.melody == was.melody and is_now.shift == was.shift
+  is_proposal = @is_by_player
+    and not @has_new_bells
+    and is_now.melody == was.melody
+    and is_now.shift == was.shift
   is_now == was or is_proposal or keeps_just_what_stands(was, is_now, @bells)
 }
 
@@ -94,6 +99,22 @@ pub fn keeps_just_what_stands(was: Arrangement, is_now: Arrangement, bells: Bell
 
 pub fn Change.played_is_final(self) -> Bool {
   new = @after else return true
-  if @before?.status is some(:played(_)) { return @before == new }
+  if @was_played() { return @before == new }
   new.status is not :played(_) or (@is_by_player and @before?.status == :approved)
 }
+
+// No time zone is more than 14 hours ahead of UTC.
+pub fn Change.played_on_the_towers_bells(self) -> Bool {
+  new = @after else return true
+  :played(recorded) = new.status else return true
+  @was_played()
+    or (recorded == @bells and not @has_new_bells and new.details.day <= time.date(@now + 14h))
+}
+
+pub fn Change.played_with_no_missing_bell(self) -> Bool {
+  new = @after else return true
+  :played(recorded) = new.status else return true
+  @was_played() or new.arrangement.is_playable_on(recorded)
+}
+
+fn Change.was_played(self) -> Bool { @before?.status is some(:played(_)) }
