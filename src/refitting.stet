@@ -61,6 +61,7 @@ spec fn is_same_or_reopened(
   identical(before, after)
     or (before.owner == after.owner
       and was.status is not :played(_)
+      and not (was.status is :approved and arrangement.has_every_bell(was.arrangement, bells))
       and is_now.status is :open
       and is_now.revision > was.revision
       and is_now.details == was.details

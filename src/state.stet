@@ -69,6 +69,10 @@ pub State is saved_state.Stored {
     kept_same_family = tx.keeps_rule("a tune belongs to whoever commissioned it", same_family)
     proved require kept_same_family
 
+    family_adds = all_tune_changes(before, after, tx, it => it.only_family_commissions())
+    kept_family_adds = tx.keeps_rule("only a family commissions a tune", family_adds)
+    proved require kept_family_adds
+
     family_edits = all_tune_changes(before, after, tx, it => it.only_family_edits())
     kept_family_edits = tx.keeps_rule("only its family edits or deletes a tune", family_edits)
     proved require kept_family_edits
@@ -76,6 +80,10 @@ pub State is saved_state.Stored {
     family_approves = all_tune_changes(before, after, tx, it => it.only_family_approves())
     kept_family_approves = tx.keeps_rule("only its family approves a tune", family_approves)
     proved require kept_family_approves
+
+    family_asks = all_tune_changes(before, after, tx, it => it.only_family_asks_for_changes())
+    kept_family_asks = tx.keeps_rule("only its family asks for changes", family_asks)
+    proved require kept_family_asks
 
     player_proposes = all_tune_changes(before, after, tx, it => it.only_player_proposes())
     kept_player_proposes = tx.keeps_rule("only a player proposes replacements", player_proposes)
@@ -88,6 +96,10 @@ pub State is saved_state.Stored {
     edit_cancels = all_tune_changes(before, after, tx, it => it.edit_cancels_approval())
     kept_edit_cancels = tx.keeps_rule("any edit cancels the approval", edit_cancels)
     proved require kept_edit_cancels
+
+    spared = all_tune_changes(before, after, tx, it => it.spares_playable_approval())
+    kept_spared = tx.keeps_rule("new bells spare an approved tune that they can play", spared)
+    proved require kept_spared
 
     raises_revision = all_tune_changes(before, after, tx, it => it.raises_revision())
     kept_raises_revision = tx.keeps_rule("every change raises a tune's revision", raises_revision)

@@ -83,6 +83,18 @@ test "a tune belongs to whoever commissioned it" {
   expect broken_by(taker, :open, db => db.tunes.put("1", Private(taker, fresh))).contains("belongs")
 }
 
+test "only a family commissions a tune, and only its family asks for changes" {
+  var fresh = sample(:open)
+  fresh.arrangement.replacements.clear()
+  expect broken_by("pia", :open, db => db.tunes.put("2", Private("pia", fresh)))
+    == "only a family commissions a tune"
+
+  status = each(Status.open, :approved)
+  expect broken_by_edit("ann", status, it => it.status = :changes_asked) == "none"
+  expect broken_by_edit("pia", status, it => it.status = :changes_asked)
+    == "only its family asks for changes"
+}
+
 test "only its family edits or deletes a tune" {
   expect broken_by_edit("ann", :open, it => it.details.title = "New") == "none"
   expect broken_by("ann", :played(few_bells), db => delete_tune(edit db)) == "none"
@@ -143,6 +155,25 @@ test "any edit cancels the approval" {
     == rule
   expect broken_by_edit("ann", :approved, it => (it.details.title, it.status) = ("New", :open))
     == "none"
+}
+
+fn broken_by_refitting(bells: Bells) -> Text {
+  refitted = Tune {
+    ..sample(:open),
+    arrangement: sample(:open).arrangement.refitted_to(bells),
+    revision: 2,
+  }
+
+  broken_by("pia", :approved, db => {
+    db.bells = bells
+    db.tunes.put("1", Private("ann", refitted))
+  })
+}
+
+test "new bells spare an approved tune that they can play" {
+  expect broken_by_refitting(tower("C4 D4")) == "none"
+  expect broken_by_refitting(tower(each("C4 D4 E4 B8", "C4 C#4 D4 E4")))
+    == "new bells spare an approved tune that they can play"
 }
 
 test "every change raises a tune's revision" {

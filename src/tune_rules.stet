@@ -49,6 +49,13 @@ pub fn Change.edit_cancels_approval(self) -> Bool {
   new.details == previous.details and new.arrangement == previous.arrangement
 }
 
+// This is the harm of a change to the bells: a family loses an approval that could have been honored.
+pub fn Change.spares_playable_approval(self) -> Bool {
+  previous = @before else return true
+  is_playable = previous.status is :approved and previous.arrangement.is_playable_on(@bells)
+  not (@has_new_bells and is_playable) or @after == previous
+}
+
 // A decision names a revision, so two versions of one tune must never share that number.
 pub fn Change.raises_revision(self) -> Bool {
   (some(previous), some(new)) = (@before, @after) else return true
@@ -58,6 +65,12 @@ pub fn Change.raises_revision(self) -> Bool {
 pub fn Change.only_family_approves(self) -> Bool {
   @is_by_family or @after?.status != :approved or @before?.status == :approved
 }
+
+pub fn Change.only_family_asks_for_changes(self) -> Bool {
+  @is_by_family or @after?.status != :changes_asked or @before?.status == :changes_asked
+}
+
+pub fn Change.only_family_commissions(self) -> Bool { @before is not none or not @is_by_player }
 
 // A player may change the shift and the replacements, but nothing that the family wrote.
 pub fn Change.only_family_edits(self) -> Bool {
