@@ -1,6 +1,6 @@
 // What a player does with a family's tune.
 import calls { Seen }
-import server/backend { Now, Staff, Tx, User }
+import server/backend { Staff, Tx, User }
 import ../share/arrangement { Replacements }
 import ./history { take_step }
 import ./state { State }
@@ -14,22 +14,28 @@ export mutation propose(
   seen: Seen<Version>,
   replacements: Replacements,
 ) {
+  claim if succeeds { tunes.decided_on(old db, db, seen.value) }
+  claim if succeeds {
+    db.saved_tune(seen.value.id)?.arrangement.replacements == replacements
+  }
+
   found = tunes.as_seen(db, User.of_staff(player), seen, :arrange)
   take_step(edit db, edit tx, found, :proposed, (tune, bells) => tune.propose(replacements, bells))
 }
 
 export mutation fit_again(player: Staff, edit db: State, edit tx: Tx, seen: Seen<Version>) {
+  claim if succeeds { tunes.decided_on(old db, db, seen.value) }
+  claim if succeeds { db.saved_tune(seen.value.id)?.status == :open }
+
   found = tunes.as_seen(db, User.of_staff(player), seen, :arrange)
   take_step(edit db, edit tx, found, :fitted_again, (tune, bells) => tune.fit_again(bells))
 }
 
-export mutation mark_played(
-  player: Staff,
-  now: Now,
-  edit db: State,
-  edit tx: Tx,
-  seen: Seen<Version>,
-) {
+export mutation mark_played(player: Staff, edit db: State, edit tx: Tx, seen: Seen<Version>) {
+  claim if succeeds { tunes.decided_on(old db, db, seen.value) }
+  claim if succeeds { db.saved_tune(seen.value.id)?.status == :played(db.bells) }
+
   found = tunes.as_seen(db, User.of_staff(player), seen, :arrange)
+  now = tx.now
   take_step(edit db, edit tx, found, :played, (tune, bells) => tune.mark_played(bells, now))
 }

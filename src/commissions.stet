@@ -14,6 +14,10 @@ const max_tunes = 20
 
 // Returns the new tune's id.
 export mutation add(user: User, now: Now, edit db: State, edit tx: Tx, details: Details) -> Text {
+  claim if succeeds {
+    db.saved_tune(result)?.details == details and db.tunes.differs_only_at(old db.tunes, result)
+  }
+
   access.check_may_commission(user)
   if db.tunes.count_by(it => it.family, user.id) >= max_tunes {
     fail calls.invalid("A family can have up to {max_tunes} tunes. Delete one to make room.")
@@ -33,6 +37,10 @@ export mutation revise(
   id: Text,
   change: Edit<Details>,
 ) -> Details {
+  claim if succeeds {
+    db.saved_tune(id)?.details == result and db.tunes.differs_only_at(old db.tunes, id)
+  }
+
   found = access.tune(db, user, id, :revise)
   details = change.over(found.tune.details)
   take_step(edit db, edit tx, found, :revised, (tune, bells) => tune.revise(details, bells, now))
@@ -40,6 +48,9 @@ export mutation revise(
 }
 
 export mutation delete(user: User, edit db: State, seen: Seen<Version>) {
+  claim if succeeds { tunes.decided_on(old db, db, seen.value) }
+  claim if succeeds { db.saved_tune(seen.value.id) is none }
+
   found = tunes.as_seen(db, user, seen, :delete)
   db.tunes.remove(found.id)
   history.erase(edit db, found.id)
@@ -56,6 +67,7 @@ export mutation approve(user: User, edit db: State, edit tx: Tx, seen: Seen<Vers
       and shown.status is not :played(_)
       and shown.arrangement.is_playable_on((old db).bells))
 
+  claim if succeeds { tunes.decided_on(old db, db, seen.value) }
   claim if succeeds {
     (old db).saved_tune(id) is some(shown)
       and db.saved_tune(id) is some(saved)
@@ -74,6 +86,9 @@ export mutation ask_for_changes(
   seen: Seen<Version>,
   message: Message,
 ) {
+  claim if succeeds { tunes.decided_on(old db, db, seen.value) }
+  claim if succeeds { db.saved_tune(seen.value.id)?.status == :changes_asked }
+
   found = tunes.as_seen(db, user, seen, :decide)
   take_step(
     edit db,

@@ -49,7 +49,8 @@ pub fn Change.edit_cancels_approval(self) -> Bool {
   new.details == previous.details and new.arrangement == previous.arrangement
 }
 
-// This is the harm of a change to the bells: a family loses an approval that could have been honored.
+// This is the harm of a change to the bells: a family loses an approval that could have been
+// honored.
 pub fn Change.spares_playable_approval(self) -> Bool {
   previous = @before else return true
   is_playable = previous.status is :approved and previous.arrangement.is_playable_on(@bells)

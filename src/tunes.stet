@@ -102,3 +102,10 @@ pub fn as_seen(db: State, user: User, seen: Seen<Version>, action: Action) -> Fo
   seen.check_unchanged(version_of(found))
   found
 }
+
+// For the claims of a mutation that takes a version: that was the saved one, and no other tune has
+// changed.
+pub spec fn decided_on(before: State, after: State, version: Version) -> Bool {
+  before.saved_tune(version.id)?.revision == version.revision
+    and after.tunes.differs_only_at(before.tunes, version.id)
+}
