@@ -75,6 +75,4 @@ pub fn record(
   news.queue(edit tx, found.family_id, found.id, kind)
 }
 
-pub fn erase(edit db: State, id: Str) {
-  for key in db.history.all().under(id).keys() { db.history.remove(key) }
-}
+pub fn erase(edit db: State, id: Str) { _ = db.history.remove_range(:under(id)) }

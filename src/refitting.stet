@@ -24,6 +24,7 @@ pub fn refit_every_tune(edit db: State, edit tx: Tx, player: User, earlier: Bell
       is_same_or_reopened(start.tunes.row(any_id), db.tunes.row(any_id), db.bells)
     }
 
+    invariant only_adds_lines(start, db, tx.user_id)
     invariant every i in 0..done { suits(db.tunes.row(ids[i]), db.bells) }
     invariant every i in done..ids.size { identical(db.tunes.row(ids[i]), start.tunes.row(ids[i])) }
 
@@ -38,6 +39,7 @@ fn refit(edit db: State, edit tx: Tx, player: User, id: Str, earlier: Bells) {
   }
 
   claim if succeeds { suits(db.tunes.row(id), db.bells) }
+  claim if succeeds { only_adds_lines(old db, db, tx.user_id) }
 
   found = access.tune(db, player, id, :arrange)
   take_step(
@@ -74,4 +76,14 @@ spec fn suits(row: Private<Tune>?, bells: Bells) -> Bool {
   saved = state.contents(stored)
   (saved.status is not :approved or arrangement.has_every_bell(saved.arrangement, bells))
     and tune_rules.is_fitted_until_approved(saved, bells)
+}
+
+spec fn only_adds_lines(before: State, after: State, author_id: Str) -> Bool {
+  every key: (Text, Text) {
+    identical(after.history.row(key), before.history.row(key))
+      or (before.history.row(key) is none
+        and after.history.row(key) is some(line)
+        and state.author_of(line) == author_id
+        and before.tunes.row(key.0)?.owner == line.owner)
+  }
 }

@@ -132,11 +132,14 @@ pub State is saved_state.Stored {
         and tunes.get(key.0)?.owner == row.owner
     })
 
-    tx.guard_rule("a tune's history is only added to, in the writer's own name", is_honest)
+    kept_is_honest =
+      tx.keeps_rule("a tune's history is only added to, in the writer's own name", is_honest)
+    proved require kept_is_honest
 
     leaves_nothing =
       tunes.all_changes(before.tunes, (id, _, _) => tunes.has(id) or history.count_under(id) == 0)
-    tx.guard_rule("a deleted tune leaves no history", leaves_nothing)
+    kept_leaves_nothing = tx.keeps_rule("a deleted tune leaves no history", leaves_nothing)
+    proved require kept_leaves_nothing
   }
 
   // These are also tested on the rows that a new release starts with.
@@ -207,4 +210,5 @@ fn opened<T: Copy + Owned>(row: Private<T>) -> T {
 
 // These are never built, so they can't show anyone a row.
 pub spec fn contents(row: Private<Tune>) -> Tune { opened(row) }
+pub spec fn author_of(row: Private<Entry>) -> Text { opened(row).author_id }
 pub spec fn State.saved_tune(self, id: Str) -> Tune? { @tunes.row(id).map(row => opened(row)) }
