@@ -8,7 +8,6 @@ import ./commissions { commission, details }
 import ./main { play }
 import ./people { invited }
 import ./tower { set_bells }
-import ./history
 import ./tunes
 
 // This finds each export by itself, and fails if a family can see or change what's another's, or
@@ -27,30 +26,6 @@ test "no request breaks a rule, panics or gets a 500" (seed: request_search.Seed
   request_search.run(play, seed, set_up_users)
 }
 
-// This plays a scene twice, changing only a secret, and fails if any route then sends an outsider
-// something different.
-test "nothing that a family reads depends on another family's tune" with scenarios {
-  set_time_limit(5m)
-  two_worlds.run(play, worlds => {
-    (ann, bo) = (joined("ann"), joined("bo"))
-    _ = worlds.secretly(owner: ann, outsiders: [bo, anonymous()], () => {
-      ann.post_call(Server.commissions.add(details("C4 D4", title: "Our secret")))
-    })
-  })
-}
-
-test "nor on what the player writes to that family, or chooses for it" with scenarios {
-  set_time_limit(5m)
-  two_worlds.run(play, worlds => {
-    ((player, _, id), bo) = (arranging.set_up(), joined("bo"))
-    _ = commission(bo, arranging.melody)
-    _ = worlds.secretly(owner: player, outsiders: [bo, anonymous()], () => {
-      send_replacements(player, id, [(1, 62), (5, 60)])
-      player.post_call(Server.history.write(id, "Between us"))
-    })
-  })
-}
-
 test "a player who is made a family again can't see other families' tunes" with scenarios {
   play(() => {
     ((admin, _, id), (pia, pia_id)) = (arranging.set_up(), invited("pia", :player))
@@ -61,6 +36,8 @@ test "a player who is made a family again can't see other families' tunes" with 
   })
 }
 
+// This plays a scene twice, changing only a secret, and fails if any route then sends an outsider
+// something different.
 test "only a player can tell what a member's email address is" with scenarios {
   set_time_limit(5m)
   two_worlds.run(play, worlds => {

@@ -12,16 +12,26 @@ import ./tune { Tune }
 
 const most_shown = 200
 
-pub data ShownEntry { key id: Text, at: Moment, author: Text, step: Step, canceled_approval: Bool }
+// Lines are numbered from 1 within their tune. Their saved ids count up across all the tunes, so
+// the gaps between those would tell a family how many others a change of bells had touched.
+pub data ShownEntry {
+  key number: Int,
+  at: Moment,
+  author: Text,
+  step: Step,
+  canceled_approval: Bool,
+}
 
 // The newest comes first.
 export query of_tune(user: User, db: State, id: Text) -> List<ShownEntry> {
   found = access.tune(db, user, id, :read)
-  db.history.all().under(found.id).reversed().limit(most_shown).map(row => {
-    stored = row.value()
-    saved = access.look_inside(user, stored) else panic("an entry has the same owner as its tune")
+  latest = db.history.all().under(found.id).reversed().limit(most_shown).values()
+  total = db.history.count_under(found.id)
+  List.filled_by(latest.size, i => {
+    saved =
+      access.look_inside(user, latest[i]) else panic("an entry has the same owner as its tune")
     ShownEntry {
-      id: row.key().1,
+      number: total - i,
       at: saved.at,
       author: account.name_of(db, saved.author_id),
       step: saved.step,

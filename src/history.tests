@@ -2,7 +2,7 @@ import test_tabs { becomes_true, css }
 import server/scenarios
 import ./account { joined }
 import ./arranging { approve, melody, set_up_approved, set_up_ready }
-import ./commissions { details, look_at, revise_to }
+import ./commissions { commission, details, look_at, revise_to }
 import ./main { play }
 import ./tower { set_bells }
 
@@ -72,5 +72,20 @@ test "a list marks a tune whose last word is someone else's message" with test_t
     player.send(Server.history.write(id, "At three."))
     expect player.open_tab("/").texts(badges) == ["Approved"]
     expect ann.open_tab("/").texts(badges) == ["Approved", "Message"]
+  })
+}
+
+test "a tune shows its latest 200 lines, which are numbered within that tune" {
+  play(() => {
+    ann = joined("ann")
+    (_, id) = (commission(ann, "C4"), commission(ann, "D4"))
+    for n in 2..=201 {
+      ann.send(Server.history.write(id, Message.of("Line {n}") else panic("that's short enough")))
+    }
+
+    lines = ann.send(Server.history.of_tune(id))
+    expect lines.size == 200
+    expect (lines[0].number, lines[0].step) == (201, :wrote("Line 201"))
+    expect (lines[199].number, lines[199].step) == (2, :wrote("Line 2"))
   })
 }
