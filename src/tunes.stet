@@ -7,6 +7,7 @@ import ../share/fitting { Bells }
 import ./access { Action, Found }
 import ./account
 import ./history
+import ./roles { Role }
 import ./state { State }
 import ./tune { Details, Stage }
 
@@ -47,6 +48,10 @@ const opening_size = 20
 
 // The soonest comes first.
 export query list(user: User, db: State) -> List<Summary> {
+  claim if succeeds and user.role < Role.player.rank() {
+    every listed in result { db.tunes.row(listed.id)?.owner == user.id }
+  }
+
   access.visible_tunes(db, user).map(found => summary(db, user, found)).sorted_by(it => it.day)
 }
 
