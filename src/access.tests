@@ -3,10 +3,10 @@ import server/request_search
 import server/scenarios { anonymous }
 import server/two_worlds
 import ./account { joined, signed_in }
-import ./arranging { send_replacements }
-import ./commissions { commission, details }
+import ./arranging { approve, send_replacements }
+import ./commissions { commission, look_at, seen_by }
 import ./main { play }
-import ./people { invited }
+import ./people { id_of, invited }
 import ./tower { set_bells }
 import ./tunes
 
@@ -23,7 +23,7 @@ test "each route keeps users apart" with scenarios {
 
 test "no request breaks a rule, panics or gets a 500" (seed: request_search.Seed) with scenarios {
   set_time_limit(5m)
-  request_search.run(play, seed, set_up_users)
+  request_search.run(play, seed, set_up_for_search)
 }
 
 test "a player who is made a family again can't see other families' tunes" with scenarios {
@@ -76,4 +76,30 @@ fn set_up_users(name: Str) -> Customer {
     refused: [(signed_out, "/_calls/account/my_name"), (clerk, only_for_admins)],
     leavers: [(leaver, admin.new_call(Server.people.set_disabled(leaver_id, true)))],
   }
+}
+
+// Chance seldom gets a tune as far as its last steps, so this takes each of them once. It changes
+// the bells under the other family's tunes, which the test of keeping users apart would take for a
+// leak.
+fn set_up_for_search(name: Str) -> Customer {
+  customer = set_up_users(name)
+  (family, admin) = (customer.people[0], customer.staff[0])
+  [played, due] = ["Played", "Due"].map(title => {
+    id = commission(family, "C4 D4 E4 F4 G4 C7", title: "{title} song of {name}", day: "2027-03-01")
+    send_replacements(admin, id, [(5, 60)])
+    approve(family, id)
+    id
+  }) else panic("there are two")
+
+  set_bells(admin, "C4 D4 E4 F4 G4 C7")
+  admin.send(Server.arranging.fit_again(seen_by(admin, played)))
+  approve(family, played)
+  admin.send(Server.arranging.mark_played(seen_by(admin, played)))
+
+  // This one is left for the search, which can take either step with it.
+  expect look_at(admin, due).has_better_fit and look_at(admin, due).can_be_marked_played
+
+  admin.send(Server.people.invite("Spare", "spare-{name}@example.com", :family))
+  admin.send(Server.people.set_role(id_of(admin, "spare-{name}"), :player))
+  customer
 }
