@@ -62,13 +62,12 @@ pub fn Arrangement.is_missing(self, position: Int, bells: Bells) -> Bool {
 // Whether this has the best shift for these bells, and replaces only missing notes, by real bells.
 pub fn Arrangement.is_fitted_to(self, bells: Bells) -> Bool {
   claim if result { fitting.is_best(@melody, @shift, bells) }
-  claim if result {
-    every position, bell in @replacements {
+  claim result
+    == (@shift == fitting.best_shift(@melody, bells) and every position, bell in @replacements {
       0 <= position < @melody.size
         and not fitting.is_in_tower(bells, @melody[position].pitch + @shift)
         and bells.has(bell)
-    }
-  }
+    })
 
   @shift == fitting.best_shift(@melody, bells)
     and @replacements.all((position, bell) => @is_missing(position, bells) and bells.has(bell))

@@ -6,6 +6,7 @@ import ../share/pitch { Pitch }
 import ./account { joined, signed_in }
 import ./commissions { commission, details, look_at, revise_to, seen_by }
 import ./main { play }
+import ./people { id_of }
 import ./tower { set_bells }
 import ./tune
 import ./tunes { drawn }
@@ -85,6 +86,21 @@ test "only a player proposes, and only the tune's family decides" {
       expect player.send(call) fails e and e.kind is :forbidden
       expect bo.send(call) fails e and e.kind is :not_found
     }
+  })
+}
+
+test "a family that's made a player keeps its say over its tunes, but can't commission another" {
+  play(() => {
+    (admin, ann, id) = set_up()
+    others = commission(joined("bo"), "C4")
+    admin.send(Server.people.set_role(id_of(admin, "ann"), :player))
+
+    send_replacements(ann, id, [(1, 62), (5, 60)])
+    revise_to(ann, id, details(melody, title: "Another"))
+    approve(ann, id)
+    expect look_at(admin, id).stage is :approved
+    expect approve(ann, others) fails e and e.kind is :forbidden
+    expect commission(ann, "C4") fails e and e.kind is :forbidden
   })
 }
 

@@ -131,6 +131,27 @@ test "a new bell leaves an approved tune alone, until the player fits it again" 
   })
 }
 
+test "asking for changes fits a tune to the bells as they are now" {
+  play(() => {
+    (player, ann, id) = set_up_approved()
+    set_bells(player, "C4 C#4 D4 E4 F4 G4")
+    ann.send(Server.commissions.ask_for_changes(seen_by(ann, id), "Use the new bell"))
+    expect look_at(ann, id).stage is :changes_asked
+      and look_at(ann, id).arrangement.struck_at(1) == 61
+  })
+}
+
+test "a request for changes stands, unless new bells change the tune" {
+  play(() => {
+    (player, ann, id) = set_up_ready()
+    ann.send(Server.commissions.ask_for_changes(seen_by(ann, id), "Higher, please"))
+    set_bells(player, "C4 D4 E4 G4")
+    expect look_at(ann, id).stage is :changes_asked
+    set_bells(player, "C5 C#5 D5 E5 G5")
+    expect look_at(ann, id).stage is :ready
+  })
+}
+
 test "if a bell is taken away just as a family approves, the tune doesn't end up approved" {
   play(() => {
     simulate(only: [], () => {

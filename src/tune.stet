@@ -90,6 +90,8 @@ pub fn Tune.approve(edit self, bells: Bells) {
 
 // This also takes back an approval.
 pub fn Tune.ask_for_changes(edit self, bells: Bells) {
+  claim succeeds == old (@status is not :played(_))
+
   @check_not_played()
   @arrangement = @arrangement.refitted_to(bells)
   @move_to(:changes_asked)
@@ -98,6 +100,12 @@ pub fn Tune.ask_for_changes(edit self, bells: Bells) {
 // ## The player's steps
 
 pub fn Tune.propose(edit self, take replacements: Replacements, bells: Bells) {
+  // Any of the tower's bells may stand in for any missing note.
+  claim succeeds
+    == old (@status is not :played(_)
+      and @arrangement.is_fitted_to(bells)
+      and Arrangement { ..@arrangement, replacements }.is_fitted_to(bells))
+
   claim if succeeds {
     @arrangement == Arrangement { ..old @arrangement, replacements }
   }

@@ -56,6 +56,17 @@ export query list(user: User, db: State) -> List<Summary> {
 }
 
 export query one(user: User, now: Now, db: State, id: Text) -> TuneAndBells {
+  claim succeeds
+    == (db.tunes.row(id) is some(row) and (row.owner == user.id or user.role >= Role.player.rank()))
+
+  // What's shown is the very version that a decision from this screen will name.
+  claim if succeeds {
+    db.saved_tune(id) is some(saved)
+      and result.tune.version == Version { id, revision: saved.revision }
+      and (result.tune.details, result.tune.arrangement) == (saved.details, saved.arrangement)
+      and (result.tune.stage is :approved) == (saved.status is :approved)
+  }
+
   found = access.tune(db, user, id, :read)
   TuneAndBells { tune: shown(db, user, found, now), bells: found.tune.bells(db.bells) }
 }
