@@ -155,6 +155,10 @@ test "any edit cancels the approval" {
     == rule
   expect broken_by_edit("ann", :approved, it => (it.details.title, it.status) = ("New", :open))
     == "none"
+
+  var unseen = sample(:approved)
+  unseen.arrangement.replacements.clear()
+  expect broken_by("bo", :open, db => db.tunes.put("2", Private("bo", unseen))) == rule
 }
 
 fn broken_by_refitting(bells: Bells) -> Text {
