@@ -20,6 +20,7 @@ Who may do what:
 
 The music:
 
+- A tune's melody is the one that its family typed.
 - A shift moves every note by the same amount.
 - No shift, up or down, has fewer missing notes than the one that's chosen, and ties go to the smallest shift. That stays true as the bells change, until the tune is approved.
 - Only a missing note is replaced, and only by a bell that the tower has. An approved tune keeps its replacements if the tower later gains their notes.
@@ -29,7 +30,7 @@ Approval:
 - An arrangement is never approved while it uses a missing bell.
 - Any edit cancels the approval, whoever makes it.
 - A family approves just the version that it was shown.
-- A tune that has been played stays as it was played.
+- A tune that has been played stays as it was played, with the bells that the tower had when it was marked.
 
 ## Other rules
 
@@ -39,7 +40,7 @@ Approval:
 - A tune can't be given a day that has passed. The server doesn't know the tower's time zone, so a day has passed once it's over everywhere, and has come once it has begun anywhere.
 - When a melody or the bells change, a replacement is kept if the shift is the same, the same note is still in that place and still missing, and the replacing bell is still there.
 - A player can mark an approved tune as played from its day on. Its family can still write about it, or delete it.
-- A family can ask for changes, with a message. That takes back its approval, and fits the tune to the bells as they are now. It can still approve without waiting for an answer.
+- A family can ask for changes, with a message. That takes back its approval, and fits the tune to the bells as they are now. It can still approve without waiting for an answer. The request also ends if the player proposes, the family edits the tune, or new bells change its fit.
 - A tune shows the latest 200 lines of its conversation. Nobody can edit or remove a line, but deleting the tune deletes them all.
 - A family is mailed a link when a player's step makes its tune ready to approve or cancels its approval, and when a player writes to it. Players aren't mailed.
 - A list marks a tune with "Message" while the last thing in its conversation is a message from someone else.
