@@ -62,10 +62,17 @@ pub fn Tune.new(take details: Details, bells: Bells, now: Moment) -> Tune {
 
 pub fn Tune.revise(edit self, take details: Details, bells: Bells, now: Moment) {
   claim if succeeds { @details == details }
-  claim if succeeds and details != (old self).details { @status is :open }
-  claim if succeeds and details == (old self).details { identical(self, old self) }
+  claim if succeeds and details == (old self).details {
+    identical(self, old self) and self == old self
+  }
+
   claim if succeeds and details != (old self).details {
-    tune_rules.keeps_just_what_stands(old @arrangement, @arrangement, bells)
+    @status is :open
+      and @revision > old @revision
+      and notation.read(@details.notation) returns typed
+      and @arrangement.melody == typed
+      and @arrangement.is_fitted_to(bells)
+      and tune_rules.keeps_just_what_stands(old @arrangement, @arrangement, bells)
   }
 
   if details == @details { return }
