@@ -96,6 +96,10 @@ fn set_up_for_search(name: Str) -> Customer {
   approve(family, played)
   admin.send(Server.arranging.mark_played(seen_by(admin, played)))
 
+  // A change of bells can only be replayed from the list that it began with, so this ends on that.
+  set_bells(admin, "C4 D4 E4 F4 G4 A4 C7")
+  set_bells(admin, "C4 D4 E4 F4 G4 C7")
+
   // This one is left for the search, which can take either step with it.
   expect look_at(admin, due).has_better_fit and look_at(admin, due).can_be_marked_played
 
