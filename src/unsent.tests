@@ -1,10 +1,12 @@
 // What becomes of the work that someone has done on the page, and hasn't sent yet.
-import test_tabs { css }
+import test_tabs { BrowserTab, css }
 import server/scenarios { TestClient, wait }
+import ../share/pitch
 import ./arranging { approve, melody, set_up_ready }
 import ./commissions { details, look_at, revise_to, seen_by }
 import ./main { play }
 import ./people { id_of }
+import ./tower { set_bells }
 import ./tunes { drawn }
 
 with scenarios
@@ -43,5 +45,86 @@ test "a tune is drawn as it was played, whatever a player had been trying out" w
     admin.send(Server.arranging.mark_played(seen_by(admin, id)))
     wait(5s)
     expect tab.texts(css("header .badge")) == ["Played"] and drawn(tab, 2) == ("C♯4", "D4")
+  })
+}
+
+test "a player who is made a family again is shown the tune that they'd approve" with test_tabs {
+  play(() => {
+    (admin, ann, id) = set_up_family_as_player()
+    tab = ann.open_tab("/tunes/{id}")
+    tab.click("Use the nearest bells")
+    admin.send(Server.people.set_role(id_of(admin, "ann"), :family))
+    wait(5s)
+    expect drawn(tab, 2) == ("C♯4", "D4") and tab.is_enabled("Approve")
+  })
+}
+
+table Button     | label: Str {
+  suggest        | "Use the nearest bells"
+  undo           | "Undo changes"
+  send           | "Send to the family"
+  approve        | "Approve"
+  mark_as_played | "Mark as played"
+  fit_again      | "Fit it again"
+}
+
+// What happens away from Ann's screen.
+type News = proposal | approval | played | new_bell | lost_bell | longer_note | demotion
+type Event = press(Button) | hear(News)
+type Events = List<Event> where it.size <= 6
+
+// Does nothing if the screen doesn't offer that button.
+fn Button.press_in(self, tab: BrowserTab) {
+  if not tab.is_visible(@label) or tab.is_disabled(@label) { return }
+  tab.click(@label)
+  if tab.count(css("dialog")) > 0 { tab.click(css("dialog button", showing: "Yes, ")) }
+}
+
+// A step that's refused changes nothing, so its answer is ignored.
+fn News.happen(self, admin: TestClient, ann: TestClient, id: Str) {
+  seen = seen_by(admin, id)
+  match self {
+    :proposal => _ =
+      admin.post_call(Server.arranging.propose(seen, Map.of([1, 5], it => (it, pitch.Pitch(64)))))
+    :approval => _ = ann.post_call(Server.commissions.approve(seen))
+    :played => _ = admin.post_call(Server.arranging.mark_played(seen))
+    :new_bell => set_bells(admin, "C4 C#4 D4 E4 F4 G4")
+    :lost_bell => set_bells(admin, "C4 D4 E4 G4")
+    :longer_note => if look_at(ann, id).stage is not :played {
+      revise_to(ann, id, details("{melody} -", day: "2027-03-01"))
+    }
+    :demotion => admin.send(Server.people.set_role(id_of(admin, "ann"), :family))
+  }
+}
+
+fn on_chart(tab: BrowserTab) -> List<Text> {
+  List.filled_by(tab.count(css(".note")), i => drawn(tab, i + 1).1)
+}
+
+fn on_server(client: TestClient, id: Str) -> List<Text> {
+  look_at(client, id).arrangement.struck().map(pitch.name)
+}
+
+test "a decision is about the notes on the chart, and any that aren't saved can be taken back" (
+  events: Events,
+) with test_tabs {
+  set_time_limit(120s)
+  play(() => {
+    (admin, ann, id) = set_up_family_as_player()
+    tab = ann.open_tab("/tunes/{id}")
+    for event in [Event.press(:suggest)] + events {
+      (shown, stage) = (on_chart(tab), look_at(ann, id).stage)
+      match event {
+        :press(button) => {
+          button.press_in(tab)
+          after = look_at(ann, id).stage
+          if after != stage and after is :approved | :played { expect on_server(ann, id) == shown }
+        }
+        :hear(news) => news.happen(admin, ann, id)
+      }
+
+      wait(3s)
+      expect on_chart(tab) == on_server(ann, id) or tab.is_visible("Undo changes")
+    }
   })
 }
