@@ -3,28 +3,29 @@ import widgets/toasts
 import ../../share/arrangement { Arrangement, Replacements }
 import ../../share/fitting { Bells }
 import ../../share/pitch { Pitch }
+import ../../src/tunes { ShownTune }
 import ./sound
 import ./suggestions { Suggestion }
 
-pub helper choosing(saved: Arrangement, bells: Bells) {
+pub helper choosing(tune: ShownTune, bells: Bells) {
   var unsent: Replacements? = none
+  live saved = tune.arrangement
 
-  pub live arranged = Arrangement { ..saved, replacements: @unsent else saved.replacements }
-  pub live is_changed = @arranged != saved
+  pub live is_editable =
+    tune.allowed.has(:arrange) and tune.stage is not :played and not tune.has_better_fit
+
+  pub live arranged = Arrangement { ..@saved, replacements: @unsent else @saved.replacements }
+  pub live is_changed = @arranged != @saved
 
   pub live missing =
-    List.filled_by(saved.melody.size, i => i).filter(i => saved.is_missing(i, bells))
+    List.filled_by(@saved.melody.size, i => i).filter(i => @saved.is_missing(i, bells))
 
   // A choice goes by its note's position, so it means nothing once the arrangement has changed.
+  // One that can't be sent any more mustn't stay on the chart either.
   task start_over {
-    restart on saved, bells
+    restart on @saved, bells, @is_editable
 
-    if @is_changed {
-      toasts.show(
-        "The tune or the bells have just changed, so please choose again.",
-        kind: :warning,
-      )
-    }
+    if @is_changed { toasts.show(why_dropped(@is_editable), kind: :warning) }
 
     undo()
   }
@@ -35,7 +36,7 @@ pub helper choosing(saved: Arrangement, bells: Bells) {
     _ = chosen.swap_remove(position)
     if choice is some(bell) {
       sound.ring(bell)
-      same_notes = @missing.filter(it => saved.shifted(it) == saved.shifted(position))
+      same_notes = @missing.filter(it => @saved.shifted(it) == @saved.shifted(position))
       for other in same_notes { _ = chosen.get_or_insert(other, bell) }
     }
 
@@ -45,7 +46,7 @@ pub helper choosing(saved: Arrangement, bells: Bells) {
   pub fn suggest(suggestion: Suggestion) {
     var chosen: Replacements = Map()
     for position in @missing {
-      if suggestion.bell_for(saved.shifted(position), bells) is some(bell) {
+      if suggestion.bell_for(@saved.shifted(position), bells) is some(bell) {
         chosen[position] = bell
       }
     }
@@ -54,4 +55,9 @@ pub helper choosing(saved: Arrangement, bells: Bells) {
   }
 
   pub fn undo() { @unsent = none }
+}
+
+table why_dropped(is_editable: Bool) -> Str {
+  true  => "The tune or the bells have just changed, so please choose again."
+  false => "You can't choose this tune's replacements now, so it's shown as it was saved."
 }

@@ -8,8 +8,11 @@ import ../../src/tune { Stage }
 import ../../src/tunes { ShownTune }
 import ./stages
 
-pub view NextStep(tune: ShownTune) {
+// While the chart has unsent choices, it doesn't show the version that a decision would be about.
+pub view NextStep(tune: ShownTune, has_unsent: Bool) {
   live decision = calls.deciding_on(tune.version)
+  live may_approve = tune.allowed.has(:decide) and tune.stage is :ready | :changes_asked
+  live may_mark_played = tune.allowed.has(:arrange) and tune.can_be_marked_played
   var is_asking = false
 
   fn fit_again() {
@@ -33,10 +36,13 @@ pub view NextStep(tune: ShownTune) {
       if tune.has_better_fit {
         " The tower's bells have changed since, and the tune could now fit them better."
       }
+      if has_unsent and (@may_approve or @may_mark_played) {
+        " The chart has choices that you haven't sent, so send or undo those first."
+      }
     </p>
     <div class="row">
-      if tune.allowed.has(:decide) and tune.stage is :ready | :changes_asked {
-        <button class="primary" on.click={await Server.commissions.approve(@decision.seen)}>
+      if @may_approve {
+        <button class="primary" disabled={has_unsent} on.click={await Server.commissions.approve(@decision.seen)}>
           <Icon name={icons.check}/>
           "Approve"
         </button>
@@ -47,8 +53,8 @@ pub view NextStep(tune: ShownTune) {
       if tune.allowed.has(:arrange) and tune.has_better_fit {
         <button on.click={await fit_again()}>"Fit it again"</button>
       }
-      if tune.allowed.has(:arrange) and tune.can_be_marked_played {
-        <button class="primary" on.click={await mark_played()}>"Mark as played"</button>
+      if @may_mark_played {
+        <button class="primary" disabled={has_unsent} on.click={await mark_played()}>"Mark as played"</button>
       }
     </div>
   </div>

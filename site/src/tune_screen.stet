@@ -7,6 +7,7 @@ import widgets/dialog
 import ../../src/commissions
 import ../../src/history
 import ../../src/tunes { ShownTune }
+import ./choosing { choosing }
 import ./conversation { Conversation }
 import ./layout { Shell }
 import ./next_step { NextStep }
@@ -16,11 +17,12 @@ import ./workbench { Workbench }
 view TuneScreen(id: Text) at "/tunes/{id}" in Shell {
   live shown = await Server.tunes.one(id)
   live entries = await Server.history.of_tune(id)
+  live choices = choosing(@shown.tune, @shown.bells)
 
   <title>{@shown.tune.details.title}</title>
   <Heading tune={@shown.tune}/>
-  <NextStep tune={@shown.tune}/>
-  <Workbench tune={@shown.tune} bells={@shown.bells}>
+  <NextStep tune={@shown.tune} has_unsent={@choices.is_changed}/>
+  <Workbench tune={@shown.tune} bells={@shown.bells} choices={@choices}>
     <div class="stack sections">
       if not @shown.tune.details.wishes.is_blank() {
         <section class="stack">

@@ -12,13 +12,11 @@ import ./shift_chart { ShiftChart }
 import ./suggestions { Suggestion }
 
 // `children` go beside the table of changes.
-pub view Workbench(tune: ShownTune, bells: Bells, children: view()) {
-  live choices = choosing(tune.arrangement, bells)
-
-  <Comparison arranged={@choices.arranged} bells={bells}/>
+pub view Workbench(tune: ShownTune, bells: Bells, choices: choosing, children: view()) {
+  <Comparison arranged={choices.arranged} bells={bells}/>
   <div class="workbench">
     <div class="stack sections">
-      <NotesThatChange tune={tune} bells={bells} choices={@choices}/>
+      <NotesThatChange tune={tune} bells={bells} choices={choices}/>
       <PlayingSheet arranged={tune.arrangement} bells={bells}/>
       if tune.arrangement.is_fitted_to(bells) {
         <ShiftChart arranged={tune.arrangement} bells={bells}/>
@@ -29,8 +27,6 @@ pub view Workbench(tune: ShownTune, bells: Bells, children: view()) {
 }
 
 view NotesThatChange(tune: ShownTune, bells: Bells, choices: choosing) {
-  live is_editable =
-    tune.allowed.has(:arrange) and tune.stage is not :played and not tune.has_better_fit
   live decision = calls.deciding_on(tune.version)
 
   fn send() {
@@ -39,7 +35,7 @@ view NotesThatChange(tune: ShownTune, bells: Bells, choices: choosing) {
 
   <section class="stack">
     <h2>"Notes that change"</h2>
-    if @is_editable and not choices.missing.is_empty() and bells.size > 0 {
+    if choices.is_editable and not choices.missing.is_empty() and bells.size > 0 {
       <div class="row">
         for suggestion in Suggestion.all {
           <button class="small" on.click={choices.suggest(suggestion)}>{suggestion.label}</button>
@@ -49,15 +45,18 @@ view NotesThatChange(tune: ShownTune, bells: Bells, choices: choosing) {
     <ChangesTable
       arranged={choices.arranged}
       bells={bells}
-      is_editable={@is_editable}
+      is_editable={choices.is_editable}
       on.choose={choices.choose(value.position, value.bell)}
     />
-    if @is_editable and (choices.is_changed or tune.stage is :changes_asked) {
+    if choices.is_editable and (choices.is_changed or tune.stage is :changes_asked) {
       <div class="row">
         <button class="primary" on.click={await send()}>
           {sending_label(choices.is_changed, is_complete: choices.arranged.is_playable_on(bells))}
         </button>
-        if choices.is_changed { <button on.click={choices.undo()}>"Undo changes"</button> }
+        if choices.is_changed {
+          <button on.click={choices.undo()}>"Undo changes"</button>
+          <span class="status warning">"Not sent yet"</span>
+        }
         if tune.stage is :approved {
           <span class="status warning">"Sending these cancels the family's approval."</span>
         }
