@@ -128,3 +128,41 @@ test "a decision is about the notes on the chart, and any that aren't saved can 
     }
   })
 }
+
+// ## Leaving a screen
+
+test "a player is asked before leaving bells or choices that aren't saved" with test_tabs {
+  play(() => {
+    (player, _, id) = set_up_ready()
+    (address, change, save) = each(
+      (Text("/bells"), "Fill octave 5", "Save the bells"),
+      (Text("/tunes/{id}"), "Use the nearest bells", "Send to the family"),
+    )
+
+    tab = player.open_tab(address)
+    tab.click(change)
+    tab.click("Tunes")
+    expect tab.address() == address and tab.browser_messages().size == 1
+
+    tab.click(save)
+    tab.click("Tunes")
+    expect tab.address() == "/" and tab.browser_messages().size == 1
+  })
+}
+
+test "notes that are picked out while editing outlast a look at the bells, but not Cancel"
+    with test_tabs {
+  play(() => {
+    (_, ann, id) = set_up_ready()
+    tab = ann.open_tab("/tunes/{id}/edit")
+    tab.click("Pick it out on a keyboard")
+    tab.click("Hold for a beat")
+    tab.click("Bells")
+    tab.back()
+    expect tab.value("Melody") == "{melody} -"
+
+    tab.click("Cancel")
+    tab.click("Edit")
+    expect tab.value("Melody") == melody
+  })
+}
