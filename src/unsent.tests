@@ -1,5 +1,5 @@
 // What becomes of the work that someone has done on the page, and hasn't sent yet.
-import test_tabs { BrowserTab, css }
+import test_tabs { BrowserTab, css, role }
 import server/scenarios { TestClient, wait }
 import ../share/pitch
 import ./arranging { approve, melody, set_up_ready }
@@ -164,5 +164,62 @@ test "notes that are picked out while editing outlast a look at the bells, but n
     tab.click("Cancel")
     tab.click("Edit")
     expect tab.value("Melody") == melody
+  })
+}
+
+// All that someone can make on a screen.
+fn work_on(tab: BrowserTab) -> List<Text> {
+  typed = ["Title", "Melody"].filter(it => tab.count(role(:field, it)) > 0).map(it => tab.value(it))
+  typed + tab.texts(css(".key.bell")) + tab.texts(css(".changes select option:checked"))
+}
+
+fn open_folded_parts(tab: BrowserTab) {
+  folded = css("main details:not([open]) > summary")
+  if tab.count(folded) > 0 { tab.click(folded) }
+}
+
+// This finds the buttons by itself, and takes just the first key of each octave.
+test "whatever a button has made is still there after leaving, or the person was asked"
+    with test_tabs {
+  set_time_limit(3m)
+  play(() => {
+    (player, ann, id) = set_up_ready()
+    (person, address) = each(
+      (copy player, Text("/bells")),
+      (copy player, Text("/tunes/{id}")),
+      (copy ann, Text("/commission")),
+      (copy ann, Text("/tunes/{id}/edit")),
+    )
+
+    by_reload = each(false, true)
+    tab = person.open_tab(address)
+    tab.set_allowed(:dialogs, true)
+    open_folded_parts(tab)
+    var tried = 0
+    for label in tab.texts(css("main button:not(.key ~ .key)")) {
+      open_folded_parts(tab)
+      button = css("main button", text: label)
+      if tab.count(button) == 0 { continue }
+      before = work_on(tab)
+      tab.click(button)
+      if tab.address() != address {
+        tab.visit(address)
+        continue
+      }
+
+      (made, questions) = (work_on(tab), tab.browser_messages().size)
+      if made == before { continue }
+      if by_reload {
+        tab.reload()
+      } else {
+        tab.click("Tunes")
+        tab.back()
+      }
+
+      expect work_on(tab) == made or tab.browser_messages().size > questions
+      tried += 1
+    }
+
+    expect tried > 0
   })
 }
