@@ -1,6 +1,7 @@
 // The tower's bells. A family can look at them and ring them, and a player chooses them.
 import editing { Draft }
 import locale
+import router
 import widgets/toasts
 import ../../share/compass
 import ../../share/fitting { Bells }
@@ -52,6 +53,13 @@ view BellsEditor(saved: Bells) {
   var shows_all = false
   live chosen = @draft.value() else saved
   live at_risk = Server.tower.approvals_at_risk(@chosen)
+
+  // drafts.Autosave can't keep a Set.
+  task ask_before_leaving {
+    run while @chosen != saved
+
+    await router.ask_before_leaving("Leave without saving the bells?")
+  }
 
   fn switch(notes: [Pitch], is_on: Bool) {
     others = compass.in_order(@chosen).filter(it => not notes.has(it))

@@ -1,4 +1,5 @@
 // The replacements that a player has chosen on the page, and hasn't sent yet.
+import router
 import widgets/toasts
 import ../../share/arrangement { Arrangement, Replacements }
 import ../../share/fitting { Bells }
@@ -28,6 +29,12 @@ pub helper choosing(tune: ShownTune, bells: Bells) {
     if @is_changed { toasts.show(why_dropped(@is_editable), kind: :warning) }
 
     undo()
+  }
+
+  task ask_before_leaving {
+    run while @is_changed
+
+    await router.ask_before_leaving("Leave without sending the bells that you've chosen?")
   }
 
   // The same note usually gets the same bell, so this also fills its repeats that have none yet.

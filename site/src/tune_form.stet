@@ -56,6 +56,7 @@ view EditTuneScreen(id: Text) at "/tunes/{id}/edit" in Shell {
     }
   >
     <TuneFields draft={edit @draft} bells={@shown.bells} earlier={@shown.tune.arrangement}/>
+    <drafts.Autosave name="edited tune"/>
     if @shown.tune.stage is :approved {
       <p class="alert warning">
         "You've approved this tune. If you save any change, you'll need to approve it again."
@@ -63,7 +64,7 @@ view EditTuneScreen(id: Text) at "/tunes/{id}/edit" in Shell {
     }
     <footer>
       <button class="primary">"Save"</button>
-      <button type="button" on.click={router.push("/tunes/{id}")}>"Cancel"</button>
+      <button type="button" on.click={form.reset(); router.push("/tunes/{id}")}>"Cancel"</button>
     </footer>
   </form>
 }
