@@ -129,6 +129,28 @@ test "a decision is about the notes on the chart, and any that aren't saved can 
   })
 }
 
+// ## Changes from elsewhere
+
+test "a player's choices outlast a change that doesn't touch them, and can then be sent"
+    with test_tabs {
+  play(() => {
+    (admin, ann, id) = set_up_ready()
+    tab = admin.open_tab("/tunes/{id}")
+    tab.click("Use the nearest bells")
+    each(News.longer_note, :lost_bell).happen(admin, ann, id)
+    wait(5s)
+    expect drawn(tab, 2) == ("C♯4", "C4") and tab.count(css(".toast")) == 0
+
+    // The first press is stopped if the tune has changed, so that the player can check it.
+    for _ in 0..2 {
+      Button.send.press_in(tab)
+      wait(1s)
+    }
+
+    expect look_at(ann, id).arrangement.struck() == [60, 60, 62, 64, 67, 60, 60, 64]
+  })
+}
+
 // ## Leaving a screen
 
 test "a player is asked before leaving bells or choices that aren't saved" with test_tabs {
