@@ -69,7 +69,17 @@ table Button     | label: Str {
 }
 
 // What happens away from Ann's screen.
-type News = proposal | approval | played | new_bell | lost_bell | longer_note | demotion
+type News =
+  | proposal
+  | approval
+  | played
+  | new_bell
+  | lost_bell
+  | lost_choice
+  | longer_note
+  | other_note
+  | demotion
+
 type Event = press(Button) | hear(News)
 type Events = List<Event> where it.size <= 6
 
@@ -90,11 +100,16 @@ fn News.happen(self, admin: TestClient, ann: TestClient, id: Str) {
     :played => _ = admin.post_call(Server.arranging.mark_played(seen))
     :new_bell => set_bells(admin, "C4 C#4 D4 E4 F4 G4")
     :lost_bell => set_bells(admin, "C4 D4 E4 G4")
-    :longer_note => if look_at(ann, id).stage is not :played {
-      revise_to(ann, id, details("{melody} -", day: "2027-03-01"))
-    }
+    :lost_choice => set_bells(admin, "D4 E4 F4 G4")
+    :longer_note => retype(ann, id, "{melody} -")
+    :other_note => retype(ann, id, "C4 C#4 D4 E4 G4 F#4 C4 E4")
     :demotion => admin.send(Server.people.set_role(id_of(admin, "ann"), :family))
   }
+}
+
+fn retype(family: TestClient, id: Str, typed: Str) {
+  if look_at(family, id).stage is :played { return }
+  revise_to(family, id, details(typed, day: "2027-03-01"))
 }
 
 fn on_chart(tab: BrowserTab) -> List<Text> {
@@ -148,6 +163,41 @@ test "a player's choices outlast a change that doesn't touch them, and can then 
     }
 
     expect look_at(ann, id).arrangement.struck() == [60, 60, 62, 64, 67, 60, 60, 64]
+  })
+}
+
+type Changes = List<News> where it.size <= 3
+
+test "an unsent choice is kept just while it stands, and the player is told if one goes" (
+  changes: Changes,
+) with test_tabs {
+  set_time_limit(120s)
+  play(() => {
+    (admin, ann, id) = set_up_family_as_player()
+    tab = admin.open_tab("/tunes/{id}")
+    tab.click("Use the nearest bells")
+    var standing: List<Int> = [1, 5]
+    for news in changes {
+      (was, earlier_count) = (look_at(admin, id).arrangement, standing.size)
+      news.happen(admin, ann, id)
+      wait(3s)
+
+      shown = admin.send(Server.tunes.one(id))
+      is_now = shown.tune.arrangement
+      is_answered = news is :proposal and is_now != was
+      can_choose = tab.is_visible("Use the nearest bells") and not is_answered
+      standing.retain(position => {
+        can_choose
+          and (is_now.melody[position].pitch, is_now.shift) == (61, 0)
+          and shown.bells.has(60)
+          and not shown.bells.has(61)
+      })
+
+      var expected = on_server(admin, id)
+      for position in standing { expected[position] = "C4" }
+      expect on_chart(tab) == expected
+      if standing.size < earlier_count { expect tab.count(css(".toast")) > 0 }
+    }
   })
 }
 
