@@ -40,7 +40,7 @@ Approval:
 - A tune can't be given a day that has passed. The server doesn't know the tower's time zone, so a day has passed once it's over everywhere, and has come once it has begun anywhere.
 - When a melody or the bells change, a replacement is kept if the shift is the same, the same note is still in that place and still missing, and the replacing bell is still there.
 - A player can mark an approved tune as played from its day on. Its family can still write about it, or delete it.
-- While a player's chart has choices that they haven't sent, they can't approve the tune or mark it as played. The choices are dropped, with a notice, once they can no longer be sent.
+- While a player's chart has choices that they haven't sent, they can't approve the tune or mark it as played. The choices outlast a new melody or new bells as saved replacements do. They're dropped, with a notice, if another player proposes or they can no longer be sent.
 - A player is asked before leaving bells or choices that aren't saved. A tune's form, new or edited, stays on the family's device until it's saved or canceled.
 - A family can ask for changes, with a message. That takes back its approval, and fits the tune to the bells as they are now. It can still approve without waiting for an answer. The request also ends if the player proposes, the family edits the tune, or new bells change its fit.
 - A tune shows the latest 200 lines of its conversation. Nobody can edit or remove a line, but deleting the tune deletes them all.

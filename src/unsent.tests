@@ -166,6 +166,20 @@ test "a player's choices outlast a change that doesn't touch them, and can then 
   })
 }
 
+test "a choice whose bell has gone gives way to the saved replacement" with test_tabs {
+  play(() => {
+    (admin, ann, id) = set_up_ready()
+    tab = admin.open_tab("/tunes/{id}")
+    tab.click("Use the nearest bells")
+    for news in [News.other_note, :lost_choice] {
+      news.happen(admin, ann, id)
+      wait(3s)
+    }
+
+    expect drawn(tab, 2) == ("C♯4", "D4") and not tab.is_visible("Undo changes")
+  })
+}
+
 type Changes = List<News> where it.size <= 3
 
 test "an unsent choice is kept just while it stands, and the player is told if one goes" (

@@ -10,6 +10,7 @@ import ./suggestions { Suggestion }
 
 pub helper choosing(tune: ShownTune, bells: Bells) {
   var unsent: Replacements? = none
+  var last_saved = tune.arrangement
   live saved = tune.arrangement
 
   pub live is_editable =
@@ -21,14 +22,24 @@ pub helper choosing(tune: ShownTune, bells: Bells) {
   pub live missing =
     List.filled_by(@saved.melody.size, i => i).filter(i => @saved.is_missing(i, bells))
 
-  // A choice goes by its note's position, so it means nothing once the arrangement has changed.
-  // One that can't be sent any more mustn't stay on the chart either.
-  task start_over {
+  // A choice goes by its note's position, so it has to follow any change to what's saved. One that
+  // can't be sent any more mustn't stay on the chart.
+  task follow_changes {
     restart on @saved, bells, @is_editable
 
-    if @is_changed { toasts.show(why_dropped(@is_editable), kind: :warning) }
+    earlier = replace(edit @last_saved, @saved)
+    chosen = @unsent else return
+    kept = if @is_editable {
+      carried_over(chosen, earlier, @saved, bells)
+    } else {
+      @saved.replacements
+    }
 
-    undo()
+    if chosen.any((position, bell) => kept.get(position) != bell) {
+      toasts.show(why_dropped(@is_editable), kind: :warning)
+    }
+
+    if kept == @saved.replacements { undo() } else { @unsent = kept }
   }
 
   task ask_before_leaving {
@@ -62,6 +73,26 @@ pub helper choosing(tune: ShownTune, bells: Bells) {
   }
 
   pub fn undo() { @unsent = none }
+}
+
+// Choices outlast a new melody or new bells as saved replacements do. Any other change is a
+// proposal, which takes their place.
+fn carried_over(
+  chosen: Replacements,
+  earlier: Arrangement,
+  saved: Arrangement,
+  bells: Bells,
+) -> Replacements {
+  if earlier.refitted(saved.melody, bells) != saved { return saved.replacements }
+  var kept =
+    Arrangement { ..earlier, replacements: chosen }.refitted(saved.melody, bells).replacements
+
+  // A choice that goes gives way to the saved one, which sending would otherwise erase.
+  for position, bell in saved.replacements {
+    if chosen.has(position) { _ = kept.get_or_insert(position, bell) }
+  }
+
+  kept
 }
 
 table why_dropped(is_editable: Bool) -> Str {
