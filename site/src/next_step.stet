@@ -42,7 +42,11 @@ pub view NextStep(tune: ShownTune, has_unsent: Bool) {
     </p>
     <div class="row">
       if @may_approve {
-        <button class="primary" disabled={has_unsent} on.click={await Server.commissions.approve(@decision.seen)}>
+        <button
+          class="primary"
+          disabled={has_unsent}
+          on.click={await Server.commissions.approve(@decision.seen)}
+        >
           <Icon name={icons.check}/>
           "Approve"
         </button>
@@ -54,7 +58,9 @@ pub view NextStep(tune: ShownTune, has_unsent: Bool) {
         <button on.click={await fit_again()}>"Fit it again"</button>
       }
       if @may_mark_played {
-        <button class="primary" disabled={has_unsent} on.click={await mark_played()}>"Mark as played"</button>
+        <button class="primary" disabled={has_unsent} on.click={await mark_played()}>
+          "Mark as played"
+        </button>
       }
     </div>
   </div>

@@ -64,7 +64,15 @@ view EditTuneScreen(id: Text) at "/tunes/{id}/edit" in Shell {
     }
     <footer>
       <button class="primary">"Save"</button>
-      <button type="button" on.click={form.reset(); router.push("/tunes/{id}")}>"Cancel"</button>
+      <button
+        type="button"
+        on.click={
+          form.reset()
+          router.push("/tunes/{id}")
+        }
+      >
+        "Cancel"
+      </button>
     </footer>
   </form>
 }
