@@ -2,7 +2,7 @@ import test_tabs { becomes_true, css }
 import server/scenarios
 import ./account { joined }
 import ./arranging { approve, melody, set_up_approved, set_up_ready }
-import ./commissions { commission, details, look_at, revise_to }
+import ./commissions { commission, details, look_at, revise_to, seen_by }
 import ./main { play }
 import ./tower { set_bells }
 
@@ -87,5 +87,29 @@ test "a tune shows its latest 200 lines, which are numbered within that tune" {
     expect lines.size == 200
     expect (lines[0].number, lines[0].step) == (201, :wrote("Line 201"))
     expect (lines[199].number, lines[199].step) == (2, :wrote("Line 2"))
+  })
+}
+
+test "a family can't add to a conversation without end, but can still approve and delete" {
+  set_time_limit(120s)
+  play(() => {
+    (player, ann, id) = set_up_ready()
+    for _ in 2..500 { ann.send(Server.history.write(id, "Hello")) }
+
+    refusal =
+      "This tune's conversation is full. You can still approve the tune, or commission it afresh."
+    asking = Server.commissions.ask_for_changes(seen_by(ann, id), "Higher")
+    expect ann.send(Server.history.write(id, "Hello")) fails e and e.message == refusal
+    expect ann.send(asking) fails e and e.message == refusal
+    expect revise_to(ann, id, details(melody, title: "Another")) fails e and e.message == refusal
+
+    // The player isn't held up, and nor is the family's next tune.
+    player.send(Server.history.write(id, "Hello"))
+    set_bells(player, "C5 C#5 D5 E5 G5")
+    approve(ann, id)
+    approve(ann, id)
+    expect ann.send(Server.history.of_tune(id))[0].number == 503
+    ann.send(Server.history.write(commission(ann, melody), "Hello"))
+    ann.send(Server.commissions.delete(seen_by(ann, id)))
   })
 }
