@@ -5,12 +5,9 @@ import server/private_rows { Private }
 import ./access { Found }
 import ./entry { Message }
 import ./history { take_step }
-import ./state { State }
+import ./state { State, max_tunes }
 import ./tune { Details, Tune }
 import ./tunes { Version }
-
-// Anyone can join, and every tune is fitted again when the bells change.
-const max_tunes = 20
 
 // Returns the new tune's id.
 export mutation add(user: User, now: Now, edit db: State, edit tx: Tx, details: Details) -> Text {

@@ -14,6 +14,10 @@ import ./tune_rules { Change }
 pub type UserName = Text
   where not it.is_blank() and it.char_count() <= 100, "Enter a name of up to 100 characters."
 
+// Anyone can join, so all that a family can add has a limit.
+pub const max_tunes = 20
+pub const max_lines = 500  // in one tune's history
+
 pub data TuneIndexes { family: store.Index<Text> }
 
 pub TuneIndexes is store.Indexes<Text, Private<Tune>> {
@@ -140,6 +144,24 @@ pub State is saved_state.Stored {
       tunes.all_changes(before.tunes, (id, _, _) => tunes.has(id) or history.count_under(id) == 0)
     kept_leaves_nothing = tx.keeps_rule("a deleted tune leaves no history", leaves_nothing)
     proved require kept_leaves_nothing
+
+    few_tunes = tunes.all_changes(before.tunes, (_, old_row, new_row) => {
+      (none, some(row)) = (old_row, new_row) else return true
+      tunes.count_by(it => it.family, row.owner) <= max_tunes
+    })
+
+    kept_few_tunes = tx.keeps_rule("a family can't add tunes without end", few_tunes)
+    proved require kept_few_tunes
+
+    // Once the history is full, only a player can give the family something new to approve.
+    few_lines = history.all_changes(before.history, (key, _, new_row) => {
+      new_row is none
+        or history.count_under(key.0) <= max_lines
+        or (after.has_approved(key.0) and not before.has_approved(key.0))
+    })
+
+    kept_few_lines = tx.keeps_rule("a family can't add lines without end", is_player or few_lines)
+    proved require kept_few_lines
   }
 
   // These are also tested on the rows that a new release starts with.
@@ -172,6 +194,10 @@ spec fn State.approvals_are_playable(self) -> Bool {
 }
 
 pub proof fn a_new_server_has_no_unplayable_approval() { claim State {}.approvals_are_playable() }
+
+fn State.has_approved(self, id: Str) -> Bool {
+  @tunes.get(id) is some(row) and opened(row).status is :approved
+}
 
 // Tests each tune that has changed, or all of them if the bells have.
 fn all_tunes(before: State, after: State, holds: fn(Tune) -> Bool) -> Bool {

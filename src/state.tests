@@ -258,3 +258,41 @@ test "a tune's history is only added to, in the writer's own name, and goes with
   expect broken_by("ann", :open, db => db.history.remove(("1", "a"))) == rule
   expect broken_by("ann", :open, db => db.tunes.remove("1")) == "a deleted tune leaves no history"
 }
+
+test "a family can't add tunes without end" {
+  var before = State { bells: few_bells }, fresh = sample(:open)
+  fresh.arrangement.replacements.clear()
+  (count, broken) = each((19, "none"), (20, "a family can't add tunes without end"))
+  for n in 0..count { before.tunes.insert("{n}", Private("ann", fresh)) }
+  expect broken_from(
+    before,
+    "ann",
+    Moment.epoch(),
+    db => db.tunes.put("new", Private("ann", fresh)),
+  ) == broken
+  expect broken_from(before, "bo", Moment.epoch(), db => db.tunes.put("new", Private("bo", fresh)))
+    == "none"
+}
+
+// Ann's tune has `count` lines, and someone adds another as it goes from one status to the next.
+fn broken_by_line(user_id: Str, count: Int, from: Status = :open, to: Status = :open) -> Text {
+  var before = State { bells: few_bells }
+  before.tunes.insert("1", Private("ann", sample(from)))
+  for n in 0..count { add_line(edit before, "{n}", author: "ann") }
+  broken_from(before, user_id, Moment.epoch(), db => {
+    if to != from {
+      db.tunes.put("1", Private("ann", Tune { ..sample(to), revision: 2 }))
+    }
+
+    add_line(edit db, "new", author: user_id)
+  })
+}
+
+test "a family can't add lines without end" {
+  rule = "a family can't add lines without end"
+  expect broken_by_line("ann", 499) == "none" and broken_by_line("ann", 500) == rule
+  expect broken_by_line("pia", 500) == "none"
+  expect broken_by_line("ann", 500, to: :approved) == "none"
+  expect broken_by_line("ann", 500, from: :approved, to: each(Status.approved, :changes_asked))
+    == rule
+}
