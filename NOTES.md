@@ -44,6 +44,7 @@ Approval:
 - A player is asked before leaving bells or choices that aren't saved. A tune's form, new or edited, stays on the family's device until it's saved or canceled.
 - A family can ask for changes, with a message. That takes back its approval, and fits the tune to the bells as they are now. It can still approve without waiting for an answer. The request also ends if the player proposes, the family edits the tune, or new bells change its fit.
 - A tune shows the latest 200 lines of its conversation. Nobody can edit or remove a line, but deleting the tune deletes them all.
+- Once a conversation has 500 lines, its family can't write, edit the tune or ask for changes. It can still approve the tune or delete it, and a player can still do everything.
 - A family is mailed a link when a player's step makes its tune ready to approve or cancels its approval, and when a player writes to it. Players aren't mailed.
 - A list marks a tune with "Message" while the last thing in its conversation is a message from someone else.
 - A family that's made a player keeps its say over the tunes that it had commissioned.

@@ -3,8 +3,9 @@
 import calls
 import server/backend { User }
 import server/private_rows { Private }
+import ./entry { Step }
 import ./roles { Role }
-import ./state { State }
+import ./state { State, max_lines }
 import ./tune { Tune }
 
 // The only way to read a private row. Returns none if it's hidden from this user.
@@ -69,4 +70,12 @@ pub fn tune(db: State, user: User, id: Str, action: Action) -> Found {
 
 pub fn check_may_commission(user: User) {
   if roles.is_player(user.role) { fail calls.forbidden("Only a family can commission a tune.") }
+}
+
+// A full conversation mustn't hold up the player, or keep a tune from being approved.
+pub fn check_may_add_line(db: State, role: Int, id: Str, step: Step) {
+  if roles.is_player(role) or step is :approved or db.history.count_under(id) < max_lines { return }
+  fail calls.invalid(
+    "This tune's conversation is full. You can still approve the tune, or commission it afresh."
+  )
 }

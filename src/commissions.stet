@@ -41,6 +41,13 @@ export mutation revise(
   found = access.tune(db, user, id, :revise)
   details = change.over(found.tune.details)
   take_step(edit db, edit tx, found, :revised, (tune, bells) => tune.revise(details, bells, now))
+
+  // The proofs of the rules need these two cases spelled out.
+  prove if details == found.tune.details { identical(db.tunes, old db.tunes) }
+  prove if details != found.tune.details {
+    db.saved_tune(id) is some(saved) and tune.is_edit_of(saved, found.tune, db.bells)
+  }
+
   details
 }
 

@@ -77,6 +77,7 @@ pub fn record(
   step: Step,
   canceled_approval: Bool = false,
 ) {
+  access.check_may_add_line(db, tx.role, found.id, step)
   line = Entry { at: tx.now, author_id: tx.user_id, step, canceled_approval }
   db.history.insert((found.id, tx.new_id()), Private(found.family_id, line))
 

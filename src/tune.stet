@@ -66,20 +66,24 @@ pub fn Tune.revise(edit self, take details: Details, bells: Bells, now: Moment) 
     identical(self, old self) and self == old self
   }
 
-  claim if succeeds and details != (old self).details {
-    @status is :open
-      and @revision > old @revision
-      and notation.read(@details.notation) returns typed
-      and @arrangement.melody == typed
-      and @arrangement.is_fitted_to(bells)
-      and tune_rules.keeps_just_what_stands(old @arrangement, @arrangement, bells)
-  }
+  claim if succeeds and details != (old self).details { is_edit_of(self, old self, bells) }
 
   if details == @details { return }
   @check_not_played()
   if details.day != @details.day { check_not_passed(details.day, now) }
   @reopen(@arrangement.refitted(melody_of(details), bells))
   @details = details
+}
+
+// What the rules need to know about a family's edit.
+pub spec fn is_edit_of(edited: Tune, earlier: Tune, bells: Bells) -> Bool {
+  earlier.status is not :played(_)
+    and edited.status is :open
+    and edited.revision > earlier.revision
+    and notation.read(edited.details.notation) returns typed
+    and edited.arrangement.melody == typed
+    and edited.arrangement.is_fitted_to(bells)
+    and tune_rules.keeps_just_what_stands(earlier.arrangement, edited.arrangement, bells)
 }
 
 pub fn Tune.approve(edit self, bells: Bells) {
