@@ -77,6 +77,10 @@ pub State is saved_state.Stored {
     kept_family_adds = tx.keeps_rule("only a family commissions a tune", family_adds)
     proved require kept_family_adds
 
+    // A visitor's id is "". The prover doesn't know that nobody else's is, so this is only checked.
+    has_account = tunes.all_new_values(before.tunes, row => row.owner, owner => owner != "")
+    tx.guard_rule("a visitor can't commission a tune", has_account)
+
     family_edits = all_tune_changes(before, after, tx, it => it.only_family_edits())
     kept_family_edits = tx.keeps_rule("only its family edits or deletes a tune", family_edits)
     proved require kept_family_edits
@@ -139,6 +143,14 @@ pub State is saved_state.Stored {
     kept_is_honest =
       tx.keeps_rule("a tune's history is only added to, in the writer's own name", is_honest)
     proved require kept_is_honest
+
+    no_strangers = history.all_changes(before.history, (_, _, new_row) => {
+      new_row is none or is_player or new_row?.owner == tx.user_id
+    })
+
+    kept_no_strangers =
+      tx.keeps_rule("only its family or a player writes about a tune", no_strangers)
+    proved require kept_no_strangers
 
     leaves_nothing =
       tunes.all_changes(before.tunes, (id, _, _) => tunes.has(id) or history.count_under(id) == 0)

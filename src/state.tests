@@ -88,6 +88,8 @@ test "only a family commissions a tune, and only its family asks for changes" {
   fresh.arrangement.replacements.clear()
   expect broken_by("pia", :open, db => db.tunes.put("2", Private("pia", fresh)))
     == "only a family commissions a tune"
+  expect broken_by("", :open, db => db.tunes.put("2", Private("", fresh)))
+    == "a visitor can't commission a tune"
 
   status = each(Status.open, :approved)
   expect broken_by_edit("ann", status, it => it.status = :changes_asked) == "none"
@@ -257,6 +259,17 @@ test "a tune's history is only added to, in the writer's own name, and goes with
   expect broken_by("pia", :open, db => add_line(edit db, "a", author: "pia")) == rule
   expect broken_by("ann", :open, db => db.history.remove(("1", "a"))) == rule
   expect broken_by("ann", :open, db => db.tunes.remove("1")) == "a deleted tune leaves no history"
+}
+
+test "only its family or a player writes about a tune" {
+  for writer in ["ann", "pia", "bo", ""] {
+    expect broken_by(writer, :open, db => add_line(edit db, "b", author: writer))
+      == if writer is "ann" | "pia" {
+        "none"
+      } else {
+        "only its family or a player writes about a tune"
+      }
+  }
 }
 
 test "a family can't add tunes without end" {
