@@ -50,6 +50,11 @@ def invited_family(player, number):
     return family
 
 
+def best_fit(bells):
+    fits = [(sum(pitch + shift not in bells for pitch in PITCHES), shift) for shift in range(-120, 121)]
+    return min(fits, key=lambda fit: (fit[0], abs(fit[1]), -fit[1]))
+
+
 def play():
     player = new_client()
     wait_for(lambda: player("account/sign_in", email="admin@example.com", password=PASSWORD))
@@ -59,13 +64,17 @@ def play():
         for _ in range(20):
             family("commissions/add", details=details)
 
-    bells = [pitch for pitch in range(12, 120) if pitch != 60]
-    started = time.monotonic()
-    player("tower/save_bells", change={"was": [], "now": bells})
-    print(f"{FAMILIES * 20} tunes were fitted again in {time.monotonic() - started:.2f} s")
+    # The first list leaves every tune as it is, and the second moves them all, so each is saved again.
+    earlier = []
+    for bells, moves in [([pitch for pitch in range(12, 120) if pitch != 60], False), (list(range(60, 120)), True)]:
+        started = time.monotonic()
+        player("tower/save_bells", change={"was": earlier, "now": bells})
+        print(f"{FAMILIES * 20} tunes were fitted again in {time.monotonic() - started:.2f} s")
+        earlier = bells
 
-    fewest = min(sum(pitch + shift not in bells for pitch in PITCHES) for shift in range(-120, 121))
-    assert [tune["changes"] for tune in player("tunes/list")] == [fewest] * FAMILIES * 20
+        fewest, shift = best_fit(bells)
+        assert (shift != 0) == moves
+        assert [(tune["changes"], tune["shift"]) for tune in player("tunes/list")] == [(fewest, shift)] * FAMILIES * 20
 
 
 settings = {"ADMIN_EMAIL": "admin@example.com", "ADMIN_PASSWORD": PASSWORD, "SMTP": "log"}
