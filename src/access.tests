@@ -1,3 +1,4 @@
+import calls { Seen }
 import server/access_test { Customer }
 import server/request_search
 import server/scenarios { anonymous }
@@ -8,7 +9,7 @@ import ./commissions { commission, look_at, seen_by }
 import ./main { play }
 import ./people { id_of, invited }
 import ./tower { set_bells }
-import ./tunes
+import ./tunes { Version }
 
 // This finds each export by itself, and fails if a family can see or change what's another's, or
 // use what's only for players.
@@ -48,6 +49,10 @@ test "only a player can tell what a member's email address is" with scenarios {
       () => admin.post_call(Server.people.invite("Ann", "ann@example.com", :family)),
       () => admin.post_call(Server.people.invite("Ann", "amy@example.com", :family)),
     )
+
+    // two_worlds can't make up the arguments for this one.
+    proposal = Server.arranging.propose(Seen.of(Version { id: "1", revision: 1 }), Map())
+    for outsider in [bo, anonymous()] { _ = outsider.post_call(proposal) }
   })
 }
 
