@@ -7,6 +7,9 @@
 3. **Is a change to the tower's bells an "edit"?** Only for the tunes that it spoils. If an approved arrangement needs a bell that's gone, its approval is canceled. If it can still be played, it stays just as it was approved, even if new bells would suit it better. The player can then choose to fit it again, which is an edit.
 4. **Does "any edit" include the title, the date and the wishes?** Yes. A message isn't an edit, and nor is saving a form with nothing changed.
 5. **Does a melody that fits with no changes wait for the player?** No. The family can approve it at once.
+6. **Should anyone be able to join? Please decide this before it goes online.** Today anyone with a mailbox can, as often as they like, and nobody but a family can delete its tunes. Each family has limits, but with about 200 accounts and the longest tunes a stranger can make a change of bells too large to save. The player then can't record a bell that's gone, even after disabling those accounts. About ten accounts with full conversations fill a 512 MB server. The alternatives are to have players invite every family, by one line in share/joining.stet, or to let a player delete a disabled family's tunes.
+7. **Should a request for changes outlast an edit or new bells?** Today it ends if its family edits even the title, or if new bells change the tune's fit. The tune can then leave the player's "Need you" list with the request unanswered. The alternative is that it stands until the player proposes or the family approves.
+8. **Can a tune change between its day and being marked as played?** Today it can. If a bell is taken away in that time, the approval is canceled and the family is asked to approve again, so what was really played can't be recorded. The alternative is to leave an approved tune alone once its day has passed.
 
 ## Rules that must always hold
 
