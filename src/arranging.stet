@@ -1,5 +1,6 @@
 // What a player does with a family's tune.
 import calls { Seen }
+import time
 import server/backend { Staff, Tx, User }
 import ../share/arrangement { Replacements }
 import ./history { take_step }
@@ -38,4 +39,11 @@ export mutation mark_played(player: Staff, edit db: State, edit tx: Tx, seen: Se
   found = tunes.as_seen(db, User.of_staff(player), seen, :arrange)
   now = tx.now
   take_step(edit db, edit tx, found, :played, (tune, bells) => tune.mark_played(bells, now))
+
+  // The proof of the rule about played tunes needs these spelled out.
+  prove db.bells == (old db).bells and tx.now == now
+  prove db.saved_tune(found.id) is some(saved)
+    and saved.status is :played(recorded)
+    and recorded == db.bells
+    and saved.details.day <= time.date(now + 14h)
 }

@@ -59,16 +59,9 @@ spec fn is_same_or_reopened(
   bells: Bells,
 ) -> Bool {
   (some(before), some(after)) = (old_row, new_row) else return old_row is none and new_row is none
-  (was, is_now) = (state.contents(before), state.contents(after))
   identical(before, after)
     or (before.owner == after.owner
-      and was.status is not :played(_)
-      and not (was.status is :approved and arrangement.has_every_bell(was.arrangement, bells))
-      and is_now.status is :open
-      and is_now.revision > was.revision
-      and is_now.details == was.details
-      and is_now.arrangement.melody == was.arrangement.melody
-      and tune_rules.keeps_just_what_stands(was.arrangement, is_now.arrangement, bells))
+      and tune.is_refit_of(state.contents(after), state.contents(before), bells))
 }
 
 spec fn suits(row: Private<Tune>?, bells: Bells) -> Bool {

@@ -159,6 +159,10 @@ pub fn Tune.follow_bells(edit self, earlier: Bells, bells: Bells) {
     identical(self, old self)
   }
 
+  claim identical(self, old self) or is_refit_of(self, old self, bells)
+  claim tune_rules.is_playable_if_approved(self, bells)
+    and tune_rules.is_fitted_until_approved(self, bells)
+
   is_unaffected = match @status {
     :played(_) => true
     :approved => not @would_lose_approval(bells)
@@ -166,6 +170,17 @@ pub fn Tune.follow_bells(edit self, earlier: Bells, bells: Bells) {
   }
 
   if not is_unaffected { @reopen(@arrangement.refitted_to(bells)) }
+}
+
+// What the rules need to know about a tune that new bells have changed.
+pub spec fn is_refit_of(is_now: Tune, was: Tune, bells: Bells) -> Bool {
+  was.status is not :played(_)
+    and not (was.status is :approved and arrangement.has_every_bell(was.arrangement, bells))
+    and is_now.status is :open
+    and is_now.revision > was.revision
+    and is_now.details == was.details
+    and is_now.arrangement.melody == was.arrangement.melody
+    and tune_rules.keeps_just_what_stands(was.arrangement, is_now.arrangement, bells)
 }
 
 pub fn Tune.would_lose_approval(self, bells: Bells) -> Bool {
