@@ -2,11 +2,6 @@
 
 ## Open questions about the spec
 
-1. **Is a missing note counted once, or each time that it's played?** We count each time, since that's how many changes the family will hear.
-2. **Which wins if the same shift up and down is equally good?** Up. Lighter bells carry a tune more clearly.
-3. **Is a change to the tower's bells an "edit"?** Only for the tunes that it spoils. If an approved arrangement needs a bell that's gone, its approval is canceled. If it can still be played, it stays just as it was approved, even if new bells would suit it better. The player can then choose to fit it again, which is an edit.
-4. **Does "any edit" include the title, the date and the wishes?** Yes. A message isn't an edit, and nor is saving a form with nothing changed.
-5. **Does a melody that fits with no changes wait for the player?** No. The family can approve it at once.
 6. **Should anyone be able to join? Please decide this before it goes online.** Today anyone with a mailbox can, as often as they like, and nobody but a family can delete its tunes. Each family has limits, but with about 200 accounts and the longest tunes a stranger can make a change of bells too large to save. The player then can't record a bell that's gone, even after disabling those accounts. About ten accounts with full conversations fill a 512 MB server. The alternatives are to have players invite every family, by one line in share/joining.stet, or to let a player delete a disabled family's tunes.
 7. **Should a request for changes outlast an edit or new bells?** Today it ends if its family edits even the title, or if new bells change the tune's fit. The tune can then leave the player's "Need you" list with the request unanswered. The alternative is that it stands until the player proposes or the family approves.
 8. **Can a tune change between its day and being marked as played?** Today it can. If a bell is taken away in that time, the approval is canceled and the family is asked to approve again, so what was really played can't be recorded. The alternative is to leave an approved tune alone once its day has passed.
@@ -26,12 +21,14 @@ The music:
 - A tune's melody is the one that its family typed.
 - A shift moves every note by the same amount.
 - No shift, up or down, has fewer missing notes than the one that's chosen, and ties go to the smallest shift. That stays true as the bells change, until the tune is approved.
+- A missing note counts each time that it's played. If the same shift up and down is equally good, up wins.
 - Only a missing note is replaced, and only by a bell that the tower has. An approved tune keeps its replacements if the tower later gains their notes.
 
 Approval:
 
 - An arrangement is never approved while it uses a missing bell.
-- Any edit cancels the approval, whoever makes it.
+- Any edit cancels the approval, whoever makes it. That includes the title, the occasion, the day and the wishes. A message isn't an edit, and nor is saving a form with nothing changed.
+- A change of bells cancels an approval only if the arrangement needs a bell that's gone. Otherwise it stays just as it was approved, even if the new bells would suit it better. The player can then fit it again, which is an edit.
 - A family approves just the version that it was shown.
 - A tune that has been played stays as it was played, with the bells that the tower had when it was marked.
 
@@ -41,6 +38,7 @@ Approval:
 - The app spells black keys as C♯, E♭, F♯, G♯ and B♭, however they were typed.
 - A melody has up to 300 notes, and a family has up to 20 tunes.
 - A tune can't be given a day that has passed. The server doesn't know the tower's time zone, so a day has passed once it's over everywhere, and has come once it has begun anywhere.
+- A melody that fits with no changes doesn't wait for the player, and its family can approve it at once.
 - When a melody or the bells change, a replacement is kept if the shift is the same, the same note is still in that place and still missing, and the replacing bell is still there.
 - A player can mark an approved tune as played from its day on. Its family can still write about it, or delete it.
 - While a player's chart has choices that they haven't sent, they can't approve the tune or mark it as played. The choices outlast a new melody or new bells as saved replacements do. They're dropped, with a notice, if another player proposes or they can no longer be sent.
