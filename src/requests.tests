@@ -1,10 +1,14 @@
 // What becomes of a family's request for changes.
 import test_tabs { css }
 import server/scenarios { TestClient, checkpoint, wait }
-import ./arranging { melody, set_up_ready }
+import ../share/pitch { Pitch }
+import ./arranging { approve, melody, send_replacements, set_up_ready }
 import ./commissions { details, look_at, revise_to, seen_by }
 import ./main { play }
+import ./history
+import ./people { id_of }
 import ./tower { set_bells }
+import ./tunes
 
 with scenarios
 
@@ -69,5 +73,72 @@ test "a request outlasts a note that has no bell, and Save for now" with test_ta
     revise_to(ann, id, details(melody))
     expect look_at(ann, id).arrangement.struck() == [60, 60, 62, 64, 67, 60, 60, 64]
     expect badge(ann, id) == "Changes asked for" and need_you(player) == "1"
+  })
+}
+
+// ## Any run of steps
+
+type Event =
+  | asks
+  | approves
+  | retitles
+  | adds_missing_note
+  | retypes_melody
+  | player_writes
+  | player_sends
+  | player_saves_for_now
+  | gains_bell
+  | loses_bell
+  | moves_octave
+  | family_made_player
+
+type Events = List<Event> where it.size <= 8
+
+// Does nothing if the screen wouldn't offer that step.
+fn Event.happen(self, player: TestClient, ann: TestClient, id: Str) {
+  shown = player.send(Server.tunes.one(id))
+  (arranged, seen) = (shown.tune.arrangement, seen_by(player, id))
+  missing =
+    List.filled_by(arranged.melody.size, i => i).filter(i => arranged.is_missing(i, shown.bells))
+  bell: Pitch = if shown.bells.has(60) { 60 } else { 72 }
+  match self {
+    :asks => ann.send(Server.commissions.ask_for_changes(seen, "Higher, please"))
+    :approves => if shown.tune.stage is not :needs_replacements { approve(ann, id) }
+    :retitles => revise_to(ann, id, details(shown.tune.details.notation, title: "Our Song"))
+    :adds_missing_note => revise_to(ann, id, details("{melody} Eb4"))
+    :retypes_melody => revise_to(ann, id, details(melody))
+    :player_writes => player.send(Server.history.write(id, "I'll see to it."))
+    :player_sends | :player_saves_for_now => if not shown.tune.has_better_fit {
+      if self is :player_sends {
+        send_replacements(player, id, missing.map(it => (it, bell)))
+      } else if not missing.is_empty() {
+        send_replacements(player, id, missing[1..].map(it => (it, bell)))
+      }
+    }
+    :gains_bell => set_bells(player, "C4 C#4 D4 E4 F4 G4")
+    :loses_bell => set_bells(player, "C4 D4 E4")
+    :moves_octave => set_bells(player, "C5 D5 E5 F5 G5")
+    :family_made_player => player.send(Server.people.set_role(id_of(player, "ann"), :player))
+  }
+}
+
+test "a tune needs the player from a request until its answer, and no longer" (events: Events) {
+  set_time_limit(120s)
+  play(() => {
+    (player, ann, id) = set_up_asked()
+    var is_waiting = true
+    for event in events {
+      event.happen(player, ann, id)
+      shown = player.send(Server.tunes.one(id))
+      has_every_bell =
+        shown.tune.arrangement.struck().all(it => shown.bells.any(bell => bell == it))
+      if event is :asks { is_waiting = true }
+      if event is :player_sends or (event is :approves and has_every_bell) { is_waiting = false }
+
+      stage = player.send(Server.tunes.list())[0].stage
+      expect stage == look_at(ann, id).stage
+      expect (stage is :needs_replacements) == not has_every_bell
+      expect (stage is :changes_asked) == (is_waiting and has_every_bell)
+    }
   })
 }

@@ -93,6 +93,11 @@ pub State is saved_state.Stored {
     kept_family_asks = tx.keeps_rule("only its family asks for changes", family_asks)
     proved require kept_family_asks
 
+    request_stands = all_tune_changes(before, after, tx, it => it.request_stands_until_answered())
+    kept_request_stands =
+      tx.keeps_rule("a request for changes stands until it's answered or approved", request_stands)
+    proved require kept_request_stands
+
     player_proposes = all_tune_changes(before, after, tx, it => it.only_player_proposes())
     kept_player_proposes = tx.keeps_rule("only a player proposes replacements", player_proposes)
     proved require kept_player_proposes

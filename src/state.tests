@@ -95,6 +95,38 @@ test "only a family commissions a tune, and only its family asks for changes" {
   expect broken_by_edit("ann", status, it => it.status = :changes_asked) == "none"
   expect broken_by_edit("pia", status, it => it.status = :changes_asked)
     == "only its family asks for changes"
+  expect broken_by_edit(
+    "ann",
+    status,
+    it => (it.details.title, it.status) = ("New", :changes_asked),
+  ) == "only its family asks for changes"
+}
+
+test "a request for changes stands until it's answered or approved" {
+  rule = "a request for changes stands until it's answered or approved"
+  expect broken_by_edit("pia", :changes_asked, it => it.status = :open) == "none"
+  expect broken_by_edit("ann", :changes_asked, it => it.status = :approved) == "none"
+  expect broken_by_edit("ann", :changes_asked, it => it.details.title = "New") == "none"
+  expect broken_by("ann", :changes_asked, db => delete_tune(edit db)) == "none"
+  expect broken_by_edit("ann", :changes_asked, it => it.status = :open) == rule
+
+  // The player leaves a note without a bell, or changes the bells, or edits a tune of her own.
+  expect broken_by_edit("pia", :changes_asked, it => {
+    it.arrangement.replacements.clear()
+    it.status = :open
+  }) == rule
+
+  var reopened = Tune { ..sample(:open), revision: 2 }
+  expect broken_by("pia", :changes_asked, db => {
+    _ = db.bells.add(100)
+    db.tunes.put("1", Private("ann", reopened))
+  }) == rule
+
+  var own = State { bells: few_bells }
+  own.tunes.insert("1", Private("pia", sample(:changes_asked)))
+  reopened.details.title = "New"
+  expect broken_from(own, "pia", Moment.epoch(), db => db.tunes.put("1", Private("pia", reopened)))
+    == rule
 }
 
 test "only its family edits or deletes a tune" {

@@ -67,8 +67,22 @@ pub fn Change.only_family_approves(self) -> Bool {
   @is_by_family or @after?.status != :approved or @before?.status == :approved
 }
 
+// An edit isn't asking, so it can't bring back a request that has ended.
 pub fn Change.only_family_asks_for_changes(self) -> Bool {
-  @is_by_family or @after?.status != :changes_asked or @before?.status == :changes_asked
+  if @after?.status != :changes_asked or @before?.status == :changes_asked { return true }
+  @is_by_family and @after?.details == @before?.details
+}
+
+// This is the harm of losing a request: a family waits for an answer that nobody knows is owed. A
+// player who changes the bells, or edits a tune of their own, isn't answering.
+pub fn Change.request_stands_until_answered(self) -> Bool {
+  (some(previous), some(new)) = (@before, @after) else return true
+  if previous.status is not :changes_asked or new.status is :changes_asked { return true }
+  if new.status is :approved { return @is_by_family }
+  @is_by_player
+    and not @has_new_bells
+    and new.details == previous.details
+    and new.arrangement.is_playable_on(@bells)
 }
 
 pub fn Change.only_family_commissions(self) -> Bool { @before is not none or not @is_by_player }
