@@ -3,7 +3,6 @@
 ## Open questions about the spec
 
 6. **Should anyone be able to join? Please decide this before it goes online.** Today anyone with a mailbox can, as often as they like, and nobody but a family can delete its tunes. Each family has limits, but with about 200 accounts and the longest tunes a stranger can make a change of bells too large to save. The player then can't record a bell that's gone, even after disabling those accounts. About ten accounts with full conversations fill a 512 MB server. The alternatives are to have players invite every family, by one line in share/joining.stet, or to let a player delete a disabled family's tunes.
-7. **Should a request for changes outlast an edit or new bells?** Today it ends if its family edits even the title, or if new bells change the tune's fit. The tune can then leave the player's "Need you" list with the request unanswered. The alternative is that it stands until the player proposes or the family approves.
 8. **Can a tune change between its day and being marked as played?** Today it can. If a bell is taken away in that time, the approval is canceled and the family is asked to approve again, so what was really played can't be recorded. The alternative is to leave an approved tune alone once its day has passed.
 
 ## Rules that must always hold
@@ -31,6 +30,7 @@ Approval:
 - A change of bells cancels an approval only if the arrangement needs a bell that's gone. Otherwise it stays just as it was approved, even if the new bells would suit it better. The player can then fit it again, which is an edit.
 - A family approves just the version that it was shown.
 - A tune that has been played stays as it was played, with the bells that the tower had when it was marked.
+- A request for changes stands until a player answers it or its family approves. To answer is to send an arrangement that the bells can play, changed or as it is. So a request outlasts the family's edits, any change of bells, and "Save for now". One that has ended never comes back by itself.
 
 ## Other rules
 
@@ -43,7 +43,8 @@ Approval:
 - A player can mark an approved tune as played from its day on. Its family can still write about it, or delete it.
 - While a player's chart has choices that they haven't sent, they can't approve the tune or mark it as played. The choices outlast a new melody or new bells as saved replacements do. They're dropped, with a notice, if another player proposes or they can no longer be sent.
 - A player is asked before leaving bells or choices that aren't saved. A tune's form, new or edited, stays on the family's device until it's saved or canceled.
-- A family can ask for changes, with a message. That takes back its approval, and fits the tune to the bells as they are now. It can still approve without waiting for an answer. The request also ends if the player proposes, the family edits the tune, or new bells change its fit.
+- A family can ask for changes, with a message. That takes back its approval, and fits the tune to the bells as they are now. It can still approve without waiting for an answer.
+- While a request stands, the tune counts under the player's "Need you". It shows as needing replacements while a note has no bell, and otherwise as "Changes asked for".
 - A tune shows the latest 200 lines of its conversation. Nobody can edit or remove a line, but deleting the tune deletes them all.
 - Once a conversation has 500 lines, its family can't write, edit the tune or ask for changes. It can still approve the tune or delete it, and a player can still do everything.
 - A family is mailed a link when a player's step makes its tune ready to approve or cancels its approval, and when a player writes to it. Players aren't mailed.

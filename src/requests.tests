@@ -1,4 +1,6 @@
 // What becomes of a family's request for changes.
+import calls { Edit }
+import tasks
 import test_tabs { css }
 import server/scenarios { TestClient, checkpoint, wait }
 import ../share/pitch { Pitch }
@@ -73,6 +75,28 @@ test "a request outlasts a note that has no bell, and Save for now" with test_ta
     revise_to(ann, id, details(melody))
     expect look_at(ann, id).arrangement.struck() == [60, 60, 62, 64, 67, 60, 60, 64]
     expect badge(ann, id) == "Changes asked for" and need_you(player) == "1"
+  })
+}
+
+test "if a family edits just as the player answers, the request ends only if the answer is saved" {
+  play(() => {
+    simulate(only: [], () => {
+      (player, ann, id) = set_up_asked()
+      answer = Server.arranging.propose(seen_by(player, id), Map.of([1, 5], it => (it, Pitch(64))))
+      change = Edit.of(details(melody), details(melody, title: "Our Song"))
+      saved = tasks.map_index(2, i => {
+        reply = if i == 0 {
+          player.post_call(answer)
+        } else {
+          ann.post_call(Server.commissions.revise(id, change))
+        }
+
+        reply.status() == 200
+      })
+
+      expect saved[1]
+      expect look_at(ann, id).stage == if saved[0] { :ready } else { :changes_asked }
+    })
   })
 }
 

@@ -141,14 +141,14 @@ test "asking for changes fits a tune to the bells as they are now" {
   })
 }
 
-test "a request for changes stands, unless new bells change the tune" {
+test "a request for changes stands, even if new bells change the tune" {
   play(() => {
     (player, ann, id) = set_up_ready()
     ann.send(Server.commissions.ask_for_changes(seen_by(ann, id), "Higher, please"))
     set_bells(player, "C4 D4 E4 G4")
     expect look_at(ann, id).stage is :changes_asked
     set_bells(player, "C5 C#5 D5 E5 G5")
-    expect look_at(ann, id).stage is :ready
+    expect look_at(ann, id).stage is :changes_asked and look_at(ann, id).arrangement.shift == 12
   })
 }
 

@@ -78,7 +78,7 @@ pub fn Tune.revise(edit self, take details: Details, bells: Bells, now: Moment) 
 // What the rules need to know about a family's edit.
 pub spec fn is_edit_of(edited: Tune, earlier: Tune, bells: Bells) -> Bool {
   earlier.status is not :played(_)
-    and edited.status is :open
+    and is_reopened(edited.status, earlier.status)
     and edited.revision > earlier.revision
     and notation.read(edited.details.notation) returns typed
     and edited.arrangement.melody == typed
@@ -121,6 +121,11 @@ pub fn Tune.propose(edit self, take replacements: Replacements, bells: Bells) {
     @arrangement == Arrangement { ..old @arrangement, replacements }
   }
 
+  // The rules would all hold if no request could be answered, so this says exactly when one is.
+  claim if succeeds and old (@status is :changes_asked) {
+    if @arrangement.is_playable_on(bells) { @status is :open } else { @status is :changes_asked }
+  }
+
   @check_not_played()
   if not @arrangement.is_fitted_to(bells) {
     fail calls.invalid("The bells have changed since this was approved, so fit it again first.")
@@ -128,9 +133,12 @@ pub fn Tune.propose(edit self, take replacements: Replacements, bells: Bells) {
 
   check_replacements(@arrangement, replacements, bells)
 
-  // Sending the same replacements again answers a request for changes, but isn't an edit.
-  if replacements == @arrangement.replacements and @status is not :changes_asked { return }
-  @reopen(Arrangement { ..@arrangement, replacements })
+  // Sending the same replacements again isn't an edit, but it can answer a request for changes.
+  if replacements != @arrangement.replacements {
+    @reopen(Arrangement { ..@arrangement, replacements })
+  }
+
+  if @status is :changes_asked and @arrangement.is_playable_on(bells) { @move_to(:open) }
 }
 
 // The day has come once it has begun in the first time zone on Earth.
@@ -176,7 +184,7 @@ pub fn Tune.follow_bells(edit self, earlier: Bells, bells: Bells) {
 pub spec fn is_refit_of(is_now: Tune, was: Tune, bells: Bells) -> Bool {
   was.status is not :played(_)
     and not (was.status is :approved and arrangement.has_every_bell(was.arrangement, bells))
-    and is_now.status is :open
+    and is_reopened(is_now.status, was.status)
     and is_now.revision > was.revision
     and is_now.details == was.details
     and is_now.arrangement.melody == was.arrangement.melody
@@ -199,10 +207,14 @@ pub fn Tune.fit_again(edit self, bells: Bells) {
 
 // ## Helpers
 
-// Every edit comes through here, which is what cancels an approval.
+// Every edit comes through here, which is what cancels an approval. A request for changes stands.
 fn Tune.reopen(edit self, take arranged: Arrangement) {
   @arrangement = arranged
-  @move_to(:open)
+  @move_to(if @status is :changes_asked { :changes_asked } else { :open })
+}
+
+spec fn is_reopened(status: Status, earlier: Status) -> Bool {
+  if earlier is :changes_asked { status is :changes_asked } else { status is :open }
 }
 
 fn Tune.move_to(edit self, take status: Status) {
