@@ -1,10 +1,12 @@
 // Scenes get their users from `joined`, `signed_in` and `join_by_form`, and from people.tests.
-import test_tabs { BrowserTab, open_tab }
+import test_tabs { BrowserTab, css, open_tab }
 import server/scenarios {
   Checkpoint, Reply, TestClient, anonymous, as_user, becomes_true, checkpoint, last_as_reply,
+  stored_rows, wait,
 }
 import ./main { play }
 import ./people { invited }
+import ./reset
 
 // `Server.FILE.NAME(…)` makes the call that the page would. A client's `send` sends it and returns
 // the result, or fails as it would on the page. `post_call` returns the whole reply.
@@ -78,6 +80,27 @@ test "nobody joins without the code that was mailed to their address" with scena
     refusal = if anyone_may_join { "That code is wrong" } else { "You need an invitation" }
     expect post_join("bo", code).contains(refusal)
     expect anonymous().send(Server.account.sign_in("bo@example.com", "a-password")) fails _
+  })
+}
+
+test "a visitor is told to ask for an invitation, and can't join" with scenarios, test_tabs {
+  play(() => {
+    (admin, tab) = (signed_in("admin"), open_tab("/"))
+    (saved, since) = (stored_rows(), checkpoint())
+    for code in [none, some(Text("123456"))] {
+      expect post_join("cy", code).contains("You need an invitation to join.")
+    }
+
+    expect stored_rows() == saved
+    anonymous().send(Server.reset.send_link("cy@example.com"))
+    wait(1m)
+    expect since.outgoing_calls("MAIL").is_empty()
+    expect admin.send(Server.people.list()).map(it => copy it.email) == ["admin@example.com"]
+
+    expect not tab.is_visible("Create an account")
+    expect tab.is_visible("New here? Ask the carillon player for an invitation.")
+    expect admin.open_tab("/").texts(css(".empty"))
+      == ["No commissions yet. Invite a family under People."]
   })
 }
 
