@@ -10,6 +10,8 @@ import server/compression
 import server/config
 import server/earlier_pages
 import server/http
+import server/members
+import server/password_reset
 import server/private_rows
 import server/saved_state
 import ./access
@@ -25,6 +27,21 @@ claim never uses private_rows.read_as except [
   state.State.rules,
   state.State.invariants,
 ]
+
+// An account is added only by an invitation, which takes `Staff`, or for the admin in the settings.
+claim never uses password_reset.invite except [people.Invitation.save]
+claim never uses members.add_admin_from_env_with except [people.add_first_admin]
+
+// So `account.join` never gets as far as a sign-up, and the library's other ways in aren't used.
+claim before backend.sign_up_with_code { false }
+claim never uses members.sign_up_and_log_in except [backend.sign_up_with_code]
+claim never uses members.sign_up
+claim never uses members.sign_up_by_name
+claim never uses members.sign_up_with_identity
+claim never uses members.sign_up_as_guest
+claim never uses members.add_account
+claim never uses members.add_admin_from_env
+claim never uses password_reset.invite_by_hand
 
 fn main() {
   system.private_file_modes()  // so that this machine's other users can't read what it saves
