@@ -2,14 +2,14 @@
 
 ## Open questions about the spec
 
-6. **Should anyone be able to join? Please decide this before it goes online.** Today anyone with a mailbox can, as often as they like, and nobody but a family can delete its tunes. Each family has limits, but with about 200 accounts and the longest tunes a stranger can make a change of bells too large to save. The player then can't record a bell that's gone, even after disabling those accounts. About ten accounts with full conversations fill a 512 MB server. The alternatives are to have players invite every family, by one line in share/joining.stet, or to let a player delete a disabled family's tunes.
 8. **Can a tune change between its day and being marked as played?** Today it can. If a bell is taken away in that time, the approval is canceled and the family is asked to approve again, so what was really played can't be recorded. The alternative is to leave an approved tune alone once its day has passed.
 
 ## Rules that must always hold
 
 Who may do what:
 
-- A visitor can join or sign in, and sees nothing else. Everyone who joins is a family.
+- Every new account, apart from an admin named in the server's settings, was invited by a player or an admin. Trying to join sends no mail and saves nothing. Those who once joined by themselves keep their accounts and tunes.
+- A visitor can sign in, or choose a password by a mailed link, and sees nothing else.
 - A family sees the tower's bells and its own tunes, and can't tell what other tunes there are.
 - Only a family commissions a tune. Only that family edits it, approves it, asks for changes or deletes it.
 - A player sees every tune. Only a player lists the bells, proposes replacements, or marks a tune as played.

@@ -1,10 +1,11 @@
 import test_tabs { open_tab }
 import server/scenarios { TestClient, anonymous, checkpoint }
-import ./account { mailed_code, signed_in }
+import ./account { mailed_code, sign_in_by_form, signed_in }
 import ./main { play }
 import ./people
 import ./reset
 import ./roles { Role }
+import ./tunes
 
 // Returns someone whom the admin has invited, and their account's id.
 pub fn invited(name: Str, role: Role = :family) -> (TestClient, Text) {
@@ -36,6 +37,34 @@ test "an admin invites someone as a player, demotes them, and disables them"
     expect ann.send(Server.people.list()) fails e and e.kind is :forbidden
     office.click("Disable ann@example.com")
     expect ann.send(Server.people.list()) fails e and e.kind is :signed_out
+  })
+}
+
+test "a player invites a family, whose link works once, and it commissions a tune"
+    with scenarios, test_tabs {
+  play(() => {
+    office = invited("pia", :player).0.open_tab("/people")
+    since = checkpoint()
+    office.type("Their name", "Cy")
+    office.type("Their email", "cy@example.com")
+    office.click("Invite")
+    code = mailed_code("cy", since)
+
+    home = open_tab("/reset#{code}", browser: "cy's")
+    home.type("Password", "a-password")
+    home.click("Set password")
+    home.click("Sign in with it")
+    sign_in_by_form(home, "cy", "a-password")
+    home.click("Commission a tune")
+    home.click("Ode to Joy")
+    home.type("Day to play it", "2027-06-12")
+    home.click("Send it to the player")
+    expect signed_in("pia").send(Server.tunes.list()).map(it => "{it.family}: {it.title}")
+      == ["Cy: Ode to Joy"]
+
+    expect anonymous().send(Server.reset.set_password(code, "another-password")) fails e
+      and e.kind is :invalid
+    expect signed_in("cy").send(Server.account.my_name()) == "Cy"
   })
 }
 

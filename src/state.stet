@@ -14,7 +14,7 @@ import ./tune_rules { Change }
 pub type UserName = Text
   where not it.is_blank() and it.char_count() <= 100, "Enter a name of up to 100 characters."
 
-// Anyone can join, so all that a family can add has a limit.
+// All that a family can add has a limit, so that one account can't fill the server.
 pub const max_tunes = 20
 pub const max_lines = 500  // in one tune's history
 

@@ -25,9 +25,7 @@ pub view PlayerHome(listed: List<Summary>, has_bells: Bool) {
     <div><dt>"To play"</dt><dd>"{listed.count(it => it.stage is :approved)}"</dd></div>
   </dl>
   if listed.is_empty() {
-    <p class="empty">
-      "No commissions yet. Families can join at this page's address, or you can invite them under People."
-    </p>
+    <p class="empty">"No commissions yet. Invite a family under People."</p>
   } else {
     <Commissions listed={listed}/>
   }
