@@ -2,7 +2,7 @@
 
 ## Open questions about the spec
 
-8. **Can a tune change between its day and being marked as played?** Today it can. If a bell is taken away in that time, the approval is canceled and the family is asked to approve again, so what was really played can't be recorded. The alternative is to leave an approved tune alone once its day has passed.
+None.
 
 ## Rules that must always hold
 
@@ -25,7 +25,7 @@ The music:
 
 Approval:
 
-- An arrangement is never approved while it uses a missing bell.
+- An arrangement is never approved while it uses a missing bell, whatever its day.
 - Any edit cancels the approval, whoever makes it. That includes the title, the occasion, the day and the wishes. A message isn't an edit, and nor is saving a form with nothing changed.
 - A change of bells cancels an approval only if the arrangement needs a bell that's gone. Otherwise it stays just as it was approved, even if the new bells would suit it better. The player can then fit it again, which is an edit.
 - A family approves just the version that it was shown.
@@ -41,6 +41,7 @@ Approval:
 - A melody that fits with no changes doesn't wait for the player, and its family can approve it at once.
 - When a melody or the bells change, a replacement is kept if the shift is the same, the same note is still in that place and still missing, and the replacing bell is still there.
 - A player can mark an approved tune as played from its day on. Its family can still write about it, or delete it.
+- The app can't know whether a tune was rung, so new bells cancel an approval even after its day, and the tune then can't be marked as played. Before they're saved, the warning links to each approved tune at risk whose day has come, and says to mark it as played first if it was. It names the other tunes at risk apart from those.
 - While a player's chart has choices that they haven't sent, they can't approve the tune or mark it as played. The choices outlast a new melody or new bells as saved replacements do. They're dropped, with a notice, if another player proposes or they can no longer be sent.
 - A player is asked before leaving bells or choices that aren't saved. A tune's form, new or edited, stays on the family's device until it's saved or canceled.
 - A family can ask for changes, with a message. That takes back its approval, and fits the tune to the bells as they are now. It can still approve without waiting for an answer.
@@ -48,5 +49,6 @@ Approval:
 - A tune shows the latest 200 lines of its conversation. Nobody can edit or remove a line, but deleting the tune deletes them all.
 - Once a conversation has 500 lines, its family can't write, edit the tune or ask for changes. It can still approve the tune or delete it, and a player can still do everything.
 - A family is mailed a link when a player's step makes its tune ready to approve or cancels its approval, and when a player writes to it. Players aren't mailed.
+- A change of bells sends no mail about a tune whose day has passed. Its conversation still records the change.
 - A list marks a tune with "Message" while the last thing in its conversation is a message from someone else.
 - A family that's made a player keeps its say over the tunes that it had commissioned.
