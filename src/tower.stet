@@ -1,6 +1,6 @@
 // The tower's bells, which everyone who is signed in can see and a player lists.
 import calls { Edit }
-import server/backend { Staff, Tx, User }
+import server/backend { Now, Staff, Tx, User }
 import ../share/fitting { Bells }
 import ./access
 import ./refitting { refit_every_tune }
@@ -8,11 +8,23 @@ import ./state { State }
 
 export query bells(_: User, db: State) -> Bells { db.bells }
 
-// The titles of the tunes that would lose their approval if the tower had just these bells.
-export query approvals_at_risk(player: Staff, db: State, new_bells: Bells) -> List<Text> {
+// A tune whose day has come may have been rung, which can't be recorded once its approval is gone.
+pub data AtRisk { key id: Text, title: Text, can_be_marked_played: Bool }
+
+// The tunes that would lose their approval if the tower had just these bells.
+export query approvals_at_risk(
+  player: Staff,
+  now: Now,
+  db: State,
+  new_bells: Bells,
+) -> List<AtRisk> {
   access.visible_tunes(db, User.of_staff(player))
     .filter(found => found.tune.would_lose_approval(new_bells))
-    .map(found => Text(found.tune.details.title))
+    .map(found => AtRisk {
+      id: found.id,
+      title: found.tune.details.title,
+      can_be_marked_played: found.tune.can_be_marked_played(now),
+    })
 }
 
 // The tunes follow in the same change, so none is ever approved with a bell that has gone.

@@ -1,6 +1,6 @@
 import tasks
 import test_tabs { css }
-import server/scenarios { TestClient, anonymous }
+import server/scenarios { TestClient, anonymous, wait }
 import ../share/fitting
 import ./account { joined, signed_in }
 import ./arranging { approve, send_replacements, set_up_approved, set_up_ready }
@@ -107,6 +107,78 @@ test "the player is warned before taking a bell that an approved tune needs" wit
 
     set_bells(player, "C4 D4 E4 F4 G4")
     expect look_at(ann, id).stage is :ready and look_at(ann, id).arrangement.replacements.size == 2
+  })
+}
+
+// Ann has approved "Ours" for 2 March and "Later" for 12 June, and both use every bell. Returns the
+// player, Ann, and those two ids.
+pub fn set_up_two_days() -> (TestClient, TestClient, Text, Text) {
+  (player, ann, scale) = (signed_in("admin"), joined("ann"), "C4 D4 E4 F4 G4")
+  set_bells(player, scale)
+  ours = commission(ann, scale, title: "Ours", day: "2027-03-02")
+  later = commission(ann, scale, title: "Later", day: "2027-06-12")
+  for id in [ours, later] { approve(ann, id) }
+  (player, ann, ours, later)
+}
+
+test "the warning links to a tune whose day has come, to mark it as played first" with test_tabs {
+  play(() => {
+    (player, ann, ours, later) = set_up_two_days()
+    wait(96h)
+    tab = player.open_tab("/bells")
+    tab.click("F4")
+    about_later = "Saving will cancel the approval of “Later”, since a bell would be missing."
+    expect tab.texts(css(".alert p, .alert a")) == [
+      "Saving will cancel the approval of these tunes, whose day has come. If they were played, mark them as played first, since that can't be done once the approval is canceled.",
+      "Ours",
+      about_later,
+    ]
+
+    address = tab.attribute(css(".alert a"), "href") else ""
+    expect address == "/tunes/{ours}"
+    tab.click("Undo changes")
+    expect tab.count(css(".alert")) == 0
+    tab.visit(address)
+    tab.click("Mark as played")
+    tab.click("Yes, it's been played")
+
+    tab.click("Bells")
+    tab.click("F4")
+    expect tab.texts(css(".alert")) == [about_later]
+    tab.click("Save the bells")
+    shown = ann.send(Server.tunes.one(ours))
+    expect shown.tune.stage is :played and shown.bells.has(65)
+    expect shown.tune.arrangement.struck() == [60, 62, 64, 65, 67]
+    expect look_at(ann, later).stage is :needs_replacements
+  })
+}
+
+test "the warning's link asks before it leaves the unsaved bells" with test_tabs {
+  play(() => {
+    (player, ann, ours, later) = set_up_two_days()
+    ann.send(Server.commissions.delete(seen_by(ann, later)))
+    wait(96h)
+    tab = player.open_tab("/bells")
+    tab.set_allowed(:dialogs, true)
+    tab.click("F4")
+    expect tab.count(css(".alert p")) == 1
+    tab.click("Ours")
+    expect tab.browser_messages().size == 1 and tab.address() == "/tunes/{ours}"
+    expect tab.is_enabled("Mark as played")
+  })
+}
+
+// A scene starts just after 09:00 UTC on 1 March, and 2 March begins in Kiribati at 10:00.
+test "a tune at risk is named apart once its day has begun anywhere" {
+  play(() => {
+    (player, ann, _, _) = set_up_two_days()
+    approve(ann, commission(ann, "C4 D4", title: "Unharmed", day: "2027-03-01"))
+    _ = commission(ann, "C4 D4 E4 F4", title: "Not approved", day: "2027-03-01")
+    (waited, has_come) = each((55m, false), (1h, true))
+    wait(waited)
+    at_risk = player.send(Server.tower.approvals_at_risk(fitting.tower("C4 D4 E4 G4")))
+    expect at_risk.map(it => (copy it.title, it.can_be_marked_played))
+      == [("Ours", has_come), ("Later", false)]
   })
 }
 
