@@ -8,7 +8,7 @@ import ./account
 import ./entry { Entry, Message, Step }
 import ./news
 import ./state { State }
-import ./tune { Tune }
+import ./tune { Tune, has_passed }
 
 const most_shown = 200
 
@@ -82,6 +82,10 @@ pub fn record(
   db.history.insert((found.id, tx.new_id()), Private(found.family_id, line))
 
   if tx.user_id == found.family_id { return }
+
+  // Nobody wants to be asked to approve a tune after the wedding.
+  if step is :changed_bells and has_passed(found.tune.details.day, tx.now) { return }
+
   kind = news.kind_for(step, found.tune.stage(db.bells), canceled_approval) else return
   news.queue(edit tx, found.family_id, found.id, kind)
 }

@@ -1,8 +1,9 @@
+import test_tabs { css }
 import server/scenarios { checkpoint, last_as_reply, wait }
-import ./arranging { approve, melody, send_replacements, set_up }
-import ./commissions { details, revise_to }
+import ./arranging { approve, melody, send_replacements, set_up, set_up_ready }
+import ./commissions { details, look_at, revise_to }
 import ./main { play }
-import ./tower { set_bells }
+import ./tower { set_bells, set_up_two_days }
 import ./history
 
 with scenarios
@@ -37,5 +38,51 @@ test "a family is mailed when a tune needs it, and not about its own steps" {
 
     expect mail_after(() => set_bells(player, "C4 D4 E4"))
       == "Your tune has changed, and needs your approval again. {link}"
+  })
+}
+
+test "new bells cancel an approval whatever its day, but mail only if that hasn't passed"
+    with test_tabs {
+  play(() => {
+    (player, ann, ours, later) = set_up_two_days()
+    wait(96h)
+    expect mail_after(() => set_bells(player, "C4 D4 E4 G4"))
+      == "Your tune has changed, and needs your approval again. https://app.example/tunes/{later}"
+
+    for id in [ours, later] {
+      expect look_at(ann, id).stage is :needs_replacements
+      tab = ann.open_tab("/tunes/{id}")
+      expect tab.texts(css(".missing .number")) == ["4"]
+      expect tab.texts(css(".what"))[0]
+        == "Admin changed the tower's bells, which canceled the approval"
+    }
+
+    // Nor is it mailed when the bell comes back. The player's own steps still are.
+    expect mail_after(() => set_bells(player, "C4 D4 E4 F4 G4"))
+      == "Your tune is ready for you to approve. https://app.example/tunes/{later}"
+    expect look_at(ann, ours).stage is :ready
+    expect mail_after(() => player.send(Server.history.write(ours, "Sorry")))
+      == "The carillon player has written to you. https://app.example/tunes/{ours}"
+  })
+}
+
+// A scene starts just after 09:00 UTC on 1 March, and 28 February is over everywhere at 12:00.
+test "new bells mail a family until its tune's day is over everywhere" {
+  play(() => {
+    (player, ann, id) = set_up_ready()
+    revise_to(ann, id, details(melody, day: "2027-02-28"))
+    approve(ann, id)
+    (waited, mail) = each(
+      (
+        175m,
+        Text(
+          "Your tune has changed, and needs your approval again. https://app.example/tunes/{id}"
+        ),
+      ),
+      (180m, Text("no mail")),
+    )
+
+    wait(waited)
+    expect mail_after(() => set_bells(player, "C4 D4 E4")) == mail
   })
 }

@@ -245,8 +245,8 @@ fn melody_of(details: Details) -> Melody {
 }
 
 // The server doesn't know the tower's time zone, so it allows for the last one on Earth.
+pub fn has_passed(day: time.Date, now: Moment) -> Bool { day < time.date(now - 12h) }
+
 fn check_not_passed(day: time.Date, now: Moment) {
-  if day < time.date(now - 12h) {
-    fail calls.invalid("That day has already passed.", field: "day")
-  }
+  if has_passed(day, now) { fail calls.invalid("That day has already passed.", field: "day") }
 }
