@@ -91,6 +91,7 @@ fn set_up_for_search(name: Str) -> Customer {
   (family, admin) = (customer.people[0], customer.staff[0])
   [played, due] = ["Played", "Due"].map(title => {
     id = commission(family, "C4 D4 E4 F4 G4 C7", title: "{title} song of {name}", day: "2027-03-01")
+    family.send(Server.commissions.ask_for_changes(seen_by(family, id), "Lower, please"))
     send_replacements(admin, id, [(5, 60)])
     approve(family, id)
     id
