@@ -248,5 +248,7 @@ fn melody_of(details: Details) -> Melody {
 pub fn has_passed(day: time.Date, now: Moment) -> Bool { day < time.date(now - 12h) }
 
 fn check_not_passed(day: time.Date, now: Moment) {
-  if has_passed(day, now) { fail calls.invalid("That day has already passed.", field: "day") }
+  if has_passed(day, now) {
+    fail calls.invalid("That day has already passed.", field: "day")
+  }
 }

@@ -134,7 +134,9 @@ view Warning(at_risk: List<AtRisk>) {
       </ul>
     }
     if not @later.is_empty() {
-      <p>"Saving will cancel the approval of {locale.list(@later)}, since a bell would be missing."</p>
+      <p>
+        "Saving will cancel the approval of {locale.list(@later)}, since a bell would be missing."
+      </p>
     }
   </div>
 }
