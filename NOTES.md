@@ -18,25 +18,35 @@ Who may do what:
 The music:
 
 - A tune's melody is the one that its family typed.
+- The bells keep the family's rhythm. Whatever the shift and replacements, each note is struck once, exactly when it was typed to begin, and nothing is struck in a rest.
+- No tune is saved with a wrong bar. With "Beats in a bar" given, every bar has exactly that many beats, though the first and last may have fewer.
 - A shift moves every note by the same amount.
 - No shift, up or down, has fewer missing notes than the one that's chosen, and ties go to the smallest shift. That stays true as the bells change, until the tune is approved.
-- A missing note counts each time that it's played. If the same shift up and down is equally good, up wins.
+- A missing note counts each time that it's played, however short it is, and a rest never counts. If the same shift up and down is equally good, up wins.
 - Only a missing note is replaced, and only by a bell that the tower has. An approved tune keeps its replacements if the tower later gains their notes.
 
 Approval:
 
 - An arrangement is never approved while it uses a missing bell, whatever its day.
-- Any edit cancels the approval, whoever makes it. That includes the title, the occasion, the day and the wishes. A message isn't an edit, and nor is saving a form with nothing changed.
+- Any edit cancels the approval, whoever makes it. That includes the title, the occasion, the day and the wishes, and a change to just the lengths, rests, bars or tempo, which counts as a new title does. A message isn't an edit, and nor is saving a form with nothing changed.
 - A change of bells cancels an approval only if the arrangement needs a bell that's gone. Otherwise it stays just as it was approved, even if the new bells would suit it better. The player can then fit it again, which is an edit.
-- A family approves just the version that it was shown.
+- A family approves just the version that it was shown, so an approved tune's sheet has the rhythm and tempo that its family approved.
 - A tune that has been played stays as it was played, with the bells that the tower had when it was marked.
 - A request for changes stands until a player answers it or its family approves. To answer is to send an arrangement that the bells can play, changed or as it is. So a request outlasts the family's edits, any change of bells, and "Save for now". One that has ended never comes back by itself.
 
 ## Other rules
 
-- Notes run from C0 to B8, and C4 is middle C. A note with no octave stays in that of the note before it, or is in octave 4 if it's the first. A dash holds a note for one more beat, up to 16. Bar lines and commas are ignored.
+- Notes run from C0 to B8, and C4 is middle C. A note with no octave stays in that of the note before it, or is in octave 4 if it's the first. Commas are ignored.
+- A note lasts one beat, unless it ends in `/2` (half a beat), `/3` (a third), `/4` (a quarter), `.` (one and a half) or `/2.` (three quarters). Any other ending is refused.
+- `R` or `r` is a rest, which has no note number and leaves the octave alone. Rests and dashes take the same endings, and a dash adds its length to the note or rest before it, up to 16 beats in all.
+- "Beats in a bar" is blank, or 2 to 12. While it's blank, bar lines are ignored. Otherwise the preview and the server name the first wrong bar, and its beats.
+- Bars are numbered from 1. Bar lines with no beats between them count as one, and those at either end are ignored. A dash counts in the bar where it's typed.
+- "Tempo" is 30 to 360 beats a minute, and starts at 100. Both melodies are heard at it. Tunes from before there was a tempo have 200, and no bars.
+- A tune's length is all its beats, rests included, at its tempo, rounded up to a second. It's shown in minutes and seconds, as 1:05.
+- The sheet gives the beats that each note or rest has in each bar. A note that's held over a bar line is struck once, and the next bar shows it as held.
+- Starting from a well-known tune also sets the beats in a bar and the tempo.
 - The app spells black keys as C♯, E♭, F♯, G♯ and B♭, however they were typed.
-- A melody has up to 300 notes, and a family has up to 20 tunes.
+- A melody has 1 to 300 notes and up to 300 rests, which may begin or end it, and a family has up to 20 tunes.
 - A tune can't be given a day that has passed. The server doesn't know the tower's time zone, so a day has passed once it's over everywhere, and has come once it has begun anywhere.
 - A melody that fits with no changes doesn't wait for the player, and its family can approve it at once.
 - When a melody or the bells change, a replacement is kept if the shift is the same, the same note is still in that place and still missing, and the replacing bell is still there.
