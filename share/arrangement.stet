@@ -1,6 +1,6 @@
 // A melody as the tower will play it: shifted, with replacements for the notes that have no bell.
 import ./fitting { Bells, Shift, has_bell }
-import ./notation { Melody }
+import ./melody { Melody }
 import ./pitch { Pitch }
 
 // The bell to strike in place of a note, by that note's position in the melody.
@@ -10,22 +10,22 @@ pub data Arrangement { melody: Melody, shift: Shift, replacements: Replacements 
 
 pub fn Arrangement.new(take melody: Melody, bells: Bells) -> Arrangement {
   claim result.melody == melody and result.is_fitted_to(bells)
-  claim fitting.is_best(result.melody, result.shift, bells)
+  claim fitting.is_best(result.melody.notes, result.shift, bells)
 
-  Arrangement { shift: fitting.best_shift(melody, bells), melody }
+  Arrangement { shift: fitting.best_shift(melody.notes, bells), melody }
 }
 
 // The note at `position` after the shift, before any replacement.
 pub fn Arrangement.shifted(self, position: Size) -> Int {
-  require position < @melody.size
+  require position < @melody.notes.size
 
-  @melody[position].pitch + @shift
+  @melody.notes[position].pitch + @shift
 }
 
 // The bell that's struck for each note.
 pub fn Arrangement.struck(self) -> List<Int> {
-  claim result.size == @melody.size
-  claim every position, note in @melody {
+  claim result.size == @melody.notes.size
+  claim every position, note in @melody.notes {
     if @replacements.get(position) is some(bell) {
       result[position] == bell
     } else {
@@ -33,11 +33,11 @@ pub fn Arrangement.struck(self) -> List<Int> {
     }
   }
 
-  List.filled_by(@melody.size, position => @struck_at(position))
+  List.filled_by(@melody.notes.size, position => @struck_at(position))
 }
 
 pub fn Arrangement.struck_at(self, position: Size) -> Int {
-  require position < @melody.size
+  require position < @melody.notes.size
 
   if @replacements.get(position) is some(bell) { bell } else { @shifted(position) }
 }
@@ -56,20 +56,21 @@ pub fn Arrangement.is_playable_on(self, bells: Bells) -> Bool {
 
 // Whether there's a note at `position`, and the tower lacks it once it's shifted.
 pub fn Arrangement.is_missing(self, position: Int, bells: Bells) -> Bool {
-  0 <= position < @melody.size and not has_bell(bells, @shifted(position))
+  0 <= position < @melody.notes.size and not has_bell(bells, @shifted(position))
 }
 
 // Whether this has the best shift for these bells, and replaces only missing notes, by real bells.
 pub fn Arrangement.is_fitted_to(self, bells: Bells) -> Bool {
-  claim if result { fitting.is_best(@melody, @shift, bells) }
+  claim if result { fitting.is_best(@melody.notes, @shift, bells) }
   claim result
-    == (@shift == fitting.best_shift(@melody, bells) and every position, bell in @replacements {
-      0 <= position < @melody.size
-        and not fitting.is_in_tower(bells, @melody[position].pitch + @shift)
-        and bells.has(bell)
-    })
+    == (@shift == fitting.best_shift(@melody.notes, bells)
+      and every position, bell in @replacements {
+        0 <= position < @melody.notes.size
+          and not fitting.is_in_tower(bells, @melody.notes[position].pitch + @shift)
+          and bells.has(bell)
+      })
 
-  @shift == fitting.best_shift(@melody, bells)
+  @shift == fitting.best_shift(@melody.notes, bells)
     and @replacements.all((position, bell) => @is_missing(position, bells) and bells.has(bell))
 }
 
@@ -81,9 +82,9 @@ pub fn Arrangement.refitted(self, take melody: Melody, bells: Bells) -> Arrangem
   claim every position, bell in @replacements {
     result.replacements.has(position)
       == (result.shift == @shift
-        and 0 <= position < min(@melody.size, melody.size)
-        and melody[position].pitch == @melody[position].pitch
-        and not fitting.is_in_tower(bells, melody[position].pitch + @shift)
+        and 0 <= position < min(@melody.notes.size, melody.notes.size)
+        and melody.notes[position].pitch == @melody.notes[position].pitch
+        and not fitting.is_in_tower(bells, melody.notes[position].pitch + @shift)
         and bells.has(bell))
   }
 
@@ -96,7 +97,7 @@ pub fn Arrangement.refitted(self, take melody: Melody, bells: Bells) -> Arrangem
   var kept = copy @replacements
   kept.retain((position, bell) => {
     fresh.is_missing(position, bells)
-      and @melody.get(position)?.pitch == fresh.melody[position].pitch
+      and @melody.notes.get(position)?.pitch == fresh.melody.notes[position].pitch
       and bells.has(bell)
   })
 
@@ -107,7 +108,7 @@ pub fn Arrangement.refitted_to(self, bells: Bells) -> Arrangement { @refitted(co
 
 // The brief's rule, for the claims.
 pub spec fn has_every_bell(arranged: Arrangement, bells: Bells) -> Bool {
-  every position, note in arranged.melody {
+  every position, note in arranged.melody.notes {
     if arranged.replacements.get(position) is some(bell) {
       fitting.is_in_tower(bells, bell)
     } else {

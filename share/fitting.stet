@@ -1,5 +1,5 @@
 // Finds the shift that fits a melody best to the tower's bells.
-import ./notation { Note }
+import ./melody { Note }
 import ./pitch { Pitch }
 
 pub type Bells = Set<Pitch>

@@ -1,11 +1,11 @@
 import ./notation
 
 pub fn tower(names: Str) -> Bells {
-  notes = notation.read(names) catch _ { panic("those aren't note names") }
-  Set.of(notes.map(note => note.pitch))
+  typed = notation.read(names) catch _ { panic("those aren't note names") }
+  Set.of(typed.notes.map(note => note.pitch))
 }
 
-fn fit(melody: Str, bells: Str) -> Int { best_shift(notation.read(melody), tower(bells)) }
+fn fit(melody: Str, bells: Str) -> Int { best_shift(notation.read(melody).notes, tower(bells)) }
 
 test "a melody that already fits isn't moved" { expect fit("C4 E G", "C4 D E F G A B C5 E G") == 0 }
 
@@ -23,7 +23,7 @@ test "a tie goes to the smallest shift, and then to the one that goes up" {
 test "a note counts each time that it's played" {
   // Unshifted, one pitch is missing three times. Down 4, two pitches are missing once each.
   expect fit("C4 D4 F#4 F#4 F#4", "C4 D4 B4") == -4
-  expect count_missing(notation.read("C4 D4 F#4 F#4 F#4"), 0, tower("C4 D4 B4")) == 3
+  expect count_missing(notation.read("C4 D4 F#4 F#4 F#4").notes, 0, tower("C4 D4 B4")) == 3
 }
 
 test "the search reaches from the lowest note to the highest bell, and back" {
@@ -32,7 +32,7 @@ test "the search reaches from the lowest note to the highest bell, and back" {
 }
 
 test "with no bells, the melody stays where it is" {
-  expect best_shift(notation.read("C4 D4"), Set()) == 0
+  expect best_shift(notation.read("C4 D4").notes, Set()) == 0
 }
 
 test "it agrees with sorting every shift" (melody: List<Note>, listed: List<Pitch>) {

@@ -1,37 +1,35 @@
 // Reads a melody that's typed as note names, such as "C4 F - F | F#4 Bb4 - -".
+import ./melody { Melody, Note, Notes, max_notes }
 import ./pitch { Pitch }
+import ./rhythm { Length, beat, max_beats }
 
-pub const max_notes = 300
-const max_beats = 16
 const first_octave = 4
-
-pub type Beats = Int where 1 <= it <= max_beats
-
-pub data Note { pitch: Pitch, beats: Beats = 1 }
-
-pub type Melody = List<Note> where 1 <= it.size <= max_notes
 
 // What's wrong with a melody, in words for the person who typed it.
 pub data Mistake { message: Text }
 
 pub fn read(text: Str) -> Melody {
-  var notes = List<Note>(), octave = first_octave
+  var notes = List<Note>(), octave = first_octave, now = 0
   spaced = with_plain_signs(text)
   for word in spaced.words() {
     if word == "-" {
       hold_last(edit notes)
     } else {
-      notes.push(Note { pitch: read_note(word, edit octave) })
+      notes.push(Note { pitch: read_note(word, edit octave), start: now, length: beat })
     }
+
+    now += beat
   }
 
   if notes.is_empty() {
     fail Mistake { message: "Type the melody as note names, such as C4 E4 G4." }
   }
 
-  Melody.of(notes) else fail Mistake {
+  few_enough = Notes.of(notes) else fail Mistake {
     message: "A melody can have up to {max_notes} notes, and this has {notes.size}.",
   }
+
+  Melody { notes: few_enough, length: now }
 }
 
 // Leaves only note names and dashes, with spaces between them.
@@ -53,7 +51,7 @@ fn hold_last(edit notes: List<Note>) {
   }
 
   edit last = notes[notes.size - 1]
-  last.beats = Beats.of(last.beats + 1)
+  last.length = Length.of(last.length + beat)
     else fail Mistake { message: "A note can be held for up to {max_beats} beats." }
 }
 

@@ -1,5 +1,5 @@
-fn pitches(text: Str) -> List<Int> { read(text).map(note => Int(note.pitch)) }
-fn beats(text: Str) -> List<Int> { read(text).map(note => Int(note.beats)) }
+fn pitches(text: Str) -> List<Int> { read(text).notes.map(note => Int(note.pitch)) }
+fn beats(text: Str) -> List<F64> { read(text).notes.map(note => F64(note.length) / 12.0) }
 
 fn mistake(text: Str) -> Text {
   _ = read(text) catch wrong { return wrong.message }
@@ -19,9 +19,9 @@ test "a note with no octave stays in the one that was last written" {
 }
 
 test "a dash holds a note, and bar lines, commas and new lines are ignored" {
-  expect beats("C - - D|E-,F--\n G — A –") == [3, 1, 2, 3, 3, 2]
+  expect beats("C - - D|E-,F--\n G — A –") == [3.0, 1.0, 2.0, 3.0, 3.0, 2.0]
   expect pitches("C4\u{a0}D4\r\n\tE4") == [60, 62, 64]
-  expect beats("C" + " -".repeat(15)) == [16]
+  expect beats("C" + " -".repeat(15)) == [16.0]
 }
 
 test "each mistake is explained" {
@@ -36,14 +36,20 @@ test "each mistake is explained" {
     expect mistake(word) == "“{word}” is out of range. Notes go from C0 to B8."
   }
 
-  expect read("C ".repeat(300)).size == 300
+  expect read("C ".repeat(300)).notes.size == 300
   expect mistake("C ".repeat(301)) == "A melody can have up to 300 notes, and this has 301."
 }
 
-test "a melody that's written with the app's own names reads back" (first: Note, rest: List<Note>) {
+type Beats = Int where 1 <= it <= 16
+
+test "a melody that's written with the app's own names reads back" (
+  first: (Pitch, Beats),
+  rest: List<(Pitch, Beats)>,
+) {
   notes = [first] + rest[..min(rest.size, max_notes - 1)]
-  written = notes.map(note => pitch.name(note.pitch) + " -".repeat(note.beats - 1))
-  expect read(written.join(" ")) == notes
+  written = notes.map(note => pitch.name(note.0) + " -".repeat(note.1 - 1))
+  expect pitches(written.join(" ")) == notes.map(note => Int(note.0))
+  expect beats(written.join(" ")) == notes.map(note => F64(note.1))
 }
 
 test "any text is either read or explained" (text: Text) { expect not mistake(text).is_blank() }

@@ -122,8 +122,9 @@ type Events = List<Event> where it.size <= 8
 fn Event.happen(self, player: TestClient, ann: TestClient, id: Str) {
   shown = player.send(Server.tunes.one(id))
   (arranged, seen) = (shown.tune.arrangement, seen_by(player, id))
-  missing =
-    List.filled_by(arranged.melody.size, i => i).filter(i => arranged.is_missing(i, shown.bells))
+  missing = List
+    .filled_by(arranged.melody.notes.size, i => i)
+    .filter(i => arranged.is_missing(i, shown.bells))
   bell: Pitch = if shown.bells.has(60) { 60 } else { 72 }
   match self {
     :asks => ann.send(Server.commissions.ask_for_changes(seen, "Higher, please"))

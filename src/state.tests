@@ -135,7 +135,7 @@ test "only its family edits or deletes a tune" {
   other = each("bo", "pia")
   rule = "only its family edits or deletes a tune"
   expect broken_by_edit(other, :open, it => it.details.title = "New") == rule
-  expect broken_by_edit(other, :open, it => it.arrangement.melody[0].beats = 2) == rule
+  expect broken_by_edit(other, :open, it => it.arrangement.melody.notes[0].length = 24) == rule
   expect broken_by(other, :open, db => delete_tune(edit db)) == rule
   expect broken_by_edit("bo", :approved, it => it.status = :open) == rule
 }
@@ -183,7 +183,7 @@ test "a replacement is kept just while it stands" {
 test "any edit cancels the approval" {
   rule = "any edit cancels the approval"
   expect broken_by_edit("ann", :approved, it => it.details.wishes = "Slowly") == rule
-  expect broken_by_edit("ann", :approved, it => it.arrangement.melody[0].beats = 2) == rule
+  expect broken_by_edit("ann", :approved, it => it.arrangement.melody.notes[0].length = 24) == rule
   expect broken_by_edit("pia", :approved, it => it.arrangement.replacements[1] = 60) == rule
   expect broken_by_edit("ann", :open, it => (it.details.title, it.status) = ("New", :approved))
     == rule
@@ -272,8 +272,8 @@ test "a tune has the best fit until it's approved" {
 
 test "a tune's melody is the one that its family typed" {
   rule = "a tune's melody is the one that its family typed"
-  expect broken_by_edit("ann", :open, it => it.arrangement.melody[0].beats = 2) == rule
-  expect broken_by_edit("ann", :open, it => it.arrangement.melody[0].pitch = 62) == rule
+  expect broken_by_edit("ann", :open, it => it.arrangement.melody.notes[0].length = 24) == rule
+  expect broken_by_edit("ann", :open, it => it.arrangement.melody.notes[0].pitch = 62) == rule
   expect broken_by_edit("ann", :open, it => it.details.notation = each("C4 C#4 D4", "H4")) == rule
   expect broken_by_edit("ann", :open, it => it.details.notation = "c c# | d e") == "none"
 

@@ -2,9 +2,12 @@
 // is in access.stet.
 import calls
 import time
+import server/store
 import ../share/arrangement { Arrangement, Replacements }
 import ../share/fitting { Bells }
-import ../share/notation { Melody }
+import ../share/melody { Melody }
+import ../share/notation
+import ./before_rhythm { TuneV1 }
 import ./tune_rules
 
 // A form shows the message that follows each `where`.
@@ -33,6 +36,11 @@ pub data Tune {
   arrangement: Arrangement,
   status: Status = :open,
   revision: Int = 1,
+}
+
+pub Tune is store.Row {
+  version = 2
+  fn upgrade(take old: TuneV1) -> Tune { old.with_rhythm() }
 }
 
 // Where a tune stands, as people are told it.

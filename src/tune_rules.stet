@@ -118,7 +118,7 @@ pub fn keeps_just_what_stands(was: Arrangement, is_now: Arrangement, bells: Bell
   is_now.replacements.all((position, bell) => was.replacements.get(position) == bell)
     and was.replacements.all((position, bell) => {
       still_stands = is_now.shift == was.shift
-        and is_now.melody.get(position)?.pitch == was.melody.get(position)?.pitch
+        and is_now.melody.notes.get(position)?.pitch == was.melody.notes.get(position)?.pitch
         and is_now.is_missing(position, bells)
         and bells.has(bell)
       is_now.replacements.has(position) == still_stands

@@ -104,7 +104,7 @@ fn summary(db: State, user: User, found: Found) -> Summary {
     has_new_message: history.ends_with_message_for(db, user, found),
     shift: arranged.shift,
     changes: arranged.replacements.size + arranged.unplayable_count(found.tune.bells(db.bells)),
-    opening: arranged.melody[..min(arranged.melody.size, opening_size)].map(
+    opening: arranged.melody.notes[..min(arranged.melody.notes.size, opening_size)].map(
       note => Int(note.pitch)
     ),
   }

@@ -202,7 +202,7 @@ test "an unsent choice is kept just while it stands, and the player is told if o
       can_choose = tab.is_visible("Use the nearest bells") and not is_answered
       standing.retain(position => {
         can_choose
-          and (is_now.melody[position].pitch, is_now.shift) == (61, 0)
+          and (is_now.melody.notes[position].pitch, is_now.shift) == (61, 0)
           and shown.bells.has(60)
           and not shown.bells.has(61)
       })

@@ -1,6 +1,7 @@
 // The chart on which a family compares its melody with what the bells will play.
 import ../../share/fitting { Bells }
 import ../../share/pitch
+import ../../share/rhythm { beat }
 import ./chart_layout { Placed }
 
 const row_height = 15
@@ -11,8 +12,10 @@ const widest_chart = 1000
 // `sounding` is the position of the note that's being played.
 pub view Chart(notes: List<Placed>, bells: Bells, is_lined_up: Bool, sounding: Int? = none) {
   var window_width = Window.size().0
-  live lines =
-    chart_layout.wrap(notes, max(16, min(@window_width - 100, widest_chart) / least_beat_width))
+  live lines = chart_layout.wrap(
+    notes,
+    beat * max(16, min(@window_width - 100, widest_chart) / least_beat_width),
+  )
   live longest = @lines.map(line => chart_layout.length(line)).max() else 1
 
   task follow_window {
@@ -30,7 +33,7 @@ pub view Chart(notes: List<Placed>, bells: Bells, is_lined_up: Bool, sounding: I
     for i, line in @lines key i {
       <Line
         notes={line}
-        beats={max(@longest, 8)}
+        ticks={max(@longest, 8 * beat)}
         bells={bells}
         is_lined_up={is_lined_up}
         sounding={sounding}
@@ -40,9 +43,9 @@ pub view Chart(notes: List<Placed>, bells: Bells, is_lined_up: Bool, sounding: I
 }
 
 // Lengths across are percentages, so that the drawing stretches and its text doesn't.
-view Line(notes: List<Placed>, beats: Int, bells: Bells, is_lined_up: Bool, sounding: Int?) {
+view Line(notes: List<Placed>, ticks: Int, bells: Bells, is_lined_up: Bool, sounding: Int?) {
   live rows = chart_layout.rows(notes, is_lined_up)
-  live scale = Scale { beats, highest: @rows.first() else 0 }
+  live scale = Scale { ticks, highest: @rows.first() else 0 }
   live height = top_margin + @rows.size * row_height
 
   <div class="line">
@@ -72,14 +75,14 @@ view Line(notes: List<Placed>, beats: Int, bells: Bells, is_lined_up: Bool, soun
   </div>
 }
 
-data Scale { beats: Int, highest: Int }
+data Scale { ticks: Int, highest: Int }
 
 fn Scale.top(self, row: Int) -> Int { top_margin + (@highest - row) * row_height }
-fn Scale.percent(self, beats: Int) -> F64 { F64(beats) * 100.0 / F64(@beats) }
+fn Scale.percent(self, ticks: Int) -> F64 { F64(ticks) * 100.0 / F64(@ticks) }
 
 view NoteMarks(note: Placed, scale: Scale, is_lined_up: Bool, is_sounding: Bool) {
   live left = scale.percent(note.start)
-  live width = scale.percent(note.beats)
+  live width = scale.percent(note.length)
   live middle = @left + @width / 2.0
   live original_top = scale.top(note.original(is_lined_up))
   live struck_top = scale.top(note.struck)

@@ -1,4 +1,4 @@
-// Works out where each note goes on a chart. Time runs to the right, in beats, and a long melody
+// Works out where each note goes on a chart. Time runs to the right, in ticks, and a long melody
 // wraps onto more lines, as printed music does.
 import ../../share/arrangement { Arrangement }
 import ../../share/fitting { Bells }
@@ -7,8 +7,8 @@ pub type Fate = kept | missing | replaced
 
 pub data Placed {
   key position: Int,
-  start: Int,  // in beats from the start of its line
-  beats: Int,
+  start: Int,  // in ticks from the start of its line
+  length: Int,
   typed: Int,
   shifted: Int,
   struck: Int,
@@ -17,21 +17,19 @@ pub data Placed {
 
 // The whole melody, on one line.
 pub fn place(arranged: Arrangement, bells: Bells) -> List<Placed> {
-  var placed = List<Placed>(), start = 0
-  for position, note in arranged.melody {
+  var placed = List<Placed>()
+  for position, note in arranged.melody.notes {
     (shifted, struck) = (arranged.shifted(position), arranged.struck_at(position))
     fate = fate_of(shifted, struck, bells)
     placed.push(Placed {
       position,
-      start,
-      beats: note.beats,
+      start: note.start,
+      length: note.length,
       typed: note.pitch,
       shifted,
       struck,
       fate,
     })
-
-    start += note.beats
   }
 
   placed
@@ -42,16 +40,16 @@ fn fate_of(shifted: Int, struck: Int, bells: Bells) -> Fate {
   if struck == shifted { :kept } else { :replaced }
 }
 
-pub fn length(notes: [Placed]) -> Int { notes.sum(note => note.beats) }
+pub fn length(notes: [Placed]) -> Int { notes.sum(note => note.length) }
 
 // Makes lines of about the same length, so that the last isn't left with a note or two.
-pub fn wrap(notes: [Placed], most_beats: Int) -> List<List<Placed>> {
+pub fn wrap(notes: [Placed], longest: Int) -> List<List<Placed>> {
   total = length(notes)
-  even_share = total.ceil_div(max(1, total.ceil_div(most_beats)))
+  even_share = total.ceil_div(max(1, total.ceil_div(longest)))
   var lines = List<List<Placed>>(), line = List<Placed>(), start = 0
   for note in notes {
     line.push(Placed { ..note, start })
-    start += note.beats
+    start += note.length
     if start >= even_share {
       lines.push(replace(edit line, []))
       start = 0

@@ -1,4 +1,6 @@
+import ../../share/melody { Melody }
 import ../../share/notation
+import ../../share/rhythm { Length, beat }
 
 // Up 2, its notes are D4, E♭4, E4 and G4. The tower has only D4, E4 and F4.
 fn sample() -> List<Placed> {
@@ -8,7 +10,7 @@ fn sample() -> List<Placed> {
 }
 
 test "each note starts when the last one ends, and is kept, missing or replaced" {
-  expect sample().map(it => (it.start, it.beats)) == [(0, 2), (2, 1), (3, 3), (6, 1)]
+  expect sample().map(it => (it.start, it.length)) == [(0, 24), (24, 12), (36, 36), (72, 12)]
   expect sample().map(it => it.struck) == [62, 63, 64, 65]
   expect sample().map(it => it.fate) == [:kept, :missing, :kept, :replaced]
 }
@@ -20,16 +22,13 @@ test "the rows cover both melodies" {
 
 test "a long melody wraps onto even lines" {
   notes = place(Arrangement { melody: notation.read("C ".repeat(50)), shift: 0 }, Set())
-  expect wrap(notes, 48).map(line => length(line)) == [25, 25]
-  expect wrap(notes, 50).size == 1
+  expect wrap(notes, 48 * beat).map(line => length(line)) == [25 * beat, 25 * beat]
+  expect wrap(notes, 50 * beat).size == 1
 }
 
-test "wrapping loses no note, and leaves no gap" (
-  melody: notation.Melody,
-  most_beats: notation.Beats,
-) {
-  lines = wrap(place(Arrangement { melody, shift: 0 }, Set()), most_beats)
-  expect lines.flat_map(line => line.map(it => it.typed)) == melody.map(it => Int(it.pitch))
+test "wrapping loses no note, and leaves no gap" (melody: Melody, longest: Length) {
+  lines = wrap(place(Arrangement { melody, shift: 0 }, Set()), longest)
+  expect lines.flat_map(line => line.map(it => it.typed)) == melody.notes.map(it => Int(it.pitch))
   for line in lines {
     for i, note in line { expect note.start == length(line[..i]) }
   }

@@ -20,7 +20,7 @@ pub helper choosing(tune: ShownTune, bells: Bells) {
   pub live is_changed = @arranged != @saved
 
   pub live missing =
-    List.filled_by(@saved.melody.size, i => i).filter(i => @saved.is_missing(i, bells))
+    List.filled_by(@saved.melody.notes.size, i => i).filter(i => @saved.is_missing(i, bells))
 
   // A choice goes by its note's position, so it has to follow any change to what's saved. One that
   // can't be sent any more mustn't stay on the chart.

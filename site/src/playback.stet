@@ -1,5 +1,6 @@
 // Plays either melody, a note at a time.
 import icons { Icon }
+import ../../share/rhythm { beat }
 import ./chart_layout { Placed }
 import ./sound
 
@@ -22,7 +23,7 @@ pub helper playback(notes: List<Placed>) {
     @position = 0
     while notes.get(@position) is some(note) {
       if @voice is some(chosen) and heard(note, chosen) is some(pitch) { sound.ring(pitch) }
-      await sleep(1m * note.beats / @beats_a_minute)
+      await sleep(1m * note.length / (@beats_a_minute * beat))
       @position += 1
     }
 
@@ -48,7 +49,7 @@ test "the original is heard as typed, and the bells as they're struck" {
   note = Placed {
     position: 0,
     start: 0,
-    beats: 1,
+    length: beat,
     typed: 60,
     shifted: 62,
     struck: 64,

@@ -3,6 +3,7 @@ import icons { Icon }
 import ../../share/arrangement { Arrangement }
 import ../../share/fitting { Bells }
 import ../../share/pitch
+import ../../share/rhythm { beat }
 import ./chart_layout
 
 pub view PlayingSheet(arranged: Arrangement, bells: Bells) {
@@ -19,7 +20,7 @@ pub view PlayingSheet(arranged: Arrangement, bells: Bells) {
           <small>"{note.position + 1}"</small>
           <span>
             {pitch.name(note.struck)}
-            {" –".repeat(note.beats - 1)}
+            {" –".repeat(note.length / beat - 1)}
           </span>
           if note.fate is not :kept { <small class="fate">{note.fate.name}</small> }
         </li>

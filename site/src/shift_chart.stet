@@ -13,7 +13,10 @@ fn neighbors(arranged: Arrangement, bells: Bells) -> List<Tried> {
   List
     .filled_by(2 * reach + 1, i => middle - reach + i)
     .filter_map(it => Shift.of(it))
-    .map(shift => Tried { shift, missing: fitting.count_missing(arranged.melody, shift, bells) })
+    .map(shift => Tried {
+      shift,
+      missing: fitting.count_missing(arranged.melody.notes, shift, bells),
+    })
 }
 
 pub view ShiftChart(arranged: Arrangement, bells: Bells) {

@@ -3,7 +3,8 @@ import editing { Draft }
 import icons { Icon }
 import ../../share/arrangement { Arrangement }
 import ../../share/fitting { Bells }
-import ../../share/notation { Melody }
+import ../../share/melody { Melody }
+import ../../share/notation
 import ../../share/pitch
 import ../../src/tune { Details, Notation, Title }
 import ./comparison { Comparison }

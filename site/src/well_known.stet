@@ -29,5 +29,5 @@ const canon_notes = """
   """
 
 test "each one can be read" {
-  for tune in WellKnown.all { expect notation.read(tune.notation).size > 16 }
+  for tune in WellKnown.all { expect notation.read(tune.notation).notes.size > 16 }
 }
