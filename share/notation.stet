@@ -1,38 +1,24 @@
-// Reads a melody that's typed as note names, such as "C4 F - F | F#4 Bb4 - -".
-import ./melody { Melody, Note, Notes, max_notes }
+// Reads a melody that's typed as note names, such as "C4 F/2. F/4 | F#4 - | R Bb4".
+import ./melody { Melody }
 import ./pitch { Pitch }
-import ./rhythm { Length, beat, max_beats }
+import ./rhythm { Ending, Length }
+import ./timing { Sign }
 
 const first_octave = 4
 
 // What's wrong with a melody, in words for the person who typed it.
 pub data Mistake { message: Text }
 
-pub fn read(text: Str) -> Melody {
-  var notes = List<Note>(), octave = first_octave, now = 0
+pub fn read(text: Str) -> Melody { timing.melody_of(signs_in(text)) }
+
+fn signs_in(text: Str) -> List<Sign> {
+  var signs = List<Sign>(), octave = first_octave
   spaced = with_plain_signs(text)
-  for word in spaced.words() {
-    if word == "-" {
-      hold_last(edit notes)
-    } else {
-      notes.push(Note { pitch: read_note(word, edit octave), start: now, length: beat })
-    }
-
-    now += beat
-  }
-
-  if notes.is_empty() {
-    fail Mistake { message: "Type the melody as note names, such as C4 E4 G4." }
-  }
-
-  few_enough = Notes.of(notes) else fail Mistake {
-    message: "A melody can have up to {max_notes} notes, and this has {notes.size}.",
-  }
-
-  Melody { notes: few_enough, length: now }
+  for word in spaced.words() { signs.push(read_sign(word, edit octave)) }
+  signs
 }
 
-// Leaves only note names and dashes, with spaces between them.
+// Leaves only notes, rests and dashes, with spaces between them.
 fn with_plain_signs(text: Str) -> Text {
   text
     .replace("♯", "#")
@@ -40,30 +26,40 @@ fn with_plain_signs(text: Str) -> Text {
     .replace("—", "--")  // A phone turns two dashes into a long one.
     .replace("–", "-")
     .replace("-", " - ")
+    .replace(" - /", " -/")  // A dash keeps its ending.
+    .replace(" - .", " -.")
     .replace("|", " ")
     .replace(",", " ")
     .replace("\u{a0}", " ")
 }
 
-fn hold_last(edit notes: List<Note>) {
-  if notes.is_empty() {
-    fail Mistake { message: "A dash holds the note before it, so begin with a note." }
+fn read_sign(word: Str, edit octave: Int) -> Sign {
+  name = word.cut('/').0.cut('.').0
+  match name {
+    "-" => :dash(read_length(word, name))
+    "R" | "r" => :rest(read_length(word, name))
+    else => :note(read_note(word, name, edit octave), read_length(word, name))
+  }
+}
+
+// `name` is the word without its ending.
+fn read_length(word: Str, name: Str) -> Length {
+  ending = Ending.all.first_where(it => word.strip_prefix(name) == it.text) else fail Mistake {
+    message: "“{word.first_bytes(20)}” has an ending that isn't a length. Use /2, /3, /4, a dot, or /2 and a dot.",
   }
 
-  edit last = notes[notes.size - 1]
-  last.length = Length.of(last.length + beat)
-    else fail Mistake { message: "A note can be held for up to {max_beats} beats." }
+  ending.length
 }
 
 // `octave` is the one that was last written, which a note without a number stays in.
-fn read_note(word: Str, edit octave: Int) -> Pitch {
-  (semitones, written_octave) = spelling(word) else fail Mistake {
+fn read_note(word: Str, name: Str, edit octave: Int) -> Pitch {
+  (semitones, written_octave) = spelling(name) else fail Mistake {
     message: "“{word.first_bytes(20)}” isn't a note. Write a letter from A to G, then # or b if it needs one, then its octave, as in F#4.",
   }
 
   octave = written_octave else octave
   Pitch.of((octave + 1) * 12 + semitones)
-    else fail Mistake { message: "“{word}” is out of range. Notes go from C0 to B8." }
+    else fail Mistake { message: "“{name}” is out of range. Notes go from C0 to B8." }
 }
 
 // Returns how far the note is above C, and its octave if it has one.

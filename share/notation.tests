@@ -1,3 +1,5 @@
+import ./melody { max_notes }
+
 fn pitches(text: Str) -> List<Int> { read(text).notes.map(note => Int(note.pitch)) }
 fn beats(text: Str) -> List<F64> { read(text).notes.map(note => F64(note.length) / 12.0) }
 
@@ -24,9 +26,45 @@ test "a dash holds a note, and bar lines, commas and new lines are ignored" {
   expect beats("C" + " -".repeat(15)) == [16.0]
 }
 
+test "an ending gives the length of a note, a rest or a dash" {
+  (ending, ticks) = each(("", 12), ("/2", 6), ("/3", 4), ("/4", 3), (".", 18), ("/2.", 9))
+  typed = read("Bb3{ending} R{ending} C -{ending} r -{ending}")
+  expect typed.notes.map(it => (it.start, Int(it.length))) == [(0, ticks), (2 * ticks, 12 + ticks)]
+  expect typed.rests.map(it => (it.start, Int(it.length)))
+    == [(ticks, ticks), (3 * ticks + 12, 12 + ticks)]
+  expect typed.length == 4 * ticks + 24
+}
+
+test "a dash needs no spaces around it, with an ending or without" {
+  expect beats("C/2-/4 D.-. E-/2.-F—/2,G–/4|A") == [0.75, 3.0, 2.75, 2.5, 1.25, 1.0]
+}
+
+test "a rest leaves the octave alone, and a melody may begin or end with rests" {
+  expect pitches("C5 R D") == [72, 74] and pitches("R r/2 C R R") == [60]
+  expect read("R" + " -".repeat(15) + " C4").notes[0].start == 16 * 12
+  expect read("C R ".repeat(300)).rests.size == 300
+}
+
+test "each mistake in the rhythm is explained" {
+  for word in ["C4/5", "C4/4.", "C4..", "C4/3.", "C4./2", "C4/", "C4/1", "C4/2/2", "R/8", "-/5"] {
+    expect mistake("C4 {word}")
+      == "“{word}” has an ending that isn't a length. Use /2, /3, /4, a dot, or /2 and a dot."
+  }
+
+  for word in ["/2", ".", "R4", "R#", "H/2"] {
+    expect mistake("C4 - {word}").starts_with("“{word}” isn't a note.")
+  }
+
+  expect mistake("R R") == "A melody needs a note, and this has only rests."
+  expect mistake("C4" + " -".repeat(15) + " -/4") == "A note can be held for up to 16 beats."
+  expect mistake("C4 R" + " -".repeat(15) + " -/4") == "A rest can be held for up to 16 beats."
+  expect mistake("C4" + " R".repeat(301)) == "A melody can have up to 300 rests, and this has 301."
+}
+
 test "each mistake is explained" {
   expect mistake(each("", " | , ")) == "Type the melody as note names, such as C4 E4 G4."
-  expect mistake("- C4") == "A dash holds the note before it, so begin with a note."
+  expect mistake(each("- C4", "-/2 C4"))
+    == "A dash holds the note or rest before it, so begin with one of those."
   expect mistake("C" + " -".repeat(16)) == "A note can be held for up to 16 beats."
   for word in ["H4", "C##4", "C44", "4", "é", "CD"] {
     expect mistake("C4 {word}").starts_with("“{word}” isn't a note.")

@@ -53,5 +53,5 @@ fn timed(untimed: MelodyV1) -> Melody {
     start += note.beats * beat
   }
 
-  Melody { notes: Notes(notes), length: start }
+  Melody { notes: Notes(notes), rests: [], length: start }
 }

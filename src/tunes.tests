@@ -120,7 +120,7 @@ test "the page lists the bells to strike, and what each nearby shift would miss"
     set_bells(player, "C4 D4 E4 G4")
     id = commission(ann, "B3 - C#4 D4 Eb4 - - F#4")
     tab = ann.open_tab("/tunes/{id}")
-    expect tab.texts(css(".sheet .missing small")) == ["3", "missing"]
+    expect tab.texts(css(".sheet .missing small")) == ["3", "missing", "1 beat"]
     expect tab.texts(css(".shifts .chosen span")) == ["1", "", "+1"]
     expect tab.texts(css(".shifts .shift"))[10..16] == ["-2", "-1", "0", "+1", "+2", "+3"]
     expect tab.texts(css(".shifts .count"))[10..16] == ["3", "3", "4", "1", "4", "3"]
@@ -128,7 +128,8 @@ test "the page lists the bells to strike, and what each nearby shift would miss"
 
     send_replacements(player, id, [(2, 62)])
     tab.reload()
-    expect tab.texts(css(".sheet span")) == ["C4 –", "D4", "D4", "E4 – –", "G4"]
+    expect tab.texts(css(".sheet span")) == ["C4", "D4", "D4", "E4", "G4"]
+    expect tab.texts(css(".sheet .length")) == ["2 beats", "1 beat", "1 beat", "3 beats", "1 beat"]
     expect tab.texts(css(".changes td")) == ["3", "D4", "E♭4", "D4, down 1 semitone"]
 
     far = ann.open_tab("/tunes/{commission(ann, "C7 D7 E7 G7")}")

@@ -5,11 +5,12 @@ import ../../share/pitch
 import ./chart { Chart, Legend }
 import ./chart_layout { Placed }
 import ./playback { PlaybackControls, playback }
+import ./timeline
 
 pub view Comparison(arranged: Arrangement, bells: Bells) {
   var is_lined_up = true
   live notes = chart_layout.place(arranged, bells)
-  live player = playback(@notes)
+  live player = playback(timeline.pieces(@notes, arranged.melody))
 
   <section class="card stack comparison">
     <div class="row">

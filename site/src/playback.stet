@@ -3,28 +3,36 @@ import icons { Icon }
 import ../../share/rhythm { beat }
 import ./chart_layout { Placed }
 import ./sound
+import ./timeline { Piece }
 
 pub table Voice | label: Str {
   as_typed      | "Hear the original"
   on_bells      | "Hear the bells"
 }
 
-pub helper playback(notes: List<Placed>) {
+pub helper playback(pieces: List<Piece>) {
   pub var voice: Voice? = none
   pub var beats_a_minute = 200
-  var position = 0
+  var index = 0
 
-  pub live sounding: Int? = if @voice is not none { @position } else { none }
+  pub live sounding: Int? = if @voice is not none {
+    pieces.get(@index)?.note?.position
+  } else {
+    none
+  }
 
   task play {
     run while @voice is not none
     restart on @voice
 
-    @position = 0
-    while notes.get(@position) is some(note) {
-      if @voice is some(chosen) and heard(note, chosen) is some(pitch) { sound.ring(pitch) }
-      await sleep(1m * note.length / (@beats_a_minute * beat))
-      @position += 1
+    @index = 0
+    while pieces.get(@index) is some(piece) {
+      if (@voice, piece.note) is (some(chosen), some(note)) and heard(note, chosen) is some(pitch) {
+        sound.ring(pitch)
+      }
+
+      await sleep(1m * piece.length / (@beats_a_minute * beat))
+      @index += 1
     }
 
     @voice = none

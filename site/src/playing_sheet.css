@@ -1,12 +1,15 @@
 h2 { margin: 0 }
 .sheet { display: flex; flex-wrap: wrap; gap: 4px; margin: 0; padding: 0; list-style: none; direction: ltr }
 li {
-  display: grid; grid-template-columns: auto auto; justify-content: start; column-gap: 0.35rem;
+  display: grid; grid-template: 1.1rem auto auto / auto auto; justify-content: start; column-gap: 0.35rem;
   min-width: 2.9rem; margin: 0; padding: 0.2rem 0.5rem 0.3rem;
   border: 1px solid var(--border); border-radius: 6px; background: var(--card); break-inside: avoid;
 }
 li span { grid-area: 2 / 1 / 3 / 3; font-weight: 600 }
 small { font-size: 0.7rem; color: var(--muted-foreground) }
+.length { grid-area: 3 / 1 / 4 / 3; font-size: 0.8rem; color: inherit }
+.rest { border-style: dashed; background: none; color: var(--muted-foreground) }
+.rest span { font-weight: 400 }
 .replaced { border-color: var(--replaced); color: var(--replaced) }
 .missing { border-color: var(--missing); color: var(--missing) }
 .fate { color: inherit }

@@ -3,8 +3,9 @@ import icons { Icon }
 import ../../share/arrangement { Arrangement }
 import ../../share/fitting { Bells }
 import ../../share/pitch
-import ../../share/rhythm { beat }
+import ../../share/rhythm
 import ./chart_layout
+import ./timeline { Piece }
 
 pub view PlayingSheet(arranged: Arrangement, bells: Bells) {
   <section class="stack">
@@ -15,16 +16,25 @@ pub view PlayingSheet(arranged: Arrangement, bells: Bells) {
       </button>
     </div>
     <ol class="sheet">
-      for note in chart_layout.place(arranged, bells) {
-        <li class={note.fate.name}>
-          <small>"{note.position + 1}"</small>
-          <span>
-            {pitch.name(note.struck)}
-            {" –".repeat(note.length / beat - 1)}
-          </span>
-          if note.fate is not :kept { <small class="fate">{note.fate.name}</small> }
-        </li>
+      for piece in timeline.pieces(chart_layout.place(arranged, bells), arranged.melody) {
+        <Cell piece={piece}/>
       }
     </ol>
   </section>
+}
+
+view Cell(piece: Piece) {
+  if piece.note is some(note) {
+    <li class={note.fate.name}>
+      <small>"{note.position + 1}"</small>
+      <span>{pitch.name(note.struck)}</span>
+      if note.fate is not :kept { <small class="fate">{note.fate.name}</small> }
+      <small class="length">{rhythm.in_words(piece.length)}</small>
+    </li>
+  } else {
+    <li class="rest">
+      <span>"Rest"</span>
+      <small class="length">{rhythm.in_words(piece.length)}</small>
+    </li>
+  }
 }
