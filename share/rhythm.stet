@@ -35,3 +35,25 @@ expect [3, 4, 7, 9, 12, 18, 20, 24, 43].map(in_words) == [
   "¼ beat", "⅓ beat", "7/12 beat", "¾ beat", "1 beat", "1½ beats", "1⅔ beats", "2 beats",
   "3 7/12 beats",
 ]
+
+// ## Tempo
+
+// A form shows the message that follows each `where`.
+pub type Tempo = Int
+  where 30 <= it <= 360, "Enter a tempo from 30 to 360, as a whole number of beats a minute."
+
+pub fn time_of(ticks: Int, tempo: Tempo) -> Duration { 1m * ticks / (beat * tempo) }
+
+// This rounds up.
+pub fn seconds_of(ticks: Int, tempo: Tempo) -> Int {
+  claim (result - 1) * tempo * 12 < ticks * 60 <= result * tempo * 12
+
+  (ticks * 60).ceil_div(beat * tempo)
+}
+
+pub fn on_a_clock(seconds: Int) -> Text { "{seconds / 60}:{(seconds % 60).zero_pad(2)}" }
+
+expect [(96, 60), (108, 100), (3, 360), (1800, 100)].map(it => seconds_of(it.0, Tempo(it.1)))
+  == [8, 6, 1, 90]
+
+expect [8, 60, 65, 3725].map(on_a_clock) == ["0:08", "1:00", "1:05", "62:05"]

@@ -32,11 +32,14 @@ pub type BeatsV1 = Int where 1 <= it <= 16
 
 pub data NoteV1 { pitch: Pitch, beats: BeatsV1 = 1 }
 
+// Where the Speed slider began, which is how these tunes were heard.
+const usual_speed = 200
+
 pub fn TuneV1.with_rhythm(take self) -> Tune {
   DetailsV1 { title, occasion, day, notation, wishes } = @details
   ArrangementV1 { melody: notes, shift, replacements } = @arrangement
   Tune {
-    details: Details { title, occasion, day, notation, wishes },
+    details: Details { title, occasion, day, notation, tempo: usual_speed, wishes },
     arrangement: Arrangement { melody: timed(notes), shift, replacements },
     status: @status,
     revision: @revision,

@@ -2,21 +2,23 @@
 import test_tabs { css }
 import server/scenarios { TestClient }
 import ./account { joined, signed_in }
-import ./commissions { commission, look_at }
+import ./arranging { approve, send_replacements }
+import ./commissions { commission, details, look_at, seen_by }
 import ./main { play }
 import ./tower { set_bells }
+import ./tune { Details }
 import ./tunes
 
 with scenarios
 
 // Returns the player and Ann.
-fn set_up() -> (TestClient, TestClient) {
+pub fn set_up() -> (TestClient, TestClient) {
   player = signed_in("admin")
   set_bells(player, "C4 D4 E4 F4 G4")
   (player, joined("ann"))
 }
 
-const short_and_long = "R C4/4 G4/4 R/2 C#4 - - -"
+pub const short_and_long = "R C4/4 G4/4 R/2 C#4 - - -"
 
 test "a short missing note counts as much as a long one, and a rest has no number" with test_tabs {
   play(() => {
@@ -42,5 +44,85 @@ test "a mistake in the rhythm is refused by the preview and the server alike" wi
     }
 
     expect ann.send(Server.tunes.list()).is_empty()
+  })
+}
+
+// Sends a number that Details can't hold, and returns what the server says.
+fn raw_refusal(family: TestClient, field: Str, number: Str) -> Text {
+  fields = `"title":"Ours","day":"2027-06-12","notation":"C4"`
+  reply = family.post("/_calls/commissions/add", "\{\"details\":\{{fields},\"{field}\":{number}}}")
+  expect reply.status() == 400
+  reply.text_at("message")
+}
+
+// ## Tempo
+
+test "a new tempo is an edit, and the old one can't be approved" with test_tabs {
+  play(() => {
+    (player, ann) = set_up()
+    id = commission(ann, short_and_long)
+    send_replacements(player, id, [(2, 62)])
+    before_approving = seen_by(ann, id)
+    approve(ann, id)
+    approved = seen_by(ann, id)
+
+    tab = ann.open_tab("/tunes/{id}/edit")
+    tab.type("Tempo", "80")
+    tab.click("Save")
+    expect tab.texts(css("header .badge")) == ["Ready for you to approve"]
+    expect tab.texts(css(".changes td:last-child")) == ["D4, up 1 semitone"]
+    for stale in [before_approving, approved] {
+      expect ann.send(Server.commissions.approve(stale)) fails e and e.code == "changed_elsewhere"
+    }
+
+    tab.click("Approve")
+    expect player.open_tab("/tunes/{id}").texts(css(".rhythm"))
+      == List.filled(2, "Tempo 80 beats a minute · Length 0:05")
+  })
+}
+
+test "the tempo starts at 100, and is a whole number from 30 to 360" with test_tabs {
+  play(() => {
+    ann = joined("ann")
+    tab = ann.open_tab("/commission")
+    expect tab.value("Tempo") == "100"
+    tab.type("Title", "Ours")
+    tab.type("Day to play it", "2027-06-12")
+    tab.type("Melody", "C4")
+    refusal = "Enter a tempo from 30 to 360, as a whole number of beats a minute."
+    for tempo in ["29", "361"] {
+      tab.type("Tempo", tempo)
+      expect tab.texts(css(".alert")) == [refusal]
+      tab.click("Send it to the player")
+      expect tab.texts(css(".field-error")) == [refusal]
+      expect raw_refusal(ann, "tempo", tempo) == refusal
+    }
+
+    tab.type("Tempo", "80.5")
+    expect tab.texts(css(".alert")) == [refusal]
+    tab.click("Send it to the player")
+    expect tab.texts(css(".field-error")) == ["Enter a whole number."]
+
+    expect ann.send(Server.tunes.list()).is_empty()
+    (tempo, seconds) = each(("30", 2), ("360", 1))
+    tab.type("Tempo", tempo)
+    tab.click("Send it to the player")
+    expect ann.send(Server.tunes.list()).map(it => it.seconds) == [seconds]
+  })
+}
+
+test "the player's list sorts by length" with test_tabs {
+  play(() => {
+    (player, ann) = set_up()
+    for beats in [65, 600, 9] {
+      typed = "C/2 R/2 -/2 -/2 ".repeat(beats / 2) + "C ".repeat(beats % 2)
+      _ = ann.send(Server.commissions.add(Details { ..details(typed), tempo: 60 }))
+    }
+
+    desk = player.open_tab("/")
+    desk.click("Length")
+    expect desk.texts(css("tbody td:nth-child(4)")) == ["0:09", "1:05", "10:00"]
+    desk.click("Length")
+    expect desk.texts(css("tbody td:nth-child(4)")) == ["10:00", "1:05", "0:09"]
   })
 }

@@ -7,6 +7,7 @@ import ../share/arrangement { Arrangement, Replacements }
 import ../share/fitting { Bells }
 import ../share/melody { Melody }
 import ../share/notation
+import ../share/rhythm { Tempo }
 import ./before_rhythm { TuneV1 }
 import ./tune_rules
 
@@ -24,6 +25,7 @@ pub data Details {
   occasion: Occasion = "",
   day: time.Date,
   notation: Notation,
+  tempo: Tempo = 100,
   wishes: Wishes = "",
 }
 

@@ -4,6 +4,7 @@ import time
 import server/backend { Now, User }
 import ../share/arrangement { Arrangement }
 import ../share/fitting { Bells }
+import ../share/rhythm
 import ./access { Action, Found }
 import ./account
 import ./history
@@ -38,6 +39,7 @@ pub data Summary {
   family: Text,
   day: time.Date,
   stage: Stage,
+  seconds: Int,
   shift: Int,
   changes: Int,
   opening: List<Int>,
@@ -102,6 +104,7 @@ fn summary(db: State, user: User, found: Found) -> Summary {
     day: details.day,
     stage: found.tune.stage(db.bells),
     has_new_message: history.ends_with_message_for(db, user, found),
+    seconds: rhythm.seconds_of(arranged.melody.length, details.tempo),
     shift: arranged.shift,
     changes: arranged.replacements.size + arranged.unplayable_count(found.tune.bells(db.bells)),
     opening: arranged.melody.notes[..min(arranged.melody.notes.size, opening_size)].map(

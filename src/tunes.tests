@@ -2,7 +2,7 @@ import test_tabs { BrowserTab, css, open_tab, wait }
 import server/scenarios { anonymous }
 import ./account { join_by_form, joined, signed_in }
 import ./arranging { approve, melody, send_replacements }
-import ./commissions { commission }
+import ./commissions { commission, details }
 import ./main { play }
 import ./tower { set_bells }
 
@@ -69,9 +69,9 @@ test "the chart follows the notes as they're played, until the end or a second p
     with test_tabs {
   play(() => {
     ann = joined("ann")
-    tab = ann.open_tab("/tunes/{commission(ann, "C4 - D E")}")
+    id = ann.send(Server.commissions.add(Details { ..details("C4 - D E"), tempo: 60 }))
+    tab = ann.open_tab("/tunes/{id}")
     sounding = css(".sounding .number")
-    tab.type("Speed", "60")
     tab.click("Hear the original")
     wait(1500ms)
     expect tab.texts(sounding) == ["1"]
@@ -103,11 +103,11 @@ test "the player's list has every family's tunes, with those that need work firs
 
     desk.reload()
     expect not desk.is_visible("List the bells") and desk.texts(css("dd")) == ["1", "2", "1"]
-    expect desk.texts(css("tbody td")).chunks(6).map(row => row.join(" | ")) == [
-      "Hard | bo | Sep 1, 2027 | none | 2 | Needs replacements",
-      "Agreed | ann | Apr 1, 2027 | down 2 semitones | 0 | Approved",
-      "Easy | bo | May 1, 2027 | down an octave | 0 | With the family",
-      "Easy | bo | May 2, 2027 | down an octave | 0 | With the family",
+    expect desk.texts(css("tbody td")).chunks(7).map(row => row.join(" | ")) == [
+      "Hard | bo | Sep 1, 2027 | 0:05 | none | 2 | Needs replacements",
+      "Agreed | ann | Apr 1, 2027 | 0:03 | down 2 semitones | 0 | Approved",
+      "Easy | bo | May 1, 2027 | 0:03 | down an octave | 0 | With the family",
+      "Easy | bo | May 2, 2027 | 0:03 | down an octave | 0 | With the family",
     ]
     desk.click("Hard")
     expect desk.title() == "Hard"

@@ -9,9 +9,12 @@ import ./bells_screen
 import ./home_screen
 import ./people_screen
 import ./reset_screens
+import ./sound { Speaker, WebAudio }
 import ./tune_form
 import ./tune_screen
 import ./welcome { Welcome }
+
+with Speaker = WebAudio {}
 
 const config = site.Config {}
 

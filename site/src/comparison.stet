@@ -2,21 +2,24 @@
 import ../../share/arrangement { Arrangement }
 import ../../share/fitting { Bells }
 import ../../share/pitch
+import ../../share/rhythm { Tempo }
 import ./chart { Chart, Legend }
 import ./chart_layout { Placed }
 import ./playback { PlaybackControls, playback }
+import ./rhythm_facts { RhythmFacts }
 import ./timeline
 
-pub view Comparison(arranged: Arrangement, bells: Bells) {
+pub view Comparison(arranged: Arrangement, bells: Bells, tempo: Tempo) {
   var is_lined_up = true
   live notes = chart_layout.place(arranged, bells)
-  live player = playback(timeline.pieces(@notes, arranged.melody))
+  live player = playback(timeline.pieces(@notes, arranged.melody), tempo)
 
   <section class="card stack comparison">
     <div class="row">
       <hgroup>
         <h2>"The two melodies"</h2>
         <p class="summary">"{shift_in_words(arranged.shift)} {changes_in_words(@notes)}"</p>
+        <RhythmFacts typed={arranged.melody} tempo={tempo}/>
       </hgroup>
       if arranged.shift != 0 {
         <div class="segmented end" role="group" aria-label="How to draw them">

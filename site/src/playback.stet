@@ -1,6 +1,6 @@
 // Plays either melody, a note at a time.
 import icons { Icon }
-import ../../share/rhythm { beat }
+import ../../share/rhythm { Tempo, beat }
 import ./chart_layout { Placed }
 import ./sound
 import ./timeline { Piece }
@@ -10,9 +10,11 @@ pub table Voice | label: Str {
   on_bells      | "Hear the bells"
 }
 
-pub helper playback(pieces: List<Piece>) {
+// After a longer delay, as when a phone is locked, it goes on without rushing to catch up.
+const longest_delay = 250ms
+
+pub helper playback(pieces: List<Piece>, tempo: Tempo) {
   pub var voice: Voice? = none
-  pub var beats_a_minute = 200
   var index = 0
 
   pub live sounding: Int? = if @voice is not none {
@@ -25,13 +27,17 @@ pub helper playback(pieces: List<Piece>) {
     run while @voice is not none
     restart on @voice
 
+    // Each wait is until a time that's worked out from the last, so that delays don't add up.
+    var due = Clock.monotonic()
     @index = 0
     while pieces.get(@index) is some(piece) {
       if (@voice, piece.note) is (some(chosen), some(note)) and heard(note, chosen) is some(pitch) {
         sound.ring(pitch)
       }
 
-      await sleep(1m * piece.length / (@beats_a_minute * beat))
+      if Clock.monotonic() - due > longest_delay { due = Clock.monotonic() }
+      due += rhythm.time_of(piece.length, tempo)
+      await sleep(due - Clock.monotonic())
       @index += 1
     }
 
@@ -41,8 +47,6 @@ pub helper playback(pieces: List<Piece>) {
   pub fn toggle(chosen: Voice) {
     @voice = if @voice == chosen { none } else { chosen }
   }
-
-  pub fn set_speed(speed: Int) { @beats_a_minute = speed }
 }
 
 // A note that has no bell is silent, as it would be in the tower.
@@ -77,16 +81,5 @@ pub view PlaybackControls(player: playback) {
         {voice.label}
       </button>
     }
-    <label>
-      "Speed"
-      <input
-        type="range"
-        min="60"
-        max="360"
-        step="20"
-        value={player.beats_a_minute}
-        on.input={player.set_speed(value)}
-      />
-    </label>
   </div>
 }

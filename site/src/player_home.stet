@@ -4,6 +4,7 @@ import locale
 import time
 import extra/data_table { DataTable }
 import ../../share/pitch
+import ../../share/rhythm
 import ../../src/tune { Stage }
 import ../../src/tunes { Summary }
 import ./stages { MessageBadge, StageBadge }
@@ -39,6 +40,7 @@ data Row {
   occasion: Text,
   family: Text,
   day: time.Date,
+  seconds: Int,
   shift: Int,
   changes: Int,
   stage: Stage,
@@ -55,6 +57,7 @@ view Commissions(listed: List<Summary>) {
     occasion: it.occasion,
     family: it.family,
     day: it.day,
+    seconds: it.seconds,
     shift: it.shift,
     changes: it.changes,
     stage: it.stage,
@@ -70,6 +73,7 @@ view Commissions(listed: List<Summary>) {
     data_table.column("title", "Tune", also_shows: ["occasion"]),
     data_table.column("family", "Family"),
     data_table.column("day", "Day", searchable: false),
+    data_table.column("seconds", "Length", searchable: false),
     data_table.column("shift", "Shift", searchable: false),
     data_table.column("changes", "Notes that change", numeric: true, searchable: false),
     data_table.column("stage", "Stage", filter: true, options: @stage_options),
@@ -84,6 +88,7 @@ view Commissions(listed: List<Summary>) {
           <small class="muted">{row.occasion}</small>
         </div>
         "day" => "{locale.date(row.day)}"
+        "seconds" => "{rhythm.on_a_clock(row.seconds)}"
         "shift" => "{if row.shift == 0 { "none" } else { pitch.distance_in_words(row.shift) }}"
         "stage" => <div class="row">
           <StageBadge stage={row.stage} is_own={false}/>

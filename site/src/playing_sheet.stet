@@ -3,11 +3,12 @@ import icons { Icon }
 import ../../share/arrangement { Arrangement }
 import ../../share/fitting { Bells }
 import ../../share/pitch
-import ../../share/rhythm
+import ../../share/rhythm { Tempo }
 import ./chart_layout
+import ./rhythm_facts { RhythmFacts }
 import ./timeline { Piece }
 
-pub view PlayingSheet(arranged: Arrangement, bells: Bells) {
+pub view PlayingSheet(arranged: Arrangement, bells: Bells, tempo: Tempo) {
   <section class="stack">
     <div class="row">
       <h2>"The bells to strike"</h2>
@@ -15,6 +16,7 @@ pub view PlayingSheet(arranged: Arrangement, bells: Bells) {
         <Icon name={icons.printer}/>"Print"
       </button>
     </div>
+    <RhythmFacts typed={arranged.melody} tempo={tempo}/>
     <ol class="sheet">
       for piece in timeline.pieces(chart_layout.place(arranged, bells), arranged.melody) {
         <Cell piece={piece}/>

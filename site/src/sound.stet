@@ -18,7 +18,20 @@ const silence = 0.0001
 // A browser allows sound only after a click or a key press, so this is made for the first note.
 var audio: AudioContext? = none
 
-pub fn ring(pitch: Int) {
+// A test listens by putting its own provider here.
+pub port Speaker {
+  ring(pitch: Int)
+}
+
+pub data WebAudio {}
+
+pub WebAudio is Speaker {
+  fn ring(self, pitch: Int) { synthesize(pitch) }
+}
+
+pub fn ring(pitch: Int) { Speaker.ring(pitch) }
+
+fn synthesize(pitch: Int) {
   if @audio is none and window.supports("AudioContext") { @audio = AudioContext() }
   context = @audio else return
   for partial in Partial.all {

@@ -6,6 +6,7 @@ import ../../share/fitting { Bells }
 import ../../share/melody { Melody }
 import ../../share/notation
 import ../../share/pitch
+import ../../share/rhythm { Tempo }
 import ../../src/tune { Details, Notation, Title }
 import ./comparison { Comparison }
 import ./keyboard { Octave }
@@ -49,6 +50,9 @@ pub view TuneFields(edit draft: Draft<Details>, bells: Bells, earlier: Arrangeme
       "Put spaces between the notes. C4 is middle C, F#4 is a sharp and Bb4 is a flat. A note with no number stays in the same octave, and each dash holds a note for one more beat."
     </small>
   </div>
+  <div class="facts">
+    <Field label="Tempo" inputmode="numeric" value={edit @draft.tempo} required/>
+  </div>
   if @typed.is_blank() {
     <div class="row">
       <span class="muted">"Or start from:"</span>
@@ -58,13 +62,13 @@ pub view TuneFields(edit draft: Draft<Details>, bells: Bells, earlier: Arrangeme
     </div>
   }
   <NotePicker typed={@typed} on.change={set_notation(value)}/>
-  <Preview typed={@typed} bells={bells} earlier={earlier}/>
+  <Preview draft={@draft} bells={bells} earlier={earlier}/>
   <label>
     "Wishes for the player"
     <textarea
       rows="2"
       value={edit @draft.wishes}
-      placeholder="When to play it, how fast, and which notes matter most"
+      placeholder="When to play it, and which notes matter most"
     ></textarea>
   </label>
 }
@@ -93,26 +97,30 @@ view NotePicker(typed: Str, on.change: Text) {
 }
 
 // This is what the server will work out when the form is saved.
-view Preview(typed: Str, bells: Bells, earlier: Arrangement?) {
-  live reading = read(typed)
+view Preview(draft: Draft<Details>, bells: Bells, earlier: Arrangement?) {
+  live reading = read(draft)
 
-  if typed.is_blank() {
+  if draft.notation.text().is_blank() {
     <p class="empty">"As you type, you'll see here how your melody fits the tower's bells."</p>
   } else {
     match @reading {
       :mistake(message) => <p class="alert warning" role="status">{message}</p>
-      :melody(melody) => <Comparison
+      :melody(melody, tempo) => <Comparison
         arranged={earlier?.refitted(melody, bells) else Arrangement(melody, bells)}
         bells={bells}
+        tempo={tempo}
       />
     }
   }
 }
 
-type Reading = melody(Melody) | mistake(Text)
+type Reading = melody(Melody, Tempo) | mistake(Text)
 
-fn read(typed: Str) -> Reading {
-  :melody(notation.read(typed) catch wrong { return :mistake(wrong.message) })
+fn read(draft: Draft<Details>) -> Reading {
+  melody = notation.read(draft.notation.text()) catch wrong { return :mistake(wrong.message) }
+  tempo = draft.tempo.value()
+    else return :mistake("Enter a tempo from 30 to 360, as a whole number of beats a minute.")
+  :melody(melody, tempo)
 }
 
 fn without_last_word(typed: Str) -> Text {

@@ -13,11 +13,11 @@ import ./suggestions { Suggestion }
 
 // `children` go beside the table of changes.
 pub view Workbench(tune: ShownTune, bells: Bells, choices: choosing, children: view()) {
-  <Comparison arranged={choices.arranged} bells={bells}/>
+  <Comparison arranged={choices.arranged} bells={bells} tempo={tune.details.tempo}/>
   <div class="workbench">
     <div class="stack sections">
       <NotesThatChange tune={tune} bells={bells} choices={choices}/>
-      <PlayingSheet arranged={tune.arrangement} bells={bells}/>
+      <PlayingSheet arranged={tune.arrangement} bells={bells} tempo={tune.details.tempo}/>
       if tune.arrangement.is_fitted_to(bells) {
         <ShiftChart arranged={tune.arrangement} bells={bells}/>
       }
