@@ -1,7 +1,7 @@
 // Reads a melody that's typed as note names, such as "C4 F/2. F/4 | F#4 - | R Bb4".
 import ./melody { Melody }
 import ./pitch { Pitch }
-import ./rhythm { Ending, Length }
+import ./rhythm { BeatsInBar, Ending, Length }
 import ./timing { Sign }
 
 const first_octave = 4
@@ -9,7 +9,10 @@ const first_octave = 4
 // What's wrong with a melody, in words for the person who typed it.
 pub data Mistake { message: Text }
 
-pub fn read(text: Str) -> Melody { timing.melody_of(signs_in(text)) }
+// Without `beats_in_bar`, bar lines are ignored.
+pub fn read(text: Str, beats_in_bar: BeatsInBar? = none) -> Melody {
+  timing.melody_of(signs_in(text), beats_in_bar)
+}
 
 fn signs_in(text: Str) -> List<Sign> {
   var signs = List<Sign>(), octave = first_octave
@@ -18,7 +21,7 @@ fn signs_in(text: Str) -> List<Sign> {
   signs
 }
 
-// Leaves only notes, rests and dashes, with spaces between them.
+// Leaves only notes, rests, dashes and bar lines, with spaces between them.
 fn with_plain_signs(text: Str) -> Text {
   text
     .replace("♯", "#")
@@ -28,12 +31,13 @@ fn with_plain_signs(text: Str) -> Text {
     .replace("-", " - ")
     .replace(" - /", " -/")  // A dash keeps its ending.
     .replace(" - .", " -.")
-    .replace("|", " ")
+    .replace("|", " | ")
     .replace(",", " ")
     .replace("\u{a0}", " ")
 }
 
 fn read_sign(word: Str, edit octave: Int) -> Sign {
+  if word == "|" { return :bar_line }
   name = word.cut('/').0.cut('.').0
   match name {
     "-" => :dash(read_length(word, name))

@@ -3,8 +3,8 @@ import ./melody { max_notes }
 fn pitches(text: Str) -> List<Int> { read(text).notes.map(note => Int(note.pitch)) }
 fn beats(text: Str) -> List<F64> { read(text).notes.map(note => F64(note.length) / 12.0) }
 
-fn mistake(text: Str) -> Text {
-  _ = read(text) catch wrong { return wrong.message }
+fn mistake(text: Str, beats_in_bar: BeatsInBar? = none) -> Text {
+  _ = read(text, beats_in_bar) catch wrong { return wrong.message }
   "no mistake"
 }
 
@@ -59,6 +59,32 @@ test "each mistake in the rhythm is explained" {
   expect mistake("C4" + " -".repeat(15) + " -/4") == "A note can be held for up to 16 beats."
   expect mistake("C4 R" + " -".repeat(15) + " -/4") == "A rest can be held for up to 16 beats."
   expect mistake("C4" + " R".repeat(301)) == "A melody can have up to 300 rests, and this has 301."
+}
+
+test "notes begin where they were typed, and a dash counts in its own bar" {
+  typed = read("R/2 G4/2 | E/3 D/3 C/3 R - | D. E/2 F | -/2 r/2 G", 3)
+  expect typed.notes.map(it => rhythm.in_beats(it.start))
+    == ["½", "1", "1⅓", "1⅔", "4", "5½", "6", "8"]
+  expect typed.notes.map(it => typed.bar_at(it.start)) == [1, 2, 2, 2, 3, 3, 3, 4]
+  expect typed.bars().map(bar => rhythm.in_beats(bar.length())) == ["1", "3", "3", "2"]
+  expect typed.notes[6].length == 18 and typed.length == 9 * 12
+}
+
+test "the first wrong bar is named with its beats, unless the beats in a bar aren't given" {
+  (text, refusal) = each(
+    ("C4 | D E F G | C D E/2 F | G", "Bar 3 has 3½ beats, but should have 4."),
+    ("C4 D E F G", "Bar 1 has 5 beats, but can have up to 4."),
+    ("|| C4 | | D/3 | E | F", "Bar 2 has ⅓ beat, but should have 4."),
+    ("C4 | D - - - - | E", "Bar 2 has 5 beats, but should have 4."),
+    ("C4 | - R - - -/4 |", "Bar 2 has 4¼ beats, but can have up to 4."),
+  )
+  expect mistake(text, 4) == refusal and read(text).bar_ends.is_empty()
+}
+
+test "bar lines with no beats between them count as one, and those at the ends are ignored" {
+  expect read("| C4 || D E F G | C |", 4).bar_ends == [12, 60, 72]
+  expect read("C4 D", 4).bar_ends == [24]
+  expect mistake("| |", 4) == "Type the melody as note names, such as C4 E4 G4."
 }
 
 test "each mistake is explained" {

@@ -36,11 +36,14 @@ expect [3, 4, 7, 9, 12, 18, 20, 24, 43].map(in_words) == [
   "3 7/12 beats",
 ]
 
-// ## Tempo
+// ## Tempo and bars
 
 // A form shows the message that follows each `where`.
 pub type Tempo = Int
   where 30 <= it <= 360, "Enter a tempo from 30 to 360, as a whole number of beats a minute."
+
+pub type BeatsInBar = Int
+  where 2 <= it <= 12, "Enter from 2 to 12 beats in a bar, as a whole number, or leave it blank."
 
 pub fn time_of(ticks: Int, tempo: Tempo) -> Duration { 1m * ticks / (beat * tempo) }
 

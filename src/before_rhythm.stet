@@ -56,5 +56,5 @@ fn timed(untimed: MelodyV1) -> Melody {
     start += note.beats * beat
   }
 
-  Melody { notes: Notes(notes), rests: [], length: start }
+  Melody { notes: Notes(notes), rests: [], bar_ends: [], length: start }
 }

@@ -1,19 +1,19 @@
 // What's heard, and when.
-import test_tabs { BrowserTab, wait }
+import test_tabs { BrowserTab, css, wait }
 import server/scenarios
 import ../share/pitch
 import ../site/src/sound { Speaker }
 import ./arranging { send_replacements }
 import ./commissions { commission }
 import ./main { play }
-import ./rhythm { set_up, short_and_long }
+import ./rhythm { barred, set_up, short_and_long }
 
 with scenarios, Speaker = Listener {}
 
 shared type Listener { heard: List<(Int, Moment)> = [] }
 
 Listener is Speaker {
-  fn ring(edit self, struck: Int) { @heard.push((struck, Clock.now())) }
+  fn ring(edit self, struck: Int, at: Moment) { @heard.push((struck, at)) }
 }
 
 // Presses a button, and returns each note that's heard with its time in seconds, as in "C4 0.60".
@@ -21,9 +21,7 @@ fn listen(tab: BrowserTab, button: Str) -> List<Text> {
   Speaker.heard.clear()
   pressed = Clock.now()
   tab.click(button)
-
-  // In one long wait, the listener's clock would run up to a tenth of a second ahead of the page's.
-  for _ in 0..900 { wait(10ms) }
+  wait(20s)
   Speaker.heard.map(it => "{pitch.name(it.0)} {(it.1 - pressed).float_seconds().to_fixed(2)}")
 }
 
@@ -42,5 +40,18 @@ test "each bell is struck when its note was typed to begin" with test_tabs {
     tab.type("Melody", "R/3 D5/3 E/3 R A -/2 F#")
     tab.type("Tempo", "40")
     expect listen(tab, "Hear the bells") == ["C4 0.50", "D4 1.00", "G4 3.00", "E4 5.25"]
+  })
+}
+
+test "both melodies are heard at the saved tempo" with test_tabs {
+  play(() => {
+    (_, ann) = set_up()
+    bridal = barred("C4 F/2. F/4 | F - | C G/2. E/4 | F -", 2, tempo: 60)
+    tab = ann.open_tab("/tunes/{ann.send(Server.commissions.add(bridal))}")
+    expect tab.has_text(css(".rhythm"), "Length 0:08") and not tab.is_visible("Speed")
+    for button in ["Hear the original", "Hear the bells"] {
+      expect listen(tab, button)
+        == ["C4 0.00", "F4 1.00", "F4 1.75", "F4 2.00", "C4 4.00", "G4 5.00", "E4 5.75", "F4 6.00"]
+    }
   })
 }

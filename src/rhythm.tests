@@ -1,9 +1,10 @@
 // Lengths, rests, bars and tempo, from the form to the sheet and the sound.
 import test_tabs { css }
 import server/scenarios { TestClient }
+import ../share/rhythm { BeatsInBar, Tempo }
 import ./account { joined, signed_in }
 import ./arranging { approve, send_replacements }
-import ./commissions { commission, details, look_at, seen_by }
+import ./commissions { commission, details, look_at, revise_to, seen_by }
 import ./main { play }
 import ./tower { set_bells }
 import ./tune { Details }
@@ -124,5 +125,87 @@ test "the player's list sorts by length" with test_tabs {
     expect desk.texts(css("tbody td:nth-child(4)")) == ["0:09", "1:05", "10:00"]
     desk.click("Length")
     expect desk.texts(css("tbody td:nth-child(4)")) == ["10:00", "1:05", "0:09"]
+  })
+}
+
+// ## Bars
+
+pub fn barred(typed: Str, beats_in_bar: BeatsInBar, tempo: Tempo = 100) -> Details {
+  Details { ..details(typed), beats_in_bar, tempo }
+}
+
+test "the preview and the server name the first wrong bar, and nothing is saved" with test_tabs {
+  play(() => {
+    ann = joined("ann")
+    (typed, refusal) = ("C4 | D E F G | C D E/2 F | G", "Bar 3 has 3½ beats, but should have 4.")
+    expect ann.send(Server.commissions.add(barred(typed, 4))) fails e and e.message == refusal
+    expect ann.send(Server.tunes.list()).is_empty()
+
+    id = commission(ann, typed)
+    tab = ann.open_tab("/tunes/{id}/edit")
+    expect tab.value("Beats in a bar") == "" and tab.count(css(".note")) == 10
+    tab.type("Beats in a bar", "4")
+    expect tab.texts(css(".alert")) == [refusal]
+    tab.click("Save")
+    expect tab.texts(css(".field-error")) == [refusal] and look_at(ann, id).version.revision == 1
+
+    tab.type("Melody", "| C4 || D E F G | C |")
+    tab.click("Save")
+    expect look_at(ann, id).arrangement.melody.bars().size == 3
+    expect tab.texts(css(".rhythm"))
+      == List.filled(2, "Tempo 100 beats a minute · 4 beats in a bar · Length 0:04")
+
+    tab.click("Edit")
+    tab.type("Beats in a bar", "")
+    tab.click("Save")
+    expect look_at(ann, id).arrangement.melody.bars().is_empty()
+  })
+}
+
+test "a bar has from 2 to 12 beats" with test_tabs {
+  play(() => {
+    ann = joined("ann")
+    tab = ann.open_tab("/commission")
+    tab.type("Title", "Ours")
+    tab.type("Day to play it", "2027-06-12")
+    tab.type("Melody", "C4")
+    refusal = "Enter from 2 to 12 beats in a bar, as a whole number, or leave it blank."
+    for beats in ["1", "13"] {
+      tab.type("Beats in a bar", beats)
+      expect tab.texts(css(".alert")) == [refusal]
+      tab.click("Send it to the player")
+      expect tab.texts(css(".field-error")) == [refusal]
+      expect raw_refusal(ann, "beats_in_bar", beats) == refusal
+    }
+
+    expect ann.send(Server.tunes.list()).is_empty()
+    tab.type("Beats in a bar", each("2", "12"))
+    tab.click("Send it to the player")
+    expect ann.send(Server.tunes.list()).size == 1
+  })
+}
+
+test "a change of rhythm alone does just what a new title does" {
+  play(() => {
+    (player, ann) = set_up()
+    id = commission(ann, short_and_long)
+    send_replacements(player, id, [(2, 62)])
+    for edited in [
+      details(short_and_long, title: "Another"),
+      details("R C4/2 G4/4 R/2 C#4 - - -"),
+      details("C4/4 R R G4/4 C#4 - - - R"),
+      barred(short_and_long, 6),
+      Details { ..details(short_and_long), tempo: 101 },
+    ] {
+      approve(ann, id)
+      revise_to(ann, id, edited)
+      expect look_at(ann, id).stage is :ready
+      expect look_at(ann, id).arrangement.struck() == [60, 67, 62]
+
+      ann.send(Server.commissions.ask_for_changes(seen_by(ann, id), "Higher, please"))
+      revise_to(ann, id, details(short_and_long))
+      expect look_at(ann, id).stage is :changes_asked
+      expect look_at(ann, id).arrangement.struck() == [60, 67, 62]
+    }
   })
 }

@@ -191,6 +191,14 @@ pub State is saved_state.Stored {
     kept_fitted = checks.keeps_rule("a tune has the best fit until it's approved", fitted)
     proved require kept_fitted
 
+    right_bars = after.tunes.all_changes(before.tunes, (_, old_row, new_row) => {
+      row = new_row else return true
+      tune_rules.keeps_right_bars(old_row.map(it => opened(it)), opened(row))
+    })
+
+    kept_right_bars = checks.keeps_rule("no tune is saved with a wrong bar", right_bars)
+    proved require kept_right_bars
+
     as_typed = after.tunes.all_changes(before.tunes, (_, old_row, new_row) => {
       row = new_row else return true
       tune_rules.has_typed_melody(old_row.map(it => opened(it)), opened(row))

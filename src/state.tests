@@ -5,6 +5,7 @@ import ../share/arrangement { Arrangement }
 import ../share/fitting { tower }
 import ../share/notation
 import ../share/pitch { Pitch }
+import ../share/rhythm { BeatsInBar }
 import ./tune { Details, Notation, Status }
 
 const few_bells = tower("C4 D4 E4")
@@ -183,6 +184,7 @@ test "a replacement is kept just while it stands" {
 test "any edit cancels the approval" {
   rule = "any edit cancels the approval"
   expect broken_by_edit("ann", :approved, it => it.details.wishes = "Slowly") == rule
+  expect broken_by_edit("ann", :approved, it => it.details.tempo = 80) == rule
   expect broken_by_edit("ann", :approved, it => it.arrangement.melody.notes[0].length = 24) == rule
   expect broken_by_edit("pia", :approved, it => it.arrangement.replacements[1] = 60) == rule
   expect broken_by_edit("ann", :open, it => (it.details.title, it.status) = ("New", :approved))
@@ -281,6 +283,24 @@ test "a tune's melody is the one that its family typed" {
   fresh.arrangement.replacements.clear()
   fresh.details.notation = "E4 D4 C#4 C4"
   expect broken_by("bo", :open, db => db.tunes.put("2", Private("bo", fresh))) == rule
+}
+
+// Ann says how many beats are in a bar, and where the bars of her four beats end.
+fn broken_by_barring(beats_in_bar: BeatsInBar?, ends: [Int]) -> Text {
+  broken_by_edit("ann", :open, it => {
+    it.details.notation = "C4 | C#4 D4 | E4"
+    it.details.beats_in_bar = beats_in_bar
+    it.arrangement.melody.bar_ends = ends.map(beats => beats * 12)
+  })
+}
+
+test "no tune is saved with a wrong bar" {
+  rule = "no tune is saved with a wrong bar"
+  expect broken_by_barring(2, [1, 3, 4]) == "none" and broken_by_barring(none, []) == "none"
+  expect broken_by_barring(3, [1, 3, 4]) == rule and broken_by_barring(none, [1, 3, 4]) == rule
+  wrong: List<List<Int>> = [[], [4], [3, 4], [1, 4], [1, 3], [0, 2, 4], [2, 4, 4]]
+  for ends in wrong { expect broken_by_barring(2, ends) == rule }
+  expect broken_by_barring(2, [2, 4]) == "a tune's melody is the one that its family typed"
 }
 
 test "a tune's history is only added to, in the writer's own name, and goes with the tune" {

@@ -7,7 +7,7 @@ import ../share/arrangement { Arrangement, Replacements }
 import ../share/fitting { Bells }
 import ../share/melody { Melody }
 import ../share/notation
-import ../share/rhythm { Tempo }
+import ../share/rhythm { BeatsInBar, Tempo }
 import ./before_rhythm { TuneV1 }
 import ./tune_rules
 
@@ -25,6 +25,7 @@ pub data Details {
   occasion: Occasion = "",
   day: time.Date,
   notation: Notation,
+  beats_in_bar: BeatsInBar? = none,
   tempo: Tempo = 100,
   wishes: Wishes = "",
 }
@@ -90,7 +91,7 @@ pub spec fn is_edit_of(edited: Tune, earlier: Tune, bells: Bells) -> Bool {
   earlier.status is not :played(_)
     and is_reopened(edited.status, earlier.status)
     and edited.revision > earlier.revision
-    and notation.read(edited.details.notation) returns typed
+    and notation.read(edited.details.notation, edited.details.beats_in_bar) returns typed
     and edited.arrangement.melody == typed
     and edited.arrangement.is_fitted_to(bells)
     and tune_rules.keeps_just_what_stands(earlier.arrangement, edited.arrangement, bells)
@@ -249,7 +250,7 @@ fn check_replacements(arranged: Arrangement, replacements: Replacements, bells: 
 }
 
 fn melody_of(details: Details) -> Melody {
-  notation.read(details.notation) catch mistake {
+  notation.read(details.notation, details.beats_in_bar) catch mistake {
     fail calls.invalid(mistake.message, field: "notation")
   }
 }

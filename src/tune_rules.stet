@@ -3,7 +3,9 @@
 import time
 import ../share/arrangement { Arrangement }
 import ../share/fitting { Bells }
+import ../share/melody { Melody }
 import ../share/notation
+import ../share/rhythm { BeatsInBar }
 import ./tune { Tune }
 
 // ## One tune
@@ -16,17 +18,42 @@ pub fn is_fitted_until_approved(saved: Tune, bells: Bells) -> Bool {
   saved.status is :approved | :played(_) or saved.arrangement.is_fitted_to(bells)
 }
 
-// `before` is none for a new tune. A melody isn't read again while it and its notation stay the
+// `before` is none for a new tune. A melody isn't read again while it and what was typed stay the
 // same.
 pub fn has_typed_melody(before: Tune?, saved: Tune) -> Bool {
   if before is some(previous)
       and previous.details.notation == saved.details.notation
+      and previous.details.beats_in_bar == saved.details.beats_in_bar
       and previous.arrangement.melody == saved.arrangement.melody {
     return true
   }
 
-  typed = notation.read(saved.details.notation) catch _ { return false }
+  typed = notation.read(saved.details.notation, saved.details.beats_in_bar) catch _ { return false }
   saved.arrangement.melody == typed
+}
+
+// `before` is none for a new tune, and for every tune when the server starts.
+pub fn keeps_right_bars(before: Tune?, saved: Tune) -> Bool {
+  (beats, typed) = (saved.details.beats_in_bar, saved.arrangement.melody)
+  is_as_before = before is some(previous)
+    and previous.details.beats_in_bar == beats
+    and previous.arrangement.melody == typed
+  is_as_before or has_right_bars(typed, beats)
+}
+
+// The bars cover the whole melody. None is empty or too long, and only the first and last are
+// short.
+pub fn has_right_bars(typed: Melody, beats_in_bar: BeatsInBar?) -> Bool {
+  ends = typed.bar_ends
+  beats = beats_in_bar else return ends.is_empty()
+  if ends.last() != typed.length or not 0 < ends[0] <= beats * 12 { return false }
+  for i in 1..ends.size {
+    length = i128(ends[i]) - ends[i - 1]
+    is_right = if i == ends.size - 1 { 0 < length <= beats * 12 } else { length == beats * 12 }
+    if not is_right { return false }
+  }
+
+  true
 }
 
 // ## One change

@@ -2,24 +2,23 @@
 import ../../share/arrangement { Arrangement }
 import ../../share/fitting { Bells }
 import ../../share/pitch
-import ../../share/rhythm { Tempo }
 import ./chart { Chart, Legend }
 import ./chart_layout { Placed }
 import ./playback { PlaybackControls, playback }
-import ./rhythm_facts { RhythmFacts }
+import ./rhythm_facts { Pace, RhythmFacts }
 import ./timeline
 
-pub view Comparison(arranged: Arrangement, bells: Bells, tempo: Tempo) {
+pub view Comparison(arranged: Arrangement, bells: Bells, pace: Pace) {
   var is_lined_up = true
   live notes = chart_layout.place(arranged, bells)
-  live player = playback(timeline.pieces(@notes, arranged.melody), tempo)
+  live player = playback(timeline.pieces(@notes, arranged.melody), pace.tempo)
 
   <section class="card stack comparison">
     <div class="row">
       <hgroup>
         <h2>"The two melodies"</h2>
         <p class="summary">"{shift_in_words(arranged.shift)} {changes_in_words(@notes)}"</p>
-        <RhythmFacts typed={arranged.melody} tempo={tempo}/>
+        <RhythmFacts typed={arranged.melody} pace={pace}/>
       </hgroup>
       if arranged.shift != 0 {
         <div class="segmented end" role="group" aria-label="How to draw them">

@@ -3,12 +3,12 @@ import icons { Icon }
 import ../../share/arrangement { Arrangement }
 import ../../share/fitting { Bells }
 import ../../share/pitch
-import ../../share/rhythm { Tempo }
+import ../../share/rhythm
 import ./chart_layout
-import ./rhythm_facts { RhythmFacts }
+import ./rhythm_facts { Pace, RhythmFacts }
 import ./timeline { Piece }
 
-pub view PlayingSheet(arranged: Arrangement, bells: Bells, tempo: Tempo) {
+pub view PlayingSheet(arranged: Arrangement, bells: Bells, pace: Pace) {
   <section class="stack">
     <div class="row">
       <h2>"The bells to strike"</h2>
@@ -16,7 +16,7 @@ pub view PlayingSheet(arranged: Arrangement, bells: Bells, tempo: Tempo) {
         <Icon name={icons.printer}/>"Print"
       </button>
     </div>
-    <RhythmFacts typed={arranged.melody} tempo={tempo}/>
+    <RhythmFacts typed={arranged.melody} pace={pace}/>
     <ol class="sheet">
       for piece in timeline.pieces(chart_layout.place(arranged, bells), arranged.melody) {
         <Cell piece={piece}/>

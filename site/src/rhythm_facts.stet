@@ -1,9 +1,16 @@
 // One line on how a melody goes, for the tune's screen, its sheet and the form's preview.
 import ../../share/melody { Melody }
-import ../../share/rhythm { Tempo }
+import ../../share/rhythm { BeatsInBar, Tempo }
 
-pub view RhythmFacts(typed: Melody, tempo: Tempo) {
-  live length = rhythm.on_a_clock(rhythm.seconds_of(typed.length, tempo))
+// What the family gave beside the melody.
+pub data Pace { tempo: Tempo, beats_in_bar: BeatsInBar? }
 
-  <p class="rhythm">"Tempo {tempo} beats a minute · Length {@length}"</p>
+pub view RhythmFacts(typed: Melody, pace: Pace) {
+  live length = rhythm.on_a_clock(rhythm.seconds_of(typed.length, pace.tempo))
+
+  <p class="rhythm">
+    "Tempo {pace.tempo} beats a minute · "
+    if pace.beats_in_bar is some(beats) { "{beats} beats in a bar · " }
+    "Length {@length}"
+  </p>
 }

@@ -18,18 +18,19 @@ const silence = 0.0001
 // A browser allows sound only after a click or a key press, so this is made for the first note.
 var audio: AudioContext? = none
 
-// A test listens by putting its own provider here.
+// A test listens by putting its own provider here. It's told the page's time, since its own clock
+// can be a tenth of a second ahead.
 pub port Speaker {
-  ring(pitch: Int)
+  ring(pitch: Int, at: Moment)
 }
 
 pub data WebAudio {}
 
 pub WebAudio is Speaker {
-  fn ring(self, pitch: Int) { synthesize(pitch) }
+  fn ring(self, pitch: Int, _at: Moment) { synthesize(pitch) }
 }
 
-pub fn ring(pitch: Int) { Speaker.ring(pitch) }
+pub fn ring(pitch: Int) { Speaker.ring(pitch, Clock.now()) }
 
 fn synthesize(pitch: Int) {
   if @audio is none and window.supports("AudioContext") { @audio = AudioContext() }

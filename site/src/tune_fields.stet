@@ -6,11 +6,11 @@ import ../../share/fitting { Bells }
 import ../../share/melody { Melody }
 import ../../share/notation
 import ../../share/pitch
-import ../../share/rhythm { Tempo }
 import ../../src/tune { Details, Notation, Title }
 import ./comparison { Comparison }
 import ./keyboard { Octave }
 import ./layout { Field }
+import ./rhythm_facts { Pace }
 import ./well_known { WellKnown }
 
 // `earlier` is the saved arrangement, whose replacements an edit may keep.
@@ -51,6 +51,7 @@ pub view TuneFields(edit draft: Draft<Details>, bells: Bells, earlier: Arrangeme
     </small>
   </div>
   <div class="facts">
+    <Field label="Beats in a bar" inputmode="numeric" value={edit @draft.beats_in_bar}/>
     <Field label="Tempo" inputmode="numeric" value={edit @draft.tempo} required/>
   </div>
   if @typed.is_blank() {
@@ -105,22 +106,30 @@ view Preview(draft: Draft<Details>, bells: Bells, earlier: Arrangement?) {
   } else {
     match @reading {
       :mistake(message) => <p class="alert warning" role="status">{message}</p>
-      :melody(melody, tempo) => <Comparison
+      :melody(melody, pace) => <Comparison
         arranged={earlier?.refitted(melody, bells) else Arrangement(melody, bells)}
         bells={bells}
-        tempo={tempo}
+        pace={pace}
       />
     }
   }
 }
 
-type Reading = melody(Melody, Tempo) | mistake(Text)
+type Reading = melody(Melody, Pace) | mistake(Text)
 
 fn read(draft: Draft<Details>) -> Reading {
-  melody = notation.read(draft.notation.text()) catch wrong { return :mistake(wrong.message) }
+  beats_in_bar = draft.beats_in_bar.value()
+  if beats_in_bar is none and not draft.beats_in_bar.text().is_blank() {
+    return :mistake("Enter from 2 to 12 beats in a bar, as a whole number, or leave it blank.")
+  }
+
+  melody = notation.read(draft.notation.text(), beats_in_bar) catch wrong {
+    return :mistake(wrong.message)
+  }
+
   tempo = draft.tempo.value()
     else return :mistake("Enter a tempo from 30 to 360, as a whole number of beats a minute.")
-  :melody(melody, tempo)
+  :melody(melody, Pace { tempo, beats_in_bar })
 }
 
 fn without_last_word(typed: Str) -> Text {

@@ -8,16 +8,19 @@ import ./changes { ChangesTable }
 import ./choosing { choosing }
 import ./comparison { Comparison }
 import ./playing_sheet { PlayingSheet }
+import ./rhythm_facts { Pace }
 import ./shift_chart { ShiftChart }
 import ./suggestions { Suggestion }
 
 // `children` go beside the table of changes.
 pub view Workbench(tune: ShownTune, bells: Bells, choices: choosing, children: view()) {
-  <Comparison arranged={choices.arranged} bells={bells} tempo={tune.details.tempo}/>
+  live pace = Pace { tempo: tune.details.tempo, beats_in_bar: tune.details.beats_in_bar }
+
+  <Comparison arranged={choices.arranged} bells={bells} pace={@pace}/>
   <div class="workbench">
     <div class="stack sections">
       <NotesThatChange tune={tune} bells={bells} choices={choices}/>
-      <PlayingSheet arranged={tune.arrangement} bells={bells} tempo={tune.details.tempo}/>
+      <PlayingSheet arranged={tune.arrangement} bells={bells} pace={@pace}/>
       if tune.arrangement.is_fitted_to(bells) {
         <ShiftChart arranged={tune.arrangement} bells={bells}/>
       }
