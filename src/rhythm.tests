@@ -1,5 +1,5 @@
 // Lengths, rests, bars and tempo, from the form to the sheet and the sound.
-import test_tabs { css }
+import test_tabs { becomes_true, css }
 import server/scenarios { TestClient }
 import ../share/rhythm { BeatsInBar, Tempo }
 import ./account { joined, signed_in }
@@ -207,5 +207,63 @@ test "a change of rhythm alone does just what a new title does" {
       expect look_at(ann, id).stage is :changes_asked
       expect look_at(ann, id).arrangement.struck() == [60, 67, 62]
     }
+  })
+}
+
+// ## The sheet
+
+pub const waltz = "R/2 G4/2 | E/3 D/3 C/3 R - | D. E/2 F | -/2 r/2 G"
+
+test "the sheet has numbered bars, and strikes a held note once" with test_tabs {
+  play(() => {
+    (_, ann) = set_up()
+    tab = ann.open_tab("/tunes/{ann.send(Server.commissions.add(barred(waltz, 3)))}")
+    expect tab.has_text(css(".rhythm"), "3 beats in a bar · Length 0:06")
+    expect tab.texts(css(".sheet h3")) == ["Bar 1", "Bar 2", "Bar 3", "Bar 4"]
+    expect [1, 2, 3, 4].map(n => tab.texts(css(".sheet .bar:nth-child({n}) li"))) == [
+      ["Rest ½ beat", "1 G4 ½ beat"],
+      ["2 E4 ⅓ beat", "3 D4 ⅓ beat", "4 C4 ⅓ beat", "Rest 2 beats"],
+      ["5 D4 1½ beats", "6 E4 ½ beat", "7 F4 1 beat, 1½ in all"],
+      ["Hold F4 ½ beat", "Rest ½ beat", "8 G4 1 beat"],
+    ]
+
+    tab.visit("/tunes/{commission(ann, waltz)}")
+    expect tab.count(css(".sheet ol")) == 1 and tab.count(css(".sheet h3, .sheet .held")) == 0
+    expect tab.texts(css(".sheet li"))[8..] == ["7 F4 1½ beats", "Rest ½ beat", "8 G4 1 beat"]
+  })
+}
+
+test "a note or a rest can last through several bars" with test_tabs {
+  play(() => {
+    (_, ann) = set_up()
+    id = ann.send(Server.commissions.add(barred("C4 | - - | - R | - -/2", 2)))
+    expect ann.open_tab("/tunes/{id}").texts(css(".sheet li")) == [
+      "1 C4 1 beat, 4 in all",
+      "Hold C4 2 beats",
+      "Hold C4 1 beat",
+      "Rest 1 beat",
+      "Rest 1½ beats",
+    ]
+  })
+}
+
+test "a replacement outlasts new bars, and is listed in the bar where it's struck" with test_tabs {
+  play(() => {
+    (player, ann) = set_up()
+    id = ann.send(Server.commissions.add(Details { ..details(short_and_long), tempo: 80 }))
+    send_replacements(player, id, [(2, 62)])
+    approve(ann, id)
+    tab = ann.open_tab("/tunes/{id}")
+    expect tab.texts(css(".changes th")) == ["Note", "As typed", "Would need", "Replaced by"]
+
+    revise_to(ann, id, barred("C4 G4 | C#4 R", 2, tempo: 80))
+    expect becomes_true(15s, () => tab.is_visible("Ready for you to approve"))
+    expect tab.texts(css(".changes th")) == ["Note", "Bar", "As typed", "Would need", "Replaced by"]
+    expect tab.texts(css(".changes td")) == ["3", "2", "C♯4", "C♯4", "D4, up 1 semitone"]
+    expect tab.has_text(css(".rhythm"), "Length 0:03")
+
+    revise_to(ann, id, barred("R | R - | C4/2 G4/2 C#4 | - -", 2))
+    tab.reload()
+    expect tab.texts(css(".changes td"))[..2] == ["3", "3"]
   })
 }

@@ -9,13 +9,14 @@ import ./suggestions
 
 pub data Choice { position: Int, bell: Pitch? }
 
-data Row { position: Int, typed: Int, shifted: Int, bell: Pitch? }
+data Row { position: Int, bar: Int, typed: Int, shifted: Int, bell: Pitch? }
 
 Row is fields.Fields
 
 // The cells are drawn below, so these name no field of a Row.
 const columns = [
   data_table.column("number", "Note", sortable: false, has_data: false),
+  data_table.column("in_bar", "Bar", sortable: false, has_data: false),
   data_table.column("as_typed", "As typed", sortable: false, has_data: false),
   data_table.column("needs", "Would need", sortable: false, has_data: false),
   data_table.column("replacement", "Replaced by", sortable: false, has_data: false),
@@ -24,12 +25,15 @@ const columns = [
 pub view ChangesTable(arranged: Arrangement, bells: Bells, is_editable: Bool, on.choose: Choice) {
   live rows = chart_layout.place(arranged, bells).filter(it => it.fate is not :kept).map(it => Row {
     position: it.position,
+    bar: arranged.melody.bar_at(it.start),
     typed: it.typed,
     shifted: it.shifted,
     bell: arranged.replacements.get(it.position),
   })
 
-  live table = data_table.table(@rows, row => "{row.position}", columns)
+  live has_bars = not arranged.melody.bar_ends.is_empty()
+  live shown_columns = columns.filter(column => @has_bars or column.field != "in_bar")
+  live table = data_table.table(@rows, row => "{row.position}", @shown_columns)
 
   if @rows.is_empty() {
     <p class="muted">"None. The bells can play every note."</p>
@@ -40,6 +44,7 @@ pub view ChangesTable(arranged: Arrangement, bells: Bells, is_editable: Bool, on
           "number" => <strong class={if row.bell is none { "missing" } else { "replaced" }}>
             "{row.position + 1}"
           </strong>
+          "in_bar" => "{row.bar}"
           "as_typed" => "{pitch.name(row.typed)}"
           "needs" => "{pitch.name(row.shifted)}"
           else => if is_editable {

@@ -9,6 +9,9 @@ import ./rhythm_facts { Pace, RhythmFacts }
 import ./timeline { Piece }
 
 pub view PlayingSheet(arranged: Arrangement, bells: Bells, pace: Pace) {
+  live pieces = timeline.pieces(chart_layout.place(arranged, bells), arranged.melody)
+  live bars = arranged.melody.bars()
+
   <section class="stack">
     <div class="row">
       <h2>"The bells to strike"</h2>
@@ -17,26 +20,38 @@ pub view PlayingSheet(arranged: Arrangement, bells: Bells, pace: Pace) {
       </button>
     </div>
     <RhythmFacts typed={arranged.melody} pace={pace}/>
-    <ol class="sheet">
-      for piece in timeline.pieces(chart_layout.place(arranged, bells), arranged.melody) {
-        <Cell piece={piece}/>
+    <div class="sheet">
+      if @bars.is_empty() { <Run pieces={@pieces}/> }
+      for i, bar in @bars {
+        <div class="bar">
+          <h3>"Bar {i + 1}"</h3>
+          <Run pieces={timeline.within(@pieces, bar)}/>
+        </div>
       }
-    </ol>
+    </div>
   </section>
 }
 
-view Cell(piece: Piece) {
-  if piece.note is some(note) {
-    <li class={note.fate.name}>
-      <small>"{note.position + 1}"</small>
-      <span>{pitch.name(note.struck)}</span>
-      if note.fate is not :kept { <small class="fate">{note.fate.name}</small> }
-      <small class="length">{rhythm.in_words(piece.length)}</small>
-    </li>
-  } else {
-    <li class="rest">
-      <span>"Rest"</span>
-      <small class="length">{rhythm.in_words(piece.length)}</small>
-    </li>
-  }
+view Run(pieces: List<Piece>) {
+  <ol>
+    for piece in pieces {
+      <li class={piece.note?.fate.name else "rest"} class.held={piece.is_held()}>
+        match piece.note {
+          none => <span>"Rest"</span>
+          some(note) if piece.is_held() => <span>"Hold {pitch.name(note.struck)}"</span>
+          some(note) => {
+            <small>"{note.position + 1}"</small>
+            <span>{pitch.name(note.struck)}</span>
+            if note.fate is not :kept { <small class="fate">{note.fate.name}</small> }
+          }
+        }
+        <small class="length">
+          {rhythm.in_words(piece.length)}
+          if piece.note is some(note) and note.length > piece.length and not piece.is_held() {
+            ", {rhythm.in_beats(note.length)} in all"
+          }
+        </small>
+      </li>
+    }
+  </ol>
 }
