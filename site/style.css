@@ -22,6 +22,7 @@ h1, h2 { overflow-wrap: anywhere }
 .sections section { gap: 0.75rem }
 .sections section > * { margin-block: 0 }
 @media print { main :is(button, .button, .segmented) { display: none } }
+@media (width < 30rem) { .changes :is(th, td) { white-space: normal } }
 .as-typed { white-space: pre-wrap; overflow-wrap: anywhere }
 
 .sign-in { width: 100%; max-width: 24rem; margin-inline: auto }

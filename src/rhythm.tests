@@ -1,5 +1,5 @@
 // Lengths, rests, bars and tempo, from the form to the sheet and the sound.
-import test_tabs { becomes_true, css }
+import test_tabs { BrowserTab, becomes_true, css }
 import server/scenarios { TestClient }
 import ../share/rhythm { BeatsInBar, Tempo }
 import ./account { joined, signed_in }
@@ -265,5 +265,73 @@ test "a replacement outlasts new bars, and is listed in the bar where it's struc
     revise_to(ann, id, barred("R | R - | C4/2 G4/2 C#4 | - -", 2))
     tab.reload()
     expect tab.texts(css(".changes td"))[..2] == ["3", "3"]
+  })
+}
+
+// ## The chart
+
+test "the chart draws lengths in proportion, rests as gaps, and bar lines" with test_tabs {
+  play(() => {
+    (_, ann) = set_up()
+    id = ann.send(Server.commissions.add(barred("R/2 C4/2 | D/4 E/2. R F | - G. R/2 | R - -", 3)))
+    tab = ann.open_tab("/tunes/{id}")
+    columns = [1, 2, 3, 4, 5].map(n => css(".note:nth-of-type({n}) .column"))
+    expect columns.map(it => tab.attribute(it, "x") else "") == ["5%", "10%", "12.5%", "30%", "50%"]
+    expect columns.map(it => tab.attribute(it, "width") else "")
+      == ["5%", "2.5%", "7.5%", "20%", "15%"]
+    expect tab.count(css(".bar-line")) == 3
+    expect [1, 2, 3].map(n => tab.attribute(css(".bar-line:nth-of-type({n})"), "x1") else "")
+      == ["10%", "40%", "70%"]
+  })
+}
+
+// Nothing that's drawn is outside the window, or on top of another of its kind.
+fn expect_clear(tab: BrowserTab, selector: Str, window_width: Int) {
+  boxes = tab.bounding_boxes(css(selector))
+  for i, box in boxes {
+    expect box.x >= 0.0 and box.x + box.width <= F64(window_width)
+    expect not boxes[..i].any(other => other.overlaps(box))
+  }
+}
+
+test "300 short notes and 300 rests are clear on a phone and on paper" with test_tabs {
+  set_time_limit(120s)
+  play(() => {
+    (_, ann) = set_up()
+
+    // The second has no rests, and most of its notes need their numbers on the chart.
+    (unit, length) = each(("C4/4 R/4 E/4 R/4 ", "1:30"), ("C4/4 C5/4 C4/4 C3/4 ", "0:45"))
+    times = if unit.has('R') { 150 } else { 75 }
+    typed = "{unit.repeat(4)}| ".repeat(times / 4) + unit.repeat(times % 4)
+    tab = ann.open_tab("/tunes/{ann.send(Server.commissions.add(barred(typed, 4)))}")
+    expect tab.has_text(css(".rhythm"), "Length {length}") and tab.count(css(".note")) == 300
+    expect tab.count(css(".sheet h3")) == times.ceil_div(4)
+
+    for (window, is_printing) in [(390, false), (390, true), (1280, true), (680, true)] {
+      tab.set_printing(is_printing)
+      tab.resize(window, 800)
+      expect not tab.overflows_horizontally(css("html, .chart, .sheet, .sheet li"))
+      for marks in [".note .original", ".axis text, .chart .number", ".sheet li, .sheet h3"] {
+        expect_clear(tab, marks, window)
+      }
+
+      if window == 390 {
+        expect tab.bounding_boxes(css(".note .struck")).all(box => box.width >= 11.0)
+      }
+    }
+  })
+}
+
+test "the table of changes fits a phone with its column of bars" with test_tabs {
+  play(() => {
+    (player, ann) = set_up()
+    id = ann.send(Server.commissions.add(barred("C4 G4 | C#4 R", 2)))
+    send_replacements(player, id, [(2, 67)])
+    for reader in [player, ann] {
+      tab = reader.open_tab("/tunes/{id}")
+      tab.resize(390, 800)
+      expect not tab.overflows_horizontally(css("html, .changes, .changes *:has(table)"))
+      expect_clear(tab, ".changes th, .changes td", 390)
+    }
   })
 }

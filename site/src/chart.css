@@ -6,12 +6,15 @@
 .lane { fill: var(--lane) }
 .lane.no-bell { fill: var(--no-bell) }
 
+.bar-line { stroke: var(--muted-foreground); stroke-width: 1 }
+
 .column { fill: transparent }
 .missing .column { fill: var(--missing); opacity: 0.12 }
 .replaced .column { fill: var(--replaced); opacity: 0.12 }
-.note:hover .column, .note.sounding .column { fill: var(--bell); opacity: 0.35 }
-.note .original { fill: var(--card); stroke: var(--original); stroke-width: 1.25 }
+g:hover .column, .sounding .column { fill: var(--bell); opacity: 0.35 }
+g .original { fill: var(--card); stroke: var(--original); stroke-width: 1.25 }
 .struck { fill: var(--bell) }
+.held :is(.original, .struck) { opacity: 0.5 }
 .number { font-size: 11px; font-weight: 700; text-anchor: middle }
 .replaced .struck, .replaced .number { fill: var(--replaced) }
 .replaced .struck { stroke: var(--replaced); stroke-width: 3 }

@@ -1,5 +1,4 @@
-// Works out where each note goes on a chart. Time runs to the right, in ticks, and a long melody
-// wraps onto more lines, as printed music does.
+// Works out where each note goes on a chart. Time runs to the right, in ticks.
 import ../../share/arrangement { Arrangement }
 import ../../share/fitting { Bells }
 
@@ -7,7 +6,7 @@ pub type Fate = kept | missing | replaced
 
 pub data Placed {
   key position: Int,
-  start: Int,  // in ticks from the start of its line
+  start: Int,
   length: Int,
   typed: Int,
   shifted: Int,
@@ -15,7 +14,6 @@ pub data Placed {
   fate: Fate,
 }
 
-// The whole melody, on one line.
 pub fn place(arranged: Arrangement, bells: Bells) -> List<Placed> {
   var placed = List<Placed>()
   for position, note in arranged.melody.notes {
@@ -38,26 +36,6 @@ pub fn place(arranged: Arrangement, bells: Bells) -> List<Placed> {
 fn fate_of(shifted: Int, struck: Int, bells: Bells) -> Fate {
   if not fitting.has_bell(bells, struck) { return :missing }
   if struck == shifted { :kept } else { :replaced }
-}
-
-pub fn length(notes: [Placed]) -> Int { notes.sum(note => note.length) }
-
-// Makes lines of about the same length, so that the last isn't left with a note or two.
-pub fn wrap(notes: [Placed], longest: Int) -> List<List<Placed>> {
-  total = length(notes)
-  even_share = total.ceil_div(max(1, total.ceil_div(longest)))
-  var lines = List<List<Placed>>(), line = List<Placed>(), start = 0
-  for note in notes {
-    line.push(Placed { ..note, start })
-    start += note.length
-    if start >= even_share {
-      lines.push(replace(edit line, []))
-      start = 0
-    }
-  }
-
-  if not line.is_empty() { lines.push(line) }
-  lines
 }
 
 // Lined up, the family's melody is drawn after the shift, so that only the changes stand out.

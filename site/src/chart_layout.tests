@@ -1,6 +1,4 @@
-import ../../share/melody { Melody }
 import ../../share/notation
-import ../../share/rhythm { Length, beat }
 
 // Up 2, its notes are D4, E♭4, E4 and G4. The tower has only D4, E4 and F4.
 fn sample() -> List<Placed> {
@@ -18,18 +16,4 @@ test "each note starts when the last one ends, and is kept, missing or replaced"
 test "the rows cover both melodies" {
   expect rows(sample(), is_lined_up: true) == [67, 66, 65, 64, 63, 62]
   expect rows(sample(), is_lined_up: false) == [65, 64, 63, 62, 61, 60]
-}
-
-test "a long melody wraps onto even lines" {
-  notes = place(Arrangement { melody: notation.read("C ".repeat(50)), shift: 0 }, Set())
-  expect wrap(notes, 48 * beat).map(line => length(line)) == [25 * beat, 25 * beat]
-  expect wrap(notes, 50 * beat).size == 1
-}
-
-test "wrapping loses no note, and leaves no gap" (melody: Melody, longest: Length) {
-  lines = wrap(place(Arrangement { melody, shift: 0 }, Set()), longest)
-  expect lines.flat_map(line => line.map(it => it.typed)) == melody.notes.map(it => Int(it.pitch))
-  for line in lines {
-    for i, note in line { expect note.start == length(line[..i]) }
-  }
 }

@@ -11,7 +11,8 @@ import ./timeline
 pub view Comparison(arranged: Arrangement, bells: Bells, pace: Pace) {
   var is_lined_up = true
   live notes = chart_layout.place(arranged, bells)
-  live player = playback(timeline.pieces(@notes, arranged.melody), pace.tempo)
+  live pieces = timeline.pieces(@notes, arranged.melody)
+  live player = playback(@pieces, pace.tempo)
 
   <section class="card stack comparison">
     <div class="row">
@@ -32,7 +33,13 @@ pub view Comparison(arranged: Arrangement, bells: Bells, pace: Pace) {
       }
     </div>
     <PlaybackControls player={@player}/>
-    <Chart notes={@notes} bells={bells} is_lined_up={@is_lined_up} sounding={@player.sounding}/>
+    <Chart
+      pieces={@pieces}
+      typed={arranged.melody}
+      bells={bells}
+      is_lined_up={@is_lined_up}
+      sounding={@player.sounding}
+    />
     <Legend notes={@notes}/>
   </section>
 }

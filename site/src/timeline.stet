@@ -1,8 +1,9 @@
-// A melody's notes and rests in the order that they're played, for the sheet and the sound.
+// A melody's notes and rests in the order that they're played, for the chart, the sheet and the
+// sound.
 import ../../share/melody { Melody, Span }
 import ./chart_layout { Placed }
 
-// A note or a rest, or the part of one that's in some bar. It's a rest if it has no note.
+// A note or a rest, or the part of one that's in some bar or line. It's a rest if it has no note.
 pub data Piece { key start: Int, length: Int, note: Placed? }
 
 pub fn Piece.end(self) -> Int { @start + @length }
