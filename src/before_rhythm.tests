@@ -1,4 +1,5 @@
-import server/scenarios
+import test_tabs { css }
+import server/scenarios { kill, start }
 import ../share/notation
 import ../share/pitch
 import ./account { signed_in }
@@ -38,6 +39,35 @@ test "tunes that were already saved keep their notes, lengths and stage" {
     expect asked.arrangement.shift == -2 and asked.version.revision == 3
     expect asked.arrangement.struck() == [60, 62, 62, 64, 67, 60, 60, 64]
     expect asked.arrangement.melody.notes.map(it => it.length / beat) == [2, 3, 1, 1, 2, 1, 1, 3]
+  })
+}
+
+test "they have a tempo of 200 and no bars, and saving one unchanged leaves it approved"
+    with test_tabs {
+  upgraded(() => {
+    ann = signed_in("ann")
+    [played, approved, _] = ann.send(Server.tunes.list()) else panic("there are three")
+    for id in [played.id, approved.id] {
+      tab = ann.open_tab("/tunes/{id}")
+      expect tab.texts(css(".rhythm")) == List.filled(2, "Tempo 200 beats a minute · Length 0:02")
+      expect tab.count(css(".sheet h3, .bar-line")) == 0
+    }
+
+    version = look_at(ann, approved.id).version
+    form = ann.open_tab("/tunes/{approved.id}/edit")
+    expect (form.value("Beats in a bar"), form.value("Tempo")) == ("", "200")
+    form.click("Save")
+    expect form.texts(css("header .badge")) == ["Approved"]
+    expect look_at(ann, approved.id).version == version
+
+    // Once it's saved in the new form, it isn't upgraded again.
+    form.click("Edit")
+    form.type("Tempo", "90")
+    form.click("Save")
+    kill()
+    start([])
+    expect look_at(ann, approved.id).details.tempo == 90
+    expect look_at(ann, played.id).details.tempo == 200
   })
 }
 

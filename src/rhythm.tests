@@ -335,3 +335,35 @@ test "the table of changes fits a phone with its column of bars" with test_tabs 
     }
   })
 }
+
+// ## The form
+
+test "the keyboard gives its notes, rests and dashes the chosen length" with test_tabs {
+  play(() => {
+    tab = joined("ann").open_tab("/commission")
+    tab.click("Pick it out on a keyboard")
+    for button in [
+      "Add a rest", "¾ beat", "F♯4", "¼ beat", "Hold for ¼ beat", "⅓ beat", "Add a rest", "½ beat",
+      "G3", "1½ beats", "C5", "Add a rest", "Take back the last", "1 beat", "D4",
+    ] {
+      tab.click(button)
+    }
+
+    expect tab.value("Melody") == "R F♯4/2. -/4 R/3 G3/2 C5. D4" and tab.count(css(".note")) == 4
+  })
+}
+
+test "a well-known tune comes with its bars and its tempo" with test_tabs {
+  play(() => {
+    ann = joined("ann")
+    tab = ann.open_tab("/commission")
+    tab.type("Beats in a bar", each("", "3", "x"))
+    tab.click("Bridal Chorus")
+    expect (tab.value("Beats in a bar"), tab.value("Tempo")) == ("2", "72")
+    tab.type("Day to play it", "2027-06-12")
+    tab.click("Send it to the player")
+    expect tab.texts(css(".comparison .rhythm"))
+      == ["Tempo 72 beats a minute · 2 beats in a bar · Length 0:14"]
+    expect tab.count(css(".sheet h3")) == 8
+  })
+}

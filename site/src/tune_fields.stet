@@ -6,6 +6,7 @@ import ../../share/fitting { Bells }
 import ../../share/melody { Melody }
 import ../../share/notation
 import ../../share/pitch
+import ../../share/rhythm { Ending }
 import ../../src/tune { Details, Notation, Title }
 import ./comparison { Comparison }
 import ./keyboard { Octave }
@@ -23,6 +24,8 @@ pub view TuneFields(edit draft: Draft<Details>, bells: Bells, earlier: Arrangeme
 
   fn start_from(known: WellKnown) {
     set_notation(known.notation)
+    @draft.beats_in_bar.set(known.beats_in_bar)
+    @draft.tempo.set(known.tempo)
     if @draft.title.text().is_blank() and Title.of(known.title) is some(title) {
       @draft.title.set(title)
     }
@@ -43,16 +46,30 @@ pub view TuneFields(edit draft: Draft<Details>, bells: Bells, earlier: Arrangeme
         required
         spellcheck="false"
         autocapitalize="off"
-        placeholder="C4 F - F F - - | C G - E F - -"
+        placeholder="C4 F/2. F/4 | F - | C G/2. E/4 | F R"
       ></textarea>
     </label>
-    <small class="muted">
-      "Put spaces between the notes. C4 is middle C, F#4 is a sharp and Bb4 is a flat. A note with no number stays in the same octave, and each dash holds a note for one more beat."
+    <small class="help muted">
+      "Put spaces between the notes. C4 is middle C, F#4 is a sharp and Bb4 is a flat. A note with no number stays in the same octave."
+    </small>
+    <small class="help muted">
+      "A note lasts one beat. C/2 lasts half a beat, C/3 a third, C/4 a quarter, C. one and a half, and C/2. three quarters. R is a rest, and a dash holds the note or rest before it for one more beat, up to 16 in all. Rests and dashes take the same endings, as in R/2 and -/4."
+    </small>
+    <small class="help muted">
+      "A melody can have 300 notes and 300 rests. If you give the beats in a bar, put | between the bars. Only the first and last can be short, and a dash after a | holds a note over it."
     </small>
   </div>
   <div class="facts">
-    <Field label="Beats in a bar" inputmode="numeric" value={edit @draft.beats_in_bar}/>
-    <Field label="Tempo" inputmode="numeric" value={edit @draft.tempo} required/>
+    <Field
+      label="Beats in a bar"
+      inputmode="numeric"
+      value={edit @draft.beats_in_bar}
+      placeholder="2 to 12, or blank for no bars"
+    />
+    <div>
+      <Field label="Tempo" inputmode="numeric" value={edit @draft.tempo} required/>
+      <small class="help muted">"In beats a minute, from 30 to 360."</small>
+    </div>
   </div>
   if @typed.is_blank() {
     <div class="row">
@@ -76,19 +93,40 @@ pub view TuneFields(edit draft: Draft<Details>, bells: Bells, earlier: Arrangeme
 
 // For people who know a tune by ear, and not by its notes' names.
 view NotePicker(typed: Str, on.change: Text) {
-  fn append(word: Str) {
-    on.change(if typed.is_blank() { Text(word) } else { "{typed} {word}" })
+  var ending = Ending.whole
+
+  fn append(name: Str) {
+    word = "{name}{@ending.text}"
+    on.change(if typed.is_blank() { word } else { "{typed} {word}" })
   }
 
   <details>
     <summary>"Pick it out on a keyboard"</summary>
+    <div class="row lengths">
+      <span class="muted">"Length in beats"</span>
+      <div class="segmented" role="group" aria-label="Length in beats">
+        for choice in Ending.all {
+          <button
+            type="button"
+            aria-label={rhythm.in_words(choice.length)}
+            aria-pressed={@ending == choice}
+            on.click={@ending = choice}
+          >
+            {rhythm.in_beats(choice.length)}
+          </button>
+        }
+      </div>
+    </div>
     <div class="keyboard">
       for number in 3..=5 {
         <Octave number={number} keys={:plain} on.press={append(pitch.name(value))}/>
       }
     </div>
     <div class="row">
-      <button type="button" class="small" on.click={append("-")}>"Hold for a beat"</button>
+      <button type="button" class="small" on.click={append("-")}>
+        "Hold for {if @ending is :whole { "a beat" } else { rhythm.in_words(@ending.length) }}"
+      </button>
+      <button type="button" class="small" on.click={append("R")}>"Add a rest"</button>
       <button type="button" class="small" on.click={on.change(without_last_word(typed))}>
         <Icon name={icons.delete}/>
         "Take back the last"
