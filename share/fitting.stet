@@ -45,6 +45,16 @@ pub fn best_shift(melody: [Note], bells: Bells) -> Shift {
   best
 }
 
+// Rhythm makes no difference to the fit.
+pub proof fn only_pitches_count(one: [Note], other: [Note], bells: Bells) {
+  require one.map(note => note.pitch) == other.map(note => note.pitch)
+  claim best_shift(one, bells) == best_shift(other, bells)
+
+  prove every shift: Int {
+    missing_at(one, shift, bells) == missing_at(other, shift, bells)
+  }
+}
+
 // ## The brief's rule, for the claims
 
 pub spec fn is_in_tower(bells: Bells, wanted: Int) -> Bool {

@@ -36,6 +36,15 @@ pub data NoteV1 { pitch: Pitch, beats: BeatsV1 = 1 }
 const usual_speed = 200
 
 pub fn TuneV1.with_rhythm(take self) -> Tune {
+  claim (result.status, result.revision) == (@status, @revision)
+  claim (result.arrangement.shift, result.arrangement.replacements)
+    == (@arrangement.shift, @arrangement.replacements)
+  claim result.arrangement.melody.notes.size == @arrangement.melody.size
+  claim every position, note in @arrangement.melody {
+    kept = result.arrangement.melody.notes[position]
+    kept.pitch == note.pitch and kept.length == note.beats * 12
+  }
+
   DetailsV1 { title, occasion, day, notation, wishes } = @details
   ArrangementV1 { melody: notes, shift, replacements } = @arrangement
   Tune {

@@ -6,6 +6,7 @@ import ../share/fitting { Bells }
 import ../share/melody { Melody }
 import ../share/notation
 import ../share/rhythm { BeatsInBar }
+import ../share/timing
 import ./tune { Tune }
 
 // ## One tune
@@ -41,9 +42,9 @@ pub fn keeps_right_bars(before: Tune?, saved: Tune) -> Bool {
   is_as_before or has_right_bars(typed, beats)
 }
 
-// The bars cover the whole melody. None is empty or too long, and only the first and last are
-// short.
 pub fn has_right_bars(typed: Melody, beats_in_bar: BeatsInBar?) -> Bool {
+  claim result == timing.has_right_bars(typed, beats_in_bar)
+
   ends = typed.bar_ends
   beats = beats_in_bar else return ends.is_empty()
   if ends.last() != typed.length or not 0 < ends[0] <= beats * 12 { return false }

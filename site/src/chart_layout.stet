@@ -15,6 +15,14 @@ pub data Placed {
 }
 
 pub fn place(arranged: Arrangement, bells: Bells) -> List<Placed> {
+  // Whatever the shift and the replacements, each note keeps its time.
+  claim result.size == arranged.melody.notes.size
+  claim every position, note in arranged.melody.notes {
+    it = result[position]
+    (it.position, it.start, it.length, it.struck)
+      == (position, note.start, note.length, arranged.struck()[position])
+  }
+
   var placed = List<Placed>()
   for position, note in arranged.melody.notes {
     (shifted, struck) = (arranged.shifted(position), arranged.struck_at(position))
