@@ -1,14 +1,16 @@
-import calls { Seen }
+import calls { Edit, Seen }
 import server/access_test { Customer }
 import server/request_search
 import server/scenarios { anonymous }
 import server/two_worlds
+import ../share/fitting
 import ./account { joined, signed_in }
 import ./arranging { approve, send_replacements }
-import ./commissions { commission, look_at, seen_by }
+import ./commissions { commission, details, look_at, seen_by }
 import ./main { play }
 import ./people { id_of, invited }
 import ./tower { set_bells }
+import ./tune { Details }
 import ./tunes { Version }
 
 // This finds each export by itself, and fails if a family can see or change what's another's, or
@@ -50,9 +52,14 @@ test "only a player can tell what a member's email address is" with scenarios {
       () => admin.post_call(Server.people.invite("Ann", "amy@example.com", :family)),
     )
 
-    // two_worlds can't make up the arguments for this one.
+    // two_worlds can't make up the arguments for these.
     proposal = Server.arranging.propose(Seen.of(Version { id: "1", revision: 1 }), Map())
-    for outsider in [bo, anonymous()] { _ = outsider.post_call(proposal) }
+    for outsider in [bo, anonymous()] {
+      _ = outsider.post_call(proposal)
+      _ = outsider.post_call(Server.commissions.add(details("C4")))
+      _ = outsider.post_call(Server.commissions.revise("1", Edit.of(details("C4"), details("D4"))))
+      _ = outsider.post_call(Server.tower.save_bells(Edit.of(Set(), fitting.tower("C4"))))
+    }
   })
 }
 
@@ -69,7 +76,8 @@ fn set_up_users(name: Str) -> Customer {
   ((clerk, _), (leaver, leaver_id)) =
     (invited("clerk-{name}", :player), invited("left-{name}", :player))
   set_bells(admin, "C4 D4 E4 F4 G4")
-  id = commission(user, arranging.melody, title: "Song of {name}")
+  barred = Details { ..details(arranging.melody, title: "Song of {name}"), beats_in_bar: 8 }
+  id = user.send(Server.commissions.add(barred))
   send_replacements(admin, id, [(1, 62), (5, 60)])
   Customer {
     people: [user],

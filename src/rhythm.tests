@@ -210,6 +210,18 @@ test "a change of rhythm alone does just what a new title does" {
   })
 }
 
+test "a player's unsent choices outlast a new rhythm" with test_tabs {
+  play(() => {
+    (player, ann) = set_up()
+    id = commission(ann, short_and_long)
+    desk = player.open_tab("/tunes/{id}")
+    desk.click("Use the nearest bells")
+    revise_to(ann, id, barred("C4 G4 | C#4 R", 2))
+    expect becomes_true(15s, () => desk.has_text(css(".rhythm"), "2 beats in a bar"))
+    expect desk.value("Bell for note 3") == "60" and desk.count(css(".toast")) == 0
+  })
+}
+
 // ## The sheet
 
 pub const waltz = "R/2 G4/2 | E/3 D/3 C/3 R - | D. E/2 F | -/2 r/2 G"
@@ -282,6 +294,20 @@ test "the chart draws lengths in proportion, rests as gaps, and bar lines" with 
     expect tab.count(css(".bar-line")) == 3
     expect [1, 2, 3].map(n => tab.attribute(css(".bar-line:nth-of-type({n})"), "x1") else "")
       == ["10%", "40%", "70%"]
+  })
+}
+
+test "a note that's held over the end of a line is numbered once, and goes on in the next"
+    with test_tabs {
+  play(() => {
+    (_, ann) = set_up()
+    id = ann.send(Server.commissions.add(barred("C4/4 G4/2. R C#4 - | - R - -", 4)))
+    tab = ann.open_tab("/tunes/{id}")
+    tab.resize(390, 800)
+    expect tab.count(css(".line")) == 2 and tab.count(css(".note")) == 3
+    expect tab.texts(css(".chart .number")) == ["3"]
+    held = css(".line:nth-child(2) .held.missing .column")
+    expect (tab.attribute(held, "x"), tab.attribute(held, "width")) == ("0%", "20%")
   })
 }
 

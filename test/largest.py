@@ -13,9 +13,10 @@ FAMILIES = int(os.environ.get("FAMILIES", "5"))
 PASSWORD = "a-long-password"
 LETTERS = "C C# D Eb E F F# G G# A Bb B".split()
 
-# This has 300 notes and uses every pitch, so no shift fits it and none can be skipped.
+# This has 300 notes and uses every pitch, so no shift fits it and none can be skipped. Each note
+# shares a bar with a rest.
 PITCHES = [12 + i * 7 % 108 for i in range(300)]
-MELODY = " ".join(f"{LETTERS[pitch % 12]}{pitch // 12 - 1}" for pitch in PITCHES)
+MELODY = " | ".join(f"{LETTERS[pitch % 12]}{pitch // 12 - 1}. R/2" for pitch in PITCHES)
 
 
 def new_client():
@@ -58,7 +59,7 @@ def best_fit(bells):
 def play():
     player = new_client()
     wait_for(lambda: player("account/sign_in", email="admin@example.com", password=PASSWORD))
-    details = {"title": "Long", "day": "9999-12-31", "notation": MELODY}
+    details = {"title": "Long", "day": "9999-12-31", "notation": MELODY, "beats_in_bar": 2, "tempo": 30}
     for number in range(FAMILIES):
         family = invited_family(player, number)
         for _ in range(20):
@@ -74,7 +75,8 @@ def play():
 
         fewest, shift = best_fit(bells)
         assert (shift != 0) == moves
-        assert [(tune["changes"], tune["shift"]) for tune in player("tunes/list")] == [(fewest, shift)] * FAMILIES * 20
+        listed = [(tune["changes"], tune["shift"], tune["seconds"]) for tune in player("tunes/list")]
+        assert listed == [(fewest, shift, 1200)] * FAMILIES * 20
 
 
 settings = {"ADMIN_EMAIL": "admin@example.com", "ADMIN_PASSWORD": PASSWORD, "SMTP": "log"}

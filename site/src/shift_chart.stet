@@ -26,7 +26,7 @@ pub view ShiftChart(arranged: Arrangement, bells: Bells) {
   <section class="stack why">
     <h2>"Why this shift"</h2>
     <p class="muted">
-      "Every shift up and down was tried. The one with the fewest missing notes wins, and a tie goes to the smallest. These bars count the missing notes at each shift, in semitones."
+      "Every shift up and down was tried. The one with the fewest missing notes wins, and a tie goes to the smallest. These columns count the missing notes at each shift, in semitones."
     </p>
     <ol class="shifts">
       for it in @tried {
