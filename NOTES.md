@@ -44,9 +44,10 @@ Approval:
 - "Tempo" is 30 to 360 beats a minute, and starts at 100. Both melodies are heard at it. Tunes from before there was a tempo have 200, and no bars.
 - A tune's length is all its beats, rests included, at its tempo, rounded up to a second. It's shown in minutes and seconds, as 1:05.
 - The sheet gives the beats that each note or rest has in each bar. A note that's held over a bar line is struck once, and the next bar shows it as held.
+- The chart wraps so that its shortest note is about 14 pixels wide, at a bar line where it can. A note that goes on in the next line is drawn paler there.
 - Starting from a well-known tune also sets the beats in a bar and the tempo.
 - The app spells black keys as C♯, E♭, F♯, G♯ and B♭, however they were typed.
-- A melody has 1 to 300 notes and up to 300 rests, which may begin or end it, and a family has up to 20 tunes.
+- A melody has 1 to 300 notes and up to 300 rests, which may begin or end it, in up to 6,000 characters. A family has up to 20 tunes.
 - A tune can't be given a day that has passed. The server doesn't know the tower's time zone, so a day has passed once it's over everywhere, and has come once it has begun anywhere.
 - A melody that fits with no changes doesn't wait for the player, and its family can approve it at once.
 - When a melody or the bells change, a replacement is kept if the shift is the same, the same note is still in that place and still missing, and the replacing bell is still there.

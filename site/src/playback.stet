@@ -37,7 +37,7 @@ pub helper playback(pieces: List<Piece>, tempo: Tempo) {
 
       if Clock.monotonic() - due > longest_delay { due = Clock.monotonic() }
       due += rhythm.time_of(piece.length, tempo)
-      await sleep(due - Clock.monotonic())
+      await sleep(max(0s, due - Clock.monotonic()))
       @index += 1
     }
 
