@@ -23,6 +23,7 @@ pub fn melody_of(signs: [Sign], beats_in_bar: BeatsInBar?) -> Melody {
   claim if succeeds { are_apart(result.notes, result.rests) }
 
   claim if succeeds { has_right_bars(result, beats_in_bar) }
+  claim if succeeds and beats_in_bar is not none { ends_at_bar_lines(result.bar_ends, signs) }
 
   var notes = List<Note>(), rests = List<Rest>(), now = 0, is_resting = false
   for done, sign in signs {
@@ -82,15 +83,7 @@ pub fn melody_of(signs: [Sign], beats_in_bar: BeatsInBar?) -> Melody {
 
 // A bar line only ends a bar that has some beats in it.
 fn bar_ends(signs: [Sign]) -> List<Int> {
-  claim every end in result {
-    end == time_of(signs)
-      or any i, sign in signs { sign is :bar_line and end == time_of(signs[..i]) }
-  }
-
-  claim every i, sign in signs {
-    if sign is :bar_line and time_of(signs[..i]) > 0 { result.has(time_of(signs[..i])) }
-  }
-
+  claim ends_at_bar_lines(result, signs)
   claim (result.last() else 0) == time_of(signs)
   claim every i, end in result {
     end > if i == 0 { 0 } else { result[i - 1] }
@@ -142,7 +135,14 @@ fn too_many(count: Int, most: Int, what: Str) -> Mistake {
 
 // ## The rules of rhythm, for the claims
 
-spec fn time_of(signs: [Sign]) -> Int { signs.sum(sign => sign.length()) }
+// This doesn't call Sign.length, or a slip there would change the rule too.
+spec fn time_of(signs: [Sign]) -> Int {
+  signs.sum(sign => match sign {
+    :note(_, length) | :rest(length) | :dash(length) => Int(length)
+    :bar_line => 0
+  })
+}
+
 spec fn notes_in(signs: [Sign]) -> Int { signs.count(sign => sign is :note(_, _)) }
 
 spec fn has_typed_notes(notes: [Note], signs: [Sign]) -> Bool {
@@ -153,6 +153,16 @@ spec fn has_typed_notes(notes: [Note], signs: [Sign]) -> Bool {
         and note.start == time_of(signs[..i])
     }
   }
+}
+
+spec fn ends_at_bar_lines(ends: [Int], signs: [Sign]) -> Bool {
+  (every end in ends {
+    end == time_of(signs)
+      or any i, sign in signs { sign is :bar_line and end == time_of(signs[..i]) }
+  })
+    and every i, sign in signs {
+      if sign is :bar_line and time_of(signs[..i]) > 0 { ends.has(time_of(signs[..i])) }
+    }
 }
 
 // The bars cover the whole melody. None is empty or too long, and only the first and last are
