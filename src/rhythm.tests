@@ -379,6 +379,18 @@ test "the keyboard gives its notes, rests and dashes the chosen length" with tes
   })
 }
 
+test "the keyboard adds a bar line, whichever length is chosen, and takes it back" with test_tabs {
+  play(() => {
+    tab = joined("ann").open_tab("/commission")
+    tab.click("Pick it out on a keyboard")
+    length = each("1 beat", "¼ beat", "1½ beats")
+    for button in ["C4", "D4", length, "Add a bar line", "1 beat", "E4"] { tab.click(button) }
+    expect tab.value("Melody") == "C4 D4 | E4"
+    for _ in 0..2 { tab.click("Take back the last") }
+    expect tab.value("Melody") == "C4 D4"
+  })
+}
+
 test "a well-known tune comes with its bars and its tempo" with test_tabs {
   play(() => {
     ann = joined("ann")

@@ -95,10 +95,8 @@ pub view TuneFields(edit draft: Draft<Details>, bells: Bells, earlier: Arrangeme
 view NotePicker(typed: Str, on.change: Text) {
   var ending = Ending.whole
 
-  fn append(name: Str) {
-    word = "{name}{@ending.text}"
-    on.change(if typed.is_blank() { word } else { "{typed} {word}" })
-  }
+  fn append_word(word: Str) { on.change(if typed.is_blank() { word } else { "{typed} {word}" }) }
+  fn append(name: Str) { append_word("{name}{@ending.text}") }
 
   <details>
     <summary>"Pick it out on a keyboard"</summary>
@@ -127,6 +125,7 @@ view NotePicker(typed: Str, on.change: Text) {
         "Hold for {if @ending is :whole { "a beat" } else { rhythm.in_words(@ending.length) }}"
       </button>
       <button type="button" class="small" on.click={append("R")}>"Add a rest"</button>
+      <button type="button" class="small" on.click={append_word("|")}>"Add a bar line"</button>
       <button type="button" class="small" on.click={on.change(without_last_word(typed))}>
         <Icon name={icons.delete}/>
         "Take back the last"
