@@ -21,6 +21,7 @@ test "each route keeps users apart" with scenarios {
     :shared("/_calls/account/join"),
     :shared("/_calls/reset/*"),
     :shared("/_calls/tower/bells"),
+    :shared("/_calls/tower/limit"),
   ])
 }
 
@@ -84,7 +85,7 @@ fn set_up_users(name: Str) -> Customer {
     staff: [copy admin, copy clerk],  // They may see every user's data.
     staff_only: [
       "/_calls/people/*", "/_calls/tower/save_bells", "/_calls/tower/approvals_at_risk",
-      "/_calls/arranging/*",
+      "/_calls/tower/save_limit", "/_calls/arranging/*",
     ],
     refused: [(signed_out, "/_calls/account/my_name"), (clerk, only_for_admins)],
     leavers: [(leaver, admin.new_call(Server.people.set_disabled(leaver_id, true)))],

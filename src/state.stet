@@ -5,6 +5,7 @@ import server/saved_state
 import server/store
 import ../share/arrangement
 import ../share/fitting { Bells }
+import ../share/ringing { Limit }
 import ./entry { Entry }
 import ./roles { Role }
 import ./tune { Tune }
@@ -27,6 +28,7 @@ pub TuneIndexes is store.Indexes<Text, Private<Tune>> {
 pub type State {
   pub names: store.Table<Text, UserName> = store.Table(),  // by user id
   pub bells: Bells = Set(),
+  pub limit: Limit? = none,  // on how fast they're rung
 
   // By id. Each row's owner is the family that commissioned it.
   pub tunes: store.Table<Text, Private<Tune>, store.InMemory, TuneIndexes> = store.Table(),
@@ -56,7 +58,7 @@ pub State is saved_state.Stored {
 
   // This runs after every change. If a rule is broken, nothing is saved.
   fn rules(before: State, after: State, edit tx: saved_state.Tx) {
-    State { names, bells, tunes, history } = after
+    State { names, bells, limit, tunes, history } = after
     is_player = roles.is_player(tx.role)
 
     only_own_name = names.all_changes(before.names, (member_id, _, _) => member_id == tx.user_id)
@@ -65,6 +67,9 @@ pub State is saved_state.Stored {
     kept_bells =
       tx.keeps_rule("only a player changes the bells", is_player or bells == before.bells)
     proved require kept_bells
+
+    kept_limit = tx.keeps_rule("only a player sets the limit", is_player or limit == before.limit)
+    proved require kept_limit
 
     same_family = tunes.all_changes(before.tunes, (_, old_row, new_row) => {
       new_row is none or new_row?.owner == (old_row?.owner else tx.user_id)

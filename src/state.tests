@@ -75,6 +75,11 @@ test "only a player sets someone else's name, or changes the bells" {
   expect broken_by("ann", :open, db => _ = db.bells.add(100)).contains("changes the bells")
 }
 
+test "only a player sets the limit" {
+  expect broken_by("pia", :open, db => db.limit = 200) == "none"
+  expect broken_by("ann", :open, db => db.limit = 200) == "only a player sets the limit"
+}
+
 test "a tune belongs to whoever commissioned it" {
   var fresh = sample(:open)
   fresh.arrangement.replacements.clear()

@@ -1,12 +1,15 @@
-// The tower's bells, which everyone who is signed in can see and a player lists.
+// The tower's bells and how fast they can be rung, which everyone who is signed in can see and a
+// player sets.
 import calls { Edit }
 import server/backend { Now, Staff, Tx, User }
 import ../share/fitting { Bells }
+import ../share/ringing { Limit }
 import ./access
 import ./refitting { refit_every_tune }
 import ./state { State }
 
 export query bells(_: User, db: State) -> Bells { db.bells }
+export query limit(_: User, db: State) -> Limit? { db.limit }
 
 // A tune whose day has come may have been rung, which can't be recorded once its approval is gone.
 pub data AtRisk { key id: Text, title: Text, can_be_marked_played: Bool }
@@ -37,4 +40,9 @@ export mutation save_bells(
   earlier = replace(edit db.bells, change.over(db.bells))
   refit_every_tune(edit db, edit tx, User.of_staff(player), earlier)
   db.bells
+}
+
+export mutation save_limit(_: Staff, edit db: State, change: Edit<Limit?>) -> Limit? {
+  db.limit = change.over(db.limit)
+  db.limit
 }

@@ -236,6 +236,26 @@ test "a player is asked before leaving bells or choices that aren't saved" with 
   })
 }
 
+test "a player is asked before leaving a limit that isn't saved, even once the bells are"
+    with test_tabs {
+  play(() => {
+    tab = set_up_ready().0.open_tab("/bells")
+    tab.type("Fastest ringing", each("300", "fast"))
+    tab.click("Fill octave 5")
+    tab.click("Tunes")
+    expect tab.address() == "/bells" and tab.browser_messages().size == 1
+
+    tab.click("Save the bells")
+    tab.click("Tunes")
+    expect tab.address() == "/bells" and tab.browser_messages().size == 2
+
+    tab.click("Undo the change")
+    expect tab.value("Fastest ringing") == ""
+    tab.click("Tunes")
+    expect tab.address() == "/" and tab.browser_messages().size == 2
+  })
+}
+
 test "notes that are picked out while editing outlast a look at the bells, but not Cancel"
     with test_tabs {
   play(() => {

@@ -8,11 +8,13 @@ import ../../share/fitting { Bells }
 import ../../share/pitch { Pitch }
 import ../../src/account
 import ../../src/tower { AtRisk }
+import ./fastest_ringing { LimitEditor, ShownLimit }
 import ./keyboard { Octave }
 import ./layout { Shell }
 
 view BellsScreen() at "/bells" in Shell {
   live bells = await Server.tower.bells()
+  live limit = await Server.tower.limit()
   live is_player = await Server.account.is_player()
 
   <title>"The bells"</title>
@@ -26,7 +28,13 @@ view BellsScreen() at "/bells" in Shell {
       }
     </p>
   </hgroup>
-  if @is_player { <BellsEditor saved={@bells}/> } else { <BellsToRing bells={@bells}/> }
+  if @is_player {
+    <BellsEditor saved={@bells}/>
+    <LimitEditor saved={@limit}/>
+  } else {
+    <BellsToRing bells={@bells}/>
+    <ShownLimit limit={@limit}/>
+  }
 }
 
 view BellsToRing(bells: Bells) {

@@ -95,7 +95,10 @@ pub view TuneFields(edit draft: Draft<Details>, bells: Bells, earlier: Arrangeme
 view NotePicker(typed: Str, on.change: Text) {
   var ending = Ending.whole
 
-  fn append_word(word: Str) { on.change(if typed.is_blank() { word } else { "{typed} {word}" }) }
+  fn append_word(word: Str) {
+    on.change(if typed.is_blank() { word } else { "{typed} {word}" })
+  }
+
   fn append(name: Str) { append_word("{name}{@ending.text}") }
 
   <details>
