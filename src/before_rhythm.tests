@@ -4,6 +4,7 @@ import ../share/notation
 import ../share/pitch
 import ./account { signed_in }
 import ./commissions { look_at }
+import ./limit { save_on }
 import ./main { play_on }
 import ./tunes
 
@@ -68,6 +69,18 @@ test "they have a tempo of 200 and no bars, and saving one unchanged leaves it a
     start([])
     expect look_at(ann, approved.id).details.tempo == 90
     expect look_at(ann, played.id).details.tempo == 200
+  })
+}
+
+test "they start with no limit, and one slows all but the tune that was played" with test_tabs {
+  upgraded(() => {
+    // A scene numbers its own calls as the one that wrote the journal did, so they'd be taken for
+    // repeats. The page's aren't.
+    (desk, ann) = (signed_in("admin").open_tab("/bells"), signed_in("ann"))
+    expect desk.value("Fastest ringing") == ""
+    save_on(desk, "120")
+    expect ann.send(Server.tunes.list()).map(it => (it.stage, look_at(ann, it.id).slowed_to))
+      == [(:played, none), (:ready, 120), (:changes_asked, 120)]
   })
 }
 

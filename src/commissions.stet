@@ -20,7 +20,12 @@ export mutation add(user: User, now: Now, edit db: State, edit tx: Tx, details: 
     fail calls.invalid("A family can have up to {max_tunes} tunes. Delete one to make room.")
   }
 
-  found = Found { id: tx.new_id(), family_id: user.id, tune: Tune(details, db.bells, now) }
+  found = Found {
+    id: tx.new_id(),
+    family_id: user.id,
+    tune: Tune(details, db.bells, db.limit, now),
+  }
+
   db.tunes.insert(found.id, Private(found.family_id, found.tune))
   history.record(edit db, edit tx, found, :commissioned)
   found.id
@@ -40,7 +45,14 @@ export mutation revise(
 
   found = access.tune(db, user, id, :revise)
   details = change.over(found.tune.details)
-  take_step(edit db, edit tx, found, :revised, (tune, bells) => tune.revise(details, bells, now))
+  limit = db.limit
+  take_step(
+    edit db,
+    edit tx,
+    found,
+    :revised,
+    (tune, bells) => tune.revise(details, bells, limit, now),
+  )
 
   // The proofs of the rules need these two cases spelled out.
   prove if details == found.tune.details { identical(db.tunes, old db.tunes) }

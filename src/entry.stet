@@ -13,5 +13,6 @@ pub type Step =
   | changed_bells
   | played
   | wrote(Message)
+  | changed_limit
 
 pub data Entry { at: Moment, author_id: Text, step: Step, canceled_approval: Bool = false }

@@ -4,7 +4,8 @@ import server/scenarios
 import ../share/pitch
 import ../site/src/sound { Speaker }
 import ./arranging { send_replacements }
-import ./commissions { commission }
+import ./commissions { commission, look_at }
+import ./limit { set_limit }
 import ./main { play }
 import ./rhythm { barred, set_up, short_and_long }
 
@@ -53,5 +54,44 @@ test "both melodies are heard at the saved tempo" with test_tabs {
       expect listen(tab, button)
         == ["C4 0.00", "F4 1.00", "F4 1.75", "F4 2.00", "C4 4.00", "G4 5.00", "E4 5.75", "F4 6.00"]
     }
+  })
+}
+
+test "both melodies are heard at the slowed tempo, in the preview too" with test_tabs {
+  play(() => {
+    (player, ann) = limit.set_up()
+    tab = ann.open_tab("/tunes/{ann.send(Server.commissions.add(limit.bridal))}")
+    for button in ["Hear the original", "Hear the bells"] {
+      expect listen(tab, button) == ["C4 0.00", "F4 1.20", "F4 2.10", "F4 2.40"]
+    }
+
+    // A screen that's already open follows the limit.
+    set_limit(player, 1_440)
+    wait(5s)
+    expect listen(tab, "Hear the bells") == ["C4 0.00", "F4 0.60", "F4 1.05", "F4 1.20"]
+
+    set_limit(player, 120)
+    tab.click("Edit")
+    expect listen(tab, "Hear the original") == ["C4 0.00", "F4 2.00", "F4 3.50", "F4 4.00"]
+  })
+}
+
+test "slowing stretches rests as it does notes, and changes no shift or replacement"
+    with test_tabs {
+  play(() => {
+    (player, ann) = limit.set_up()
+    id = commission(ann, short_and_long)
+    tab = ann.open_tab("/tunes/{id}")
+    expect look_at(ann, id).arrangement.shift == 0
+    expect tab.texts(css(".changes td")) == ["3", "C♯4", "C♯4", "Not chosen yet"]
+
+    send_replacements(player, id, [(2, 62)])
+    tab.reload()
+    expect listen(tab, "Hear the bells") == ["C4 1.20", "G4 1.50", "D4 2.40"]
+    expect limit.rhythm_on(tab).ends_with("Length 0:08")
+
+    slowed = look_at(ann, id).arrangement
+    set_limit(player, none)
+    expect look_at(ann, id).arrangement == slowed
   })
 }

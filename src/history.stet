@@ -84,7 +84,9 @@ pub fn record(
   if tx.user_id == found.family_id { return }
 
   // Nobody wants to be asked to approve a tune after the wedding.
-  if step is :changed_bells and has_passed(found.tune.details.day, tx.now) { return }
+  if step is :changed_bells | :changed_limit and has_passed(found.tune.details.day, tx.now) {
+    return
+  }
 
   kind = news.kind_for(step, found.tune.stage(db.bells), canceled_approval) else return
   news.queue(edit tx, found.family_id, found.id, kind)

@@ -1,13 +1,19 @@
 // The limit on how fast the tower rings, and what it does to the tunes.
 import calls { Edit }
-import test_tabs { BrowserTab, css }
+import tasks
+import test_tabs { BrowserTab, becomes_true, css }
 import server/scenarios { TestClient, anonymous, kill, start }
 import ../share/ringing { Limit }
 import ./account { joined, signed_in }
+import ./arranging { approve }
+import ./commissions { commission, details, look_at, revise_to, seen_by }
+import ./history
 import ./main { play }
 import ./people { invited }
-import ./rhythm
+import ./rhythm { barred }
 import ./tower
+import ./tune { Details }
+import ./tunes
 
 with scenarios
 
@@ -22,7 +28,7 @@ pub fn set_up() -> (TestClient, TestClient) {
   (player, ann)
 }
 
-fn save_on(desk: BrowserTab, limit: Str) {
+pub fn save_on(desk: BrowserTab, limit: Str) {
   desk.type("Fastest ringing", limit)
   desk.click("Save the limit")
 }
@@ -98,5 +104,180 @@ test "two players set the limit at once, and the second is asked which to keep" 
     second.click("Keep mine")
     second.click("Save the limit")
     expect admin.send(Server.tower.limit()) == 400
+  })
+}
+
+// ## The tempo that's shown
+
+pub const bridal = barred("C4 F/2. F/4 | F -", 2)
+
+// What a tune's screen says, once its sheet is known to say the same.
+pub fn rhythm_on(tab: BrowserTab) -> Text {
+  [screen, sheet] = tab.texts(css(".rhythm")) else panic("the chart and the sheet each have one")
+  expect sheet == screen
+  screen
+}
+
+test "a quick tune is slowed, and speeds up with the limit as far as its typed tempo"
+    with test_tabs {
+  play(() => {
+    (player, ann) = set_up()
+    id = ann.send(Server.commissions.add(bridal))
+    for (limit, tempo, length) in [
+      (some(Limit(200)), "50 beats a minute, slowed from 100 for the bells", "0:05"),
+      (Limit(250), "62 beats a minute, slowed from 100 for the bells", "0:04"),
+      (Limit(400), "100 beats a minute", "0:03"),
+      (Limit(120), "30 beats a minute, slowed from 100 for the bells", "0:08"),
+      (none, "100 beats a minute", "0:03"),
+    ] {
+      set_limit(player, limit)
+      tab = ann.open_tab("/tunes/{id}")
+      expect rhythm_on(tab) == "Tempo {tempo} · 2 beats in a bar · Length {length}"
+      expect player.open_tab("/").texts(css("tbody td:nth-child(4)")) == [length]
+
+      tab.click("Edit")
+      expect tab.value("Tempo") == "100"
+      expect tab.texts(css(".rhythm")) == ["Tempo {tempo} · 2 beats in a bar · Length {length}"]
+    }
+  })
+}
+
+test "an edited tune is slowed by its new melody and its new tempo" with test_tabs {
+  play(() => {
+    (_, ann) = set_up()
+    id = commission(ann, "C4")
+    for (typed, said) in [
+      ("C4/4 R/2. D/4 R/2. E/4", "200 beats a minute, slowed from 360 for the bells"),
+      ("C4/3 D/3 E/3", "66 beats a minute, slowed from 360 for the bells"),
+      ("C4 D/4", "200 beats a minute, slowed from 360 for the bells"),
+      ("R/4 C4/4", "360 beats a minute"),
+    ] {
+      revise_to(ann, id, Details { ..details(typed), tempo: 360 })
+      expect rhythm_on(ann.open_tab("/tunes/{id}")) == "Tempo {said} · Length 0:01"
+    }
+
+    revise_to(ann, id, details("C4/4 D"))
+    expect look_at(ann, id).slowed_to == 50
+    revise_to(ann, id, Details { ..details("C4/4 D"), tempo: 40 })
+    expect rhythm_on(ann.open_tab("/tunes/{id}")) == "Tempo 40 beats a minute · Length 0:02"
+  })
+}
+
+test "the preview is slowed, and follows both the typed tempo and the limit" with test_tabs {
+  play(() => {
+    (player, ann) = set_up()
+    set_limit(player, 300)
+    tab = ann.open_tab("/commission")
+    tab.click("Wedding March")
+    expect tab.value("Tempo") == "140"
+    expect tab.texts(css(".rhythm"))
+      == ["Tempo 75 beats a minute, slowed from 140 for the bells · 4 beats in a bar · Length 0:26"]
+
+    tab.type("Tempo", "60")
+    expect tab.texts(css(".rhythm")) == ["Tempo 60 beats a minute · 4 beats in a bar · Length 0:32"]
+    set_limit(player, 200)
+    expect becomes_true(
+      15s,
+      () => tab.has_text(css(".rhythm"), "Tempo 50 beats a minute, slowed from 60"),
+    )
+    expect tab.value("Tempo") == "60"
+  })
+}
+
+// ## Approved and played tunes
+
+// Returns the player, Ann, and her tune for today, which is slowed from 100 to 50.
+fn set_up_slowed() -> (TestClient, TestClient, Text) {
+  (player, ann) = set_up()
+  (player, ann, commission(ann, "C4/4 D", day: "2027-03-01"))
+}
+
+test "a limit cancels an approval just if it changes the tempo, up or down" with test_tabs {
+  play(() => {
+    (player, ann, id) = set_up_slowed()
+    unslowed = commission(ann, "C4 D")
+    for approved in [id, unslowed] { approve(ann, approved) }
+    (slowed_before, unslowed_before) = (look_at(ann, id), look_at(ann, unslowed))
+    set_limit(player, 203)
+    expect look_at(ann, id) == slowed_before
+
+    set_limit(player, each(some(Limit(199)), Limit(204), none))
+    expect look_at(ann, id).stage is :ready and look_at(ann, unslowed) == unslowed_before
+    expect ann.open_tab("/tunes/{id}").texts(css(".what"))[0]
+      == "Admin changed the fastest ringing, and with it the tempo, which canceled the approval"
+    expect ann.send(Server.history.of_tune(unslowed)).size == 2
+
+    set_limit(player, 200)
+    expect look_at(ann, id).stage is :ready
+  })
+}
+
+test "a family can't approve a tempo that it wasn't shown" {
+  play(() => {
+    (player, ann, id) = set_up_slowed()
+    seen = seen_by(ann, id)
+    set_limit(player, each(some(Limit(120)), none))
+    expect ann.send(Server.commissions.approve(seen)) fails e and e.code == "changed_elsewhere"
+    approve(ann, id)
+  })
+}
+
+test "a played tune keeps the tempo that it had, whatever the limit becomes" with test_tabs {
+  play(() => {
+    (player, ann, slowed) = set_up_slowed()
+    unslowed = commission(ann, "C4/2 D", day: "2027-03-01")
+    for id in [slowed, unslowed] {
+      approve(ann, id)
+      player.send(Server.arranging.mark_played(seen_by(player, id)))
+    }
+
+    set_limit(player, each(some(Limit(120)), none))
+    kill()
+    start([])
+    expect rhythm_on(ann.open_tab("/tunes/{slowed}"))
+      == "Tempo 50 beats a minute, slowed from 100 for the bells · Length 0:02"
+    expect rhythm_on(ann.open_tab("/tunes/{unslowed}")) == "Tempo 100 beats a minute · Length 0:01"
+    expect player.send(Server.tunes.list()).map(it => (it.stage, it.seconds))
+      == [(:played, 2), (:played, 1)]
+  })
+}
+
+test "a request for changes outlasts a new limit, and new bells leave a tune slowed" {
+  play(() => {
+    (player, ann, id) = set_up_slowed()
+    ann.send(Server.commissions.ask_for_changes(seen_by(ann, id), "Quicker, please"))
+    set_limit(player, 300)
+    tower.set_bells(player, "C5 D5")
+    tune = look_at(ann, id)
+    expect tune.stage is :changes_asked and tune.slowed_to == 75 and tune.arrangement.shift == 12
+  })
+}
+
+test "if the limit changes just as a family approves and commissions, both tunes follow it" {
+  play(() => {
+    simulate(only: [], () => {
+      (player, ann, id) = set_up_slowed()
+      approving = Server.commissions.approve(seen_by(ann, id))
+      _ = tasks.map_index(3, i => match i {
+        0 => _ = ann.post_call(approving)
+        1 => _ = commission(ann, "C4/4 E")
+        else => set_limit(player, 120)
+      })
+
+      expect ann.send(Server.tunes.list()).map(it => (it.stage, look_at(ann, it.id).slowed_to))
+        == [(:ready, 30), (:ready, 30)]
+    })
+  })
+}
+
+test "the limit and the tunes change together, even if the server crashes" {
+  play(() => {
+    (player, ann, id) = set_up_slowed()
+    approve(ann, id)
+    change = Edit.of(some(Limit(200)), some(Limit(120)))
+    _ = simulate(() => player.post_call(Server.tower.save_limit(change)))
+    (limit, tune) = (ann.send(Server.tower.limit()), look_at(ann, id))
+    expect (limit, tune.slowed_to, tune.stage) is (some(200), some(50), :approved)
+      | (some(120), some(30), :ready)
   })
 }

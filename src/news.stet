@@ -19,10 +19,11 @@ pub table Kind      | subject: Str {
 
 // What to tell a family after a player's step, if anything.
 pub table kind_for(step: Step, stage: Stage, canceled_approval: Bool) -> Kind? {
-  :wrote(_) | _      | _     => :message
-  _         | _      | true  => :approval_canceled
-  _         | :ready | false => :ready
-  _         | _      | false => none
+  :wrote(_)      | _      | _     => :message
+  _              | _      | true  => :approval_canceled
+  :changed_limit | _      | false => none
+  _              | :ready | false => :ready
+  _              | _      | false => none
 }
 
 data News { family_id: Text, tune_id: Text, kind: Kind }

@@ -1,7 +1,8 @@
 import test_tabs { css }
 import server/scenarios { checkpoint, last_as_reply, wait }
 import ./arranging { approve, melody, send_replacements, set_up, set_up_ready }
-import ./commissions { details, look_at, revise_to }
+import ./commissions { commission, details, look_at, revise_to }
+import ./limit { set_limit }
 import ./main { play }
 import ./tower { set_bells, set_up_two_days }
 import ./history
@@ -84,5 +85,21 @@ test "new bells mail a family until its tune's day is over everywhere" {
 
     wait(waited)
     expect mail_after(() => set_bells(player, "C4 D4 E4")) == mail
+  })
+}
+
+test "a new limit mails a family only if it cancels the approval of a tune whose day hasn't passed" {
+  play(() => {
+    (player, ann) = limit.set_up()
+    [past, later, _] = ["2027-03-02", "2027-06-12", "2027-06-13"].map(
+      day => commission(ann, "C4/4 D", day: day)
+    ) else panic("there are three")
+    for id in [past, later] { approve(ann, id) }
+    wait(96h)
+    expect mail_after(() => set_limit(player, 203)) == "no mail"
+    expect mail_after(() => set_limit(player, 300))
+      == "Your tune has changed, and needs your approval again. https://app.example/tunes/{later}"
+    expect look_at(ann, past).stage is :ready
+    expect mail_after(() => set_limit(player, none)) == "no mail"
   })
 }

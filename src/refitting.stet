@@ -1,4 +1,4 @@
-// Brings every tune up to date after a change to the bells.
+// Brings every tune up to date after a change to the bells, or to their limit.
 import server/backend { Tx, User }
 import server/private_rows { Private }
 import ../share/arrangement
@@ -51,7 +51,17 @@ fn refit(edit db: State, edit tx: Tx, player: User, id: Str, earlier: Bells) {
   )
 }
 
-// ## What the proof of the rules needs to know about that loop
+// `db` already has the new limit.
+pub fn retime_every_tune(edit db: State, edit tx: Tx, player: User) {
+  for id in db.tunes.all().keys() { retime(edit db, edit tx, player, id) }
+}
+
+fn retime(edit db: State, edit tx: Tx, player: User, id: Str) {
+  (found, limit) = (access.tune(db, player, id, :arrange), db.limit)
+  take_step(edit db, edit tx, found, :changed_limit, (tune, _) => tune.follow_limit(limit))
+}
+
+// ## What the proof of the rules needs to know about those loops
 
 spec fn is_same_or_reopened(
   old_row: Private<Tune>?,

@@ -5,7 +5,7 @@ import server/backend { Now, Staff, Tx, User }
 import ../share/fitting { Bells }
 import ../share/ringing { Limit }
 import ./access
-import ./refitting { refit_every_tune }
+import ./refitting { refit_every_tune, retime_every_tune }
 import ./state { State }
 
 export query bells(_: User, db: State) -> Bells { db.bells }
@@ -42,7 +42,14 @@ export mutation save_bells(
   db.bells
 }
 
-export mutation save_limit(_: Staff, edit db: State, change: Edit<Limit?>) -> Limit? {
+// The tunes follow in the same change, so none is ever approved at a tempo that it no longer has.
+export mutation save_limit(
+  player: Staff,
+  edit db: State,
+  edit tx: Tx,
+  change: Edit<Limit?>,
+) -> Limit? {
   db.limit = change.over(db.limit)
+  retime_every_tune(edit db, edit tx, User.of_staff(player))
   db.limit
 }

@@ -8,6 +8,7 @@ import ../share/fitting { Bells }
 import ../share/melody { Melody }
 import ../share/notation
 import ../share/rhythm { BeatsInBar, Tempo }
+import ../share/ringing { Limit }
 import ./before_rhythm { TuneV1 }
 import ./tune_rules
 
@@ -33,10 +34,12 @@ pub data Details {
 // A played tune keeps the bells that the tower had on the day.
 pub type Status = open | changes_asked | approved | played(Bells)
 
-// `revision` goes up with every change, so that a decision can say which version it's about.
+// `revision` goes up with every change, so that a decision can say which version it's about. The
+// tempo that it's slowed to is part of that version, and stays once the tune has been played.
 pub data Tune {
   details: Details,
   arrangement: Arrangement,
+  slowed_to: Tempo? = none,
   status: Status = :open,
   revision: Int = 1,
 }
@@ -64,14 +67,19 @@ pub fn Tune.bells(self, current: Bells) -> Bells {
   if @status is :played(on_the_day) { on_the_day } else { current }
 }
 
+// The tempo that it goes at.
+pub fn Tune.tempo(self) -> Tempo { @slowed_to else @details.tempo }
+
 // ## The family's steps
 
-pub fn Tune.new(take details: Details, bells: Bells, now: Moment) -> Tune {
+pub fn Tune.new(take details: Details, bells: Bells, limit: Limit?, now: Moment) -> Tune {
   check_not_passed(details.day, now)
-  Tune { arrangement: Arrangement(melody_of(details), bells), details }
+  var new = Tune { arrangement: Arrangement(melody_of(details), bells), details }
+  new.slowed_to = new.slowed_by(limit)
+  new
 }
 
-pub fn Tune.revise(edit self, take details: Details, bells: Bells, now: Moment) {
+pub fn Tune.revise(edit self, take details: Details, bells: Bells, limit: Limit?, now: Moment) {
   claim if succeeds { @details == details }
   claim if succeeds and details == (old self).details {
     identical(self, old self) and self == old self
@@ -84,6 +92,7 @@ pub fn Tune.revise(edit self, take details: Details, bells: Bells, now: Moment) 
   if details.day != @details.day { check_not_passed(details.day, now) }
   @reopen(@arrangement.refitted(melody_of(details), bells))
   @details = details
+  @slowed_to = @slowed_by(limit)
 }
 
 // What the rules need to know about a family's edit.
@@ -214,6 +223,23 @@ pub fn Tune.has_better_fit(self, bells: Bells) -> Bool {
 pub fn Tune.fit_again(edit self, bells: Bells) {
   if not @has_better_fit(bells) { fail calls.invalid("There's no better fit for this tune.") }
   @reopen(@arrangement.refitted_to(bells))
+}
+
+// ## When the limit changes
+
+// A family approves a tune at one tempo, so another is an edit, even if it's nearer the typed one.
+pub fn Tune.follow_limit(edit self, limit: Limit?) {
+  if not @would_change_tempo(limit) { return }
+  @slowed_to = @slowed_by(limit)
+  @reopen(copy @arrangement)
+}
+
+pub fn Tune.would_change_tempo(self, limit: Limit?) -> Bool {
+  @status is not :played(_) and @slowed_to != @slowed_by(limit)
+}
+
+fn Tune.slowed_by(self, limit: Limit?) -> Tempo? {
+  ringing.slowed_tempo(@arrangement.melody.notes, @details.tempo, limit)
 }
 
 // ## Helpers

@@ -4,7 +4,7 @@ import time
 import server/backend { Now, User }
 import ../share/arrangement { Arrangement }
 import ../share/fitting { Bells }
-import ../share/rhythm
+import ../share/rhythm { Tempo }
 import ./access { Action, Found }
 import ./account
 import ./history
@@ -21,6 +21,7 @@ pub data ShownTune {
   is_own: Bool,
   details: Details,
   arrangement: Arrangement,
+  slowed_to: Tempo?,
   stage: Stage,
   has_better_fit: Bool,
   can_be_marked_played: Bool,
@@ -87,6 +88,7 @@ fn shown(db: State, user: User, found: Found, now: Moment) -> ShownTune {
     is_own: access.is_own(user, found),
     details: found.tune.details,
     arrangement: found.tune.arrangement,
+    slowed_to: found.tune.slowed_to,
     stage: found.tune.stage(db.bells),
     has_better_fit: found.tune.has_better_fit(db.bells),
     can_be_marked_played: found.tune.can_be_marked_played(now),
@@ -104,7 +106,7 @@ fn summary(db: State, user: User, found: Found) -> Summary {
     day: details.day,
     stage: found.tune.stage(db.bells),
     has_new_message: history.ends_with_message_for(db, user, found),
-    seconds: rhythm.seconds_of(arranged.melody.length, details.tempo),
+    seconds: rhythm.seconds_of(arranged.melody.length, found.tune.tempo()),
     shift: arranged.shift,
     changes: arranged.replacements.size + arranged.unplayable_count(found.tune.bells(db.bells)),
     opening: arranged.melody.notes[..min(arranged.melody.notes.size, opening_size)].map(

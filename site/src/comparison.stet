@@ -12,7 +12,7 @@ pub view Comparison(arranged: Arrangement, bells: Bells, pace: Pace) {
   var is_lined_up = true
   live notes = chart_layout.place(arranged, bells)
   live pieces = timeline.pieces(@notes, arranged.melody)
-  live player = playback(@pieces, pace.tempo)
+  live player = playback(@pieces, pace.tempo())
 
   <section class="card stack comparison">
     <div class="row">

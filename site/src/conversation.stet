@@ -62,6 +62,7 @@ table in_words(step: Step) -> Str {
   :asked_for_changes(_) => "asked for changes"
   :fitted_again         => "fitted the tune again"
   :changed_bells        => "changed the tower's bells"
+  :changed_limit        => "changed the fastest ringing, and with it the tempo"
   :played               => "marked the tune as played"
   :wrote(_)             => "wrote"
 }

@@ -7,6 +7,7 @@ import ../../share/melody { Melody }
 import ../../share/notation
 import ../../share/pitch
 import ../../share/rhythm { Ending }
+import ../../share/ringing { Limit }
 import ../../src/tune { Details, Notation, Title }
 import ./comparison { Comparison }
 import ./keyboard { Octave }
@@ -15,7 +16,12 @@ import ./rhythm_facts { Pace }
 import ./well_known { WellKnown }
 
 // `earlier` is the saved arrangement, whose replacements an edit may keep.
-pub view TuneFields(edit draft: Draft<Details>, bells: Bells, earlier: Arrangement? = none) {
+pub view TuneFields(
+  edit draft: Draft<Details>,
+  bells: Bells,
+  limit: Limit?,
+  earlier: Arrangement? = none,
+) {
   live typed = @draft.notation.text()
 
   fn set_notation(text: Str) {
@@ -80,7 +86,7 @@ pub view TuneFields(edit draft: Draft<Details>, bells: Bells, earlier: Arrangeme
     </div>
   }
   <NotePicker typed={@typed} on.change={set_notation(value)}/>
-  <Preview draft={@draft} bells={bells} earlier={earlier}/>
+  <Preview draft={@draft} bells={bells} limit={limit} earlier={earlier}/>
   <label>
     "Wishes for the player"
     <textarea
@@ -138,8 +144,8 @@ view NotePicker(typed: Str, on.change: Text) {
 }
 
 // This is what the server will work out when the form is saved.
-view Preview(draft: Draft<Details>, bells: Bells, earlier: Arrangement?) {
-  live reading = read(draft)
+view Preview(draft: Draft<Details>, bells: Bells, limit: Limit?, earlier: Arrangement?) {
+  live reading = read(draft, limit)
 
   if draft.notation.text().is_blank() {
     <p class="empty">"As you type, you'll see here how your melody fits the tower's bells."</p>
@@ -157,7 +163,7 @@ view Preview(draft: Draft<Details>, bells: Bells, earlier: Arrangement?) {
 
 type Reading = melody(Melody, Pace) | mistake(Text)
 
-fn read(draft: Draft<Details>) -> Reading {
+fn read(draft: Draft<Details>, limit: Limit?) -> Reading {
   beats_in_bar = draft.beats_in_bar.value()
   if beats_in_bar is none and not draft.beats_in_bar.text().is_blank() {
     return :mistake("Enter from 2 to 12 beats in a bar, as a whole number, or leave it blank.")
@@ -169,7 +175,8 @@ fn read(draft: Draft<Details>) -> Reading {
 
   tempo = draft.tempo.value()
     else return :mistake("Enter a tempo from 30 to 360, as a whole number of beats a minute.")
-  :melody(melody, Pace { tempo, beats_in_bar })
+  slowed_to = ringing.slowed_tempo(melody.notes, tempo, limit)
+  :melody(melody, Pace { typed_tempo: tempo, slowed_to, beats_in_bar })
 }
 
 fn without_last_word(typed: Str) -> Text {

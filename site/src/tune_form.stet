@@ -11,6 +11,7 @@ import ./tune_fields { TuneFields }
 
 view NewTuneScreen() at "/commission" in Shell {
   live bells = await Server.tower.bells()
+  live limit = await Server.tower.limit()
   var draft = Draft<Details>.blank()
 
   <title>"Commission a tune"</title>
@@ -24,7 +25,7 @@ view NewTuneScreen() at "/commission" in Shell {
       router.push("/tunes/{id}")
     }
   >
-    <TuneFields draft={edit @draft} bells={@bells}/>
+    <TuneFields draft={edit @draft} bells={@bells} limit={@limit}/>
     <drafts.Autosave name="new tune"/>
     <footer>
       <button class="primary">"Send it to the player"</button>
@@ -43,6 +44,7 @@ view NewTuneScreen() at "/commission" in Shell {
 
 view EditTuneScreen(id: Text) at "/tunes/{id}/edit" in Shell {
   live shown = await Server.tunes.to_revise(id)
+  live limit = await Server.tower.limit()
   var draft = Draft.of(@shown.tune.details)
 
   <title>"Edit {@shown.tune.details.title}"</title>
@@ -55,7 +57,12 @@ view EditTuneScreen(id: Text) at "/tunes/{id}/edit" in Shell {
       router.push("/tunes/{id}")
     }
   >
-    <TuneFields draft={edit @draft} bells={@shown.bells} earlier={@shown.tune.arrangement}/>
+    <TuneFields
+      draft={edit @draft}
+      bells={@shown.bells}
+      limit={@limit}
+      earlier={@shown.tune.arrangement}
+    />
     <drafts.Autosave name="edited tune"/>
     if @shown.tune.stage is :approved {
       <p class="alert warning">

@@ -14,7 +14,11 @@ import ./suggestions { Suggestion }
 
 // `children` go beside the table of changes.
 pub view Workbench(tune: ShownTune, bells: Bells, choices: choosing, children: view()) {
-  live pace = Pace { tempo: tune.details.tempo, beats_in_bar: tune.details.beats_in_bar }
+  live pace = Pace {
+    typed_tempo: tune.details.tempo,
+    slowed_to: tune.slowed_to,
+    beats_in_bar: tune.details.beats_in_bar,
+  }
 
   <Comparison arranged={choices.arranged} bells={bells} pace={@pace}/>
   <div class="workbench">
