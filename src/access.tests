@@ -7,6 +7,7 @@ import ../share/fitting
 import ./account { joined, signed_in }
 import ./arranging { approve, send_replacements }
 import ./commissions { commission, details, look_at, seen_by }
+import ./limit { set_limit }
 import ./main { play }
 import ./people { id_of, invited }
 import ./tower { set_bells }
@@ -77,6 +78,7 @@ fn set_up_users(name: Str) -> Customer {
   ((clerk, _), (leaver, leaver_id)) =
     (invited("clerk-{name}", :player), invited("left-{name}", :player))
   set_bells(admin, "C4 D4 E4 F4 G4")
+  _ = admin.send(Server.tower.approvals_at_risk_from_limit(120))
   barred = Details { ..details(arranging.melody, title: "Song of {name}"), beats_in_bar: 8 }
   id = user.send(Server.commissions.add(barred))
   send_replacements(admin, id, [(1, 62), (5, 60)])
@@ -85,7 +87,8 @@ fn set_up_users(name: Str) -> Customer {
     staff: [copy admin, copy clerk],  // They may see every user's data.
     staff_only: [
       "/_calls/people/*", "/_calls/tower/save_bells", "/_calls/tower/approvals_at_risk",
-      "/_calls/tower/save_limit", "/_calls/arranging/*",
+      "/_calls/tower/save_limit", "/_calls/tower/approvals_at_risk_from_limit",
+      "/_calls/arranging/*",
     ],
     refused: [(signed_out, "/_calls/account/my_name"), (clerk, only_for_admins)],
     leavers: [(leaver, admin.new_call(Server.people.set_disabled(leaver_id, true)))],
@@ -114,6 +117,11 @@ fn set_up_for_search(name: Str) -> Customer {
   // A change of bells can only be replayed from the list that it began with, so this ends on that.
   set_bells(admin, "C4 D4 E4 F4 G4 A4 C7")
   set_bells(admin, "C4 D4 E4 F4 G4 C7")
+
+  // The same goes for the limit, which slows this tune and so cancels its approval.
+  approve(family, commission(family, "C4/4 D4", title: "Quick song of {name}"))
+  set_limit(admin, 200)
+  set_limit(admin, none)
 
   // This one is left for the search, which can take either step with it.
   expect look_at(admin, due).has_better_fit and look_at(admin, due).can_be_marked_played

@@ -212,6 +212,38 @@ test "a limit cancels an approval just if it changes the tempo, up or down" with
   })
 }
 
+test "the player is warned of the approvals that a limit would cancel, and of no others"
+    with test_tabs {
+  play(() => {
+    (player, ann, due) = set_up_slowed()
+    approve(ann, due)
+    approve(ann, commission(ann, "C4/2 D", title: "Later"))
+    approve(ann, commission(ann, "C4 D", title: "Unharmed"))
+    _ = commission(ann, "C4/4 D", title: "Not approved")
+    desk = player.open_tab("/bells")
+    for harmless in ["200", "203", "119", "fast"] {
+      desk.type("Fastest ringing", harmless)
+      expect desk.count(css(".alert")) == 0
+    }
+
+    desk.type("Fastest ringing", "")
+    expect desk.texts(css(".alert a")) == ["Our song"] and desk.count(css(".alert p")) == 1
+    expect desk.attribute(css(".alert a"), "href") == "/tunes/{due}"
+    desk.type("Fastest ringing", "150")
+    expect desk.texts(css(".alert p"))[1..]
+      == ["Saving will cancel the approval of “Later”, since the tempo would change."]
+
+    desk.click("Save the limit")
+    expect desk.count(css(".alert")) == 0
+    expect ann.send(Server.tunes.list())
+        .filter(it => it.stage is :approved)
+        .map(it => copy it.title)
+      == ["Unharmed"]
+    expect ann.send(Server.tower.approvals_at_risk_from_limit(none)) fails e
+      and e.kind is :forbidden
+  })
+}
+
 test "a family can't approve a tempo that it wasn't shown" {
   play(() => {
     (player, ann, id) = set_up_slowed()

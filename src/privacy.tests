@@ -7,6 +7,7 @@ import ./account { joined, signed_in }
 import ./arranging { melody, send_replacements, set_up_ready }
 import ./commissions { commission, details, look_at, seen_by }
 import ./history
+import ./limit { set_limit }
 import ./main { play }
 import ./tower { set_bells }
 import ./tunes { Version }
@@ -97,5 +98,21 @@ test "a change of bells doesn't tell a family what other tunes it touched" {
     last = commission(bo, "C4 D4")
     set_bells(player, "C5 D5")
     expect look_at(bo, last).arrangement.shift == 12
+  })
+}
+
+test "a new limit doesn't tell a family what other tunes it touched" {
+  set_time_limit(5m)
+  two_worlds.run(play, worlds => {
+    ((player, ann), bo) = (limit.set_up(), joined("bo"))
+    _ = commission(bo, "C4/4 D4")
+    _ = worlds.secretly(owner: ann, outsiders: [bo, anonymous()], () => {
+      id = commission(ann, "C4/4 D4")
+      ann.post_call(Server.commissions.approve(seen_by(ann, id)))
+    })
+
+    last = commission(bo, "C4/4 D4")
+    set_limit(player, 120)
+    expect look_at(bo, last).slowed_to == 30
   })
 }

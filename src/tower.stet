@@ -7,6 +7,7 @@ import ../share/ringing { Limit }
 import ./access
 import ./refitting { refit_every_tune, retime_every_tune }
 import ./state { State }
+import ./tune { Tune }
 
 export query bells(_: User, db: State) -> Bells { db.bells }
 export query limit(_: User, db: State) -> Limit? { db.limit }
@@ -21,8 +22,27 @@ export query approvals_at_risk(
   db: State,
   new_bells: Bells,
 ) -> List<AtRisk> {
+  at_risk(player, now, db, tune => tune.would_lose_approval(new_bells))
+}
+
+// The same for a new limit.
+export query approvals_at_risk_from_limit(
+  player: Staff,
+  now: Now,
+  db: State,
+  new_limit: Limit?,
+) -> List<AtRisk> {
+  at_risk(player, now, db, tune => tune.status is :approved and tune.would_change_tempo(new_limit))
+}
+
+fn at_risk(
+  player: Staff,
+  now: Moment,
+  db: State,
+  would_lose_approval: fn(Tune) -> Bool,
+) -> List<AtRisk> {
   access.visible_tunes(db, User.of_staff(player))
-    .filter(found => found.tune.would_lose_approval(new_bells))
+    .filter(found => would_lose_approval(found.tune))
     .map(found => AtRisk {
       id: found.id,
       title: found.tune.details.title,

@@ -7,7 +7,8 @@ import ../../share/compass
 import ../../share/fitting { Bells }
 import ../../share/pitch { Pitch }
 import ../../src/account
-import ../../src/tower { AtRisk }
+import ../../src/tower
+import ./at_risk { Warning }
 import ./fastest_ringing { LimitEditor, ShownLimit }
 import ./keyboard { Octave }
 import ./layout { Shell }
@@ -117,7 +118,9 @@ view BellsEditor(saved: Bells) {
       <input type="checkbox" role="switch" checked={edit @shows_all}/>
       "Show every octave, from C0 to B8"
     </label>
-    if @at_risk is some(tunes) and not tunes.is_empty() { <Warning at_risk={tunes}/> }
+    if @at_risk is some(tunes) and not tunes.is_empty() {
+      <Warning at_risk={tunes} reason="a bell would be missing"/>
+    }
     <footer>
       <button class="primary">"Save the bells"</button>
       if @chosen != saved {
@@ -126,27 +129,6 @@ view BellsEditor(saved: Bells) {
       }
     </footer>
   </form>
-}
-
-view Warning(at_risk: List<AtRisk>) {
-  live due = at_risk.filter(it => it.can_be_marked_played)
-  live later = at_risk.filter(it => not it.can_be_marked_played).map(it => "“{it.title}”")
-
-  <div class="alert warning stack at-risk" role="status">
-    if not @due.is_empty() {
-      <p>
-        "Saving will cancel the approval of these tunes, whose day has come. If they were played, mark them as played first, since that can't be done once the approval is canceled."
-      </p>
-      <ul>
-        for tune in @due { <li><a href="/tunes/{tune.id}">{tune.title}</a></li> }
-      </ul>
-    }
-    if not @later.is_empty() {
-      <p>
-        "Saving will cancel the approval of {locale.list(@later)}, since a bell would be missing."
-      </p>
-    }
-  </div>
 }
 
 // Few towers have bells outside these six octaves.

@@ -4,6 +4,7 @@ import router
 import widgets/toasts
 import ../../share/ringing { Limit }
 import ../../src/tower
+import ./at_risk { Warning }
 import ./layout { Field }
 
 const effect = "A tune that's too quick for the limit is slowed until it can be rung."
@@ -25,6 +26,8 @@ pub view LimitEditor(saved: Limit?) {
   var draft = Draft.of(saved)
   live is_valid = @draft.value() is not none or @draft.text().is_blank()
   live is_changed = not @is_valid or @draft.value() != saved
+  live at_risk =
+    Server.tower.approvals_at_risk_from_limit(if @is_valid { @draft.value() } else { saved })
 
   task ask_before_leaving {
     run while @is_changed
@@ -52,6 +55,9 @@ pub view LimitEditor(saved: Limit?) {
           "In strikes a minute, from 120 to 1,440, or blank for no limit. {effect}"
         </small>
       </div>
+      if @at_risk is some(tunes) and not tunes.is_empty() {
+        <Warning at_risk={tunes} reason="the tempo would change"/>
+      }
       <footer>
         <button>"Save the limit"</button>
         if @is_changed {

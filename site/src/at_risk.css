@@ -1,0 +1,2 @@
+.at-risk { --gap: 0.5rem; overflow-wrap: anywhere }
+.at-risk > * { margin-block: 0 }
