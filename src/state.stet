@@ -119,6 +119,10 @@ pub State is saved_state.Stored {
     kept_spared = tx.keeps_rule("new bells spare an approved tune that they can play", spared)
     proved require kept_spared
 
+    only_tempo = all_tune_changes(before, after, tx, it => it.limit_changes_only_tempo())
+    kept_only_tempo = tx.keeps_rule("a new limit changes a tune only by its tempo", only_tempo)
+    proved require kept_only_tempo
+
     raises_revision = all_tune_changes(before, after, tx, it => it.raises_revision())
     kept_raises_revision = tx.keeps_rule("every change raises a tune's revision", raises_revision)
     proved require kept_raises_revision
@@ -188,13 +192,38 @@ pub State is saved_state.Stored {
 
   // These are also tested on the rows that a new release starts with.
   fn invariants(before: State, after: State, edit checks: saved_state.Checks) {
-    playable = all_tunes(before, after, it => tune_rules.is_playable_if_approved(it, after.bells))
+    (has_new_bells, has_new_limit) = (after.bells != before.bells, after.limit != before.limit)
+    playable = all_tunes(
+      before,
+      after,
+      has_new_bells,
+      it => tune_rules.is_playable_if_approved(it, after.bells),
+    )
     kept_playable = checks.keeps_rule("an approved arrangement uses no missing bell", playable)
     proved require kept_playable
 
-    fitted = all_tunes(before, after, it => tune_rules.is_fitted_until_approved(it, after.bells))
+    fitted = all_tunes(
+      before,
+      after,
+      has_new_bells,
+      it => tune_rules.is_fitted_until_approved(it, after.bells),
+    )
     kept_fitted = checks.keeps_rule("a tune has the best fit until it's approved", fitted)
     proved require kept_fitted
+
+    unhurried = all_tunes(before, after, tests_all: false, it => tune_rules.is_never_hurried(it))
+    kept_unhurried = checks.keeps_rule("no tune goes faster than its family typed", unhurried)
+    proved require kept_unhurried
+
+    in_time = all_tunes(
+      before,
+      after,
+      has_new_limit,
+      it => tune_rules.suits_limit_until_played(it, after.limit),
+    )
+    kept_in_time =
+      checks.keeps_rule("a tune is slowed just to the limit until it's played", in_time)
+    proved require kept_in_time
 
     right_bars = after.tunes.all_changes(before.tunes, (_, old_row, new_row) => {
       row = new_row else return true
@@ -229,9 +258,9 @@ fn State.has_approved(self, id: Str) -> Bool {
   @tunes.get(id) is some(row) and opened(row).status is :approved
 }
 
-// Tests each tune that has changed, or all of them if the bells have.
-fn all_tunes(before: State, after: State, holds: fn(Tune) -> Bool) -> Bool {
-  if after.bells != before.bells {
+// Tests each tune that has changed, or all of them if the rule is about something else that has.
+fn all_tunes(before: State, after: State, tests_all: Bool, holds: fn(Tune) -> Bool) -> Bool {
+  if tests_all {
     return after.tunes.all().values().all(row => holds(opened(row)))
   }
 
@@ -253,6 +282,7 @@ fn all_tune_changes(
       after: new_row.map(row => opened(row)),
       bells: after.bells,
       has_new_bells: after.bells != before.bells,
+      has_new_limit: after.limit != before.limit,
       now: tx.now,
       is_by_family: (old_row else new_row)?.owner == tx.user_id,
       is_by_player: roles.is_player(tx.role),

@@ -5,7 +5,7 @@ import ../share/arrangement { Arrangement }
 import ../share/fitting { tower }
 import ../share/notation
 import ../share/pitch { Pitch }
-import ../share/rhythm { BeatsInBar }
+import ../share/rhythm { BeatsInBar, Tempo }
 import ./tune { Details, Notation, Status }
 
 const few_bells = tower("C4 D4 E4")
@@ -219,6 +219,64 @@ test "new bells spare an approved tune that they can play" {
   expect broken_by_refitting(tower("C4 D4")) == "none"
   expect broken_by_refitting(tower(each("C4 D4 E4 B8", "C4 C#4 D4 E4")))
     == "new bells spare an approved tune that they can play"
+}
+
+// Ann typed a tempo of 300, which a limit of 200 slows to 200. Pia saves a limit, and this edit.
+fn broken_by_limit(limit: Limit?, status: Status, change: fn(edit Tune)) -> Text {
+  var before = State { bells: few_bells, limit: 200 }
+  var saved = Tune { ..sample(status), slowed_to: 200 }
+  saved.details.tempo = 300
+  before.tunes.insert("1", Private("ann", saved))
+  change(edit saved)
+  broken_from(before, "pia", Moment.epoch(), db => {
+    db.limit = limit
+    db.tunes.put("1", Private("ann", saved))
+  })
+}
+
+fn retime(edit saved: Tune, slowed_to: Tempo?, status: Status = :open) {
+  (saved.slowed_to, saved.status, saved.revision) = (slowed_to, status, 2)
+}
+
+test "a tune is slowed just to the limit until it's played, and is never hurried" {
+  rule = "a tune is slowed just to the limit until it's played"
+  expect broken_by_limit(250, :open, it => retime(edit it, 250)) == "none"
+  expect broken_by_limit(none, :open, it => retime(edit it, none)) == "none"
+  for wrong in [some(Tempo(249)), Tempo(251), none] {
+    expect broken_by_limit(250, :open, it => retime(edit it, wrong)) == rule
+  }
+
+  for limit in [some(Limit(199)), Limit(201), none] {
+    expect broken_by_limit(limit, each(Status.open, :approved), _ => {}) == rule
+    expect broken_by_limit(limit, :played(few_bells), _ => {}) == "none"
+  }
+
+  expect broken_by_limit(350, :open, it => retime(edit it, 350))
+    == "no tune goes faster than its family typed"
+}
+
+test "a new tempo from the limit cancels an approval, and leaves a request or a played tune alone" {
+  expect broken_by_limit(250, :approved, it => retime(edit it, 250)) == "none"
+  expect broken_by_limit(250, :approved, it => retime(edit it, 250, :approved))
+    == "any edit cancels the approval"
+  expect broken_by_limit(250, :played(few_bells), it => retime(edit it, 250, :played(few_bells)))
+    == "any edit cancels the approval"
+  expect broken_by_limit(250, :changes_asked, it => retime(edit it, 250, :changes_asked)) == "none"
+  expect broken_by_limit(250, :changes_asked, it => retime(edit it, 250)).contains("stands until")
+}
+
+test "a new limit changes a tune only by its tempo" {
+  rule = "a new limit changes a tune only by its tempo"
+  reopened = Private("ann", Tune { ..sample(:open), revision: 2 })
+  expect broken_by("pia", :approved, db => {
+    db.limit = 200
+    db.tunes.put("1", reopened)
+  }) == rule
+
+  expect broken_by_limit(250, :open, it => {
+    retime(edit it, 250)
+    it.arrangement.replacements[1] = 60
+  }) == rule
 }
 
 test "every change raises a tune's revision" {

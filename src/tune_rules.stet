@@ -3,9 +3,10 @@
 import time
 import ../share/arrangement { Arrangement }
 import ../share/fitting { Bells }
-import ../share/melody { Melody }
+import ../share/melody { Melody, Note }
 import ../share/notation
 import ../share/rhythm { BeatsInBar }
+import ../share/ringing { Limit }
 import ../share/timing
 import ./tune { Tune }
 
@@ -17,6 +18,31 @@ pub fn is_playable_if_approved(saved: Tune, bells: Bells) -> Bool {
 
 pub fn is_fitted_until_approved(saved: Tune, bells: Bells) -> Bool {
   saved.status is :approved | :played(_) or saved.arrangement.is_fitted_to(bells)
+}
+
+pub fn is_never_hurried(saved: Tune) -> Bool {
+  slowed = saved.slowed_to else return true
+  slowed < saved.details.tempo
+}
+
+// The tower can ring it, and it's slowed no more than that takes.
+pub fn suits_limit_until_played(saved: Tune, limit: Limit?) -> Bool {
+  if saved.status is :played(_) { return true }
+  notes = saved.arrangement.melody.notes
+  slowed = saved.slowed_to else return can_ring(notes, saved.details.tempo, limit)
+  can_ring(notes, slowed, limit) and not can_ring(notes, Int(slowed) + 1, limit)
+}
+
+fn can_ring(notes: [Note], tempo: Int, limit: Limit?) -> Bool {
+  claim result == ringing.can_ring(notes, tempo, limit)
+
+  strikes = limit else return true
+  for i in 1..notes.size {
+    ticks = i128(notes[i].start) - notes[i - 1].start
+    if ticks * strikes < i128(tempo) * 12 { return false }
+  }
+
+  true
 }
 
 // `before` is none for a new tune. A melody isn't read again while it and what was typed stay the
@@ -65,6 +91,7 @@ pub data Change {
   after: Tune?,
   bells: Bells,  // as they are afterward
   has_new_bells: Bool,
+  has_new_limit: Bool,
   now: Moment,
   is_by_family: Bool,
   is_by_player: Bool,
@@ -74,7 +101,9 @@ pub fn Change.edit_cancels_approval(self) -> Bool {
   new = @after else return true
   if new.status is :open | :changes_asked { return true }
   previous = @before else return false
-  new.details == previous.details and new.arrangement == previous.arrangement
+  new.details == previous.details
+    and new.arrangement == previous.arrangement
+    and new.slowed_to == previous.slowed_to
 }
 
 // This is the harm of a change to the bells: a family loses an approval that could have been
@@ -83,6 +112,15 @@ pub fn Change.spares_playable_approval(self) -> Bool {
   previous = @before else return true
   is_playable = previous.status is :approved and previous.arrangement.is_playable_on(@bells)
   not (@has_new_bells and is_playable) or @after == previous
+}
+
+// This is the harm of a new limit: it bends a tune's rhythm or its notes, or costs it an approval
+// at a tempo that hasn't changed.
+pub fn Change.limit_changes_only_tempo(self) -> Bool {
+  if not @has_new_limit { return true }
+  (some(previous), some(new)) = (@before, @after) else return false
+  if new.slowed_to == previous.slowed_to { return new == previous }
+  new.details == previous.details and new.arrangement == previous.arrangement
 }
 
 // A decision names a revision, so two versions of one tune must never share that number.
@@ -102,13 +140,13 @@ pub fn Change.only_family_asks_for_changes(self) -> Bool {
 }
 
 // This is the harm of losing a request: a family waits for an answer that nobody knows is owed. A
-// player who changes the bells, or edits a tune of their own, isn't answering.
+// player who changes the bells or the limit, or edits a tune of their own, isn't answering.
 pub fn Change.request_stands_until_answered(self) -> Bool {
   (some(previous), some(new)) = (@before, @after) else return true
   if previous.status is not :changes_asked or new.status is :changes_asked { return true }
   if new.status is :approved { return @is_by_family }
   @is_by_player
-    and not @has_new_bells
+    and not (@has_new_bells or @has_new_limit)
     and new.details == previous.details
     and new.arrangement.is_playable_on(@bells)
 }
