@@ -20,7 +20,7 @@ The music:
 - A tune's melody is the one that its family typed.
 - The bells keep the family's rhythm. Whatever the shift and replacements, each note is struck once, exactly when it was typed to begin, and nothing is struck in a rest.
 - No tune is heard or printed faster than the tempo that its family typed.
-- Slowing a tune stretches every note and rest alike, and makes no difference to its shift or its replacements.
+- Slowing a tune stretches every note and rest alike.
 - No tune is saved with a wrong bar. With "Beats in a bar" given, every bar has exactly that many beats, though the first and last may have fewer.
 - A shift moves every note by the same amount.
 - No shift, up or down, has fewer missing notes than the one that's chosen, and ties go to the smallest shift. That stays true as the bells change, until the tune is approved.
@@ -48,6 +48,7 @@ Approval:
 - The limit is "Fastest ringing" on the Bells screen, which is saved apart from the bells. It's a whole number of strikes a minute from 120 to 1,440, or blank for none, as it starts.
 - A tune's shortest gap is the fewest beats from one strike to the next, counting any rests between them. A note that has no bell yet counts as a strike. A tune of one note has no gap, and is never slowed.
 - Until it's played, a tune goes at its family's tempo, or at the limit times its shortest gap, rounded down, whichever is lower. That's the tempo on its screen, on its sheet and in the form's preview, and both melodies are heard at it. The form's Tempo field keeps what was typed.
+- The limit makes no difference to the shift or the replacements. But as after any edit, a tune whose approval it cancels is fitted to the bells as they are now, which may have changed since it was approved.
 - A slowed tune says so wherever its tempo is shown, as in "Tempo 75 beats a minute, slowed from 140 for the bells".
 - A new limit adds a line to the conversation of each tune whose tempo it changes, and leaves the others alone.
 - A tune's length is all its beats, rests included, at the tempo that it goes at, rounded up to a second. It's shown in minutes and seconds, as 1:05.

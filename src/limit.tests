@@ -5,12 +5,12 @@ import test_tabs { BrowserTab, becomes_true, css }
 import server/scenarios { TestClient, anonymous, kill, start }
 import ../share/ringing { Limit }
 import ./account { joined, signed_in }
-import ./arranging { approve }
+import ./arranging { approve, send_replacements }
 import ./commissions { commission, details, look_at, revise_to, seen_by }
 import ./history
 import ./main { play }
 import ./people { invited }
-import ./rhythm { barred }
+import ./rhythm { barred, short_and_long }
 import ./tower
 import ./tune { Details }
 import ./tunes
@@ -241,6 +241,26 @@ test "the player is warned of the approvals that a limit would cancel, and of no
       == ["Unharmed"]
     expect ann.send(Server.tower.approvals_at_risk_from_limit(none)) fails e
       and e.kind is :forbidden
+  })
+}
+
+test "a tune whose approval a limit cancels is fitted to the bells as they are now" {
+  play(() => {
+    (player, ann) = set_up()
+    id = commission(ann, short_and_long)
+    send_replacements(player, id, [(2, 62)])
+    approve(ann, id)
+    set_limit(player, 300)
+    expect look_at(ann, id).stage is :ready
+      and look_at(ann, id).arrangement.struck() == [60, 67, 62]
+
+    approve(ann, id)
+    tower.set_bells(player, "C4 C#4 D4 E4 F4 G4")
+    set_limit(player, 301)
+    expect look_at(ann, id).has_better_fit
+    set_limit(player, 200)
+    expect look_at(ann, id).stage is :ready
+      and look_at(ann, id).arrangement.struck() == [60, 67, 61]
   })
 }
 

@@ -58,7 +58,13 @@ pub fn retime_every_tune(edit db: State, edit tx: Tx, player: User) {
 
 fn retime(edit db: State, edit tx: Tx, player: User, id: Str) {
   (found, limit) = (access.tune(db, player, id, :arrange), db.limit)
-  take_step(edit db, edit tx, found, :changed_limit, (tune, _) => tune.follow_limit(limit))
+  take_step(
+    edit db,
+    edit tx,
+    found,
+    :changed_limit,
+    (tune, bells) => tune.follow_limit(bells, limit),
+  )
 }
 
 // ## What the proof of the rules needs to know about those loops

@@ -228,10 +228,12 @@ pub fn Tune.fit_again(edit self, bells: Bells) {
 // ## When the limit changes
 
 // A family approves a tune at one tempo, so another is an edit, even if it's nearer the typed one.
-pub fn Tune.follow_limit(edit self, limit: Limit?) {
+pub fn Tune.follow_limit(edit self, bells: Bells, limit: Limit?) {
   if not @would_change_tempo(limit) { return }
   @slowed_to = @slowed_by(limit)
-  @reopen(copy @arrangement)
+
+  // This only changes a tune that its approval had kept from a better fit.
+  @reopen(@arrangement.refitted_to(bells))
 }
 
 pub fn Tune.would_change_tempo(self, limit: Limit?) -> Bool {

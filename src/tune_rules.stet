@@ -120,7 +120,10 @@ pub fn Change.limit_changes_only_tempo(self) -> Bool {
   if not @has_new_limit { return true }
   (some(previous), some(new)) = (@before, @after) else return false
   if new.slowed_to == previous.slowed_to { return new == previous }
-  new.details == previous.details and new.arrangement == previous.arrangement
+  (was, is_now) = (previous.arrangement, new.arrangement)
+  new.details == previous.details
+    and is_now.melody == was.melody
+    and (is_now == was or not was.is_fitted_to(@bells))
 }
 
 // A decision names a revision, so two versions of one tune must never share that number.
