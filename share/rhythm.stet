@@ -45,7 +45,12 @@ pub type Tempo = Int
 pub type BeatsInBar = Int
   where 2 <= it <= 12, "Enter from 2 to 12 beats in a bar, as a whole number, or leave it blank."
 
-pub fn time_of(ticks: Int, tempo: Tempo) -> Duration { 1m * ticks / (beat * tempo) }
+pub fn time_of(ticks: Int, tempo: Tempo) -> Duration {
+  // Every length is stretched alike, to the microsecond.
+  claim if 0 <= ticks <= max_beats * beat { result.micros() == 60_000_000 * ticks / (12 * tempo) }
+
+  1m * ticks / (beat * tempo)
+}
 
 // This rounds up.
 pub fn seconds_of(ticks: Int, tempo: Tempo) -> Int {

@@ -9,9 +9,11 @@ pub type Limit = Int
 
 // The tempo to slow these notes to, or none if they can go at the one that was typed.
 pub fn slowed_tempo(notes: [Note], typed: Tempo, limit: Limit?) -> Tempo? {
-  claim (result else typed) == match (limit, shortest_gap(notes)) {
-    (some(strikes), some(gap)) => min(typed, strikes * gap / 12)
-    else => typed
+  claim if limit is none or notes.size <= 1 { result is none }
+  claim every gap: Int {
+    if limit is some(strikes) and is_shortest_gap(gap, notes) {
+      (result else typed) == min(typed, strikes * gap / 12)
+    }
   }
 
   // These are the harms: a tune is hurried, it's too quick for the tower, or it drags for nothing.
@@ -31,8 +33,6 @@ fn shortest_gap(notes: [Note]) -> Int? {
 
   var shortest: Int? = none
   for i in 1..notes.size {
-    invariant is_shortest_gap(shortest, notes[..i])
-
     gap = notes[i].start - notes[i - 1].start
     shortest = min(gap, shortest else gap)
   }

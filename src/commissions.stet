@@ -57,7 +57,9 @@ export mutation revise(
   // The proofs of the rules need these two cases spelled out.
   prove if details == found.tune.details { identical(db.tunes, old db.tunes) }
   prove if details != found.tune.details {
-    db.saved_tune(id) is some(saved) and tune.is_edit_of(saved, found.tune, db.bells)
+    db.saved_tune(id) is some(saved)
+      and tune.is_edit_of(saved, found.tune, db.bells)
+      and tune.keeps_time(saved, db.limit)
   }
 
   details
@@ -89,6 +91,7 @@ export mutation approve(user: User, edit db: State, edit tx: Tx, seen: Seen<Vers
       and db.saved_tune(id) is some(saved)
       and saved.status is :approved
       and (saved.details, saved.arrangement) == (shown.details, shown.arrangement)
+      and saved.slowed_to == shown.slowed_to
   }
 
   found = tunes.as_seen(db, user, seen, :decide)

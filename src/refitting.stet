@@ -3,6 +3,7 @@ import server/backend { Tx, User }
 import server/private_rows { Private }
 import ../share/arrangement
 import ../share/fitting { Bells }
+import ../share/ringing { Limit }
 import ./access
 import ./history { take_step }
 import ./state { State }
@@ -53,10 +54,36 @@ fn refit(edit db: State, edit tx: Tx, player: User, id: Str, earlier: Bells) {
 
 // `db` already has the new limit.
 pub fn retime_every_tune(edit db: State, edit tx: Tx, player: User) {
-  for id in db.tunes.all().keys() { retime(edit db, edit tx, player, id) }
+  claim if succeeds {
+    every id: Text {
+      db.tunes.row(id) is none or is_in_time(db.tunes.row(id), db.limit)
+    }
+  }
+
+  spec start = db
+  ids = db.tunes.all().keys()
+  for done, id in ids {
+    invariant every any_id: Text {
+      is_same_or_retimed(start.tunes.row(any_id), db.tunes.row(any_id), db.bells)
+    }
+
+    invariant only_adds_lines(start, db, tx.user_id)
+    invariant every i in 0..done { is_in_time(db.tunes.row(ids[i]), db.limit) }
+    invariant every i in done..ids.size { identical(db.tunes.row(ids[i]), start.tunes.row(ids[i])) }
+
+    retime(edit db, edit tx, player, id)
+  }
 }
 
 fn retime(edit db: State, edit tx: Tx, player: User, id: Str) {
+  claim if succeeds { db.tunes.differs_only_at(old db.tunes, id) }
+  claim if succeeds {
+    is_same_or_retimed((old db).tunes.row(id), db.tunes.row(id), db.bells)
+  }
+
+  claim if succeeds { is_in_time(db.tunes.row(id), db.limit) }
+  claim if succeeds { only_adds_lines(old db, db, tx.user_id) }
+
   (found, limit) = (access.tune(db, player, id, :arrange), db.limit)
   take_step(
     edit db,
@@ -85,6 +112,19 @@ spec fn suits(row: Private<Tune>?, bells: Bells) -> Bool {
   saved = state.contents(stored)
   (saved.status is not :approved or arrangement.has_every_bell(saved.arrangement, bells))
     and tune_rules.is_fitted_until_approved(saved, bells)
+}
+
+spec fn is_same_or_retimed(old_row: Private<Tune>?, new_row: Private<Tune>?, bells: Bells) -> Bool {
+  (some(before), some(after)) = (old_row, new_row) else return old_row is none and new_row is none
+  identical(before, after)
+    or (before.owner == after.owner
+      and tune.is_retiming_of(state.contents(after), state.contents(before), bells))
+}
+
+spec fn is_in_time(row: Private<Tune>?, limit: Limit?) -> Bool {
+  stored = row else return false
+  saved = state.contents(stored)
+  saved.status is :played(_) or tune.keeps_time(saved, limit)
 }
 
 spec fn only_adds_lines(before: State, after: State, author_id: Str) -> Bool {

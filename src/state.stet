@@ -192,35 +192,26 @@ pub State is saved_state.Stored {
 
   // These are also tested on the rows that a new release starts with.
   fn invariants(before: State, after: State, edit checks: saved_state.Checks) {
-    (has_new_bells, has_new_limit) = (after.bells != before.bells, after.limit != before.limit)
-    playable = all_tunes(
-      before,
-      after,
-      has_new_bells,
-      it => tune_rules.is_playable_if_approved(it, after.bells),
-    )
+    playable = all_tunes(before, after, it => tune_rules.is_playable_if_approved(it, after.bells))
     kept_playable = checks.keeps_rule("an approved arrangement uses no missing bell", playable)
     proved require kept_playable
 
-    fitted = all_tunes(
-      before,
-      after,
-      has_new_bells,
-      it => tune_rules.is_fitted_until_approved(it, after.bells),
-    )
+    fitted = all_tunes(before, after, it => tune_rules.is_fitted_until_approved(it, after.bells))
     kept_fitted = checks.keeps_rule("a tune has the best fit until it's approved", fitted)
     proved require kept_fitted
 
-    unhurried = all_tunes(before, after, tests_all: false, it => tune_rules.is_never_hurried(it))
+    unhurried = all_new_timings(before, after, it => tune_rules.is_never_hurried(it))
     kept_unhurried = checks.keeps_rule("no tune goes faster than its family typed", unhurried)
     proved require kept_unhurried
 
-    in_time = all_tunes(
-      before,
-      after,
-      has_new_limit,
-      it => tune_rules.suits_limit_until_played(it, after.limit),
-    )
+    in_time = if after.limit != before.limit {
+      after.tunes.all()
+        .values()
+        .all(row => tune_rules.suits_limit_until_played(opened(row), after.limit))
+    } else {
+      all_new_timings(before, after, it => tune_rules.suits_limit_until_played(it, after.limit))
+    }
+
     kept_in_time =
       checks.keeps_rule("a tune is slowed just to the limit until it's played", in_time)
     proved require kept_in_time
@@ -258,15 +249,23 @@ fn State.has_approved(self, id: Str) -> Bool {
   @tunes.get(id) is some(row) and opened(row).status is :approved
 }
 
-// Tests each tune that has changed, or all of them if the rule is about something else that has.
-fn all_tunes(before: State, after: State, tests_all: Bool, holds: fn(Tune) -> Bool) -> Bool {
-  if tests_all {
+// Tests each tune that has changed, or all of them if the bells have.
+fn all_tunes(before: State, after: State, holds: fn(Tune) -> Bool) -> Bool {
+  if after.bells != before.bells {
     return after.tunes.all().values().all(row => holds(opened(row)))
   }
 
   after.tunes.all_changes(before.tunes, (_, _, new_row) => {
     row = new_row else return true
     holds(opened(row))
+  })
+}
+
+// Tests each tune that's new, or has changed in a way that bears on its tempo.
+fn all_new_timings(before: State, after: State, holds: fn(Tune) -> Bool) -> Bool {
+  after.tunes.all_changes(before.tunes, (_, old_row, new_row) => {
+    row = new_row else return true
+    tune_rules.has_same_timing(old_row.map(it => opened(it)), opened(row)) or holds(opened(row))
   })
 }
 

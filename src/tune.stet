@@ -85,7 +85,9 @@ pub fn Tune.revise(edit self, take details: Details, bells: Bells, limit: Limit?
     identical(self, old self) and self == old self
   }
 
-  claim if succeeds and details != (old self).details { is_edit_of(self, old self, bells) }
+  claim if succeeds and details != (old self).details {
+    is_edit_of(self, old self, bells) and keeps_time(self, limit)
+  }
 
   if details == @details { return }
   @check_not_played()
@@ -207,6 +209,7 @@ pub spec fn is_refit_of(is_now: Tune, was: Tune, bells: Bells) -> Bool {
     and is_reopened(is_now.status, was.status)
     and is_now.revision > was.revision
     and is_now.details == was.details
+    and is_now.slowed_to == was.slowed_to
     and is_now.arrangement.melody == was.arrangement.melody
     and tune_rules.keeps_just_what_stands(was.arrangement, is_now.arrangement, bells)
 }
@@ -229,11 +232,31 @@ pub fn Tune.fit_again(edit self, bells: Bells) {
 
 // A family approves a tune at one tempo, so another is an edit, even if it's nearer the typed one.
 pub fn Tune.follow_limit(edit self, bells: Bells, limit: Limit?) {
+  claim identical(self, old self) or is_retiming_of(self, old self, bells)
+  claim @status is :played(_) or keeps_time(self, limit)
+
   if not @would_change_tempo(limit) { return }
   @slowed_to = @slowed_by(limit)
 
   // This only changes a tune that its approval had kept from a better fit.
   @reopen(@arrangement.refitted_to(bells))
+}
+
+// What the rules need to know about a tune that a new limit has changed.
+pub spec fn is_retiming_of(is_now: Tune, was: Tune, bells: Bells) -> Bool {
+  was.status is not :played(_)
+    and is_reopened(is_now.status, was.status)
+    and is_now.revision > was.revision
+    and is_now.details == was.details
+    and is_now.arrangement.melody == was.arrangement.melody
+    and is_now.arrangement.is_fitted_to(bells)
+    and tune_rules.keeps_just_what_stands(was.arrangement, is_now.arrangement, bells)
+    and is_now.slowed_to != was.slowed_to
+    and (is_now.arrangement == was.arrangement or not was.arrangement.is_fitted_to(bells))
+}
+
+pub spec fn keeps_time(saved: Tune, limit: Limit?) -> Bool {
+  tune_rules.is_never_hurried(saved) and tune_rules.suits_limit_until_played(saved, limit)
 }
 
 pub fn Tune.would_change_tempo(self, limit: Limit?) -> Bool {

@@ -33,6 +33,14 @@ pub fn suits_limit_until_played(saved: Tune, limit: Limit?) -> Bool {
   can_ring(notes, slowed, limit) and not can_ring(notes, Int(slowed) + 1, limit)
 }
 
+// Whether those two rules still hold if they did before, while the limit stays the same.
+pub fn has_same_timing(before: Tune?, saved: Tune) -> Bool {
+  before is some(previous)
+    and previous.status is not :played(_)
+    and (previous.details.tempo, previous.slowed_to) == (saved.details.tempo, saved.slowed_to)
+    and previous.arrangement.melody == saved.arrangement.melody
+}
+
 fn can_ring(notes: [Note], tempo: Int, limit: Limit?) -> Bool {
   claim result == ringing.can_ring(notes, tempo, limit)
 

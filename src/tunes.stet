@@ -67,6 +67,7 @@ export query one(user: User, now: Now, db: State, id: Text) -> TuneAndBells {
     db.saved_tune(id) is some(saved)
       and result.tune.version == Version { id, revision: saved.revision }
       and (result.tune.details, result.tune.arrangement) == (saved.details, saved.arrangement)
+      and result.tune.slowed_to == saved.slowed_to
       and (result.tune.stage is :approved) == (saved.status is :approved)
   }
 
