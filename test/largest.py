@@ -1,6 +1,6 @@
 #!/usr/bin/env python3
-"""Fills the built server with the longest melodies, and times a change to the bells, which fits
-every tune again in one request. To try a larger town, set FAMILIES."""
+"""Fills the built server with the longest melodies, and times a change to the bells or the limit,
+each of which changes every tune in one request. To try a larger town, set FAMILIES."""
 import json
 import os
 import re
@@ -59,7 +59,7 @@ def best_fit(bells):
 def play():
     player = new_client()
     wait_for(lambda: player("account/sign_in", email="admin@example.com", password=PASSWORD))
-    details = {"title": "Long", "day": "9999-12-31", "notation": MELODY, "beats_in_bar": 2, "tempo": 30}
+    details = {"title": "Long", "day": "9999-12-31", "notation": MELODY, "beats_in_bar": 2, "tempo": 360}
     for number in range(FAMILIES):
         family = invited_family(player, number)
         for _ in range(20):
@@ -76,7 +76,15 @@ def play():
         fewest, shift = best_fit(bells)
         assert (shift != 0) == moves
         listed = [(tune["changes"], tune["shift"], tune["seconds"]) for tune in player("tunes/list")]
-        assert listed == [(fewest, shift, 1200)] * FAMILIES * 20
+        assert listed == [(fewest, shift, 100)] * FAMILIES * 20
+
+    # Its 600 beats have a strike on every second one, so the lowest limit slows it to 240.
+    for was, now, seconds in [(None, 120, 150), (120, None, 100)]:
+        started = time.monotonic()
+        player("tower/save_limit", change={"was": was, "now": now})
+        print(f"{FAMILIES * 20} tunes followed the limit in {time.monotonic() - started:.2f} s")
+        listed = [(tune["changes"], tune["shift"], tune["seconds"]) for tune in player("tunes/list")]
+        assert listed == [(fewest, shift, seconds)] * FAMILIES * 20
 
 
 settings = {"ADMIN_EMAIL": "admin@example.com", "ADMIN_PASSWORD": PASSWORD, "SMTP": "log"}
