@@ -43,3 +43,26 @@ Each of these was seen, and all but the last two are as NOTES.md says.
 ### A gap in the checks
 
 In a scratch copy, "Fit it again" was made to drop every replacement, and `stet prove` and `stet test` both still passed. The program itself keeps those that stand.
+
+## 2027-01-09, second review, at f1e910d
+
+No new bug was found. The code hasn't changed since the review above, so its three bugs are still open. This one looked where that one didn't.
+
+### What was tried
+
+- **Accounts:** odd addresses, inviting twice, a player inviting an invited admin again, links after a withdrawal, a disabling or a new password, two admins demoting each other at once, and `ADMIN_EMAIL` set to a demoted admin or a family. In Chromium, a session was ended, demoted and disabled with a tune open.
+- **Mail, through a relay on the loopback address:** a full mailbox and an unknown one among good ones, and a `kill -9` while the relay was down. The good mail wasn't held up or lost, and a deferred one came five minutes later.
+- **Saved data:** 100 tunes at every stage, in odd notation, were saved by the build of 8aeef53 and opened by this one, with the old page's drafts. All were kept. Each data file was cut in half, and the server either lost nothing or refused to start. A second server on the same folder was refused.
+- **The chart and the sheet:** 120 random melodies with rests, held notes, bars and replacements were read back from Chromium, at widths from 320 to 2,400 pixels. All matched a separate model.
+- **Drafts:** two families on one device, two tabs, an edit from elsewhere, leaving or typing during a save, and a tune that's deleted or played while someone is typing.
+- **The rest of the page:** two players editing the bells, a tune changing under a dialog or while it's heard, Back from one tune to another, a screen left open overnight, the lists' search and pages, the farthest time zones, printing from dark mode, and saving odd text unchanged, which kept its approval. Nobody listened, and no other browser or backup was tried.
+
+### For the owner to decide
+
+Each of these was seen, and none breaks a rule in SPEC.md or NOTES.md. The bells are C4 D4 E4 F4 G4.
+
+1. **A family can change or delete an approved tune on its day, and nothing alerts the player.** Approve `C4 D4 E4` for today. As the family, change it to `G4 F4 E4` and approve again. The player's list is just as it was, and players aren't mailed. Only the tune's own screen shows the change, and a printout has no version or time of approval, so a player who printed it earlier would ring the old melody. If the family deletes it, it leaves the list with no trace.
+2. **Nobody can clear a tune that its family has abandoned.** A disabled family's tune that needs replacements, and whose day was yesterday, comes first in the player's list and counts under "Need you". Not even an admin can delete it.
+3. **"Use the nearest bells" overwrites choices that were made by hand.** Open `C4 C#4 D4 E4 G4 F#4 C4 E4 F4 G4`, choose E4 for note 2, and press that button to fill in the rest. Note 2 becomes C4 with no question, and "Undo changes" goes back to what's saved, not to E4.
+4. **An invitation doesn't say what it's for.** Its subject is "You're invited", its sender has no name, and its text is a link, a deadline and "If you didn't expect this email, ignore it." It names neither the site nor the player, and it's a family's only way in.
+5. **A printout has only the page of "Notes that change" that's showing.** With 48 replacements it lists 25, above "1–25 of 48". The chart and the sheet have them all.
