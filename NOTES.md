@@ -2,7 +2,7 @@
 
 ## Open questions about the spec
 
-- Should a new "Fastest ringing" cancel an approval? The ticket has a tune follow the limit, and doesn't mention approved ones. An approved tune's sheet has to have the tempo that its family approved, so a limit that changes its tempo, up or down, cancels the approval. The other choice is for it to keep its approved tempo, which the tower may no longer be able to ring.
+None.
 
 ## Rules that must always hold
 
@@ -32,7 +32,7 @@ Approval:
 - An arrangement is never approved while it uses a missing bell, whatever its day.
 - Any edit cancels the approval, whoever makes it. That includes the title, the occasion, the day and the wishes, and a change to just the lengths, rests, bars or tempo, which counts as a new title does. A message isn't an edit, and nor is saving a form with nothing changed.
 - A change of bells cancels an approval only if the arrangement needs a bell that's gone. Otherwise it stays just as it was approved, even if the new bells would suit it better. The player can then fit it again, which is an edit.
-- A new limit cancels an approval only if it changes the tempo that the tune goes at. It isn't a change of bells, which is a change to their list.
+- A new limit that changes an approved tune's tempo, up or down, cancels the approval, whatever its day. Any other leaves it approved. A new limit isn't a change of bells, which is a change to their list.
 - A family approves just the version that it was shown, so an approved tune's sheet has the rhythm and tempo that its family approved.
 - A tune that has been played stays as it was played, with the bells that the tower had when it was marked, and at the tempo that it had then, whatever the limit becomes.
 - A request for changes stands until a player answers it or its family approves. To answer is to send an arrangement that the bells can play, changed or as it is. So a request outlasts the family's edits, any change of bells or of their limit, and "Save for now". One that has ended never comes back by itself.
