@@ -3,6 +3,7 @@ import server/scenarios { kill, start }
 import ../share/notation
 import ../share/pitch
 import ./account { signed_in }
+import ./approvals { approval_on }
 import ./commissions { look_at }
 import ./limit { save_on }
 import ./main { play_on }
@@ -81,6 +82,14 @@ test "they start with no limit, and one slows all but the tune that was played" 
     save_on(desk, "120")
     expect ann.send(Server.tunes.list()).map(it => (it.stage, look_at(ann, it.id).slowed_to))
       == [(:played, none), (:ready, 120), (:changes_asked, 120)]
+  })
+}
+
+test "the approvals that they were already given are counted" with test_tabs {
+  upgraded(() => {
+    ann = signed_in("ann")
+    expect ann.send(Server.tunes.list()).map(it => approval_on(ann.open_tab("/tunes/{it.id}")))
+      == ["Approval no. 1", "Approval no. 1", "Not approved"]
   })
 }
 
