@@ -1,9 +1,12 @@
 // The number of each approval, by which a player can tell that a printout is out of date.
+import calls { Edit }
 import test_tabs { BrowserTab, css }
-import server/scenarios { kill, start }
+import server/scenarios { TestClient, kill, start }
+import ../share/pitch { Pitch }
 import ./arranging { approve }
-import ./commissions { commission, details, revise_to, seen_by }
+import ./commissions { commission, details, look_at, revise_to, seen_by }
 import ./history
+import ./limit { set_limit }
 import ./main { play }
 import ./rhythm { set_up }
 import ./tower { set_bells }
@@ -64,5 +67,90 @@ test "approvals count after the conversation has stopped showing them, and only 
     start([])
     expect approval_on(player.open_tab("/tunes/{twice}")) == "Approval no. 2"
     expect approval_on(player.open_tab("/tunes/{once}")) == "Approval no. 1"
+  })
+}
+
+// ## Any run of steps
+
+// Each of these can be taken again, and then mostly puts back what it changed.
+type Step =
+  | retitles
+  | changes_note
+  | changes_rhythm
+  | changes_tempo
+  | asks
+  | writes
+  | player_proposes
+  | player_fits_again
+  | player_marks_played
+  | gains_bell
+  | moves_octave
+  | changes_limit
+
+// The Bool says whether the family then presses Approve.
+type Steps = List<(Step, Bool)> where it.size <= 6
+
+const first_melody = "C4/2 C#4 D4 E4 G4"
+
+fn other_than<T: Equal + Copy>(current: T, one: T, other: T) -> T {
+  if current == one { other } else { one }
+}
+
+// A step that's refused changes nothing, so its answer is ignored.
+fn Step.take_on(self, player: TestClient, ann: TestClient, id: Str) {
+  (shown, seen) = (look_at(ann, id), seen_by(ann, id))
+  var edited = copy shown.details
+  match self {
+    :retitles => edited.title = other_than(edited.title, "Ours", "Another")
+    :changes_note =>
+      edited.notation = other_than(edited.notation, "C4/2 C#4 D4 E4 F4", first_melody)
+    :changes_rhythm =>
+      edited.notation = other_than(edited.notation, "C4/2 C#4 D4 E4. G4", first_melody)
+    :changes_tempo => edited.tempo = other_than(edited.tempo, 90, 100)
+    :asks => _ = ann.post_call(Server.commissions.ask_for_changes(seen, "Higher, please"))
+    :writes => ann.send(Server.history.write(id, "Hello"))
+    :player_proposes => {
+      bell = Pitch(other_than(shown.arrangement.struck_at(1), 62, 64) + shown.arrangement.shift)
+      _ = player.post_call(Server.arranging.propose(seen, Map.of([1], it => (it, bell))))
+    }
+    :player_fits_again => _ = player.post_call(Server.arranging.fit_again(seen))
+    :player_marks_played => _ = player.post_call(Server.arranging.mark_played(seen))
+    :gains_bell => set_bells(player, "C4 C#4 D4 E4 F4 G4")
+    :moves_octave => set_bells(player, "C5 C#5 D5 E5 F5 G5")
+    :changes_limit => set_limit(player, other_than(player.send(Server.tower.limit()), 120, 150))
+  }
+
+  _ = ann.post_call(Server.commissions.revise(id, Edit.of(shown.details, edited)))
+}
+
+test "approvals are numbered in turn, and two sheets with one number are rung alike" (steps: Steps)
+    with test_tabs {
+  set_time_limit(120s)
+  play(() => {
+    (player, ann) = set_up()
+    id = commission(ann, first_melody, day: today)
+    (sheet, list) = (player.open_tab("/tunes/{id}"), player.open_tab("/"))
+    var given = 0, printed = Map<Text, List<Text>>()
+    for (step, is_then_approved) in [(Step.player_proposes, true)] + steps {
+      step.take_on(player, ann, id)
+      if is_then_approved {
+        was_approved = look_at(ann, id).stage is :approved
+        reply = ann.post_call(Server.commissions.approve(seen_by(ann, id)))
+        if reply.status() == 200 and not was_approved { given += 1 }
+      }
+
+      for tab in [sheet, list] { tab.reload() }
+      stage = look_at(ann, id).stage
+      expect list.texts(css(".badge")).filter(it => it.contains("again")).join(", ")
+        == if stage is :approved and given > 1 { "Approved again (no. {given})" } else { "" }
+      if stage is not :approved | :played {
+        expect approval_on(sheet) == "Not approved"
+        continue
+      }
+
+      to_ring = sheet.texts(css(".rhythm, .sheet li"))
+      expect printed.get_or_insert(approval_on(sheet), to_ring) == to_ring
+      expect approval_on(sheet) == "Approval no. {given}"
+    }
   })
 }
