@@ -34,6 +34,7 @@ Approval:
 - A change of bells cancels an approval only if the arrangement needs a bell that's gone. Otherwise it stays just as it was approved, even if the new bells would suit it better. The player can then fit it again, which is an edit.
 - A new limit that changes an approved tune's tempo, up or down, cancels the approval, whatever its day. Any other leaves it approved. A new limit isn't a change of bells, which is a change to their list.
 - A family approves just the version that it was shown, so an approved tune's sheet has the rhythm and tempo that its family approved.
+- Two sheets of one tune with the same approval number have the same notes, rhythm and tempo.
 - A tune that has been played stays as it was played, with the bells that the tower had when it was marked, and at the tempo that it had then, whatever the limit becomes.
 - A request for changes stands until a player answers it or its family approves. To answer is to send an arrangement that the bells can play, changed or as it is. So a request outlasts the family's edits, any change of bells or of their limit, and "Save for now". One that has ended never comes back by itself.
 
@@ -61,6 +62,9 @@ Approval:
 - A tune can't be given a day that has passed. The server doesn't know the tower's time zone, so a day has passed once it's over everywhere, and has come once it has begun anywhere.
 - A melody that fits with no changes doesn't wait for the player, and its family can approve it at once.
 - When a melody or the bells change, a replacement is kept if the shift is the same, the same note is still in that place and still missing, and the replacing bell is still there.
+- A tune's approvals are numbered from 1, counting those from before they had numbers. Approving a tune that's already approved doesn't count.
+- The sheet of an approved or played tune has its latest number, as in "Approval no. 1", on screen and on paper. Any other says "Not approved".
+- From the second approval on, the player's list marks an approved tune, as in "Approved again (no. 2)". The mark goes once it's played, or while it isn't approved.
 - A player can mark an approved tune as played from its day on. Its family can still write about it, or delete it.
 - The app can't know whether a tune was rung, so new bells cancel an approval even after its day, and the tune then can't be marked as played. Before they're saved, the warning links to each approved tune at risk whose day has come, and says to mark it as played first if it was. It names the other tunes at risk apart from those. A new limit has the same warning.
 - While a player's chart has choices that they haven't sent, they can't approve the tune or mark it as played. The choices outlast a new melody or new bells as saved replacements do. They're dropped, with a notice, if another player proposes or they can no longer be sent.

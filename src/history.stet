@@ -28,8 +28,7 @@ export query of_tune(user: User, db: State, id: Text) -> List<ShownEntry> {
   latest = db.history.all().under(found.id).reversed().limit(most_shown).values()
   total = db.history.count_under(found.id)
   List.filled_by(latest.size, i => {
-    saved =
-      access.look_inside(user, latest[i]) else panic("an entry has the same owner as its tune")
+    saved = line_in(user, latest[i])
     ShownEntry {
       number: total - i,
       at: saved.at,
@@ -40,6 +39,12 @@ export query of_tune(user: User, db: State, id: Text) -> List<ShownEntry> {
   })
 }
 
+// Which of its approvals a tune has, if any. Each adds a line, so they can be counted from those.
+pub fn approval_number(db: State, user: User, found: Found) -> Int? {
+  if found.tune.status is not :approved | :played(_) { return none }
+  db.history.all().under(found.id).values().count(row => line_in(user, row).step is :approved)
+}
+
 // Whether the last thing to happen was that someone else wrote.
 pub fn ends_with_message_for(db: State, user: User, found: Found) -> Bool {
   db.history.all().under(found.id).reversed().limit(1).values().any(row => {
@@ -47,6 +52,13 @@ pub fn ends_with_message_for(db: State, user: User, found: Found) -> Bool {
       and last.step is :wrote(_)
       and last.author_id != user.id
   })
+}
+
+// For a tune that this user has found.
+fn line_in(user: User, row: Private<Entry>) -> read Entry {
+  from row
+
+  access.look_inside(user, row) else panic("an entry has the same owner as its tune")
 }
 
 export mutation write(user: User, edit db: State, edit tx: Tx, id: Text, message: Message) {

@@ -23,6 +23,7 @@ pub data ShownTune {
   arrangement: Arrangement,
   slowed_to: Tempo?,
   stage: Stage,
+  approval: Int?,  // its number
   has_better_fit: Bool,
   can_be_marked_played: Bool,
   allowed: List<Action>,
@@ -40,6 +41,7 @@ pub data Summary {
   family: Text,
   day: time.Date,
   stage: Stage,
+  approval: Int?,
   seconds: Int,
   shift: Int,
   changes: Int,
@@ -91,6 +93,7 @@ fn shown(db: State, user: User, found: Found, now: Moment) -> ShownTune {
     arrangement: found.tune.arrangement,
     slowed_to: found.tune.slowed_to,
     stage: found.tune.stage(db.bells),
+    approval: history.approval_number(db, user, found),
     has_better_fit: found.tune.has_better_fit(db.bells),
     can_be_marked_played: found.tune.can_be_marked_played(now),
     allowed: access.allowed(user, found),
@@ -106,6 +109,7 @@ fn summary(db: State, user: User, found: Found) -> Summary {
     family: account.name_of(db, found.family_id),
     day: details.day,
     stage: found.tune.stage(db.bells),
+    approval: history.approval_number(db, user, found),
     has_new_message: history.ends_with_message_for(db, user, found),
     seconds: rhythm.seconds_of(arranged.melody.length, found.tune.tempo()),
     shift: arranged.shift,

@@ -44,6 +44,7 @@ data Row {
   shift: Int,
   changes: Int,
   stage: Stage,
+  approval: Int?,
   has_new_message: Bool,
 }
 
@@ -61,6 +62,7 @@ view Commissions(listed: List<Summary>) {
     shift: it.shift,
     changes: it.changes,
     stage: it.stage,
+    approval: it.approval,
     has_new_message: it.has_new_message,
   })
 
@@ -92,6 +94,9 @@ view Commissions(listed: List<Summary>) {
         "shift" => "{if row.shift == 0 { "none" } else { pitch.distance_in_words(row.shift) }}"
         "stage" => <div class="row">
           <StageBadge stage={row.stage} is_own={false}/>
+          if row.stage is :approved and row.approval is some(number) and number > 1 {
+            <span class="badge warning">"Approved again (no. {number})"</span>
+          }
           if row.has_new_message { <MessageBadge/> }
         </div>
         else => "{@table.cell_text(row, field)}"

@@ -1,4 +1,5 @@
 h2 { margin: 0 }
+.approval { font-weight: 600 }
 .sheet { display: flex; flex-wrap: wrap; gap: 0.75rem 0.5rem; direction: ltr }
 .bar { padding-inline-start: 0.5rem; border-inline-start: 2px solid var(--muted-foreground); break-inside: avoid }
 h3 { margin: 0 0 0.25rem; font: 600 0.8rem var(--font-sans) }

@@ -8,7 +8,8 @@ import ./chart_layout
 import ./rhythm_facts { Pace, RhythmFacts }
 import ./timeline { Piece }
 
-pub view PlayingSheet(arranged: Arrangement, bells: Bells, pace: Pace) {
+// `approval` is the number of the one that this version has, by which an old printout can be told.
+pub view PlayingSheet(arranged: Arrangement, bells: Bells, pace: Pace, approval: Int?) {
   live pieces = timeline.pieces(chart_layout.place(arranged, bells), arranged.melody)
   live bars = arranged.melody.bars()
 
@@ -19,6 +20,9 @@ pub view PlayingSheet(arranged: Arrangement, bells: Bells, pace: Pace) {
         <Icon name={icons.printer}/>"Print"
       </button>
     </div>
+    <p class="approval">
+      if approval is some(number) { "Approval no. {number}" } else { "Not approved" }
+    </p>
     <RhythmFacts typed={arranged.melody} pace={pace}/>
     <div class="sheet">
       if @bars.is_empty() { <Run pieces={@pieces}/> }
