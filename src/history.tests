@@ -1,9 +1,12 @@
 import test_tabs { becomes_true, css }
-import server/scenarios
+import server/scenarios { TestClient }
 import ./account { joined }
-import ./arranging { approve, melody, set_up_approved, set_up_ready }
+import ./arranging { approve, melody, send_replacements, set_up_approved, set_up_ready }
 import ./commissions { commission, details, look_at, revise_to, seen_by }
+import ./limit { set_limit }
 import ./main { play }
+import ./people { invited }
+import ./rhythm
 import ./tower { set_bells }
 
 with scenarios
@@ -111,5 +114,58 @@ test "a family can't add to a conversation without end, but can still approve an
     expect ann.send(Server.history.of_tune(id))[0].number == 503
     ann.send(Server.history.write(commission(ann, melody), "Hello"))
     ann.send(Server.commissions.delete(seen_by(ann, id)))
+  })
+}
+
+// ## The mark for a message
+
+// Whether each person's list marks their one tune with "Message".
+fn marks_for(people: [TestClient]) -> List<Bool> {
+  people.map(person => person.open_tab("/").texts(css("main .badge")).has("Message"))
+}
+
+test "a message is marked until the other side adds a line, which new bells or a limit don't"
+    with test_tabs {
+  play(() => {
+    (player, ann) = limit.set_up()
+    (id, both) = (commission(ann, "C4/4 D"), [copy player, copy ann])
+    ann.send(Server.history.write(id, "Please ring it at noon"))
+    expect marks_for(both) == [true, false]
+    revise_to(ann, id, details("C4/4 D", title: "Another"))
+    expect marks_for(both) == [true, false]
+    approve(ann, id)
+    expect marks_for(both) == [true, false]
+    set_limit(player, 250)
+    expect marks_for(both) == [true, false]
+    set_bells(player, "D4 E4 F4 G4")
+    expect marks_for(both) == [true, false]
+
+    player.send(Server.history.write(id, "Noon it is"))
+    expect marks_for(both) == [false, true]
+    set_limit(player, 200)
+    expect marks_for(both) == [false, true]
+    approve(ann, id)
+    expect marks_for(both) == [false, false]
+
+    // Each of those steps did add a line.
+    expect ann.send(Server.history.of_tune(id)).size == 9
+  })
+}
+
+test "one player's answer clears the mark for all, and a request for changes isn't marked"
+    with test_tabs {
+  play(() => {
+    (player, ann) = rhythm.set_up()
+    players = [copy player, invited("pia", :player).0]
+    id = commission(ann, "C4 C#4 D4 E4 G4 F#4 C4 E4 F4 G4")
+    ann.send(Server.history.write(id, "Keep it cheerful"))
+    expect marks_for(players) == [true, true]
+    send_replacements(player, id, [(1, 62), (5, 67)])
+    expect marks_for(players) == [false, false]
+
+    ann.send(Server.commissions.ask_for_changes(seen_by(ann, id), "Note 2 sounds sad"))
+    for person in players {
+      expect person.open_tab("/").texts(css("main .badge")) == ["Changes asked for"]
+    }
   })
 }
