@@ -92,7 +92,7 @@ type Steps = List<(Step, Bool)> where it.size <= 6
 
 const first_melody = "C4/2 C#4 D4 E4 G4"
 
-fn other_than<T: Equal + Copy>(current: T, one: T, other: T) -> T {
+pub fn other_than<T: Equal + Copy>(current: T, one: T, other: T) -> T {
   if current == one { other } else { one }
 }
 

@@ -1,13 +1,18 @@
+import calls { Edit }
 import test_tabs { becomes_true, css }
 import server/scenarios { TestClient }
+import ../share/fitting
 import ./account { joined }
+import ./approvals { other_than }
 import ./arranging { approve, melody, send_replacements, set_up_approved, set_up_ready }
 import ./commissions { commission, details, look_at, revise_to, seen_by }
 import ./limit { set_limit }
 import ./main { play }
-import ./people { invited }
+import ./people { id_of, invited }
 import ./rhythm
 import ./tower { set_bells }
+import ./tune { Details }
+import ./tunes { TuneAndBells }
 
 with scenarios
 
@@ -166,6 +171,66 @@ test "one player's answer clears the mark for all, and a request for changes isn
     ann.send(Server.commissions.ask_for_changes(seen_by(ann, id), "Note 2 sounds sad"))
     for person in players {
       expect person.open_tab("/").texts(css("main .badge")) == ["Changes asked for"]
+    }
+  })
+}
+
+type Person = ann | admin | pia
+type Deed = writes | retitles | approves | asks | proposes | marks_played | moves_bells | sets_limit
+type Deeds = List<(Person, Deed)> where it.size <= 8
+
+// A deed that's refused changes nothing, so its answer is ignored.
+fn Deed.try_as(self, person: TestClient, id: Str) {
+  (TuneAndBells { tune: shown, bells }, seen) =
+    (person.send(Server.tunes.one(id)), seen_by(person, id))
+  _ = match self {
+    :writes => person.post_call(Server.history.write(id, "Hello"))
+    :retitles => {
+      retitled = Details { ..shown.details, title: other_than(shown.details.title, "One", "Two") }
+      person.post_call(Server.commissions.revise(id, Edit.of(shown.details, retitled)))
+    }
+    :approves => person.post_call(Server.commissions.approve(seen))
+    :asks => person.post_call(Server.commissions.ask_for_changes(seen, "Higher, please"))
+    :proposes => person.post_call(Server.arranging.propose(seen, Map()))
+    :marks_played => person.post_call(Server.arranging.mark_played(seen))
+    :moves_bells => {
+      moved = other_than(bells, fitting.tower("C5 D5"), fitting.tower("C4 D4"))
+      person.post_call(Server.tower.save_bells(Edit.of(bells, moved)))
+    }
+    :sets_limit => {
+      was = person.send(Server.tower.limit())
+      person.post_call(Server.tower.save_limit(Edit.of(was, other_than(was, 120, 200))))
+    }
+  }
+}
+
+// Ann may have been made a player, and is still her tune's family.
+test "the latest message is marked for all but its writer, just until the other side's next line" (
+  first_writer: Person,
+  deeds: Deeds,
+  is_ann_a_player: Bool,
+) {
+  set_time_limit(120s)
+  play(() => {
+    (admin, ann) = limit.set_up()
+    id = commission(ann, "C4/4 D", day: "2027-03-01")
+    if is_ann_a_player {
+      admin.send(Server.people.set_role(id_of(admin, "ann"), :player))
+    }
+
+    people = [copy ann, copy admin, invited("pia", :player).0]
+    var waiting: Person? = none
+    for (person, deed) in [(first_writer, Deed.writes)] + deeds {
+      lines = ann.send(Server.history.of_tune(id)).size
+      deed.try_as(people[Int(person)], id)
+      if ann.send(Server.history.of_tune(id)).size > lines {
+        is_other_side = (person is :ann) != (waiting is some(:ann))
+        if is_other_side and deed is not :moves_bells | :sets_limit { waiting = none }
+        if deed is :writes { waiting = person }
+      }
+
+      expect people.map(it => it.send(Server.tunes.list())[0].has_new_message)
+        == Person.all.map(reader => waiting is some(writer) and writer != reader)
     }
   })
 }
