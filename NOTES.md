@@ -75,5 +75,6 @@ Approval:
 - Once a conversation has 500 lines, its family can't write, edit the tune or ask for changes. It can still approve the tune or delete it, and a player can still do everything.
 - A family is mailed a link when a player's step makes its tune ready to approve or cancels its approval, and when a player writes to it. Players aren't mailed.
 - A change of bells or of their limit sends no mail about a tune whose day has passed. Its conversation still records the change. A new limit mails a family only if it cancels its approval.
-- A list marks a tune with "Message" while the last thing in its conversation is a message from someone else.
+- A tune's latest message marks it with "Message" in the list of everyone but its writer, until the other side adds a line to that conversation. The tune's family is one side, even if it's been made a player, and everyone else is the other.
+- A line from a change of bells or of the limit never clears that mark. A request for changes isn't marked as a message.
 - A family that's made a player keeps its say over the tunes that it had commissioned.

@@ -45,13 +45,24 @@ pub fn approval_number(db: State, user: User, found: Found) -> Int? {
   db.history.all().under(found.id).values().count(row => line_in(user, row).step is :approved)
 }
 
-// Whether the last thing to happen was that someone else wrote.
-pub fn ends_with_message_for(db: State, user: User, found: Found) -> Bool {
-  db.history.all().under(found.id).reversed().limit(1).values().any(row => {
-    access.look_inside(user, row) is some(last)
-      and last.step is :wrote(_)
-      and last.author_id != user.id
-  })
+// Whether the latest message is someone else's, and the other side has added no line since. The
+// tune's family is one side, and everyone else is the other.
+pub fn has_message_for(db: State, user: User, found: Found) -> Bool {
+  var family_went_on = false, others_went_on = false
+  for row in db.history.all().under(found.id).reversed() {
+    line = line_in(user, row.value())
+    is_by_family = line.author_id == found.family_id
+    match line.step {
+      :wrote(_) => {
+        is_answered = if is_by_family { others_went_on } else { family_went_on }
+        return line.author_id != user.id and not is_answered
+      }
+      :changed_bells | :changed_limit => {}  // Their author needn't have looked at this tune.
+      else => if is_by_family { family_went_on = true } else { others_went_on = true }
+    }
+  }
+
+  false
 }
 
 // For a tune that this user has found.

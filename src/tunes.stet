@@ -110,7 +110,7 @@ fn summary(db: State, user: User, found: Found) -> Summary {
     day: details.day,
     stage: found.tune.stage(db.bells),
     approval: history.approval_number(db, user, found),
-    has_new_message: history.ends_with_message_for(db, user, found),
+    has_new_message: history.has_message_for(db, user, found),
     seconds: rhythm.seconds_of(arranged.melody.length, found.tune.tempo()),
     shift: arranged.shift,
     changes: arranged.replacements.size + arranged.unplayable_count(found.tune.bells(db.bells)),
