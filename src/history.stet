@@ -42,7 +42,13 @@ export query of_tune(user: User, db: State, id: Text) -> List<ShownEntry> {
 // Which of its approvals a tune has, if any. Each adds a line, so they can be counted from those.
 pub fn approval_number(db: State, user: User, found: Found) -> Int? {
   if found.tune.status is not :approved | :played(_) { return none }
-  db.history.all().under(found.id).values().count(row => line_in(user, row).step is :approved)
+  var approvals = 0
+  for row in db.history.all().under(found.id) {
+    // This doesn't copy the messages, of which a player's list may pass very many.
+    if row.read(it => line_in(user, it).step is :approved) { approvals += 1 }
+  }
+
+  approvals
 }
 
 // Whether the latest message is someone else's, and the other side has added no line since. The
