@@ -50,3 +50,53 @@ test "a melody that's too long to save can be shortened too" with test_tabs {
     expect take_back(tab) == "C4"
   })
 }
+
+// ## Any melody
+
+// `left` is what remains of it after one press, and `may_touch` says whether a note can follow it
+// with no gap.
+table Written  | text: Str | left: Str | may_touch: Bool {
+  note         | "C4"      | ""        | false
+  sharp        | "f♯/2."   | ""        | false
+  flat         | "B♭3."    | ""        | false
+  rest         | "r/3"     | ""        | false
+  unreadable   | "H9é/"    | ""        | false
+  bar_line     | "|"       | ""        | true
+  dash         | "-"       | ""        | true
+  short_dash   | "-/4"     | ""        | false
+  en_dash      | "–"       | ""        | true
+  dotted_dash  | "–."      | ""        | false
+  long_dash    | "—"       | "-"       | true
+  long_and_end | "—/2"     | "-"       | false
+}
+
+table Gap  | text: Str {
+  touching | ""
+  space    | " "
+  comma    | ","
+  no_break | "\u{a0}"
+  several  | " ,\t\n\u{a0}"
+}
+
+test "each press leaves a melody as it was typed up to the sign before" (
+  signs: List<(Gap, Written)>,
+  last_gap: Gap,
+) with test_tabs {
+  set_time_limit(120s)
+  var typed = "", may_touch = true, earlier = List<Text>()
+  for (gap, sign) in signs {
+    earlier.push(typed)
+    stands_apart = may_touch or sign is not :note | :sharp | :flat | :rest | :unreadable
+    typed.add(if gap is :touching and not stands_apart { " " } else { gap.text })
+    if sign.left != "" { earlier.push(typed + sign.left) }
+    typed.add(sign.text)
+    may_touch = sign.may_touch
+  }
+
+  play(() => {
+    tab = open_keyboard()
+    tab.paste("Melody", typed + last_gap.text)
+    for left in earlier.reversed() { expect take_back(tab) == left }
+    expect take_back(tab) == ""
+  })
+}
