@@ -22,6 +22,7 @@ The music:
 - No tune is heard or printed faster than the tempo that its family typed.
 - Slowing a tune stretches every note and rest alike.
 - No tune is saved with a wrong bar. With "Beats in a bar" given, every bar has exactly that many beats, though the first and last may have fewer.
+- "Take back the last" never removes more than one note, rest, dash or bar line.
 - A shift moves every note by the same amount.
 - No shift, up or down, has fewer missing notes than the one that's chosen, and ties go to the smallest shift. That stays true as the bells change, until the tune is approved.
 - A missing note counts each time that it's played, however short it is, and a rest never counts. If the same shift up and down is equally good, up wins.
@@ -57,6 +58,7 @@ Approval:
 - The chart wraps so that its shortest note is about 14 pixels wide, at a bar line where it can. A note that goes on in the next line is drawn paler there.
 - Starting from a well-known tune also sets the beats in a bar and the tempo.
 - The keyboard's "Add a bar line" adds a `|`, whichever length is chosen.
+- "Take back the last" removes the last note, rest, dash or bar line as the melody is read, with its ending, and any spaces and commas that are left at the end. A word that can't be read counts as one. A long dash is read as two, so it leaves a plain one. All the rest stays as it was typed.
 - The app spells black keys as C♯, E♭, F♯, G♯ and B♭, however they were typed.
 - A melody has 1 to 300 notes and up to 300 rests, which may begin or end it, in up to 6,000 characters. A family has up to 20 tunes.
 - A tune can't be given a day that has passed. The server doesn't know the tower's time zone, so a day has passed once it's over everywhere, and has come once it has begun anywhere.

@@ -21,6 +21,22 @@ fn signs_in(text: Str) -> List<Sign> {
   signs
 }
 
+// Takes off the last note, rest, dash, bar line or word that can't be read, and the gaps around it.
+pub fn without_last_sign(text: Str) -> Text {
+  spaced = with_plain_signs(text)
+  last = spaced.words().list().last() else return ""
+
+  // A word has as many characters as were typed for it, though it shares a long dash with another.
+  typed = without_last_gap(text)
+  before = typed.first_chars(typed.char_count() - last.char_count())
+  if typed.starts_with("{before}—") { "{before}-" } else { without_last_gap(before) }
+}
+
+fn without_last_gap(text: Str) -> Text {
+  last = text.char_list().find_last_where(it => not with_plain_signs("{it}").trim().is_empty())
+  text.first_chars((last else return "") + 1)
+}
+
 // Leaves only notes, rests, dashes and bar lines, with spaces between them.
 fn with_plain_signs(text: Str) -> Text {
   text

@@ -117,3 +117,15 @@ test "a melody that's written with the app's own names reads back" (
 }
 
 test "any text is either read or explained" (text: Text) { expect not mistake(text).is_blank() }
+
+fn words_in(text: Str) -> List<Text> { with_plain_signs(text).words().list().map(it => Text(it)) }
+
+test "taking back the last sign leaves all the others, in any text of up to four characters" {
+  characters: List<Text> = ["", "C", "♯", "-", "–", "—", "/", ".", "|", ",", " ", "\u{a0}", "\u{b}"]
+  pairs = characters.flat_map(first => characters.map(second => first + second))
+  for text in pairs.flat_map(first => pairs.map(second => first + second)) {
+    var others = words_in(text)
+    _ = others.pop()
+    expect words_in(without_last_sign(text)) == others
+  }
+}

@@ -2,6 +2,7 @@
 import test_tabs { BrowserTab }
 import server/scenarios
 import ./account { joined }
+import ./commissions { commission, look_at }
 import ./main { play }
 
 with scenarios
@@ -51,6 +52,19 @@ test "a melody that's too long to save can be shortened too" with test_tabs {
   })
 }
 
+test "what's left of a melody is kept on the device, and saved as it was typed" with test_tabs {
+  play(() => {
+    ann = joined("ann")
+    id = commission(ann, " C4,D4|E4")
+    tab = ann.open_tab("/tunes/{id}/edit")
+    tab.click("Pick it out on a keyboard")
+    expect take_back(tab) == " C4,D4|"
+    tab.reload()
+    tab.click("Save")
+    expect look_at(ann, id).details.notation == " C4,D4|"
+  })
+}
+
 // ## Any melody
 
 // `left` is what remains of it after one press, and `may_touch` says whether a note can follow it
@@ -78,8 +92,10 @@ table Gap  | text: Str {
   several  | " ,\t\n\u{a0}"
 }
 
+type Signs = List<(Gap, Written)> where it.size <= 6
+
 test "each press leaves a melody as it was typed up to the sign before" (
-  signs: List<(Gap, Written)>,
+  signs: Signs,
   last_gap: Gap,
 ) with test_tabs {
   set_time_limit(120s)

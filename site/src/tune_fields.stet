@@ -28,6 +28,9 @@ pub view TuneFields(
     if Notation.of(text) is some(short_enough) { @draft.notation.set(short_enough) }
   }
 
+  // What's left may still be too long for `set_notation`.
+  fn take_back() { editing.enter(edit @draft.notation, notation.without_last_sign(@typed)) }
+
   fn start_from(known: WellKnown) {
     set_notation(known.notation)
     @draft.beats_in_bar.set(known.beats_in_bar)
@@ -85,7 +88,7 @@ pub view TuneFields(
       }
     </div>
   }
-  <NotePicker typed={@typed} on.change={set_notation(value)}/>
+  <NotePicker typed={@typed} on.change={set_notation(value)} on.take_back={take_back()}/>
   <Preview draft={@draft} bells={bells} limit={limit} earlier={earlier}/>
   <label>
     "Wishes for the player"
@@ -98,7 +101,7 @@ pub view TuneFields(
 }
 
 // For people who know a tune by ear, and not by its notes' names.
-view NotePicker(typed: Str, on.change: Text) {
+view NotePicker(typed: Str, on.change: Text, on.take_back) {
   var ending = Ending.whole
 
   fn append_word(word: Str) {
@@ -135,7 +138,7 @@ view NotePicker(typed: Str, on.change: Text) {
       </button>
       <button type="button" class="small" on.click={append("R")}>"Add a rest"</button>
       <button type="button" class="small" on.click={append_word("|")}>"Add a bar line"</button>
-      <button type="button" class="small" on.click={on.change(without_last_word(typed))}>
+      <button type="button" class="small" on.click={on.take_back()}>
         <Icon name={icons.delete}/>
         "Take back the last"
       </button>
@@ -178,11 +181,3 @@ fn read(draft: Draft<Details>, limit: Limit?) -> Reading {
   slowed_to = ringing.slowed_tempo(melody.notes, tempo, limit)
   :melody(melody, Pace { typed_tempo: tempo, slowed_to, beats_in_bar })
 }
-
-fn without_last_word(typed: Str) -> Text {
-  trimmed = typed.trim()
-  last = trimmed.words().list().last() else ""
-  (trimmed.strip_suffix(last) else "").trim()
-}
-
-expect ["C4 D4\nE4 ", "C4 -", "C4", ""].map(it => without_last_word(it)) == ["C4 D4", "C4", "", ""]
