@@ -3,7 +3,7 @@ import test_tabs { BrowserTab, css, role }
 import server/scenarios { TestClient, wait }
 import ../share/pitch
 import ./arranging { approve, melody, set_up_ready }
-import ./commissions { details, look_at, revise_to, seen_by }
+import ./commissions { commission, details, look_at, revise_to, seen_by }
 import ./main { play }
 import ./people { id_of }
 import ./tower { set_bells }
@@ -212,6 +212,59 @@ test "an unsent choice is kept just while it stands, and the player is told if o
       expect on_chart(tab) == expected
       if standing.size < earlier_count { expect tab.count(css(".toast")) > 0 }
     }
+  })
+}
+
+// ## The message of a request for changes
+
+const request = "What would you like changed?"
+
+fn click_behind_dialog(tab: BrowserTab) {
+  tab.point_at(css("dialog"), -40.0, -40.0)
+  tab.pointer_down()
+  tab.pointer_up()
+}
+
+test "a request's message outlasts its dialog, and the family is asked before leaving it"
+    with test_tabs {
+  play(() => {
+    (_, ann, id) = set_up_ready()
+    tab = ann.open_tab("/tunes/{id}")
+    tab.click("Ask for changes")
+    tab.type(request, "Note 2 sounds sad")
+    for by_escape in [false, true] {
+      if by_escape { tab.press("escape") } else { click_behind_dialog(tab) }
+      expect tab.count(css("dialog")) == 0
+      tab.click("Ask for changes")
+      expect tab.value(request) == "Note 2 sounds sad"
+    }
+
+    tab.press("escape")
+    expect look_at(ann, id).stage is :ready
+    tab.click("Tunes")
+    expect tab.address() == "/tunes/{id}" and tab.browser_messages().size == 1
+
+    tab.click("Ask for changes")
+    tab.click("Cancel")
+    tab.click("Ask for changes")
+    expect tab.value(request) == ""
+    tab.press("escape")
+    tab.click("Tunes")
+    expect tab.address() == "/" and tab.browser_messages().size == 1
+  })
+}
+
+test "a request's message isn't offered for another tune" with test_tabs {
+  play(() => {
+    (_, ann, id) = set_up_ready()
+    _ = commission(ann, "C4", title: "Another")
+    tab = ann.open_tab("/tunes/{id}")
+    tab.set_allowed(:dialogs, true)
+    tab.click("Ask for changes")
+    tab.type(request, "Note 2 sounds sad")
+    tab.press("escape")
+    for link in ["Tunes", "Another", "Ask for changes"] { tab.click(link) }
+    expect tab.value(request) == "" and tab.browser_messages().size == 1
   })
 }
 
