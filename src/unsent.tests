@@ -4,6 +4,7 @@ import server/scenarios { TestClient, wait }
 import ../share/pitch
 import ./arranging { approve, melody, set_up_ready }
 import ./commissions { commission, details, look_at, revise_to, seen_by }
+import ./history
 import ./main { play }
 import ./people { id_of }
 import ./tower { set_bells }
@@ -265,6 +266,54 @@ test "a request's message isn't offered for another tune" with test_tabs {
     tab.press("escape")
     for link in ["Tunes", "Another", "Ask for changes"] { tab.click(link) }
     expect tab.value(request) == "" and tab.browser_messages().size == 1
+  })
+}
+
+type Ending = escapes | cancels | sends | sends_offline
+
+// Each time, Ann opens the dialog if she can, may type, and ends it. Then there's news.
+type Visits = List<(Bool, Ending, News)> where it.size <= 3
+
+test "a request's message can be reached until it's sent or canceled, whatever happens meanwhile" (
+  visits: Visits,
+) with test_tabs {
+  set_time_limit(120s)
+  play(() => {
+    (admin, ann, id) = set_up_family_as_player()
+    tab = ann.open_tab("/tunes/{id}")
+    var unsent = ""
+    for i, (does_type, ending, news) in [(true, Ending.escapes, News.approval)] + visits {
+      if unsent == "" and not tab.is_visible("Ask for changes") { break }
+      tab.click("Ask for changes")
+      expect tab.value(request) == unsent
+      if does_type {
+        unsent = "Message {i}"
+        tab.type(request, unsent)
+      }
+
+      is_sent = ending is :sends and unsent != "" and look_at(ann, id).stage is not :played
+      if ending is :sends_offline { tab.set_network(:offline, optional: true) }
+      if ending is :sends | :sends_offline { tab.click("Send to the player") }
+      wait(45s)
+      tab.set_network(:ok)
+      if ending is :cancels { tab.click("Cancel") } else { tab.press("escape") }
+      if is_sent {
+        expect ann.send(Server.history.of_tune(id))[0].step == :asked_for_changes(unsent)
+      }
+
+      if is_sent or ending is :cancels { unsent = "" }
+      news.happen(admin, ann, id)
+      wait(45s)
+    }
+
+    if unsent != "" {
+      tab.click("Ask for changes")
+      expect tab.value(request) == unsent
+      tab.press("escape")
+    }
+
+    tab.click("Tunes")
+    expect (tab.address() == "/") == (unsent == "")
   })
 }
 
