@@ -72,6 +72,7 @@ Approval:
 - While a player's chart has choices that they haven't sent, they can't approve the tune or mark it as played. The choices outlast a new melody or new bells as saved replacements do. They're dropped, with a notice, if another player proposes or they can no longer be sent.
 - A player is asked before leaving bells, a limit or choices that aren't saved. A tune's form, new or edited, stays on the family's device until it's saved or canceled.
 - A family can ask for changes, with a message. That takes back its approval, and fits the tune to the bells as they are now. It can still approve without waiting for an answer.
+- "Ask for changes" may be closed, and opens again with its message, on that tune only. Sending it or pressing Cancel empties it. While it's unsent, the family is asked before leaving the tune's screen, and the button stays, whatever becomes of the tune.
 - While a request stands, the tune counts under the player's "Need you". It shows as needing replacements while a note has no bell, and otherwise as "Changes asked for".
 - A tune shows the latest 200 lines of its conversation. Nobody can edit or remove a line, but deleting the tune deletes them all.
 - Once a conversation has 500 lines, its family can't write, edit the tune or ask for changes. It can still approve the tune or delete it, and a player can still do everything.

@@ -294,6 +294,13 @@ test "a request's message can be reached until it's sent or canceled, whatever h
       is_sent = ending is :sends and unsent != "" and look_at(ann, id).stage is not :played
       if ending is :sends_offline { tab.set_network(:offline, optional: true) }
       if ending is :sends | :sends_offline { tab.click("Send to the player") }
+
+      // The first press is stopped if the tune has changed, so that the family can check it.
+      wait(1s)
+      if tab.count(css("dialog", showing: "has changed since")) > 0 {
+        tab.click("Send to the player")
+      }
+
       wait(45s)
       tab.set_network(:ok)
       if ending is :cancels { tab.click("Cancel") } else { tab.press("escape") }

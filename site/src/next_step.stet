@@ -1,6 +1,7 @@
 // Says where a tune stands, and has the buttons for whoever has to decide next.
 import calls
 import icons { Icon }
+import router
 import widgets/dialog
 import ../../src/arranging
 import ../../src/commissions
@@ -14,6 +15,21 @@ pub view NextStep(tune: ShownTune, has_unsent: Bool) {
   live may_approve = tune.allowed.has(:decide) and tune.stage is :ready | :changes_asked
   live may_mark_played = tune.allowed.has(:arrange) and tune.can_be_marked_played
   var is_asking = false
+
+  // This outlasts its dialog, which closes at Escape or at a click on the page.
+  var message = ""
+  live has_message = not @message.is_blank()
+
+  task ask_before_leaving {
+    run while @has_message
+
+    await router.ask_before_leaving("Leave without sending your request for changes?")
+  }
+
+  fn end_request() {
+    @is_asking = false
+    @message = ""
+  }
 
   fn fit_again() {
     detail = "That changes the arrangement, so the family will have to approve it again."
@@ -51,7 +67,8 @@ pub view NextStep(tune: ShownTune, has_unsent: Bool) {
           "Approve"
         </button>
       }
-      if tune.allowed.has(:decide) and tune.stage is :ready | :approved {
+      // Whatever has become of the tune, this is the only way back to an unsent message.
+      if @has_message or (tune.allowed.has(:decide) and tune.stage is :ready | :approved) {
         <button on.click={@is_asking = true}>"Ask for changes"</button>
       }
       if tune.allowed.has(:arrange) and tune.has_better_fit {
@@ -69,7 +86,7 @@ pub view NextStep(tune: ShownTune, has_unsent: Bool) {
       <form
         on.submit={
           await Server.commissions.ask_for_changes(@decision.seen, form)
-          @is_asking = false
+          end_request()
         }
       >
         <h2>"Ask for changes"</h2>
@@ -78,11 +95,11 @@ pub view NextStep(tune: ShownTune, has_unsent: Bool) {
         }
         <label>
           "What would you like changed?"
-          <textarea name="message" rows="3" required autofocus></textarea>
+          <textarea name="message" value={edit @message} rows="3" required autofocus></textarea>
         </label>
         <footer>
           <button class="primary">"Send to the player"</button>
-          <button type="button" on.click={@is_asking = false}>"Cancel"</button>
+          <button type="button" on.click={end_request()}>"Cancel"</button>
         </footer>
       </form>
     </dialog.Dialog>
