@@ -29,7 +29,9 @@ pub view TuneFields(
   }
 
   // What's left may still be too long for `set_notation`.
-  fn take_back() { editing.enter(edit @draft.notation, notation.without_last_sign(@typed)) }
+  fn take_back() {
+    editing.enter(edit @draft.notation, notation.without_last_sign(@typed))
+  }
 
   fn start_from(known: WellKnown) {
     set_notation(known.notation)

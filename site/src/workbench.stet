@@ -24,7 +24,12 @@ pub view Workbench(tune: ShownTune, bells: Bells, choices: choosing, children: v
   <div class="workbench">
     <div class="stack sections">
       <NotesThatChange tune={tune} bells={bells} choices={choices}/>
-      <PlayingSheet arranged={tune.arrangement} bells={bells} pace={@pace} approval={tune.approval}/>
+      <PlayingSheet
+        arranged={tune.arrangement}
+        bells={bells}
+        pace={@pace}
+        approval={tune.approval}
+      />
       if tune.arrangement.is_fitted_to(bells) {
         <ShiftChart arranged={tune.arrangement} bells={bells}/>
       }
