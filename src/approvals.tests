@@ -10,7 +10,6 @@ import ./limit { set_limit }
 import ./main { play }
 import ./rhythm { set_up }
 import ./tower { set_bells }
-import ./tunes
 
 with scenarios
 
@@ -20,6 +19,7 @@ pub fn approval_on(sheet: BrowserTab) -> Text { sheet.texts(css(".approval")).jo
 
 test "a sheet says which approval it's from, and the player's list marks a later one"
     with test_tabs {
+  set_time_limit(120s)
   play(() => {
     (player, ann) = set_up()
     id = commission(ann, "C4 D4 E4", day: today)

@@ -132,7 +132,8 @@ spec fn only_adds_lines(before: State, after: State, author_id: Str) -> Bool {
     identical(after.history.row(key), before.history.row(key))
       or (before.history.row(key) is none
         and after.history.row(key) is some(line)
-        and state.author_of(line) == author_id
+        and state.entry_in(line).author_id == author_id
+        and state.entry_in(line).step is not :approved
         and before.tunes.row(key.0)?.owner == line.owner)
   }
 }

@@ -166,6 +166,24 @@ pub State is saved_state.Stored {
       tx.keeps_rule("only its family or a player writes about a tune", no_strangers)
     proved require kept_no_strangers
 
+    // A sheet's number counts these lines, so without one, two versions would share a number.
+    is_recorded = tunes.all_changes(before.tunes, (id, _, _) => {
+      not gains_approval(before, after, id)
+        or history.count_under(id) == before.history.count_under(id) + 1
+    })
+
+    kept_is_recorded = tx.keeps_rule("an approval adds just one line", is_recorded)
+    proved require kept_is_recorded
+
+    says_approved = history.all_changes(before.history, (key, _, new_row) => {
+      row = new_row else return true
+      (opened(row).step is :approved) == gains_approval(before, after, key.0)
+    })
+
+    kept_says_approved =
+      tx.keeps_rule("a line records an approval just when one is given", says_approved)
+    proved require kept_says_approved
+
     leaves_nothing =
       tunes.all_changes(before.tunes, (id, _, _) => tunes.has(id) or history.count_under(id) == 0)
     kept_leaves_nothing = tx.keeps_rule("a deleted tune leaves no history", leaves_nothing)
@@ -183,7 +201,7 @@ pub State is saved_state.Stored {
     few_lines = history.all_changes(before.history, (key, _, new_row) => {
       new_row is none
         or history.count_under(key.0) <= max_lines
-        or (after.has_approved(key.0) and not before.has_approved(key.0))
+        or gains_approval(before, after, key.0)
     })
 
     kept_few_lines = tx.keeps_rule("a family can't add lines without end", is_player or few_lines)
@@ -249,6 +267,10 @@ fn State.has_approved(self, id: Str) -> Bool {
   @tunes.get(id) is some(row) and opened(row).status is :approved
 }
 
+fn gains_approval(before: State, after: State, id: Str) -> Bool {
+  after.has_approved(id) and not before.has_approved(id)
+}
+
 // Tests each tune that has changed, or all of them if the bells have.
 fn all_tunes(before: State, after: State, holds: fn(Tune) -> Bool) -> Bool {
   if after.bells != before.bells {
@@ -295,5 +317,5 @@ fn opened<T: Copy + Owned>(row: Private<T>) -> T {
 
 // These are never built, so they can't show anyone a row.
 pub spec fn contents(row: Private<Tune>) -> Tune { opened(row) }
-pub spec fn author_of(row: Private<Entry>) -> Text { opened(row).author_id }
+pub spec fn entry_in(row: Private<Entry>) -> Entry { opened(row) }
 pub spec fn State.saved_tune(self, id: Str) -> Tune? { @tunes.row(id).map(row => opened(row)) }

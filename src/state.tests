@@ -6,6 +6,7 @@ import ../share/fitting { tower }
 import ../share/notation
 import ../share/pitch { Pitch }
 import ../share/rhythm { BeatsInBar, Tempo }
+import ./entry { Step }
 import ./tune { Details, Notation, Status }
 
 const few_bells = tower("C4 D4 E4")
@@ -18,9 +19,23 @@ fn sample(status: Status) -> Tune {
   Tune { details, arrangement: arranged, status }
 }
 
-fn add_line(edit db: State, id: Str, author: Str, owner: Str = "ann") {
-  line = Entry { at: Moment.epoch(), author_id: author, step: :wrote("Hello") }
-  db.history.put(("1", id), Private(owner, line))
+fn add_line(
+  edit db: State,
+  id: Str,
+  author: Str,
+  owner: Str = "ann",
+  step: Step = :wrote("Hello"),
+) {
+  db.history.put(("1", id), Private(owner, Entry { at: Moment.epoch(), author_id: author, step }))
+}
+
+// Saves Ann's tune, with the line that an approval has to add.
+fn save(edit db: State, new: Tune, author: Str) {
+  if new.status is :approved and not db.has_approved("1") {
+    add_line(edit db, "new", author, step: :approved)
+  }
+
+  db.tunes.put("1", Private("ann", new))
 }
 
 fn delete_tune(edit db: State) {
@@ -47,10 +62,7 @@ fn broken_by_saving(
 ) -> Text {
   var before = State { bells }
   before.tunes.insert("1", Private("ann", was))
-  broken_from(before, user_id, now, db => db.tunes.put("1", Private("ann", Tune {
-    ..new,
-    revision: 2,
-  })))
+  broken_from(before, user_id, now, db => save(edit db, Tune { ..new, revision: 2 }, user_id))
 }
 
 fn broken_from(before: State, user_id: Str, now: Moment, make_edit: fn(edit State)) -> Text {
@@ -65,7 +77,7 @@ fn broken_by_edit(user_id: Str, status: Status, change: fn(edit Tune)) -> Text {
   var edited = sample(status)
   edited.revision += 1
   change(edit edited)
-  broken_by(user_id, status, db => db.tunes.put("1", Private("ann", edited)))
+  broken_by(user_id, status, db => save(edit db, edited, user_id))
 }
 
 test "only a player sets someone else's name, or changes the bells" {
@@ -387,6 +399,25 @@ test "only its family or a player writes about a tune" {
   }
 }
 
+// Ann's tune goes from this status to approved, and she adds these lines.
+fn broken_by_approving(from: Status, steps: [Step]) -> Text {
+  broken_by("ann", from, db => {
+    db.tunes.put("1", Private("ann", Tune { ..sample(:approved), revision: 2 }))
+    for i, step in steps { add_line(edit db, "{i}", author: "ann", step: step) }
+  })
+}
+
+test "each approval adds the one line that numbers it, and nothing else adds such a line" {
+  expect broken_by_approving(:open, [:approved]) == "none"
+  expect broken_by_approving(:open, []) == "an approval adds just one line"
+  expect broken_by_approving(:open, [:approved, :approved]) == "an approval adds just one line"
+
+  rule = "a line records an approval just when one is given"
+  expect broken_by_approving(:open, [:revised]) == rule
+  expect broken_by_approving(:approved, [:approved]) == rule
+  expect broken_by("ann", :open, db => add_line(edit db, "b", "ann", step: :approved)) == rule
+}
+
 test "a family can't add tunes without end" {
   var before = State { bells: few_bells }, fresh = sample(:open)
   fresh.arrangement.replacements.clear()
@@ -408,11 +439,8 @@ fn broken_by_line(user_id: Str, count: Int, from: Status = :open, to: Status = :
   before.tunes.insert("1", Private("ann", sample(from)))
   for n in 0..count { add_line(edit before, "{n}", author: "ann") }
   broken_from(before, user_id, Moment.epoch(), db => {
-    if to != from {
-      db.tunes.put("1", Private("ann", Tune { ..sample(to), revision: 2 }))
-    }
-
     add_line(edit db, "new", author: user_id)
+    if to != from { save(edit db, Tune { ..sample(to), revision: 2 }, user_id) }
   })
 }
 

@@ -71,6 +71,7 @@ export query one(user: User, now: Now, db: State, id: Text) -> TuneAndBells {
       and (result.tune.details, result.tune.arrangement) == (saved.details, saved.arrangement)
       and result.tune.slowed_to == saved.slowed_to
       and (result.tune.stage is :approved) == (saved.status is :approved)
+      and (result.tune.approval is not none) == (saved.status is :approved | :played(_))
   }
 
   found = access.tune(db, user, id, :read)
