@@ -1,15 +1,24 @@
 // What becomes of the choices that a player makes while a save of their own is on its way.
 import test_server { NetworkMode }
-import test_tabs { BrowserTab, css }
+import test_tabs { BrowserTab, becomes_true, css }
 import server/scenarios { TestClient, wait }
 import ../share/pitch { Pitch }
+import ../site/src/sound { Speaker }
 import ./arranging { send_replacements }
-import ./commissions { commission, look_at }
+import ./commissions { commission, details, look_at, revise_to, seen_by }
 import ./main { play }
 import ./people { invited }
 import ./rhythm
+import ./tower { set_bells }
 
-with scenarios
+with scenarios, Speaker = Silence {}
+
+// The simulated browser has no sound, and is far quicker than a real one.
+data Silence {}
+
+Silence is Speaker {
+  fn ring(self, _pitch: Int, _at: Moment) {}
+}
 
 // It lacks the C♯ of note 2, and the F♯ of note 6.
 const two_missing = "C4 C#4 D4 E4 G4 F#4 C4 E4 F4 G4"
@@ -74,5 +83,95 @@ test "another player's proposal drops those choices, just before the save or jus
     wait(4s)
     expect chosen_on(desk) == ["{bell}", ""] and not desk.is_visible("Not sent yet")
     expect desk.has_text(css(".toast"), "please choose again")
+  })
+}
+
+// ## Any choices, on any network
+
+// A move with no bell is a button.
+table Move  | control: Str            | bell: Str? {
+  second_d  | "Bell for note 2"       | "62"
+  second_e  | "Bell for note 2"       | "64"
+  no_second | "Bell for note 2"       | ""
+  sixth_f   | "Bell for note 6"       | "65"
+  sixth_g   | "Bell for note 6"       | "67"
+  no_sixth  | "Bell for note 6"       | ""
+  nearest   | "Use the nearest bells" | none
+  undo      | "Undo changes"          | none
+}
+
+type Moves = List<Move> where it.size <= 3
+
+fn make(moves: [Move], desk: BrowserTab) {
+  for move in moves {
+    if move.bell is some(bell) {
+      desk.type(move.control, bell)
+    } else if desk.is_visible(move.control) {
+      desk.click(move.control)
+    }
+  }
+}
+
+type Trouble = late_request | late_reply | lost_reply | outage
+type Meanwhile = nothing_else | longer_note | new_bell | proposal
+
+table Trouble.network(self) -> NetworkMode {
+  :late_request => :late_request(1500ms)
+  :late_reply   => :late_reply(1500ms)
+  :lost_reply   => :lost_reply(1)
+  :outage       => :offline
+}
+
+fn saved_for(ann: TestClient, id: Str) -> List<Text> {
+  replacements = look_at(ann, id).arrangement.replacements
+  [1, 5].map(position => replacements.get(position).map(bell => "{bell}") else "")
+}
+
+// Waits until the page has caught up, and says whether it showed a notice about the choices.
+fn is_told(desk: BrowserTab, trouble: Trouble) -> Bool {
+  if trouble is :outage { wait(35s) }
+  desk.set_network(:ok)
+  becomes_true(20s, () => not notices_on(desk).is_empty())
+}
+
+test "what a player last chose stays through their own save, and only another's proposal drops it" (
+  before: Moves,
+  during: Moves,
+  trouble: Trouble,
+  meanwhile: Meanwhile,
+) with test_tabs {
+  set_time_limit(120s)
+  play(() => {
+    ((player, ann), pia) = (rhythm.set_up(), invited("pia", :player).0)
+    id = commission(ann, two_missing)
+    send_replacements(player, id, [(1, 62), (5, 67)])
+
+    // With a request standing, there's something to send even if nothing has been chosen.
+    ann.send(Server.commissions.ask_for_changes(seen_by(ann, id), "Higher, please"))
+    desk = player.open_tab("/tunes/{id}")
+    make(before, desk)
+    desk.set_network(trouble.network())
+    desk.click(css(".workbench .primary"))
+    make(during, desk)
+    (chosen, saved) = (chosen_on(desk), saved_for(ann, id))
+    match meanwhile {
+      :nothing_else => {}
+      :longer_note => revise_to(ann, id, details("{two_missing} -"))
+      :new_bell => set_bells(pia, "C4 D4 E4 F4 G4 C7")
+      :proposal => send_replacements(pia, id, [(1, 65), (5, 67)])
+    }
+
+    was_told = is_told(desk, trouble)
+    if meanwhile is :proposal {
+      expect chosen_on(desk) == ["65", "67"] and not desk.is_visible("Not sent yet")
+      if [0, 1].any(i => chosen[i] != saved[i] and chosen[i] != ["65", "67"][i]) { expect was_told }
+      return
+    }
+
+    is_unsent = chosen != saved_for(ann, id)
+    expect chosen_on(desk) == chosen and not was_told
+    expect desk.is_visible("Not sent yet") == is_unsent
+    desk.click("Tunes")
+    expect (desk.address() == "/") == not is_unsent
   })
 }
