@@ -70,6 +70,7 @@ Approval:
 - A player can mark an approved tune as played from its day on. Its family can still write about it, or delete it.
 - The app can't know whether a tune was rung, so new bells cancel an approval even after its day, and the tune then can't be marked as played. Before they're saved, the warning links to each approved tune at risk whose day has come, and says to mark it as played first if it was. It names the other tunes at risk apart from those. A new limit has the same warning.
 - While a player's chart has choices that they haven't sent, they can't approve the tune or mark it as played. The choices outlast a new melody or new bells as saved replacements do. They're dropped, with a notice, if another player proposes or they can no longer be sent.
+- Whatever a player chooses, changes or clears while their own save or send is on its way stays, as not sent yet, with no notice. That includes "Undo changes", which until the reply goes back to what was saved before.
 - A player is asked before leaving bells, a limit or choices that aren't saved. A tune's form, new or edited, stays on the family's device until it's saved or canceled.
 - A family can ask for changes, with a message. That takes back its approval, and fits the tune to the bells as they are now. It can still approve without waiting for an answer.
 - "Ask for changes" may be closed, and opens again with its message, on that tune only. Sending it or pressing Cancel empties it. While it's unsent, the family is asked before leaving the tune's screen, and the button stays, whatever becomes of the tune.

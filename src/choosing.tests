@@ -67,6 +67,27 @@ test "so does a change to the note that's being saved, or clearing it" with test
   })
 }
 
+test "going back to what was saved before counts as unsent, even before the reply" with test_tabs {
+  play(() => {
+    (desk, _, id) = set_up_saving(:late_request(2s))
+    make([each(Move.no_second, :undo)], desk)
+    desk.click("Tunes")
+    wait(4s)
+    expect desk.address() == "/tunes/{id}" and desk.browser_messages().size == 1
+    expect chosen_on(desk) == ["", ""] and desk.is_visible("Not sent yet")
+  })
+}
+
+test "a player is told if another fills a note that they had cleared" with test_tabs {
+  play(() => {
+    (desk, _, id) = set_up_saving(:ok)
+    desk.type("Bell for note 2", "")
+    send_replacements(invited("pia", :player).0, id, [(1, 64)])
+    expect becomes_true(5s, () => chosen_on(desk) == ["64", ""])
+    expect desk.has_text(css(".toast"), "please choose again")
+  })
+}
+
 test "another player's proposal drops those choices, just before the save or just after it"
     with test_tabs {
   play(() => {

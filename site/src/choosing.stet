@@ -1,15 +1,18 @@
 // The replacements that a player has chosen on the page, and hasn't sent yet.
+import calls { Seen }
 import router
 import widgets/toasts
 import ../../share/arrangement { Arrangement, Replacements }
 import ../../share/fitting { Bells }
 import ../../share/pitch { Pitch }
-import ../../src/tunes { ShownTune }
+import ../../src/arranging
+import ../../src/tunes { ShownTune, Version }
 import ./sound
 import ./suggestions { Suggestion }
 
 pub helper choosing(tune: ShownTune, bells: Bells) {
   var unsent: Replacements? = none
+  var sending: Replacements? = none  // while the player's own proposal is on its way
   var last_saved = tune.arrangement
   live saved = tune.arrangement
 
@@ -17,14 +20,18 @@ pub helper choosing(tune: ShownTune, bells: Bells) {
     tune.allowed.has(:arrange) and tune.stage is not :played and not tune.has_better_fit
 
   pub live arranged = Arrangement { ..@saved, replacements: @unsent else @saved.replacements }
-  pub live is_changed = @arranged != @saved
+
+  pub live is_changed =
+    @arranged != @saved or (@sending is some(sending) and sending != @arranged.replacements)
 
   pub live missing =
     List.filled_by(@saved.melody.notes.size, i => i).filter(i => @saved.is_missing(i, bells))
 
   // A choice goes by its note's position, so it has to follow any change to what's saved. One that
-  // can't be sent any more mustn't stay on the chart.
+  // can't be sent any more mustn't stay on the chart. Only the reply to a proposal says whose a
+  // change is, so this waits for that.
   task follow_changes {
+    run while @sending is none
     restart on @saved, bells, @is_editable
 
     earlier = replace(edit @last_saved, @saved)
@@ -35,7 +42,10 @@ pub helper choosing(tune: ShownTune, bells: Bells) {
       @saved.replacements
     }
 
-    if chosen.any((position, bell) => kept.get(position) != bell) {
+    // Clearing a note is a choice too.
+    is_refilled =
+      kept.any((position, _) => earlier.replacements.has(position) and not chosen.has(position))
+    if is_refilled or chosen.any((position, bell) => kept.get(position) != bell) {
       toasts.show(why_dropped(@is_editable), kind: :warning)
     }
 
@@ -72,11 +82,27 @@ pub helper choosing(tune: ShownTune, bells: Bells) {
     @unsent = chosen
   }
 
-  pub fn undo() { @unsent = none }
+  // What this puts back has to stay, even if a proposal that's on its way is about to replace it.
+  pub fn undo() {
+    @unsent = if @sending is none { none } else { @saved.replacements }
+  }
+
+  pub fn send(seen: Seen<Version>) {
+    proposal = copy @arranged.replacements
+    @sending = proposal
+    await Server.arranging.propose(seen, proposal) catch problem {
+      @sending = none
+      fail problem
+    }
+
+    // So `follow_changes` doesn't take it for another player's.
+    @last_saved.replacements = proposal
+    @sending = none
+  }
 }
 
-// Choices outlast a new melody or new bells as saved replacements do. Any other change is a
-// proposal, which takes their place.
+// Choices outlast a new melody or new bells as saved replacements do. Any other change is another
+// player's proposal, which takes their place.
 fn carried_over(
   chosen: Replacements,
   earlier: Arrangement,

@@ -2,7 +2,6 @@
 // before they're sent.
 import calls
 import ../../share/fitting { Bells }
-import ../../src/arranging
 import ../../src/tunes { ShownTune }
 import ./changes { ChangesTable }
 import ./choosing { choosing }
@@ -41,10 +40,6 @@ pub view Workbench(tune: ShownTune, bells: Bells, choices: choosing, children: v
 view NotesThatChange(tune: ShownTune, bells: Bells, choices: choosing) {
   live decision = calls.deciding_on(tune.version)
 
-  fn send() {
-    await Server.arranging.propose(@decision.seen, choices.arranged.replacements)
-  }
-
   <section class="stack">
     <h2>"Notes that change"</h2>
     if choices.is_editable and not choices.missing.is_empty() and bells.size > 0 {
@@ -62,7 +57,7 @@ view NotesThatChange(tune: ShownTune, bells: Bells, choices: choosing) {
     />
     if choices.is_editable and (choices.is_changed or tune.stage is :changes_asked) {
       <div class="row">
-        <button class="primary" on.click={await send()}>
+        <button class="primary" on.click={await choices.send(@decision.seen)}>
           {sending_label(choices.is_changed, is_complete: choices.arranged.is_playable_on(bells))}
         </button>
         if choices.is_changed {
