@@ -70,6 +70,16 @@ test "approvals count after the conversation has stopped showing them, and only 
   })
 }
 
+test "a numbered sheet has the approved notes, whatever a player is trying out" with test_tabs {
+  play(() => {
+    (player, _, id) = arranging.set_up_approved()
+    desk = player.open_tab("/tunes/{id}")
+    desk.click("Use the nearest bells")
+    expect desk.value("Bell for note 2") == "60" and approval_on(desk) == "Approval no. 1"
+    expect desk.texts(css(".sheet .replaced span")) == ["D4", "C4"]
+  })
+}
+
 // ## Any run of steps
 
 // Each of these can be taken again, and then mostly puts back what it changed.

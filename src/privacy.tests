@@ -4,7 +4,7 @@ import calls { Edit, Seen }
 import server/scenarios { Reply, TestClient, anonymous }
 import server/two_worlds
 import ./account { joined, signed_in }
-import ./arranging { melody, send_replacements, set_up_ready }
+import ./arranging { approve, melody, send_replacements, set_up_ready }
 import ./commissions { commission, details, look_at, seen_by }
 import ./history
 import ./limit { set_limit }
@@ -77,6 +77,7 @@ test "a family can't tell that another has edited, approved, asked for changes o
   two_worlds.run(play, worlds => {
     ((_, ann, id), bo, visitor) = (set_up_ready(), joined("bo"), anonymous())
     _ = commission(bo, melody)
+    approve(bo, commission(bo, "C4"))
     _ = worlds.secretly(owner: ann, outsiders: [bo, visitor], () => step.take_on(ann, id))
     for outsider in [bo, visitor] { pry_into(outsider, id) }
   })
