@@ -33,6 +33,7 @@ test "one press takes back just the last note, rest, dash or bar line" with test
       ("C4, D4, ", "C4"),
       ("C4,R/2", "C4"),
       ("C4,H9", "C4"),
+      (" | ,\t\n\u{a0}", ""),
       ("C4", ""),
       ("", ""),
     ] {
