@@ -21,7 +21,7 @@ Silence is Speaker {
 }
 
 // It lacks the C♯ of note 2, and the F♯ of note 6.
-const two_missing = "C4 C#4 D4 E4 G4 F#4 C4 E4 F4 G4"
+pub const two_missing = "C4 C#4 D4 E4 G4 F#4 C4 E4 F4 G4"
 
 // Returns the player's tab, which has just sent D4 for note 2, with Ann and the id of her tune.
 fn set_up_saving(network: NetworkMode) -> (BrowserTab, TestClient, Text) {
@@ -36,6 +36,21 @@ fn set_up_saving(network: NetworkMode) -> (BrowserTab, TestClient, Text) {
 
 fn chosen_on(desk: BrowserTab) -> List<Text> { [2, 6].map(n => desk.value("Bell for note {n}")) }
 fn notices_on(desk: BrowserTab) -> List<Text> { desk.texts(css(".toast")) }
+
+test "a suggestion takes the place of earlier choices, and saves nothing" with test_tabs {
+  play(() => {
+    (player, ann) = rhythm.set_up()
+    set_bells(player, "C4 D4 E4 F4 G4 C#6")
+    id = commission(ann, two_missing)
+    expect look_at(ann, id).arrangement.shift == 0
+    desk = player.open_tab("/tunes/{id}")
+    desk.click("Use other octaves")
+    expect chosen_on(desk) == ["85", "65"]
+    desk.click("Use the nearest bells")
+    expect chosen_on(desk) == ["60", "65"] and desk.is_visible("Not sent yet")
+    expect look_at(ann, id).arrangement.replacements.is_empty()
+  })
+}
 
 test "a choice that's made before the reply to a save stays, and can then be sent" with test_tabs {
   play(() => {

@@ -83,6 +83,25 @@ test "a list marks a tune whose last word is someone else's message" with test_t
   })
 }
 
+test "a family can write about a played tune, and delete it, but not change it" with test_tabs {
+  play(() => {
+    (player, ann) = rhythm.set_up()
+    id = commission(ann, "C4 D4 E4", day: "2027-03-01")
+    approve(ann, id)
+    player.send(Server.arranging.mark_played(seen_by(player, id)))
+    home = ann.open_tab("/tunes/{id}")
+    home.type("Message", "Thank you")
+    home.click("Send")
+    expect player.open_tab("/").texts(css("main .badge")) == ["Played", "Message"]
+    expect not home.is_visible("Edit") and not home.is_visible("Ask for changes")
+
+    home.click("Delete")
+    home.click("Delete it")
+    expect player.open_tab("/").texts(css(".empty"))
+      == ["No commissions yet. Invite a family under People."]
+  })
+}
+
 test "a tune shows its latest 200 lines, which are numbered within that tune" {
   play(() => {
     ann = joined("ann")

@@ -264,6 +264,23 @@ test "a tune whose approval a limit cancels is fitted to the bells as they are n
   })
 }
 
+test "a limit that cancels an approval can move the tune, if the tower has gained bells since" {
+  play(() => {
+    (player, ann) = set_up()
+    id = commission(ann, short_and_long)
+    send_replacements(player, id, [(2, 62)])
+    approve(ann, id)
+    tower.set_bells(player, "C4 D4 Eb4 E4 F4 G4 G#4 A4")
+    expect look_at(ann, id).stage is :approved and look_at(ann, id).slowed_to == 50
+
+    set_limit(player, 250)
+    tune = look_at(ann, id)
+    expect tune.stage is :ready and tune.slowed_to == 62
+    expect tune.arrangement.shift == 2 and tune.arrangement.replacements.is_empty()
+    expect tune.arrangement.struck() == [62, 69, 63]
+  })
+}
+
 test "a family can't approve a tempo that it wasn't shown" {
   play(() => {
     (player, ann, id) = set_up_slowed()

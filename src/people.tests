@@ -1,4 +1,4 @@
-import test_tabs { open_tab }
+import test_tabs { css, open_tab }
 import server/scenarios { TestClient, anonymous, checkpoint }
 import ./account { mailed_code, sign_in_by_form, signed_in }
 import ./main { play }
@@ -65,6 +65,26 @@ test "a player invites a family, whose link works once, and it commissions a tun
     expect anonymous().send(Server.reset.set_password(code, "another-password")) fails e
       and e.kind is :invalid
     expect signed_in("cy").send(Server.account.my_name()) == "Cy"
+  })
+}
+
+test "deleting someone who hasn't accepted ends their link, and frees their address"
+    with scenarios, test_tabs {
+  play(() => {
+    (admin, since) = (signed_in("admin"), checkpoint())
+    admin.send(Server.people.invite("Cy", "cy@example.com", :family))
+    code = mailed_code("cy", since)
+    office = admin.open_tab("/people")
+    office.click("Delete cy@example.com")
+    expect office.texts(css(".list small")) == ["admin"]
+
+    home = open_tab("/reset#{code}", browser: "cy's")
+    home.type("Password", "a-password")
+    home.click("Set password")
+    expect home.is_visible("This link has been used or has expired.")
+
+    (cy, _) = invited("cy")
+    expect cy.send(Server.account.my_name()) == "cy"
   })
 }
 

@@ -53,6 +53,16 @@ test "a melody that's too long to save can be shortened too" with test_tabs {
   })
 }
 
+test "the keyboard adds nothing that would make a melody too long to save" with test_tabs {
+  play(() => {
+    tab = open_keyboard()
+    nearly_full = "C4{" ".repeat(5_993)}D4"
+    tab.paste("Melody", nearly_full)
+    for key in ["F♯4", "E4", "Add a bar line"] { tab.click(key) }
+    expect tab.value("Melody") == "{nearly_full} E4"
+  })
+}
+
 test "what's left of a melody is kept on the device, and saved as it was typed" with test_tabs {
   play(() => {
     ann = joined("ann")

@@ -2,11 +2,15 @@ import tasks
 import test_tabs { css }
 import server/scenarios { TestClient, anonymous, wait }
 import ../share/fitting
+import ../share/pitch { Pitch }
 import ./account { joined, signed_in }
+import ./approvals { approval_on }
 import ./arranging { approve, send_replacements, set_up_approved, set_up_ready }
+import ./choosing { two_missing }
 import ./commissions { commission, look_at, seen_by }
 import ./main { play }
 import ./people { invited }
+import ./rhythm
 import ./tunes
 
 with scenarios
@@ -86,6 +90,19 @@ test "tunes that aren't approved are fitted again" {
     tune = look_at(ann, id)
     expect tune.arrangement.shift == 12 and tune.arrangement.replacements.is_empty()
     expect tune.stage is :ready
+  })
+}
+
+test "a replacement goes with its bell, and doesn't come back with it" {
+  play(() => {
+    (player, ann) = rhythm.set_up()
+    id = commission(ann, two_missing)
+    send_replacements(player, id, [(1, 62), (5, 67)])
+    set_bells(player, "C4 E4 F4 G4")
+    set_bells(player, "C4 D4 E4 F4 G4")
+    tune = look_at(ann, id)
+    expect tune.arrangement.shift == 0 and tune.stage is :needs_replacements
+    expect tune.arrangement.replacements == Map.of([5], it => (it, Pitch(67)))
   })
 }
 
@@ -200,6 +217,30 @@ test "a new bell leaves an approved tune alone, until the player fits it again" 
     desk.click("Fit it again")
     desk.click("Yes, fit it")
     expect look_at(ann, id).stage is :ready and look_at(ann, id).arrangement.struck_at(1) == 61
+  })
+}
+
+test "fitting a tune again keeps the replacements that stand, and takes a new approval"
+    with test_tabs {
+  play(() => {
+    (player, ann) = rhythm.set_up()
+    id = commission(ann, two_missing)
+    send_replacements(player, id, [(1, 62), (5, 67)])
+    approve(ann, id)
+    set_bells(player, "C4 D4 E4 F4 F#4 G4")
+    desk = player.open_tab("/tunes/{id}")
+    expect approval_on(desk) == "Approval no. 1"
+
+    desk.click("Fit it again")
+    desk.click("Yes, fit it")
+    tune = look_at(ann, id)
+    expect tune.stage is :ready and tune.arrangement.shift == 0
+    expect tune.arrangement.replacements == Map.of([1], it => (it, Pitch(62)))
+    expect approval_on(desk) == "Not approved"
+
+    approve(ann, id)
+    desk.reload()
+    expect approval_on(desk) == "Approval no. 2"
   })
 }
 

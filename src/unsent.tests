@@ -1,12 +1,14 @@
 // What becomes of the work that someone has done on the page, and hasn't sent yet.
-import test_tabs { BrowserTab, css, role }
-import server/scenarios { TestClient, wait }
+import test_tabs { BrowserTab, becomes_true, css, role }
+import server/scenarios { TestClient, checkpoint, wait }
 import ../share/pitch
+import ./account { sign_in_by_form }
 import ./arranging { approve, melody, set_up_ready }
 import ./commissions { commission, details, look_at, revise_to, seen_by }
 import ./history
 import ./main { play }
 import ./people { id_of }
+import ./rhythm
 import ./tower { set_bells }
 import ./tunes { drawn }
 
@@ -213,6 +215,45 @@ test "an unsent choice is kept just while it stands, and the player is told if o
       expect on_chart(tab) == expected
       if standing.size < earlier_count { expect tab.count(css(".toast")) > 0 }
     }
+  })
+}
+
+// ## A message in the conversation
+
+test "an unsent message outlasts a reload, on its own tune only" with test_tabs {
+  play(() => {
+    (_, ann) = rhythm.set_up()
+    (id, other) = (commission(ann, "C4"), commission(ann, "D4"))
+    tab = ann.open_tab("/tunes/{id}")
+    tab.type("Message", "At noon, please")
+    wait(3s)
+    tab.reload()
+    expect tab.value("Message") == "At noon, please"
+    expect tab.texts(css(".what")) == ["ann commissioned the tune"]
+
+    tab.visit("/tunes/{other}")
+    expect tab.value("Message") == ""
+  })
+}
+
+test "an unsent message outlasts its family's being disabled, which stops the mail" with test_tabs {
+  play(() => {
+    (admin, ann) = rhythm.set_up()
+    (id, ann_id) = (commission(ann, "C4"), id_of(admin, "ann"))
+    (tab, since) = (ann.open_tab("/tunes/{id}"), checkpoint())
+    tab.type("Message", "At noon, please")
+    admin.send(Server.people.set_disabled(ann_id, true))
+    expect becomes_true(60s, () => tab.is_visible("Your session has ended."))
+    expect tab.texts(css(".sign-in button")) == ["Sign in"]
+
+    admin.send(Server.history.write(id, "Hello"))
+    wait(1m)
+    admin.send(Server.people.set_disabled(ann_id, false))
+    sign_in_by_form(tab, "ann", "a-password")
+    expect becomes_true(15s, () => tab.texts(css("blockquote")) == ["Hello"])
+    expect tab.address() == "/tunes/{id}" and tab.value("Message") == "At noon, please"
+    wait(1m)
+    expect since.outgoing_calls("MAIL").is_empty()
   })
 }
 
