@@ -4,7 +4,7 @@ import server/request_search
 import server/scenarios { anonymous }
 import server/two_worlds
 import ../share/fitting
-import ./account { joined, signed_in }
+import ./account { invited_family, signed_in }
 import ./arranging { approve, send_replacements }
 import ./commissions { commission, details, look_at, seen_by }
 import ./limit { set_limit }
@@ -73,7 +73,8 @@ const only_for_admins = """
 
 // This is called for each of two families, on one server.
 fn set_up_users(name: Str) -> Customer {
-  (user, signed_out, admin) = (joined(name), joined("old-{name}"), signed_in("admin"))
+  (user, signed_out, admin) =
+    (invited_family(name), invited_family("old-{name}"), signed_in("admin"))
   expect signed_out.post("/_calls/sign_out", "").status() == 204
   ((clerk, _), (leaver, leaver_id)) =
     (invited("clerk-{name}", :player), invited("left-{name}", :player))

@@ -3,7 +3,7 @@ import tasks
 import test_tabs { becomes_true, css }
 import server/scenarios { TestClient, kill, start, wait }
 import ../share/pitch { Pitch }
-import ./account { joined, signed_in }
+import ./account { invited_family, signed_in }
 import ./commissions { commission, details, look_at, revise_to, seen_by }
 import ./main { play }
 import ./people { id_of }
@@ -18,7 +18,7 @@ pub const melody = "C4 C#4 D4 E4 G4 C#4 C4 E4"
 
 // Returns the player, Ann, and the id of her tune.
 pub fn set_up() -> (TestClient, TestClient, Text) {
-  (player, ann) = (signed_in("admin"), joined("ann"))
+  (player, ann) = (signed_in("admin"), invited_family("ann"))
   set_bells(player, "C4 D4 E4 F4 G4")
   id = commission(ann, melody)
   (player, ann, id)
@@ -78,7 +78,7 @@ test "only a player proposes, and only the tune's family decides" {
   play(() => {
     (player, ann, id) = set_up_ready()
     expect send_replacements(ann, id, [(1, 60), (5, 60)]) fails e and e.kind is :forbidden
-    bo = joined("bo")
+    bo = invited_family("bo")
     for call in [
       Server.commissions.approve(seen_by(ann, id)),
       Server.commissions.ask_for_changes(seen_by(ann, id), "Higher, please"),
@@ -92,7 +92,7 @@ test "only a player proposes, and only the tune's family decides" {
 test "a family that's made a player keeps its say over its tunes, but can't commission another" {
   play(() => {
     (admin, ann, id) = set_up()
-    others = commission(joined("bo"), "C4")
+    others = commission(invited_family("bo"), "C4")
     admin.send(Server.people.set_role(id_of(admin, "ann"), :player))
 
     send_replacements(ann, id, [(1, 62), (5, 60)])

@@ -1,7 +1,7 @@
 import test_tabs { css }
 import time
 import server/scenarios { TestClient, kill, start, wait }
-import ./account { joined, signed_in }
+import ./account { invited_family, signed_in }
 import ./main { play }
 import ./tower { set_bells }
 import ./tunes { ShownTune }
@@ -35,7 +35,7 @@ pub fn revise_to(family: TestClient, id: Str, new: Details) {
 test "a melody is fitted to the bells when it's commissioned, and again when it's edited" {
   play(() => {
     set_bells(signed_in("admin"), "C4 D4 E4 G4")
-    ann = joined("ann")
+    ann = invited_family("ann")
     id = commission(ann, "D4 E4 F#4 A4")
     expect look_at(ann, id).arrangement.shift == -2 and look_at(ann, id).stage is :ready
 
@@ -47,7 +47,7 @@ test "a melody is fitted to the bells when it's commissioned, and again when it'
 
 test "a family sees only its own tunes, and a player sees all but can't edit them" {
   play(() => {
-    (admin, ann, bo) = (signed_in("admin"), joined("ann"), joined("bo"))
+    (admin, ann, bo) = (signed_in("admin"), invited_family("ann"), invited_family("bo"))
     id = commission(ann, "C4", title: "Ann's", day: "2027-07-01")
     _ = commission(bo, "C4", title: "Bo's", day: "2027-04-01")
     expect bo.send(Server.tunes.list()).map(it => copy it.title) == ["Bo's"]
@@ -66,7 +66,7 @@ test "a family sees only its own tunes, and a player sees all but can't edit the
 
 test "a day is refused once it's over everywhere, but an old tune keeps its own" {
   play(() => {
-    ann = joined("ann")
+    ann = invited_family("ann")
     id = commission(ann, "C4", day: "2027-02-28")
     wait(3h)
     expect commission(ann, "C4", day: "2027-02-28") fails e
@@ -79,17 +79,17 @@ test "a day is refused once it's over everywhere, but an old tune keeps its own"
 
 test "a melody that can't be read is refused, and so is a twenty-first tune" {
   play(() => {
-    ann = joined("ann")
+    ann = invited_family("ann")
     expect commission(ann, "C4 H4") fails e and e.message.starts_with("“H4” isn't a note.")
     for _ in 0..20 { _ = commission(ann, "C4") }
     expect commission(ann, "C4") fails e and e.message.contains("up to 20 tunes")
-    _ = commission(joined("bo"), "C4")
+    _ = commission(invited_family("bo"), "C4")
   })
 }
 
 test "a tune isn't edited or deleted from a screen that's out of date" {
   play(() => {
-    ann = joined("ann")
+    ann = invited_family("ann")
     id = commission(ann, "C4")
     seen = seen_by(ann, id)
     revise_to(ann, id, details("D4"))
@@ -103,7 +103,7 @@ test "a tune isn't edited or deleted from a screen that's out of date" {
 
 test "a tune is added once, even if it's sent again after the server is killed" {
   play(() => {
-    same_call = joined("ann").with_header("idempotency-key", "k1")
+    same_call = invited_family("ann").with_header("idempotency-key", "k1")
     id = commission(same_call, "C4")
     kill()
     start([])
@@ -117,7 +117,7 @@ test "a tune is added once, even if it's sent again after the server is killed" 
 test "a family sees the fit as it types, commissions the tune and edits it" with test_tabs {
   play(() => {
     set_bells(signed_in("admin"), "C4 D4 E4 G4")
-    tab = joined("ann").open_tab("/")
+    tab = invited_family("ann").open_tab("/")
     tab.click("Commission a tune")
     tab.type("Title", "Moon River")
     tab.type("Occasion", "Our wedding")
@@ -140,7 +140,7 @@ test "a family sees the fit as it types, commissions the tune and edits it" with
 
 test "a mistake is explained, and what was typed stays" with test_tabs {
   play(() => {
-    tab = joined("ann").open_tab("/commission")
+    tab = invited_family("ann").open_tab("/commission")
     tab.type("Title", "Ours")
     tab.type("Day to play it", "2026-06-12")
     tab.type("Melody", "C4 H4")
@@ -156,7 +156,7 @@ test "a mistake is explained, and what was typed stays" with test_tabs {
 
 test "a melody can be picked out on the keyboard, or start from a well-known one" with test_tabs {
   play(() => {
-    tab = joined("ann").open_tab("/commission")
+    tab = invited_family("ann").open_tab("/commission")
     tab.click("Pick it out on a keyboard")
     for button in ["C4", "Hold for a beat", "F♯5", "G3", "Take back the last"] { tab.click(button) }
     expect tab.value("Melody") == "C4 - F♯5"
@@ -169,7 +169,7 @@ test "a melody can be picked out on the keyboard, or start from a well-known one
 
 test "a tune is commissioned once, whatever the network does" with test_tabs {
   play(() => {
-    ann = joined("ann")
+    ann = invited_family("ann")
     tab = ann.open_tab("/commission")
     tab.click("Canon in D")
     tab.type("Day to play it", "2027-06-12")
@@ -182,7 +182,7 @@ test "a tune is commissioned once, whatever the network does" with test_tabs {
 
 test "a family's card outlines its melody, with the high notes at the top" with test_tabs {
   play(() => {
-    ann = joined("ann")
+    ann = invited_family("ann")
     _ = commission(ann, "C4 G#4 D4")
     tab = ann.open_tab("/")
     heights = [1, 2, 3].map(n => tab.attribute(css(".tunes circle:nth-of-type({n})"), "cy") else "")

@@ -2,7 +2,7 @@ import calls { Edit }
 import test_tabs { becomes_true, css }
 import server/scenarios { TestClient }
 import ../share/fitting
-import ./account { joined }
+import ./account { invited_family }
 import ./approvals { other_than }
 import ./arranging { approve, melody, send_replacements, set_up_approved, set_up_ready }
 import ./commissions { commission, details, look_at, revise_to, seen_by }
@@ -64,7 +64,7 @@ test "a message isn't an edit, and another family can't read it or add one" {
     ann.send(Server.history.write(id, "Thank you!"))
     expect look_at(ann, id).stage is :approved
 
-    bo = joined("bo")
+    bo = invited_family("bo")
     expect bo.send(Server.history.of_tune(id)) fails e and e.kind is :not_found
     expect bo.send(Server.history.write(id, "Hello")) fails e and e.kind is :not_found
   })
@@ -104,7 +104,7 @@ test "a family can write about a played tune, and delete it, but not change it" 
 
 test "a tune shows its latest 200 lines, which are numbered within that tune" {
   play(() => {
-    ann = joined("ann")
+    ann = invited_family("ann")
     (_, id) = (commission(ann, "C4"), commission(ann, "D4"))
     for n in 2..=201 {
       ann.send(Server.history.write(id, Message.of("Line {n}") else panic("that's short enough")))

@@ -4,7 +4,7 @@ import tasks
 import test_tabs { BrowserTab, becomes_true, css }
 import server/scenarios { TestClient, anonymous, kill, start }
 import ../share/ringing { Limit }
-import ./account { joined, signed_in }
+import ./account { invited_family, signed_in }
 import ./arranging { approve, send_replacements }
 import ./commissions { commission, details, look_at, revise_to, seen_by }
 import ./history
@@ -39,7 +39,7 @@ test "the limit starts blank, and a player sets it and clears it for a family to
     with test_tabs {
   play(() => {
     (desk, family) =
-      (invited("pia", :player).0.open_tab("/bells"), joined("ann").open_tab("/bells"))
+      (invited("pia", :player).0.open_tab("/bells"), invited_family("ann").open_tab("/bells"))
     expect desk.value("Fastest ringing") == ""
     expect family.texts(css(".limit > *")) == ["Fastest ringing", "There's no limit."]
     expect family.count(css("main input")) == 0

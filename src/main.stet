@@ -32,9 +32,9 @@ claim never uses private_rows.read_as except [
 claim never uses password_reset.invite except [people.Invitation.save]
 claim never uses members.add_admin_from_env_with except [people.add_first_admin]
 
-// So `account.join` never gets as far as a sign-up, and the library's other ways in aren't used.
-claim before backend.sign_up_with_code { false }
-claim never uses members.sign_up_and_log_in except [backend.sign_up_with_code]
+// The library's other ways in aren't used.
+claim never uses backend.sign_up_with_code
+claim never uses members.sign_up_and_log_in
 claim never uses members.sign_up
 claim never uses members.sign_up_by_name
 claim never uses members.sign_up_with_identity

@@ -3,7 +3,7 @@
 import calls { Edit, Seen }
 import server/scenarios { Reply, TestClient, anonymous }
 import server/two_worlds
-import ./account { joined, signed_in }
+import ./account { invited_family, signed_in }
 import ./arranging { approve, melody, send_replacements, set_up_ready }
 import ./commissions { commission, details, look_at, seen_by }
 import ./history
@@ -36,7 +36,7 @@ fn pry_into(outsider: TestClient, id: Str) {
 test "nothing that a family reads depends on another family's tune" {
   set_time_limit(5m)
   two_worlds.run(play, worlds => {
-    (ann, bo) = (joined("ann"), joined("bo"))
+    (ann, bo) = (invited_family("ann"), invited_family("bo"))
     _ = worlds.secretly(owner: ann, outsiders: [bo, anonymous()], () => {
       ann.post_call(Server.commissions.add(details("C4 D4", title: "Our secret")))
     })
@@ -46,7 +46,7 @@ test "nothing that a family reads depends on another family's tune" {
 test "nor on what the player writes to that family, or chooses for it" {
   set_time_limit(5m)
   two_worlds.run(play, worlds => {
-    ((player, _, id), bo, visitor) = (arranging.set_up(), joined("bo"), anonymous())
+    ((player, _, id), bo, visitor) = (arranging.set_up(), invited_family("bo"), anonymous())
     _ = commission(bo, melody)
     _ = worlds.secretly(owner: player, outsiders: [bo, visitor], () => {
       send_replacements(player, id, [(1, 62), (5, 60)])
@@ -75,7 +75,7 @@ test "a family can't tell that another has edited, approved, asked for changes o
   set_time_limit(5m)
   step = FamilyStep.all[each(0..4)]
   two_worlds.run(play, worlds => {
-    ((_, ann, id), bo, visitor) = (set_up_ready(), joined("bo"), anonymous())
+    ((_, ann, id), bo, visitor) = (set_up_ready(), invited_family("bo"), anonymous())
     _ = commission(bo, melody)
     approve(bo, commission(bo, "C4"))
     _ = worlds.secretly(owner: ann, outsiders: [bo, visitor], () => step.take_on(ann, id))
@@ -88,7 +88,7 @@ test "a family can't tell that another has edited, approved, asked for changes o
 test "a change of bells doesn't tell a family what other tunes it touched" {
   set_time_limit(5m)
   two_worlds.run(play, worlds => {
-    (player, ann, bo) = (signed_in("admin"), joined("ann"), joined("bo"))
+    (player, ann, bo) = (signed_in("admin"), invited_family("ann"), invited_family("bo"))
     set_bells(player, "C4 D4 E4 F4 G4")
     _ = commission(bo, "C4 D4")
     _ = worlds.secretly(owner: ann, outsiders: [bo, anonymous()], () => {
@@ -105,7 +105,7 @@ test "a change of bells doesn't tell a family what other tunes it touched" {
 test "a new limit doesn't tell a family what other tunes it touched" {
   set_time_limit(5m)
   two_worlds.run(play, worlds => {
-    ((player, ann), bo) = (limit.set_up(), joined("bo"))
+    ((player, ann), bo) = (limit.set_up(), invited_family("bo"))
     _ = commission(bo, "C4/4 D4")
     _ = worlds.secretly(owner: ann, outsiders: [bo, anonymous()], () => {
       id = commission(ann, "C4/4 D4")

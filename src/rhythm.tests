@@ -2,7 +2,7 @@
 import test_tabs { BrowserTab, becomes_true, css }
 import server/scenarios { TestClient }
 import ../share/rhythm { BeatsInBar, Tempo }
-import ./account { joined, signed_in }
+import ./account { invited_family, signed_in }
 import ./arranging { approve, send_replacements }
 import ./commissions { commission, details, look_at, revise_to, seen_by }
 import ./main { play }
@@ -16,7 +16,7 @@ with scenarios
 pub fn set_up() -> (TestClient, TestClient) {
   player = signed_in("admin")
   set_bells(player, "C4 D4 E4 F4 G4")
-  (player, joined("ann"))
+  (player, invited_family("ann"))
 }
 
 pub const short_and_long = "R C4/4 G4/4 R/2 C#4 - - -"
@@ -35,7 +35,7 @@ test "a short missing note counts as much as a long one, and a rest has no numbe
 
 test "a mistake in the rhythm is refused by the preview and the server alike" with test_tabs {
   play(() => {
-    ann = joined("ann")
+    ann = invited_family("ann")
     tab = ann.open_tab("/commission")
     (too_long, too_many) = ("C4" + " -".repeat(15) + " -/4", "C4" + " R".repeat(301))
     for typed in ["C4/5", "C4/4.", "C4..", "R R", "-/2 C4", too_long, too_many] {
@@ -84,7 +84,7 @@ test "a new tempo is an edit, and the old one can't be approved" with test_tabs 
 
 test "the tempo starts at 100, and is a whole number from 30 to 360" with test_tabs {
   play(() => {
-    ann = joined("ann")
+    ann = invited_family("ann")
     tab = ann.open_tab("/commission")
     expect tab.value("Tempo") == "100"
     tab.type("Title", "Ours")
@@ -136,7 +136,7 @@ pub fn barred(typed: Str, beats_in_bar: BeatsInBar, tempo: Tempo = 100) -> Detai
 
 test "the preview and the server name the first wrong bar, and nothing is saved" with test_tabs {
   play(() => {
-    ann = joined("ann")
+    ann = invited_family("ann")
     (typed, refusal) = ("C4 | D E F G | C D E/2 F | G", "Bar 3 has 3½ beats, but should have 4.")
     expect ann.send(Server.commissions.add(barred(typed, 4))) fails e and e.message == refusal
     expect ann.send(Server.tunes.list()).is_empty()
@@ -164,7 +164,7 @@ test "the preview and the server name the first wrong bar, and nothing is saved"
 
 test "a bar has from 2 to 12 beats" with test_tabs {
   play(() => {
-    ann = joined("ann")
+    ann = invited_family("ann")
     tab = ann.open_tab("/commission")
     tab.type("Title", "Ours")
     tab.type("Day to play it", "2027-06-12")
@@ -366,7 +366,7 @@ test "the table of changes fits a phone with its column of bars" with test_tabs 
 
 test "the keyboard gives its notes, rests and dashes the chosen length" with test_tabs {
   play(() => {
-    tab = joined("ann").open_tab("/commission")
+    tab = invited_family("ann").open_tab("/commission")
     tab.click("Pick it out on a keyboard")
     for button in [
       "Add a rest", "¾ beat", "F♯4", "¼ beat", "Hold for ¼ beat", "⅓ beat", "Add a rest", "½ beat",
@@ -381,7 +381,7 @@ test "the keyboard gives its notes, rests and dashes the chosen length" with tes
 
 test "the keyboard adds a bar line, whichever length is chosen, and takes it back" with test_tabs {
   play(() => {
-    tab = joined("ann").open_tab("/commission")
+    tab = invited_family("ann").open_tab("/commission")
     tab.click("Pick it out on a keyboard")
     length = each("1 beat", "¼ beat", "1½ beats")
     for button in ["C4", "D4", length, "Add a bar line", "1 beat", "E4"] { tab.click(button) }
@@ -393,7 +393,7 @@ test "the keyboard adds a bar line, whichever length is chosen, and takes it bac
 
 test "a well-known tune comes with its bars and its tempo" with test_tabs {
   play(() => {
-    ann = joined("ann")
+    ann = invited_family("ann")
     tab = ann.open_tab("/commission")
     tab.type("Beats in a bar", each("", "3", "x"))
     tab.click("Bridal Chorus")

@@ -1,14 +1,14 @@
 // "Take back the last", on the keyboard of a tune's form.
 import test_tabs { BrowserTab }
 import server/scenarios
-import ./account { joined }
+import ./account { invited_family }
 import ./commissions { commission, look_at }
 import ./main { play }
 
 with scenarios
 
 fn open_keyboard() -> BrowserTab {
-  tab = joined("ann").open_tab("/commission")
+  tab = invited_family("ann").open_tab("/commission")
   tab.click("Pick it out on a keyboard")
   tab
 }
@@ -65,7 +65,7 @@ test "the keyboard adds nothing that would make a melody too long to save" with 
 
 test "what's left of a melody is kept on the device, and saved as it was typed" with test_tabs {
   play(() => {
-    ann = joined("ann")
+    ann = invited_family("ann")
     id = commission(ann, " C4,D4|E4")
     tab = ann.open_tab("/tunes/{id}/edit")
     tab.click("Pick it out on a keyboard")

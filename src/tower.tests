@@ -3,7 +3,7 @@ import test_tabs { css }
 import server/scenarios { TestClient, anonymous, wait }
 import ../share/fitting
 import ../share/pitch { Pitch }
-import ./account { joined, signed_in }
+import ./account { invited_family, signed_in }
 import ./approvals { approval_on }
 import ./arranging { approve, send_replacements, set_up_approved, set_up_ready }
 import ./choosing { two_missing }
@@ -22,7 +22,7 @@ pub fn set_bells(player: TestClient, names: Str) {
 
 test "a player lists the bells, and a family sees them" with test_tabs {
   play(() => {
-    family = joined("ann").open_tab("/bells")
+    family = invited_family("ann").open_tab("/bells")
     expect family.is_visible("The player hasn't listed the bells yet.")
 
     tab = invited("pia", :player).0.open_tab("/bells")
@@ -57,7 +57,7 @@ test "only a player can change the bells, and not over a list that they haven't 
   play(() => {
     admin = signed_in("admin")
     first_list = Server.tower.save_bells(Edit.of(Set(), fitting.tower("C4")))
-    expect joined("ann").send(first_list) fails e and e.kind is :forbidden
+    expect invited_family("ann").send(first_list) fails e and e.kind is :forbidden
     expect anonymous().send(Server.tower.bells()) fails e and e.kind is :signed_out
 
     set_bells(admin, "D4 E4")
@@ -130,7 +130,7 @@ test "the player is warned before taking a bell that an approved tune needs" wit
 // Ann has approved "Ours" for 2 March and "Later" for 12 June, and both use every bell. Returns the
 // player, Ann, and those two ids.
 pub fn set_up_two_days() -> (TestClient, TestClient, Text, Text) {
-  (player, ann, scale) = (signed_in("admin"), joined("ann"), "C4 D4 E4 F4 G4")
+  (player, ann, scale) = (signed_in("admin"), invited_family("ann"), "C4 D4 E4 F4 G4")
   set_bells(player, scale)
   ours = commission(ann, scale, title: "Ours", day: "2027-03-02")
   later = commission(ann, scale, title: "Later", day: "2027-06-12")

@@ -1,6 +1,6 @@
 import test_tabs { BrowserTab, css, open_tab, wait }
 import server/scenarios { anonymous }
-import ./account { join_by_form, joined, signed_in }
+import ./account { invited_family, sign_in_by_form, signed_in }
 import ./arranging { approve, melody, send_replacements }
 import ./commissions { commission, details }
 import ./main { play }
@@ -10,8 +10,8 @@ with scenarios
 
 test "a new family has no tunes, and signing out clears every tab" with test_tabs {
   play(() => {
-    tab = open_tab("/")
-    join_by_form(tab, "ann")
+    (_, tab) = (invited_family("ann"), open_tab("/"))
+    sign_in_by_form(tab, "ann", "a-password")
     expect tab.is_visible("No tunes yet")
     open_tab("/").click("Sign out")
     expect tab.is_visible("Sign in") and not tab.is_visible("No tunes yet")
@@ -34,7 +34,7 @@ fn row_at(tab: BrowserTab, mark: Str, down_to_label: Int) -> Text {
 test "the chart shows both melodies, lined up or at their true pitch" with test_tabs {
   play(() => {
     set_bells(signed_in("admin"), "C4 D4 E4 G4")
-    ann = joined("ann")
+    ann = invited_family("ann")
     tab = ann.open_tab("/tunes/{commission(ann, "B3 - C#4 D4 Eb4 - - - F#4 -")}")
     expect tab.texts(css(".summary"))
       == ["Every note moves up 1 semitone. Of its 5 notes, 1 has no bell."]
@@ -51,9 +51,9 @@ test "the chart shows both melodies, lined up or at their true pitch" with test_
 
 test "a family deletes its tune, which another family can't open" with test_tabs {
   play(() => {
-    ann = joined("ann")
+    ann = invited_family("ann")
     address = "/tunes/{commission(ann, "C4")}"
-    expect joined("bo")
+    expect invited_family("bo")
       .open_tab(address)
       .is_visible("We can't find that tune. It may have been deleted.")
     expect not signed_in("admin").open_tab(address).is_visible("Delete")
@@ -68,7 +68,7 @@ test "a family deletes its tune, which another family can't open" with test_tabs
 test "the chart follows the notes as they're played, until the end or a second press"
     with test_tabs {
   play(() => {
-    ann = joined("ann")
+    ann = invited_family("ann")
     id = ann.send(Server.commissions.add(Details { ..details("C4 - D E"), tempo: 60 }))
     tab = ann.open_tab("/tunes/{id}")
     sounding = css(".sounding .number")
@@ -89,7 +89,7 @@ test "the chart follows the notes as they're played, until the end or a second p
 
 test "the player's list has every family's tunes, with those that need work first" with test_tabs {
   play(() => {
-    (player, ann, bo) = (signed_in("admin"), joined("ann"), joined("bo"))
+    (player, ann, bo) = (signed_in("admin"), invited_family("ann"), invited_family("bo"))
     desk = player.open_tab("/")
     expect desk.is_visible("List the bells") and desk.texts(css("dd")) == ["0", "0", "0"]
 
@@ -116,7 +116,7 @@ test "the player's list has every family's tunes, with those that need work firs
 
 test "the page lists the bells to strike, and what each nearby shift would miss" with test_tabs {
   play(() => {
-    (player, ann) = (signed_in("admin"), joined("ann"))
+    (player, ann) = (signed_in("admin"), invited_family("ann"))
     set_bells(player, "C4 D4 E4 G4")
     id = commission(ann, "B3 - C#4 D4 Eb4 - - F#4")
     tab = ann.open_tab("/tunes/{id}")
@@ -140,7 +140,7 @@ test "the page lists the bells to strike, and what each nearby shift would miss"
 test "the longest and widest melody is drawn in full, and fits a phone" with test_tabs {
   set_time_limit(120s)
   play(() => {
-    (player, ann) = (signed_in("admin"), joined("ann"))
+    (player, ann) = (signed_in("admin"), invited_family("ann"))
     set_bells(player, "C4 D4")
     id = commission(ann, "C0 B8 - ".repeat(150), title: "W".repeat(80), day: "9999-12-31")
     tab = player.open_tab("/tunes/{id}")
