@@ -4,15 +4,19 @@ import server/request_search
 import server/scenarios { anonymous }
 import server/two_worlds
 import ../share/fitting
-import ./account { invited_family, signed_in }
-import ./arranging { approve, send_replacements }
-import ./commissions { commission, details, look_at, seen_by }
-import ./limit { set_limit }
+import ./arranging
+import ./commissions
 import ./main { play }
-import ./people { id_of, invited }
-import ./tower { set_bells }
+import ./people
+import ./tower
 import ./tune { Details }
 import ./tunes { Version }
+import ./testing/accounts { id_of, invited, invited_family, signed_in }
+import ./testing/samples { details, melody, today }
+import ./testing/set_ups { set_up_tune }
+import ./testing/steps {
+  approve, commission, look_at, seen_by, send_replacements, set_bells, set_limit,
+}
 
 // This finds each export by itself, and fails if a family can see or change what's another's, or
 // use what's only for players.
@@ -33,7 +37,7 @@ test "no request breaks a rule, panics or gets a 500" (seed: request_search.Seed
 
 test "a player who is made a family again can't see other families' tunes" with scenarios {
   play(() => {
-    ((admin, _, id), (pia, pia_id)) = (arranging.set_up(), invited("pia", :player))
+    ((admin, _, id), (pia, pia_id)) = (set_up_tune(), invited("pia", :player))
     expect pia.send(Server.tunes.list()).size == 1
     admin.send(Server.people.set_role(pia_id, :family))
     expect pia.send(Server.tunes.list()).is_empty()
@@ -80,7 +84,7 @@ fn set_up_users(name: Str) -> Customer {
     (invited("clerk-{name}", :player), invited("left-{name}", :player))
   set_bells(admin, "C4 D4 E4 F4 G4")
   _ = admin.send(Server.tower.approvals_at_risk_from_limit(120))
-  barred = Details { ..details(arranging.melody, title: "Song of {name}"), beats_in_bar: 8 }
+  barred = Details { ..details(melody, title: "Song of {name}"), beats_in_bar: 8 }
   id = user.send(Server.commissions.add(barred))
   send_replacements(admin, id, [(1, 62), (5, 60)])
   Customer {
@@ -103,7 +107,7 @@ fn set_up_for_search(name: Str) -> Customer {
   customer = set_up_users(name)
   (family, admin) = (customer.people[0], customer.staff[0])
   [played, due] = ["Played", "Due"].map(title => {
-    id = commission(family, "C4 D4 E4 F4 G4 C7", title: "{title} song of {name}", day: "2027-03-01")
+    id = commission(family, "C4 D4 E4 F4 G4 C7", title: "{title} song of {name}", day: today)
     family.send(Server.commissions.ask_for_changes(seen_by(family, id), "Lower, please"))
     send_replacements(admin, id, [(5, 60)])
     approve(family, id)

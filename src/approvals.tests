@@ -1,27 +1,26 @@
 // The number of each approval, by which a player can tell that a printout is out of date.
 import calls { Edit }
-import test_tabs { BrowserTab, css }
+import test_tabs { css }
 import server/scenarios { TestClient, kill, start }
 import ../share/pitch { Pitch }
-import ./arranging { approve }
-import ./commissions { commission, details, look_at, revise_to, seen_by }
+import ./arranging
+import ./commissions
 import ./history
-import ./limit { set_limit }
 import ./main { play }
-import ./rhythm { set_up }
-import ./tower { set_bells }
+import ./tower
+import ./testing/runs { other_than }
+import ./testing/samples { details, today }
+import ./testing/screens { approval_on }
+import ./testing/set_ups { set_up_approved, set_up_tower }
+import ./testing/steps { approve, commission, look_at, revise_to, seen_by, set_bells, set_limit }
 
 with scenarios
-
-const today = "2027-03-01"
-
-pub fn approval_on(sheet: BrowserTab) -> Text { sheet.texts(css(".approval")).join(", ") }
 
 test "a sheet says which approval it's from, and the player's list marks a later one"
     with test_tabs {
   set_time_limit(120s)
   play(() => {
-    (player, ann) = set_up()
+    (player, ann) = set_up_tower()
     id = commission(ann, "C4 D4 E4", day: today)
     sheet = player.open_tab("/tunes/{id}")
     badges = css("main .badge")
@@ -56,7 +55,7 @@ test "approvals count after the conversation has stopped showing them, and only 
     with test_tabs {
   set_time_limit(120s)
   play(() => {
-    (player, ann) = set_up()
+    (player, ann) = set_up_tower()
     (twice, once) = (commission(ann, "C4 D4 E4"), commission(ann, "C4 D4 E4"))
     for id in [twice, once] { approve(ann, id) }
     revise_to(ann, twice, details("C4 D4 E4", title: "Another"))
@@ -72,7 +71,7 @@ test "approvals count after the conversation has stopped showing them, and only 
 
 test "a numbered sheet has the approved notes, whatever a player is trying out" with test_tabs {
   play(() => {
-    (player, _, id) = arranging.set_up_approved()
+    (player, _, id) = set_up_approved()
     desk = player.open_tab("/tunes/{id}")
     desk.click("Use the nearest bells")
     expect desk.value("Bell for note 2") == "60" and approval_on(desk) == "Approval no. 1"
@@ -101,10 +100,6 @@ type Step =
 type Steps = List<(Step, Bool)> where it.size <= 6
 
 const first_melody = "C4/2 C#4 D4 E4 G4"
-
-pub fn other_than<T: Equal + Copy>(current: T, one: T, other: T) -> T {
-  if current == one { other } else { one }
-}
 
 // A step that's refused changes nothing, so its answer is ignored.
 fn Step.take_on(self, player: TestClient, ann: TestClient, id: Str) {
@@ -137,7 +132,7 @@ test "approvals are numbered in turn, and two sheets with one number are rung al
     with test_tabs {
   set_time_limit(120s)
   play(() => {
-    (player, ann) = set_up()
+    (player, ann) = set_up_tower()
     id = commission(ann, first_melody, day: today)
     (sheet, list) = (player.open_tab("/tunes/{id}"), player.open_tab("/"))
     var given = 0, printed = Map<Text, List<Text>>()

@@ -1,52 +1,25 @@
 // How a player and a family get a tune approved, and what can come between them.
 import tasks
 import test_tabs { becomes_true, css }
-import server/scenarios { TestClient, kill, start, wait }
+import server/scenarios { kill, start, wait }
 import ../share/pitch { Pitch }
-import ./account { invited_family, signed_in }
-import ./commissions { commission, details, look_at, revise_to, seen_by }
+import ./commissions
 import ./main { play }
-import ./people { id_of }
-import ./tower { set_bells }
+import ./people
 import ./tune
-import ./tunes { drawn }
+import ./testing/accounts { id_of, invited_family }
+import ./testing/samples { details, melody }
+import ./testing/screens { drawn }
+import ./testing/set_ups { set_up_approved, set_up_ready, set_up_tune }
+import ./testing/steps {
+  approve, commission, look_at, revise_to, seen_by, send_replacements, set_bells,
+}
 
 with scenarios
 
-// On these bells it stays where it is, and lacks the C♯s at positions 1 and 5.
-pub const melody = "C4 C#4 D4 E4 G4 C#4 C4 E4"
-
-// Returns the player, Ann, and the id of her tune.
-pub fn set_up() -> (TestClient, TestClient, Text) {
-  (player, ann) = (signed_in("admin"), invited_family("ann"))
-  set_bells(player, "C4 D4 E4 F4 G4")
-  id = commission(ann, melody)
-  (player, ann, id)
-}
-
-pub fn set_up_ready() -> (TestClient, TestClient, Text) {
-  (player, ann, id) = set_up()
-  send_replacements(player, id, [(1, 62), (5, 60)])
-  (player, ann, id)
-}
-
-pub fn set_up_approved() -> (TestClient, TestClient, Text) {
-  (player, ann, id) = set_up_ready()
-  approve(ann, id)
-  (player, ann, id)
-}
-
-pub fn send_replacements(player: TestClient, id: Str, choices: [(Int, Pitch)]) {
-  player.send(Server.arranging.propose(seen_by(player, id), Map.of(choices, it => it)))
-}
-
-pub fn approve(family: TestClient, id: Str) {
-  family.send(Server.commissions.approve(seen_by(family, id)))
-}
-
 test "a tune can't be approved until every missing note has been replaced" {
   play(() => {
-    (player, ann, id) = set_up()
+    (player, ann, id) = set_up_tune()
     refusal = "This can't be approved while it uses a bell that the tower doesn't have."
     expect approve(ann, id) fails e and e.message == refusal
     send_replacements(player, id, [(1, 62)])
@@ -63,7 +36,7 @@ test "a tune can't be approved until every missing note has been replaced" {
 
 test "only a missing note is replaced, and only by a bell that the tower has" {
   play(() => {
-    (player, _, id) = set_up()
+    (player, _, id) = set_up_tune()
     for position in [0, -1, 8] {
       expect send_replacements(player, id, [(position, 62)]) fails e
         and e.message == "Only a note that has no bell can be replaced."
@@ -91,7 +64,7 @@ test "only a player proposes, and only the tune's family decides" {
 
 test "a family that's made a player keeps its say over its tunes, but can't commission another" {
   play(() => {
-    (admin, ann, id) = set_up()
+    (admin, ann, id) = set_up_tune()
     others = commission(invited_family("bo"), "C4")
     admin.send(Server.people.set_role(id_of(admin, "ann"), :player))
 
@@ -147,7 +120,7 @@ test "asking for changes takes back an approval, and a late Approve can't undo t
 
 test "replacements aren't saved onto a melody that has changed since the player saw it" {
   play(() => {
-    (player, ann, id) = set_up()
+    (player, ann, id) = set_up_tune()
     proposal = Server.arranging.propose(seen_by(player, id), Map.of([1], it => (it, Pitch(62))))
     revise_to(ann, id, details("C4 Eb4 D4 E4 G4 F4 C4 E4 G4"))
     expect player.send(proposal) fails e and e.code == "changed_elsewhere"
@@ -176,7 +149,7 @@ test "if a family approves just as the player proposes again, only one of them s
 
 test "a player's choices show on the chart, and reach the family once they're sent" with test_tabs {
   play(() => {
-    (player, ann, id) = set_up()
+    (player, ann, id) = set_up_tune()
     (desk, home) = (player.open_tab("/tunes/{id}"), ann.open_tab("/tunes/{id}"))
     expect home.texts(css(".changes td"))
       == ["2", "C♯4", "C♯4", "Not chosen yet", "6", "C♯4", "C♯4", "Not chosen yet"]
@@ -200,7 +173,7 @@ test "a player's choices show on the chart, and reach the family once they're se
 
 test "a player's unsent choices are dropped if the family changes the melody" with test_tabs {
   play(() => {
-    (player, ann, id) = set_up()
+    (player, ann, id) = set_up_tune()
     desk = player.open_tab("/tunes/{id}")
     desk.click("Use the nearest bells")
     expect desk.value("Bell for note 6") == "60"
@@ -212,7 +185,7 @@ test "a player's unsent choices are dropped if the family changes the melody" wi
 
 test "a family approves, edits, and is asked to approve again" with test_tabs {
   play(() => {
-    (player, ann, id) = set_up()
+    (player, ann, id) = set_up_tune()
     home = ann.open_tab("/tunes/{id}")
     expect not home.is_visible("Approve")
     send_replacements(player, id, [(1, 62), (5, 60)])

@@ -2,12 +2,11 @@ import test_tabs { css }
 import server/scenarios { kill, start }
 import ../share/notation
 import ../share/pitch
-import ./account { signed_in }
-import ./approvals { approval_on }
-import ./commissions { look_at }
-import ./limit { save_on }
 import ./main { play_on }
 import ./tunes
+import ./testing/accounts { signed_in }
+import ./testing/screens { approval_on, save_limit_on }
+import ./testing/steps { look_at }
 
 with scenarios
 
@@ -79,7 +78,7 @@ test "they start with no limit, and one slows all but the tune that was played" 
     // repeats. The page's aren't.
     (desk, ann) = (signed_in("admin").open_tab("/bells"), signed_in("ann"))
     expect desk.value("Fastest ringing") == ""
-    save_on(desk, "120")
+    save_limit_on(desk, "120")
     expect ann.send(Server.tunes.list()).map(it => (it.stage, look_at(ann, it.id).slowed_to))
       == [(:played, none), (:ready, 120), (:changes_asked, 120)]
   })

@@ -4,12 +4,12 @@ import test_tabs { BrowserTab, becomes_true, css }
 import server/scenarios { TestClient, wait }
 import ../share/pitch { Pitch }
 import ../site/src/sound { Speaker }
-import ./arranging { send_replacements }
-import ./commissions { commission, details, look_at, revise_to, seen_by }
+import ./commissions
 import ./main { play }
-import ./people { invited }
-import ./rhythm
-import ./tower { set_bells }
+import ./testing/accounts { invited }
+import ./testing/samples { details, two_missing }
+import ./testing/set_ups { set_up_tower }
+import ./testing/steps { commission, look_at, revise_to, seen_by, send_replacements, set_bells }
 
 with scenarios, Speaker = Silence {}
 
@@ -20,12 +20,9 @@ Silence is Speaker {
   fn ring(self, _pitch: Int, _at: Moment) {}
 }
 
-// It lacks the C♯ of note 2, and the F♯ of note 6.
-pub const two_missing = "C4 C#4 D4 E4 G4 F#4 C4 E4 F4 G4"
-
 // Returns the player's tab, which has just sent D4 for note 2, with Ann and the id of her tune.
 fn set_up_saving(network: NetworkMode) -> (BrowserTab, TestClient, Text) {
-  (player, ann) = rhythm.set_up()
+  (player, ann) = set_up_tower()
   id = commission(ann, two_missing)
   desk = player.open_tab("/tunes/{id}")
   desk.type("Bell for note 2", "62")
@@ -39,7 +36,7 @@ fn notices_on(desk: BrowserTab) -> List<Text> { desk.texts(css(".toast")) }
 
 test "a suggestion takes the place of earlier choices, and saves nothing" with test_tabs {
   play(() => {
-    (player, ann) = rhythm.set_up()
+    (player, ann) = set_up_tower()
     set_bells(player, "C4 D4 E4 F4 G4 C#6")
     id = commission(ann, two_missing)
     expect look_at(ann, id).arrangement.shift == 0
@@ -178,7 +175,7 @@ test "what a player last chose stays through their own save, and only another's 
 ) with test_tabs {
   set_time_limit(120s)
   play(() => {
-    ((player, ann), pia) = (rhythm.set_up(), invited("pia", :player).0)
+    ((player, ann), pia) = (set_up_tower(), invited("pia", :player).0)
     id = commission(ann, two_missing)
     send_replacements(player, id, [(1, 62), (5, 67)])
 

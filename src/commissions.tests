@@ -1,36 +1,12 @@
 import test_tabs { css }
-import time
-import server/scenarios { TestClient, kill, start, wait }
-import ./account { invited_family, signed_in }
+import server/scenarios { kill, start, wait }
 import ./main { play }
-import ./tower { set_bells }
-import ./tunes { ShownTune }
+import ./tunes
+import ./testing/accounts { invited_family, signed_in }
+import ./testing/samples { details }
+import ./testing/steps { commission, look_at, revise_to, seen_by, set_bells }
 
 with scenarios
-
-// A scene starts on 2027-03-01, just after 09:00 UTC.
-pub fn details(notation: Str, title: Str = "Our song", day: Str = "2027-06-12") -> Details {
-  Details { title, day: time.Date.parse(day) else panic("a bad date"), notation }
-}
-
-pub fn commission(
-  family: TestClient,
-  notation: Str,
-  title: Str = "Our song",
-  day: Str = "2027-06-12",
-) -> Text {
-  family.send(Server.commissions.add(details(notation, title, day)))
-}
-
-pub fn look_at(client: TestClient, id: Str) -> ShownTune { client.send(Server.tunes.one(id)).tune }
-
-pub fn seen_by(client: TestClient, id: Str) -> Seen<Version> {
-  Seen.of(look_at(client, id).version)
-}
-
-pub fn revise_to(family: TestClient, id: Str, new: Details) {
-  _ = family.send(Server.commissions.revise(id, Edit.of(look_at(family, id).details, new)))
-}
 
 test "a melody is fitted to the bells when it's commissioned, and again when it's edited" {
   play(() => {

@@ -3,11 +3,12 @@ import test_tabs { BrowserTab, css, wait }
 import server/scenarios
 import ../share/pitch
 import ../site/src/sound { Speaker }
-import ./arranging { send_replacements }
-import ./commissions { commission, look_at }
-import ./limit { set_limit }
+import ./commissions
 import ./main { play }
-import ./rhythm { barred, set_up, short_and_long }
+import ./testing/samples { barred, bridal, short_and_long }
+import ./testing/screens { rhythm_on }
+import ./testing/set_ups { set_up_limited_tower, set_up_tower }
+import ./testing/steps { commission, look_at, send_replacements, set_limit }
 
 with scenarios, Speaker = Listener {}
 
@@ -28,7 +29,7 @@ fn listen(tab: BrowserTab, button: Str) -> List<Text> {
 
 test "each bell is struck when its note was typed to begin" with test_tabs {
   play(() => {
-    (player, ann) = set_up()
+    (player, ann) = set_up_tower()
     id = commission(ann, short_and_long)
     expect listen(ann.open_tab("/tunes/{id}"), "Hear the bells") == ["C4 0.60", "G4 0.75"]
     send_replacements(player, id, [(2, 62)])
@@ -46,9 +47,9 @@ test "each bell is struck when its note was typed to begin" with test_tabs {
 
 test "both melodies are heard at the saved tempo" with test_tabs {
   play(() => {
-    (_, ann) = set_up()
-    bridal = barred("C4 F/2. F/4 | F - | C G/2. E/4 | F -", 2, tempo: 60)
-    tab = ann.open_tab("/tunes/{ann.send(Server.commissions.add(bridal))}")
+    (_, ann) = set_up_tower()
+    chorus = barred("C4 F/2. F/4 | F - | C G/2. E/4 | F -", 2, tempo: 60)
+    tab = ann.open_tab("/tunes/{ann.send(Server.commissions.add(chorus))}")
     expect tab.has_text(css(".rhythm"), "Length 0:08") and not tab.is_visible("Speed")
     for button in ["Hear the original", "Hear the bells"] {
       expect listen(tab, button)
@@ -59,8 +60,8 @@ test "both melodies are heard at the saved tempo" with test_tabs {
 
 test "both melodies are heard at the slowed tempo, in the preview too" with test_tabs {
   play(() => {
-    (player, ann) = limit.set_up()
-    tab = ann.open_tab("/tunes/{ann.send(Server.commissions.add(limit.bridal))}")
+    (player, ann) = set_up_limited_tower()
+    tab = ann.open_tab("/tunes/{ann.send(Server.commissions.add(bridal))}")
     for button in ["Hear the original", "Hear the bells"] {
       expect listen(tab, button) == ["C4 0.00", "F4 1.20", "F4 2.10", "F4 2.40"]
     }
@@ -79,7 +80,7 @@ test "both melodies are heard at the slowed tempo, in the preview too" with test
 test "slowing stretches rests as it does notes, and changes no shift or replacement"
     with test_tabs {
   play(() => {
-    (player, ann) = limit.set_up()
+    (player, ann) = set_up_limited_tower()
     id = commission(ann, short_and_long)
     tab = ann.open_tab("/tunes/{id}")
     expect look_at(ann, id).arrangement.shift == 0
@@ -88,7 +89,7 @@ test "slowing stretches rests as it does notes, and changes no shift or replacem
     send_replacements(player, id, [(2, 62)])
     tab.reload()
     expect listen(tab, "Hear the bells") == ["C4 1.20", "G4 1.50", "D4 2.40"]
-    expect limit.rhythm_on(tab).ends_with("Length 0:08")
+    expect rhythm_on(tab).ends_with("Length 0:08")
 
     slowed = look_at(ann, id).arrangement
     set_limit(player, none)

@@ -2,17 +2,20 @@ import calls { Edit }
 import test_tabs { becomes_true, css }
 import server/scenarios { TestClient }
 import ../share/fitting
-import ./account { invited_family }
-import ./approvals { other_than }
-import ./arranging { approve, melody, send_replacements, set_up_approved, set_up_ready }
-import ./commissions { commission, details, look_at, revise_to, seen_by }
-import ./limit { set_limit }
+import ./arranging
+import ./commissions
 import ./main { play }
-import ./people { id_of, invited }
-import ./rhythm
-import ./tower { set_bells }
+import ./people
+import ./tower
 import ./tune { Details }
 import ./tunes { TuneAndBells }
+import ./testing/accounts { id_of, invited, invited_family }
+import ./testing/runs { other_than }
+import ./testing/samples { details, melody, today, two_missing }
+import ./testing/set_ups { set_up_approved, set_up_limited_tower, set_up_ready, set_up_tower }
+import ./testing/steps {
+  approve, commission, look_at, revise_to, seen_by, send_replacements, set_bells, set_limit,
+}
 
 with scenarios
 
@@ -85,8 +88,8 @@ test "a list marks a tune whose last word is someone else's message" with test_t
 
 test "a family can write about a played tune, and delete it, but not change it" with test_tabs {
   play(() => {
-    (player, ann) = rhythm.set_up()
-    id = commission(ann, "C4 D4 E4", day: "2027-03-01")
+    (player, ann) = set_up_tower()
+    id = commission(ann, "C4 D4 E4", day: today)
     approve(ann, id)
     player.send(Server.arranging.mark_played(seen_by(player, id)))
     home = ann.open_tab("/tunes/{id}")
@@ -151,7 +154,7 @@ fn marks_for(people: [TestClient]) -> List<Bool> {
 test "a message is marked until the other side adds a line, which new bells or a limit don't"
     with test_tabs {
   play(() => {
-    (player, ann) = limit.set_up()
+    (player, ann) = set_up_limited_tower()
     (id, both) = (commission(ann, "C4/4 D"), [copy player, copy ann])
     ann.send(Server.history.write(id, "Please ring it at noon"))
     expect marks_for(both) == [true, false]
@@ -179,9 +182,9 @@ test "a message is marked until the other side adds a line, which new bells or a
 test "one player's answer clears the mark for all, and a request for changes isn't marked"
     with test_tabs {
   play(() => {
-    (player, ann) = rhythm.set_up()
+    (player, ann) = set_up_tower()
     players = [copy player, invited("pia", :player).0]
-    id = commission(ann, "C4 C#4 D4 E4 G4 F#4 C4 E4 F4 G4")
+    id = commission(ann, two_missing)
     ann.send(Server.history.write(id, "Keep it cheerful"))
     expect marks_for(players) == [true, true]
     send_replacements(player, id, [(1, 62), (5, 67)])
@@ -231,8 +234,8 @@ test "the latest message is marked for all but its writer, just until the other 
 ) {
   set_time_limit(120s)
   play(() => {
-    (admin, ann) = limit.set_up()
-    id = commission(ann, "C4/4 D", day: "2027-03-01")
+    (admin, ann) = set_up_limited_tower()
+    id = commission(ann, "C4/4 D", day: today)
     if is_ann_a_player {
       admin.send(Server.people.set_role(id_of(admin, "ann"), :player))
     }

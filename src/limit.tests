@@ -1,37 +1,25 @@
 // The limit on how fast the tower rings, and what it does to the tunes.
 import calls { Edit }
 import tasks
-import test_tabs { BrowserTab, becomes_true, css }
+import test_tabs { becomes_true, css }
 import server/scenarios { TestClient, anonymous, kill, start }
 import ../share/ringing { Limit }
-import ./account { invited_family, signed_in }
-import ./arranging { approve, send_replacements }
-import ./commissions { commission, details, look_at, revise_to, seen_by }
+import ./arranging
+import ./commissions
 import ./history
 import ./main { play }
-import ./people { invited }
-import ./rhythm { barred, short_and_long }
 import ./tower
 import ./tune { Details }
 import ./tunes
+import ./testing/accounts { invited, invited_family, signed_in }
+import ./testing/samples { bridal, details, short_and_long, today }
+import ./testing/screens { rhythm_on, save_limit_on }
+import ./testing/set_ups { set_up_limited_tower }
+import ./testing/steps {
+  approve, commission, look_at, revise_to, seen_by, send_replacements, set_bells, set_limit,
+}
 
 with scenarios
-
-pub fn set_limit(player: TestClient, limit: Limit?) {
-  _ = player.send(Server.tower.save_limit(Edit.of(player.send(Server.tower.limit()), limit)))
-}
-
-// Returns the player and Ann, in a tower that has C4 D4 E4 F4 G4 and a limit of 200.
-pub fn set_up() -> (TestClient, TestClient) {
-  (player, ann) = rhythm.set_up()
-  set_limit(player, 200)
-  (player, ann)
-}
-
-pub fn save_on(desk: BrowserTab, limit: Str) {
-  desk.type("Fastest ringing", limit)
-  desk.click("Save the limit")
-}
 
 // ## Setting it
 
@@ -48,7 +36,7 @@ test "the limit starts blank, and a player sets it and clears it for a family to
       ("120", "120 strikes"), ("1440", "1,440 strikes"), ("", "no limit"),
       ("1,440", "1,440 strikes"),
     ] {
-      save_on(desk, typed)
+      save_limit_on(desk, typed)
       expect not desk.is_visible("Not saved yet")
       family.reload()
       expect family.has_text(css(".limit p"), shown)
@@ -59,14 +47,14 @@ test "the limit starts blank, and a player sets it and clears it for a family to
 test "a wrong limit is refused, and so is a family's, and the saved one outlasts a restart"
     with test_tabs {
   play(() => {
-    (player, ann) = set_up()
+    (player, ann) = set_up_limited_tower()
     desk = player.open_tab("/bells")
     out_of_range = "Enter from 120 to 1,440 strikes a minute, as a whole number, or leave it blank."
     for (typed, refusal) in [
       ("119", out_of_range), ("1441", out_of_range), ("1,441", out_of_range), ("0", out_of_range),
       ("200.5", "Enter a whole number."), ("fast", "Enter a whole number."),
     ] {
-      save_on(desk, typed)
+      save_limit_on(desk, typed)
       expect desk.texts(css(".field-error")) == [refusal]
     }
 
@@ -98,7 +86,7 @@ test "two players set the limit at once, and the second is asked which to keep" 
     admin = signed_in("admin")
     (first, second) = (admin.open_tab("/bells"), invited("pia", :player).0.open_tab("/bells"))
     second.type("Fastest ringing", "400")
-    save_on(first, "300")
+    save_limit_on(first, "300")
     second.click("Save the limit")
     expect admin.send(Server.tower.limit()) == 300
     second.click("Keep mine")
@@ -109,19 +97,10 @@ test "two players set the limit at once, and the second is asked which to keep" 
 
 // ## The tempo that's shown
 
-pub const bridal = barred("C4 F/2. F/4 | F -", 2)
-
-// What a tune's screen says, once its sheet is known to say the same.
-pub fn rhythm_on(tab: BrowserTab) -> Text {
-  [screen, sheet] = tab.texts(css(".rhythm")) else panic("the chart and the sheet each have one")
-  expect sheet == screen
-  screen
-}
-
 test "a quick tune is slowed, and speeds up with the limit as far as its typed tempo"
     with test_tabs {
   play(() => {
-    (player, ann) = set_up()
+    (player, ann) = set_up_limited_tower()
     id = ann.send(Server.commissions.add(bridal))
     for (limit, tempo, length) in [
       (some(Limit(200)), "50 beats a minute, slowed from 100 for the bells", "0:05"),
@@ -144,7 +123,7 @@ test "a quick tune is slowed, and speeds up with the limit as far as its typed t
 
 test "an edited tune is slowed by its new melody and its new tempo" with test_tabs {
   play(() => {
-    (_, ann) = set_up()
+    (_, ann) = set_up_limited_tower()
     id = commission(ann, "C4")
     for (typed, said) in [
       ("C4/4 R/2. D/4 R/2. E/4", "200 beats a minute, slowed from 360 for the bells"),
@@ -165,7 +144,7 @@ test "an edited tune is slowed by its new melody and its new tempo" with test_ta
 
 test "the preview is slowed, and follows both the typed tempo and the limit" with test_tabs {
   play(() => {
-    (player, ann) = set_up()
+    (player, ann) = set_up_limited_tower()
     set_limit(player, 300)
     tab = ann.open_tab("/commission")
     tab.click("Wedding March")
@@ -188,8 +167,8 @@ test "the preview is slowed, and follows both the typed tempo and the limit" wit
 
 // Returns the player, Ann, and her tune for today, which is slowed from 100 to 50.
 fn set_up_slowed() -> (TestClient, TestClient, Text) {
-  (player, ann) = set_up()
-  (player, ann, commission(ann, "C4/4 D", day: "2027-03-01"))
+  (player, ann) = set_up_limited_tower()
+  (player, ann, commission(ann, "C4/4 D", day: today))
 }
 
 test "a limit cancels an approval just if it changes the tempo, up or down" with test_tabs {
@@ -246,7 +225,7 @@ test "the player is warned of the approvals that a limit would cancel, and of no
 
 test "a tune whose approval a limit cancels is fitted to the bells as they are now" {
   play(() => {
-    (player, ann) = set_up()
+    (player, ann) = set_up_limited_tower()
     id = commission(ann, short_and_long)
     send_replacements(player, id, [(2, 62)])
     approve(ann, id)
@@ -255,7 +234,7 @@ test "a tune whose approval a limit cancels is fitted to the bells as they are n
       and look_at(ann, id).arrangement.struck() == [60, 67, 62]
 
     approve(ann, id)
-    tower.set_bells(player, "C4 C#4 D4 E4 F4 G4")
+    set_bells(player, "C4 C#4 D4 E4 F4 G4")
     set_limit(player, 301)
     expect look_at(ann, id).has_better_fit
     set_limit(player, 200)
@@ -266,11 +245,11 @@ test "a tune whose approval a limit cancels is fitted to the bells as they are n
 
 test "a limit that cancels an approval can move the tune, if the tower has gained bells since" {
   play(() => {
-    (player, ann) = set_up()
+    (player, ann) = set_up_limited_tower()
     id = commission(ann, short_and_long)
     send_replacements(player, id, [(2, 62)])
     approve(ann, id)
-    tower.set_bells(player, "C4 D4 Eb4 E4 F4 G4 G#4 A4")
+    set_bells(player, "C4 D4 Eb4 E4 F4 G4 G#4 A4")
     expect look_at(ann, id).stage is :approved and look_at(ann, id).slowed_to == 50
 
     set_limit(player, 250)
@@ -294,7 +273,7 @@ test "a family can't approve a tempo that it wasn't shown" {
 test "a played tune keeps the tempo that it had, whatever the limit becomes" with test_tabs {
   play(() => {
     (player, ann, slowed) = set_up_slowed()
-    unslowed = commission(ann, "C4/2 D", day: "2027-03-01")
+    unslowed = commission(ann, "C4/2 D", day: today)
     for id in [slowed, unslowed] {
       approve(ann, id)
       player.send(Server.arranging.mark_played(seen_by(player, id)))
@@ -316,7 +295,7 @@ test "a request for changes outlasts a new limit, and new bells leave a tune slo
     (player, ann, id) = set_up_slowed()
     ann.send(Server.commissions.ask_for_changes(seen_by(ann, id), "Quicker, please"))
     set_limit(player, 300)
-    tower.set_bells(player, "C5 D5")
+    set_bells(player, "C5 D5")
     tune = look_at(ann, id)
     expect tune.stage is :changes_asked and tune.slowed_to == 75 and tune.arrangement.shift == 12
   })

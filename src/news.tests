@@ -1,11 +1,12 @@
 import test_tabs { css }
 import server/scenarios { checkpoint, last_as_reply, wait }
-import ./arranging { approve, melody, send_replacements, set_up, set_up_ready }
-import ./commissions { commission, details, look_at, revise_to }
-import ./limit { set_limit }
-import ./main { play }
-import ./tower { set_bells, set_up_two_days }
 import ./history
+import ./main { play }
+import ./testing/samples { details, melody }
+import ./testing/set_ups { set_up_limited_tower, set_up_ready, set_up_tune, set_up_two_days }
+import ./testing/steps {
+  approve, commission, look_at, revise_to, send_replacements, set_bells, set_limit,
+}
 
 with scenarios
 
@@ -21,7 +22,7 @@ fn mail_after(step: fn()) -> Text {
 
 test "a family is mailed when a tune needs it, and not about its own steps" {
   play(() => {
-    (player, ann, id) = set_up()
+    (player, ann, id) = set_up_tune()
     link = "https://app.example/tunes/{id}"
     expect mail_after(() => send_replacements(player, id, [(1, 62)])) == "no mail"
     expect mail_after(() => send_replacements(player, id, [(1, 62), (5, 62)]))
@@ -90,7 +91,7 @@ test "new bells mail a family until its tune's day is over everywhere" {
 
 test "a new limit mails a family only if it cancels the approval of a tune whose day hasn't passed" {
   play(() => {
-    (player, ann) = limit.set_up()
+    (player, ann) = set_up_limited_tower()
     [past, later, _] = ["2027-03-02", "2027-06-12", "2027-06-13"].map(
       day => commission(ann, "C4/4 D", day: day)
     ) else panic("there are three")

@@ -3,14 +3,17 @@
 import calls { Edit, Seen }
 import server/scenarios { Reply, TestClient, anonymous }
 import server/two_worlds
-import ./account { invited_family, signed_in }
-import ./arranging { approve, melody, send_replacements, set_up_ready }
-import ./commissions { commission, details, look_at, seen_by }
+import ./arranging
+import ./commissions
 import ./history
-import ./limit { set_limit }
 import ./main { play }
-import ./tower { set_bells }
 import ./tunes { Version }
+import ./testing/accounts { invited_family, signed_in }
+import ./testing/samples { details, melody }
+import ./testing/set_ups { set_up_limited_tower, set_up_ready, set_up_tune }
+import ./testing/steps {
+  approve, commission, look_at, seen_by, send_replacements, set_bells, set_limit,
+}
 
 with scenarios
 
@@ -46,7 +49,7 @@ test "nothing that a family reads depends on another family's tune" {
 test "nor on what the player writes to that family, or chooses for it" {
   set_time_limit(5m)
   two_worlds.run(play, worlds => {
-    ((player, _, id), bo, visitor) = (arranging.set_up(), invited_family("bo"), anonymous())
+    ((player, _, id), bo, visitor) = (set_up_tune(), invited_family("bo"), anonymous())
     _ = commission(bo, melody)
     _ = worlds.secretly(owner: player, outsiders: [bo, visitor], () => {
       send_replacements(player, id, [(1, 62), (5, 60)])
@@ -105,7 +108,7 @@ test "a change of bells doesn't tell a family what other tunes it touched" {
 test "a new limit doesn't tell a family what other tunes it touched" {
   set_time_limit(5m)
   two_worlds.run(play, worlds => {
-    ((player, ann), bo) = (limit.set_up(), invited_family("bo"))
+    ((player, ann), bo) = (set_up_limited_tower(), invited_family("bo"))
     _ = commission(bo, "C4/4 D4")
     _ = worlds.secretly(owner: ann, outsiders: [bo, anonymous()], () => {
       id = commission(ann, "C4/4 D4")

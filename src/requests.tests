@@ -4,13 +4,16 @@ import tasks
 import test_tabs { css }
 import server/scenarios { TestClient, checkpoint, wait }
 import ../share/pitch { Pitch }
-import ./arranging { approve, melody, send_replacements, set_up_ready }
-import ./commissions { details, look_at, revise_to, seen_by }
-import ./main { play }
+import ./arranging
+import ./commissions
 import ./history
-import ./people { id_of }
-import ./tower { set_bells }
+import ./main { play }
+import ./people
 import ./tunes
+import ./testing/accounts { id_of }
+import ./testing/samples { details, melody }
+import ./testing/set_ups { set_up_ready }
+import ./testing/steps { approve, look_at, revise_to, seen_by, send_replacements, set_bells }
 
 with scenarios
 

@@ -1,29 +1,20 @@
 // Lengths, rests, bars and tempo, from the form to the sheet and the sound.
 import test_tabs { BrowserTab, becomes_true, css }
 import server/scenarios { TestClient }
-import ../share/rhythm { BeatsInBar, Tempo }
-import ./account { invited_family, signed_in }
-import ./arranging { approve, send_replacements }
-import ./commissions { commission, details, look_at, revise_to, seen_by }
+import ./commissions
 import ./main { play }
-import ./tower { set_bells }
 import ./tune { Details }
 import ./tunes
+import ./testing/accounts { invited_family }
+import ./testing/samples { barred, details, short_and_long }
+import ./testing/set_ups { set_up_tower }
+import ./testing/steps { approve, commission, look_at, revise_to, seen_by, send_replacements }
 
 with scenarios
 
-// Returns the player and Ann.
-pub fn set_up() -> (TestClient, TestClient) {
-  player = signed_in("admin")
-  set_bells(player, "C4 D4 E4 F4 G4")
-  (player, invited_family("ann"))
-}
-
-pub const short_and_long = "R C4/4 G4/4 R/2 C#4 - - -"
-
 test "a short missing note counts as much as a long one, and a rest has no number" with test_tabs {
   play(() => {
-    (_, ann) = set_up()
+    (_, ann) = set_up_tower()
     id = commission(ann, short_and_long)
     expect look_at(ann, id).arrangement.shift == 0 and look_at(ann, id).stage is :needs_replacements
     tab = ann.open_tab("/tunes/{id}")
@@ -60,7 +51,7 @@ fn raw_refusal(family: TestClient, field: Str, number: Str) -> Text {
 
 test "a new tempo is an edit, and the old one can't be approved" with test_tabs {
   play(() => {
-    (player, ann) = set_up()
+    (player, ann) = set_up_tower()
     id = commission(ann, short_and_long)
     send_replacements(player, id, [(2, 62)])
     before_approving = seen_by(ann, id)
@@ -114,7 +105,7 @@ test "the tempo starts at 100, and is a whole number from 30 to 360" with test_t
 
 test "the player's list sorts by length" with test_tabs {
   play(() => {
-    (player, ann) = set_up()
+    (player, ann) = set_up_tower()
     for beats in [65, 600, 9] {
       typed = "C/2 R/2 -/2 -/2 ".repeat(beats / 2) + "C ".repeat(beats % 2)
       _ = ann.send(Server.commissions.add(Details { ..details(typed), tempo: 60 }))
@@ -129,10 +120,6 @@ test "the player's list sorts by length" with test_tabs {
 }
 
 // ## Bars
-
-pub fn barred(typed: Str, beats_in_bar: BeatsInBar, tempo: Tempo = 100) -> Details {
-  Details { ..details(typed), beats_in_bar, tempo }
-}
 
 test "the preview and the server name the first wrong bar, and nothing is saved" with test_tabs {
   play(() => {
@@ -187,7 +174,7 @@ test "a bar has from 2 to 12 beats" with test_tabs {
 
 test "a change of rhythm alone does just what a new title does" {
   play(() => {
-    (player, ann) = set_up()
+    (player, ann) = set_up_tower()
     id = commission(ann, short_and_long)
     send_replacements(player, id, [(2, 62)])
     for edited in [
@@ -212,7 +199,7 @@ test "a change of rhythm alone does just what a new title does" {
 
 test "a player's unsent choices outlast a new rhythm" with test_tabs {
   play(() => {
-    (player, ann) = set_up()
+    (player, ann) = set_up_tower()
     id = commission(ann, short_and_long)
     desk = player.open_tab("/tunes/{id}")
     desk.click("Use the nearest bells")
@@ -224,11 +211,11 @@ test "a player's unsent choices outlast a new rhythm" with test_tabs {
 
 // ## The sheet
 
-pub const waltz = "R/2 G4/2 | E/3 D/3 C/3 R - | D. E/2 F | -/2 r/2 G"
+const waltz = "R/2 G4/2 | E/3 D/3 C/3 R - | D. E/2 F | -/2 r/2 G"
 
 test "the sheet has numbered bars, and strikes a held note once" with test_tabs {
   play(() => {
-    (_, ann) = set_up()
+    (_, ann) = set_up_tower()
     tab = ann.open_tab("/tunes/{ann.send(Server.commissions.add(barred(waltz, 3)))}")
     expect tab.has_text(css(".rhythm"), "3 beats in a bar · Length 0:06")
     expect tab.texts(css(".sheet h3")) == ["Bar 1", "Bar 2", "Bar 3", "Bar 4"]
@@ -247,7 +234,7 @@ test "the sheet has numbered bars, and strikes a held note once" with test_tabs 
 
 test "a note or a rest can last through several bars" with test_tabs {
   play(() => {
-    (_, ann) = set_up()
+    (_, ann) = set_up_tower()
     id = ann.send(Server.commissions.add(barred("C4 | - - | - R | - -/2", 2)))
     expect ann.open_tab("/tunes/{id}").texts(css(".sheet li")) == [
       "1 C4 1 beat, 4 in all",
@@ -261,7 +248,7 @@ test "a note or a rest can last through several bars" with test_tabs {
 
 test "a replacement outlasts new bars, and is listed in the bar where it's struck" with test_tabs {
   play(() => {
-    (player, ann) = set_up()
+    (player, ann) = set_up_tower()
     id = ann.send(Server.commissions.add(Details { ..details(short_and_long), tempo: 80 }))
     send_replacements(player, id, [(2, 62)])
     approve(ann, id)
@@ -284,7 +271,7 @@ test "a replacement outlasts new bars, and is listed in the bar where it's struc
 
 test "the chart draws lengths in proportion, rests as gaps, and bar lines" with test_tabs {
   play(() => {
-    (_, ann) = set_up()
+    (_, ann) = set_up_tower()
     id = ann.send(Server.commissions.add(barred("R/2 C4/2 | D/4 E/2. R F | - G. R/2 | R - -", 3)))
     tab = ann.open_tab("/tunes/{id}")
     columns = [1, 2, 3, 4, 5].map(n => css(".note:nth-of-type({n}) .column"))
@@ -300,7 +287,7 @@ test "the chart draws lengths in proportion, rests as gaps, and bar lines" with 
 test "a note that's held over the end of a line is numbered once, and goes on in the next"
     with test_tabs {
   play(() => {
-    (_, ann) = set_up()
+    (_, ann) = set_up_tower()
     id = ann.send(Server.commissions.add(barred("C4/4 G4/2. R C#4 - | - R - -", 4)))
     tab = ann.open_tab("/tunes/{id}")
     tab.resize(390, 800)
@@ -323,7 +310,7 @@ fn expect_clear(tab: BrowserTab, selector: Str, window_width: Int) {
 test "300 short notes and 300 rests are clear on a phone and on paper" with test_tabs {
   set_time_limit(120s)
   play(() => {
-    (_, ann) = set_up()
+    (_, ann) = set_up_tower()
 
     // The second has no rests, and most of its notes need their numbers on the chart.
     (unit, length) = each(("C4/4 R/4 E/4 R/4 ", "1:30"), ("C4/4 C5/4 C4/4 C3/4 ", "0:45"))
@@ -350,7 +337,7 @@ test "300 short notes and 300 rests are clear on a phone and on paper" with test
 
 test "the table of changes fits a phone with its column of bars" with test_tabs {
   play(() => {
-    (player, ann) = set_up()
+    (player, ann) = set_up_tower()
     id = ann.send(Server.commissions.add(barred("C4 G4 | C#4 R", 2)))
     send_replacements(player, id, [(2, 67)])
     for reader in [player, ann] {

@@ -1,9 +1,9 @@
 // "Take back the last", on the keyboard of a tune's form.
 import test_tabs { BrowserTab }
 import server/scenarios
-import ./account { invited_family }
-import ./commissions { commission, look_at }
 import ./main { play }
+import ./testing/accounts { invited_family }
+import ./testing/steps { commission, look_at }
 
 with scenarios
 

@@ -1,24 +1,19 @@
 import tasks
 import test_tabs { css }
-import server/scenarios { TestClient, anonymous, wait }
+import server/scenarios { anonymous, wait }
 import ../share/fitting
 import ../share/pitch { Pitch }
-import ./account { invited_family, signed_in }
-import ./approvals { approval_on }
-import ./arranging { approve, send_replacements, set_up_approved, set_up_ready }
-import ./choosing { two_missing }
-import ./commissions { commission, look_at, seen_by }
+import ./arranging
+import ./commissions
 import ./main { play }
-import ./people { invited }
-import ./rhythm
 import ./tunes
+import ./testing/accounts { invited, invited_family, signed_in }
+import ./testing/samples { today, two_missing }
+import ./testing/screens { approval_on }
+import ./testing/set_ups { set_up_approved, set_up_ready, set_up_tower, set_up_two_days }
+import ./testing/steps { approve, commission, look_at, seen_by, send_replacements, set_bells }
 
 with scenarios
-
-pub fn set_bells(player: TestClient, names: Str) {
-  change = Edit.of(player.send(Server.tower.bells()), fitting.tower(names))
-  _ = player.send(Server.tower.save_bells(change))
-}
 
 test "a player lists the bells, and a family sees them" with test_tabs {
   play(() => {
@@ -95,7 +90,7 @@ test "tunes that aren't approved are fitted again" {
 
 test "a replacement goes with its bell, and doesn't come back with it" {
   play(() => {
-    (player, ann) = rhythm.set_up()
+    (player, ann) = set_up_tower()
     id = commission(ann, two_missing)
     send_replacements(player, id, [(1, 62), (5, 67)])
     set_bells(player, "C4 E4 F4 G4")
@@ -125,17 +120,6 @@ test "the player is warned before taking a bell that an approved tune needs" wit
     set_bells(player, "C4 D4 E4 F4 G4")
     expect look_at(ann, id).stage is :ready and look_at(ann, id).arrangement.replacements.size == 2
   })
-}
-
-// Ann has approved "Ours" for 2 March and "Later" for 12 June, and both use every bell. Returns the
-// player, Ann, and those two ids.
-pub fn set_up_two_days() -> (TestClient, TestClient, Text, Text) {
-  (player, ann, scale) = (signed_in("admin"), invited_family("ann"), "C4 D4 E4 F4 G4")
-  set_bells(player, scale)
-  ours = commission(ann, scale, title: "Ours", day: "2027-03-02")
-  later = commission(ann, scale, title: "Later", day: "2027-06-12")
-  for id in [ours, later] { approve(ann, id) }
-  (player, ann, ours, later)
 }
 
 test "the warning links to a tune whose day has come, to mark it as played first" with test_tabs {
@@ -189,8 +173,8 @@ test "the warning's link asks before it leaves the unsaved bells" with test_tabs
 test "a tune at risk is named apart once its day has begun anywhere" {
   play(() => {
     (player, ann, _, _) = set_up_two_days()
-    approve(ann, commission(ann, "C4 D4", title: "Unharmed", day: "2027-03-01"))
-    _ = commission(ann, "C4 D4 E4 F4", title: "Not approved", day: "2027-03-01")
+    approve(ann, commission(ann, "C4 D4", title: "Unharmed", day: today))
+    _ = commission(ann, "C4 D4 E4 F4", title: "Not approved", day: today)
     (waited, has_come) = each((55m, false), (1h, true))
     wait(waited)
     at_risk = player.send(Server.tower.approvals_at_risk(fitting.tower("C4 D4 E4 G4")))
@@ -223,7 +207,7 @@ test "a new bell leaves an approved tune alone, until the player fits it again" 
 test "fitting a tune again keeps the replacements that stand, and takes a new approval"
     with test_tabs {
   play(() => {
-    (player, ann) = rhythm.set_up()
+    (player, ann) = set_up_tower()
     id = commission(ann, two_missing)
     send_replacements(player, id, [(1, 62), (5, 67)])
     approve(ann, id)

@@ -1,10 +1,12 @@
-import test_tabs { BrowserTab, css, open_tab, wait }
+import test_tabs { css, open_tab, wait }
 import server/scenarios { anonymous }
-import ./account { invited_family, sign_in_by_form, signed_in }
-import ./arranging { approve, melody, send_replacements }
-import ./commissions { commission, details }
+import ./commissions
 import ./main { play }
-import ./tower { set_bells }
+import ./testing/accounts { invited_family, sign_in_by_form, signed_in }
+import ./testing/samples { details, melody }
+import ./testing/screens { drawn }
+import ./testing/set_ups { set_up_ready }
+import ./testing/steps { approve, commission, send_replacements, set_bells }
 
 with scenarios
 
@@ -17,18 +19,6 @@ test "a new family has no tunes, and signing out clears every tab" with test_tab
     expect tab.is_visible("Sign in") and not tab.is_visible("No tunes yet")
     expect anonymous().send(Server.tunes.list()) fails e and e.kind is :signed_out
   })
-}
-
-// Reads a note's two marks off the chart, as the names on the rows that they're drawn in.
-pub fn drawn(tab: BrowserTab, number: Int) -> (Text, Text) {
-  note = ".note:nth-of-type({number})"
-  (row_at(tab, css("{note} .original"), 11), row_at(tab, css("{note} .struck"), 8))
-}
-
-// `down_to_label` is how far the baseline of a row's name is below the top of the mark.
-fn row_at(tab: BrowserTab, mark: Str, down_to_label: Int) -> Text {
-  top = tab.attribute(mark, "y")?.to_int() else panic("the mark isn't drawn")
-  tab.texts(css(".axis text[y='{top + down_to_label}']")).join("")
 }
 
 test "the chart shows both melodies, lined up or at their true pitch" with test_tabs {
@@ -156,7 +146,7 @@ test "the longest and widest melody is drawn in full, and fits a phone" with tes
 test "nothing that a family or a player presses makes the page panic" with test_tabs {
   set_time_limit(120s)
   play(() => {
-    (player, ann, id) = arranging.set_up_ready()
+    (player, ann, id) = set_up_ready()
     tab = [ann, player][each(0, 1)].open_tab(["/tunes/{id}", "/commission", "/bells"][each(0..3)])
     tab.run_random_steps(40)
   })

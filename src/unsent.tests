@@ -2,15 +2,17 @@
 import test_tabs { BrowserTab, becomes_true, css, role }
 import server/scenarios { TestClient, checkpoint, wait }
 import ../share/pitch
-import ./account { sign_in_by_form }
-import ./arranging { approve, melody, set_up_ready }
-import ./commissions { commission, details, look_at, revise_to, seen_by }
+import ./arranging
+import ./commissions
 import ./history
 import ./main { play }
-import ./people { id_of }
-import ./rhythm
-import ./tower { set_bells }
-import ./tunes { drawn }
+import ./people
+import ./tunes
+import ./testing/accounts { id_of, sign_in_by_form }
+import ./testing/samples { details, melody, today }
+import ./testing/screens { drawn }
+import ./testing/set_ups { set_up_ready, set_up_tower }
+import ./testing/steps { approve, commission, look_at, revise_to, seen_by, set_bells }
 
 with scenarios
 
@@ -18,7 +20,7 @@ with scenarios
 // button. Its second note is replaced by a D, where the nearest bell would be a C.
 fn set_up_family_as_player() -> (TestClient, TestClient, Text) {
   (admin, ann, id) = set_up_ready()
-  revise_to(ann, id, details(melody, day: "2027-03-01"))
+  revise_to(ann, id, details(melody, day: today))
   admin.send(Server.people.set_role(id_of(admin, "ann"), :player))
   (admin, ann, id)
 }
@@ -112,7 +114,7 @@ fn News.happen(self, admin: TestClient, ann: TestClient, id: Str) {
 
 fn retype(family: TestClient, id: Str, typed: Str) {
   if look_at(family, id).stage is :played { return }
-  revise_to(family, id, details(typed, day: "2027-03-01"))
+  revise_to(family, id, details(typed, day: today))
 }
 
 fn on_chart(tab: BrowserTab) -> List<Text> {
@@ -222,7 +224,7 @@ test "an unsent choice is kept just while it stands, and the player is told if o
 
 test "an unsent message outlasts a reload, on its own tune only" with test_tabs {
   play(() => {
-    (_, ann) = rhythm.set_up()
+    (_, ann) = set_up_tower()
     (id, other) = (commission(ann, "C4"), commission(ann, "D4"))
     tab = ann.open_tab("/tunes/{id}")
     tab.type("Message", "At noon, please")
@@ -238,7 +240,7 @@ test "an unsent message outlasts a reload, on its own tune only" with test_tabs 
 
 test "an unsent message outlasts its family's being disabled, which stops the mail" with test_tabs {
   play(() => {
-    (admin, ann) = rhythm.set_up()
+    (admin, ann) = set_up_tower()
     (id, ann_id) = (commission(ann, "C4"), id_of(admin, "ann"))
     (tab, since) = (ann.open_tab("/tunes/{id}"), checkpoint())
     tab.type("Message", "At noon, please")
