@@ -11,11 +11,12 @@ import ./people
 import ./tower
 import ./tune { Details }
 import ./tunes { Version }
-import ./testing/accounts { id_of, invited, invited_family, signed_in }
+import ./testing/accounts { give_role, invited, invited_family, signed_in }
 import ./testing/samples { details, melody, today }
 import ./testing/set_ups { set_up_tune }
 import ./testing/steps {
-  approve, commission, look_at, seen_by, send_replacements, set_bells, set_limit,
+  approve, ask_for_changes, commission, fit_it_again, look_at, mark_as_played, send_replacements,
+  set_bells, set_limit,
 }
 
 // This finds each export by itself, and fails if a family can see or change what's another's, or
@@ -108,16 +109,16 @@ fn set_up_for_search(name: Str) -> Customer {
   (family, admin) = (customer.people[0], customer.staff[0])
   [played, due] = ["Played", "Due"].map(title => {
     id = commission(family, "C4 D4 E4 F4 G4 C7", title: "{title} song of {name}", day: today)
-    family.send(Server.commissions.ask_for_changes(seen_by(family, id), "Lower, please"))
+    ask_for_changes(family, id, "Lower, please")
     send_replacements(admin, id, [(5, 60)])
     approve(family, id)
     id
   }) else panic("there are two")
 
   set_bells(admin, "C4 D4 E4 F4 G4 C7")
-  admin.send(Server.arranging.fit_again(seen_by(admin, played)))
+  fit_it_again(admin, played)
   approve(family, played)
-  admin.send(Server.arranging.mark_played(seen_by(admin, played)))
+  mark_as_played(admin, played)
 
   // A change of bells can only be replayed from the list that it began with, so this ends on that.
   set_bells(admin, "C4 D4 E4 F4 G4 A4 C7")
@@ -132,6 +133,6 @@ fn set_up_for_search(name: Str) -> Customer {
   expect look_at(admin, due).has_better_fit and look_at(admin, due).can_be_marked_played
 
   admin.send(Server.people.invite("Spare", "spare-{name}@example.com", :family))
-  admin.send(Server.people.set_role(id_of(admin, "spare-{name}"), :player))
+  give_role(admin, "spare-{name}", :player)
   customer
 }

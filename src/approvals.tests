@@ -1,18 +1,18 @@
 // The number of each approval, by which a player can tell that a printout is out of date.
-import calls { Edit }
 import test_tabs { css }
 import server/scenarios { TestClient, kill, start }
 import ../share/pitch { Pitch }
-import ./arranging
 import ./commissions
-import ./history
 import ./main { play }
 import ./tower
-import ./testing/runs { other_than }
+import ./testing/runs { attempt, other_than }
 import ./testing/samples { details, today }
 import ./testing/screens { approval_on }
 import ./testing/set_ups { set_up_approved, set_up_tower }
-import ./testing/steps { approve, commission, look_at, revise_to, seen_by, set_bells, set_limit }
+import ./testing/steps {
+  approve, ask_for_changes, commission, fit_it_again, look_at, mark_as_played, revise_to, seen_by,
+  send_message, send_replacements, set_bells, set_limit,
+}
 
 with scenarios
 
@@ -45,7 +45,7 @@ test "a sheet says which approval it's from, and the player's list marks a later
       expect player.open_tab("/").texts(badges) == ["Approved", "Approved again (no. 2)"]
     }
 
-    player.send(Server.arranging.mark_played(seen_by(player, id)))
+    mark_as_played(player, id)
     expect approval_on(ann.open_tab("/tunes/{id}")) == "Approval no. 2"
     expect player.open_tab("/").texts(badges) == ["Played"]
   })
@@ -60,7 +60,7 @@ test "approvals count after the conversation has stopped showing them, and only 
     for id in [twice, once] { approve(ann, id) }
     revise_to(ann, twice, details("C4 D4 E4", title: "Another"))
     approve(ann, twice)
-    for _ in 0..200 { ann.send(Server.history.write(twice, "Hello")) }
+    for _ in 0..200 { send_message(ann, twice, "Hello") }
 
     kill()
     start([])
@@ -101,9 +101,9 @@ type Steps = List<(Step, Bool)> where it.size <= 6
 
 const first_melody = "C4/2 C#4 D4 E4 G4"
 
-// A step that's refused changes nothing, so its answer is ignored.
+// Ann's form is saved after every step, even if it's unchanged.
 fn Step.take_on(self, player: TestClient, ann: TestClient, id: Str) {
-  (shown, seen) = (look_at(ann, id), seen_by(ann, id))
+  shown = look_at(ann, id)
   var edited = copy shown.details
   match self {
     :retitles => edited.title = other_than(edited.title, "Ours", "Another")
@@ -112,20 +112,20 @@ fn Step.take_on(self, player: TestClient, ann: TestClient, id: Str) {
     :changes_rhythm =>
       edited.notation = other_than(edited.notation, "C4/2 C#4 D4 E4. G4", first_melody)
     :changes_tempo => edited.tempo = other_than(edited.tempo, 90, 100)
-    :asks => _ = ann.post_call(Server.commissions.ask_for_changes(seen, "Higher, please"))
-    :writes => ann.send(Server.history.write(id, "Hello"))
+    :asks => attempt(() => ask_for_changes(ann, id, "Higher, please"))
+    :writes => send_message(ann, id, "Hello")
     :player_proposes => {
       bell = Pitch(other_than(shown.arrangement.struck_at(1), 62, 64) + shown.arrangement.shift)
-      _ = player.post_call(Server.arranging.propose(seen, Map.of([1], it => (it, bell))))
+      attempt(() => send_replacements(player, id, [(1, bell)]))
     }
-    :player_fits_again => _ = player.post_call(Server.arranging.fit_again(seen))
-    :player_marks_played => _ = player.post_call(Server.arranging.mark_played(seen))
+    :player_fits_again => attempt(() => fit_it_again(player, id))
+    :player_marks_played => attempt(() => mark_as_played(player, id))
     :gains_bell => set_bells(player, "C4 C#4 D4 E4 F4 G4")
     :moves_octave => set_bells(player, "C5 C#5 D5 E5 F5 G5")
     :changes_limit => set_limit(player, other_than(player.send(Server.tower.limit()), 120, 150))
   }
 
-  _ = ann.post_call(Server.commissions.revise(id, Edit.of(shown.details, edited)))
+  attempt(() => revise_to(ann, id, edited))
 }
 
 test "approvals are numbered in turn, and two sheets with one number are rung alike" (steps: Steps)

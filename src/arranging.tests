@@ -5,14 +5,13 @@ import server/scenarios { kill, start, wait }
 import ../share/pitch { Pitch }
 import ./commissions
 import ./main { play }
-import ./people
 import ./tune
-import ./testing/accounts { id_of, invited_family }
+import ./testing/accounts { give_role, invited_family }
 import ./testing/samples { details, melody }
 import ./testing/screens { drawn }
 import ./testing/set_ups { set_up_approved, set_up_ready, set_up_tune }
 import ./testing/steps {
-  approve, commission, look_at, revise_to, seen_by, send_replacements, set_bells,
+  approve, ask_for_changes, commission, look_at, revise_to, seen_by, send_replacements, set_bells,
 }
 
 with scenarios
@@ -66,7 +65,7 @@ test "a family that's made a player keeps its say over its tunes, but can't comm
   play(() => {
     (admin, ann, id) = set_up_tune()
     others = commission(invited_family("bo"), "C4")
-    admin.send(Server.people.set_role(id_of(admin, "ann"), :player))
+    give_role(admin, "ann", :player)
 
     send_replacements(ann, id, [(1, 62), (5, 60)])
     revise_to(ann, id, details(melody, title: "Another"))
@@ -110,7 +109,7 @@ test "asking for changes takes back an approval, and a late Approve can't undo t
     (player, ann, id) = set_up_ready()
     late_approval = Server.commissions.approve(seen_by(ann, id))
     approve(ann, id)
-    ann.send(Server.commissions.ask_for_changes(seen_by(ann, id), "Higher, please"))
+    ask_for_changes(ann, id, "Higher, please")
     expect look_at(ann, id).stage is :changes_asked
     send_replacements(player, id, [(1, 62), (5, 60)])
     expect ann.send(late_approval) fails e and e.code == "changed_elsewhere"

@@ -4,12 +4,13 @@ import test_tabs { BrowserTab, becomes_true, css }
 import server/scenarios { TestClient, wait }
 import ../share/pitch { Pitch }
 import ../site/src/sound { Speaker }
-import ./commissions
 import ./main { play }
 import ./testing/accounts { invited }
 import ./testing/samples { details, two_missing }
 import ./testing/set_ups { set_up_tower }
-import ./testing/steps { commission, look_at, revise_to, seen_by, send_replacements, set_bells }
+import ./testing/steps {
+  ask_for_changes, commission, look_at, revise_to, send_replacements, set_bells,
+}
 
 with scenarios, Speaker = Silence {}
 
@@ -180,7 +181,7 @@ test "what a player last chose stays through their own save, and only another's 
     send_replacements(player, id, [(1, 62), (5, 67)])
 
     // With a request standing, there's something to send even if nothing has been chosen.
-    ann.send(Server.commissions.ask_for_changes(seen_by(ann, id), "Higher, please"))
+    ask_for_changes(ann, id, "Higher, please")
     desk = player.open_tab("/tunes/{id}")
     make(before, desk)
     desk.set_network(trouble.network())

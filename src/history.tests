@@ -2,19 +2,18 @@ import calls { Edit }
 import test_tabs { becomes_true, css }
 import server/scenarios { TestClient }
 import ../share/fitting
-import ./arranging
 import ./commissions
 import ./main { play }
-import ./people
 import ./tower
 import ./tune { Details }
 import ./tunes { TuneAndBells }
-import ./testing/accounts { id_of, invited, invited_family }
-import ./testing/runs { other_than }
+import ./testing/accounts { give_role, invited, invited_family }
+import ./testing/runs { attempt, other_than }
 import ./testing/samples { details, melody, today, two_missing }
 import ./testing/set_ups { set_up_approved, set_up_limited_tower, set_up_ready, set_up_tower }
 import ./testing/steps {
-  approve, commission, look_at, revise_to, seen_by, send_replacements, set_bells, set_limit,
+  approve, ask_for_changes, commission, look_at, mark_as_played, revise_to, seen_by, send_message,
+  send_replacements, set_bells, set_limit,
 }
 
 with scenarios
@@ -64,25 +63,12 @@ test "a family asks for changes, and the player answers and sends it back" with 
 test "a message isn't an edit, and another family can't read it or add one" {
   play(() => {
     (_, ann, id) = set_up_approved()
-    ann.send(Server.history.write(id, "Thank you!"))
+    send_message(ann, id, "Thank you!")
     expect look_at(ann, id).stage is :approved
 
     bo = invited_family("bo")
     expect bo.send(Server.history.of_tune(id)) fails e and e.kind is :not_found
-    expect bo.send(Server.history.write(id, "Hello")) fails e and e.kind is :not_found
-  })
-}
-
-test "a list marks a tune whose last word is someone else's message" with test_tabs {
-  play(() => {
-    (player, ann, id) = set_up_approved()
-    badges = css("main .badge")
-    ann.send(Server.history.write(id, "At three, please."))
-    expect player.open_tab("/").texts(badges) == ["Approved", "Message"]
-    expect ann.open_tab("/").texts(badges) == ["Approved"]
-    player.send(Server.history.write(id, "At three."))
-    expect player.open_tab("/").texts(badges) == ["Approved"]
-    expect ann.open_tab("/").texts(badges) == ["Approved", "Message"]
+    expect send_message(bo, id, "Hello") fails e and e.kind is :not_found
   })
 }
 
@@ -91,7 +77,7 @@ test "a family can write about a played tune, and delete it, but not change it" 
     (player, ann) = set_up_tower()
     id = commission(ann, "C4 D4 E4", day: today)
     approve(ann, id)
-    player.send(Server.arranging.mark_played(seen_by(player, id)))
+    mark_as_played(player, id)
     home = ann.open_tab("/tunes/{id}")
     home.type("Message", "Thank you")
     home.click("Send")
@@ -124,17 +110,17 @@ test "a family can't add to a conversation without end, but can still approve an
   set_time_limit(120s)
   play(() => {
     (player, ann, id) = set_up_ready()
-    for _ in 2..500 { ann.send(Server.history.write(id, "Hello")) }
+    for _ in 2..500 { send_message(ann, id, "Hello") }
 
     refusal =
       "This tune's conversation is full. You can still approve the tune, or commission it afresh."
     asking = Server.commissions.ask_for_changes(seen_by(ann, id), "Higher")
-    expect ann.send(Server.history.write(id, "Hello")) fails e and e.message == refusal
+    expect send_message(ann, id, "Hello") fails e and e.message == refusal
     expect ann.send(asking) fails e and e.message == refusal
     expect revise_to(ann, id, details(melody, title: "Another")) fails e and e.message == refusal
 
     // The player isn't held up, and nor is the family's next tune.
-    player.send(Server.history.write(id, "Hello"))
+    send_message(player, id, "Hello")
     set_bells(player, "C5 C#5 D5 E5 G5")
     approve(ann, id)
     approve(ann, id)
@@ -151,12 +137,25 @@ fn marks_for(people: [TestClient]) -> List<Bool> {
   people.map(person => person.open_tab("/").texts(css("main .badge")).has("Message"))
 }
 
+test "a message is marked in the other side's list, until that side replies" with test_tabs {
+  play(() => {
+    (player, ann, id) = set_up_approved()
+    badges = css("main .badge")
+    send_message(ann, id, "At three, please.")
+    expect player.open_tab("/").texts(badges) == ["Approved", "Message"]
+    expect ann.open_tab("/").texts(badges) == ["Approved"]
+    send_message(player, id, "At three.")
+    expect player.open_tab("/").texts(badges) == ["Approved"]
+    expect ann.open_tab("/").texts(badges) == ["Approved", "Message"]
+  })
+}
+
 test "a message is marked until the other side adds a line, which new bells or a limit don't"
     with test_tabs {
   play(() => {
     (player, ann) = set_up_limited_tower()
     (id, both) = (commission(ann, "C4/4 D"), [copy player, copy ann])
-    ann.send(Server.history.write(id, "Please ring it at noon"))
+    send_message(ann, id, "Please ring it at noon")
     expect marks_for(both) == [true, false]
     revise_to(ann, id, details("C4/4 D", title: "Another"))
     expect marks_for(both) == [true, false]
@@ -167,7 +166,7 @@ test "a message is marked until the other side adds a line, which new bells or a
     set_bells(player, "D4 E4 F4 G4")
     expect marks_for(both) == [true, false]
 
-    player.send(Server.history.write(id, "Noon it is"))
+    send_message(player, id, "Noon it is")
     expect marks_for(both) == [false, true]
     set_limit(player, 200)
     expect marks_for(both) == [false, true]
@@ -185,12 +184,12 @@ test "one player's answer clears the mark for all, and a request for changes isn
     (player, ann) = set_up_tower()
     players = [copy player, invited("pia", :player).0]
     id = commission(ann, two_missing)
-    ann.send(Server.history.write(id, "Keep it cheerful"))
+    send_message(ann, id, "Keep it cheerful")
     expect marks_for(players) == [true, true]
     send_replacements(player, id, [(1, 62), (5, 67)])
     expect marks_for(players) == [false, false]
 
-    ann.send(Server.commissions.ask_for_changes(seen_by(ann, id), "Note 2 sounds sad"))
+    ask_for_changes(ann, id, "Note 2 sounds sad")
     for person in players {
       expect person.open_tab("/").texts(css("main .badge")) == ["Changes asked for"]
     }
@@ -201,28 +200,22 @@ type Person = ann | admin | pia
 type Deed = writes | retitles | approves | asks | proposes | marks_played | moves_bells | sets_limit
 type Deeds = List<(Person, Deed)> where it.size <= 8
 
-// A deed that's refused changes nothing, so its answer is ignored.
-fn Deed.try_as(self, person: TestClient, id: Str) {
-  (TuneAndBells { tune: shown, bells }, seen) =
-    (person.send(Server.tunes.one(id)), seen_by(person, id))
-  _ = match self {
-    :writes => person.post_call(Server.history.write(id, "Hello"))
+fn Deed.take_as(self, person: TestClient, id: Str) {
+  TuneAndBells { tune: shown, bells } = person.send(Server.tunes.one(id))
+  match self {
+    :writes => send_message(person, id, "Hello")
     :retitles => {
-      retitled = Details { ..shown.details, title: other_than(shown.details.title, "One", "Two") }
-      person.post_call(Server.commissions.revise(id, Edit.of(shown.details, retitled)))
+      title = other_than(shown.details.title, "One", "Two")
+      revise_to(person, id, Details { ..shown.details, title })
     }
-    :approves => person.post_call(Server.commissions.approve(seen))
-    :asks => person.post_call(Server.commissions.ask_for_changes(seen, "Higher, please"))
-    :proposes => person.post_call(Server.arranging.propose(seen, Map()))
-    :marks_played => person.post_call(Server.arranging.mark_played(seen))
+    :approves => approve(person, id)
+    :asks => ask_for_changes(person, id, "Higher, please")
+    :proposes => send_replacements(person, id, [])
+    :marks_played => mark_as_played(person, id)
     :moves_bells => {
-      moved = other_than(bells, fitting.tower("C5 D5"), fitting.tower("C4 D4"))
-      person.post_call(Server.tower.save_bells(Edit.of(bells, moved)))
+      set_bells(person, if bells == fitting.tower("C5 D5") { "C4 D4" } else { "C5 D5" })
     }
-    :sets_limit => {
-      was = person.send(Server.tower.limit())
-      person.post_call(Server.tower.save_limit(Edit.of(was, other_than(was, 120, 200))))
-    }
+    :sets_limit => set_limit(person, other_than(person.send(Server.tower.limit()), 120, 200))
   }
 }
 
@@ -236,15 +229,13 @@ test "the latest message is marked for all but its writer, just until the other 
   play(() => {
     (admin, ann) = set_up_limited_tower()
     id = commission(ann, "C4/4 D", day: today)
-    if is_ann_a_player {
-      admin.send(Server.people.set_role(id_of(admin, "ann"), :player))
-    }
+    if is_ann_a_player { give_role(admin, "ann", :player) }
 
     people = [copy ann, copy admin, invited("pia", :player).0]
     var waiting: Person? = none
     for (person, deed) in [(first_writer, Deed.writes)] + deeds {
       lines = ann.send(Server.history.of_tune(id)).size
-      deed.try_as(people[Int(person)], id)
+      attempt(() => deed.take_as(people[Int(person)], id))
       if ann.send(Server.history.of_tune(id)).size > lines {
         is_other_side = (person is :ann) != (waiting is some(:ann))
         if is_other_side and deed is not :moves_bells | :sets_limit { waiting = none }

@@ -4,7 +4,6 @@ import tasks
 import test_tabs { becomes_true, css }
 import server/scenarios { TestClient, anonymous, kill, start }
 import ../share/ringing { Limit }
-import ./arranging
 import ./commissions
 import ./history
 import ./main { play }
@@ -16,7 +15,8 @@ import ./testing/samples { bridal, details, short_and_long, today }
 import ./testing/screens { rhythm_on, save_limit_on }
 import ./testing/set_ups { set_up_limited_tower }
 import ./testing/steps {
-  approve, commission, look_at, revise_to, seen_by, send_replacements, set_bells, set_limit,
+  approve, ask_for_changes, commission, look_at, mark_as_played, revise_to, seen_by,
+  send_replacements, set_bells, set_limit,
 }
 
 with scenarios
@@ -276,7 +276,7 @@ test "a played tune keeps the tempo that it had, whatever the limit becomes" wit
     unslowed = commission(ann, "C4/2 D", day: today)
     for id in [slowed, unslowed] {
       approve(ann, id)
-      player.send(Server.arranging.mark_played(seen_by(player, id)))
+      mark_as_played(player, id)
     }
 
     set_limit(player, each(some(Limit(120)), none))
@@ -293,7 +293,7 @@ test "a played tune keeps the tempo that it had, whatever the limit becomes" wit
 test "a request for changes outlasts a new limit, and new bells leave a tune slowed" {
   play(() => {
     (player, ann, id) = set_up_slowed()
-    ann.send(Server.commissions.ask_for_changes(seen_by(ann, id), "Quicker, please"))
+    ask_for_changes(ann, id, "Quicker, please")
     set_limit(player, 300)
     set_bells(player, "C5 D5")
     tune = look_at(ann, id)

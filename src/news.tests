@@ -1,11 +1,10 @@
 import test_tabs { css }
 import server/scenarios { checkpoint, last_as_reply, wait }
-import ./history
 import ./main { play }
 import ./testing/samples { details, melody }
 import ./testing/set_ups { set_up_limited_tower, set_up_ready, set_up_tune, set_up_two_days }
 import ./testing/steps {
-  approve, commission, look_at, revise_to, send_replacements, set_bells, set_limit,
+  approve, commission, look_at, revise_to, send_message, send_replacements, set_bells, set_limit,
 }
 
 with scenarios
@@ -27,12 +26,12 @@ test "a family is mailed when a tune needs it, and not about its own steps" {
     expect mail_after(() => send_replacements(player, id, [(1, 62)])) == "no mail"
     expect mail_after(() => send_replacements(player, id, [(1, 62), (5, 62)]))
       == "Your tune is ready for you to approve. {link}"
-    expect mail_after(() => player.send(Server.history.write(id, "A secret")))
+    expect mail_after(() => send_message(player, id, "A secret"))
       == "The carillon player has written to you. {link}"
 
     expect mail_after(() => {
       approve(ann, id)
-      ann.send(Server.history.write(id, "Thanks"))
+      send_message(ann, id, "Thanks")
       revise_to(ann, id, details(melody, title: "Another"))
       approve(ann, id)
       set_bells(player, "C4 D4 E4 G4")
@@ -63,7 +62,7 @@ test "new bells cancel an approval whatever its day, but mail only if that hasn'
     expect mail_after(() => set_bells(player, "C4 D4 E4 F4 G4"))
       == "Your tune is ready for you to approve. https://app.example/tunes/{later}"
     expect look_at(ann, ours).stage is :ready
-    expect mail_after(() => player.send(Server.history.write(ours, "Sorry")))
+    expect mail_after(() => send_message(player, ours, "Sorry"))
       == "The carillon player has written to you. https://app.example/tunes/{ours}"
   })
 }

@@ -6,21 +6,21 @@ import server/scenarios { TestClient, checkpoint, wait }
 import ../share/pitch { Pitch }
 import ./arranging
 import ./commissions
-import ./history
 import ./main { play }
-import ./people
 import ./tunes
-import ./testing/accounts { id_of }
+import ./testing/accounts { give_role }
 import ./testing/samples { details, melody }
 import ./testing/set_ups { set_up_ready }
-import ./testing/steps { approve, look_at, revise_to, seen_by, send_replacements, set_bells }
+import ./testing/steps {
+  approve, ask_for_changes, look_at, revise_to, seen_by, send_message, send_replacements, set_bells,
+}
 
 with scenarios
 
 // The player has sent D4 for note 2 and C4 for note 6, and Ann has asked for changes.
 fn set_up_asked() -> (TestClient, TestClient, Text) {
   (player, ann, id) = set_up_ready()
-  ann.send(Server.commissions.ask_for_changes(seen_by(ann, id), "Another bell on note 2, please"))
+  ask_for_changes(ann, id, "Another bell on note 2, please")
   wait(30s)  // for the mail about the proposal
   (player, ann, id)
 }
@@ -124,18 +124,18 @@ type Events = List<Event> where it.size <= 8
 // Does nothing if the screen wouldn't offer that step.
 fn Event.happen(self, player: TestClient, ann: TestClient, id: Str) {
   shown = player.send(Server.tunes.one(id))
-  (arranged, seen) = (shown.tune.arrangement, seen_by(player, id))
+  arranged = shown.tune.arrangement
   missing = List
     .filled_by(arranged.melody.notes.size, i => i)
     .filter(i => arranged.is_missing(i, shown.bells))
   bell: Pitch = if shown.bells.has(60) { 60 } else { 72 }
   match self {
-    :asks => ann.send(Server.commissions.ask_for_changes(seen, "Higher, please"))
+    :asks => ask_for_changes(ann, id, "Higher, please")
     :approves => if shown.tune.stage is not :needs_replacements { approve(ann, id) }
     :retitles => revise_to(ann, id, details(shown.tune.details.notation, title: "Our Song"))
     :adds_missing_note => revise_to(ann, id, details("{melody} Eb4"))
     :retypes_melody => revise_to(ann, id, details(melody))
-    :player_writes => player.send(Server.history.write(id, "I'll see to it."))
+    :player_writes => send_message(player, id, "I'll see to it.")
     :player_sends | :player_saves_for_now => if not shown.tune.has_better_fit {
       if self is :player_sends {
         send_replacements(player, id, missing.map(it => (it, bell)))
@@ -146,7 +146,7 @@ fn Event.happen(self, player: TestClient, ann: TestClient, id: Str) {
     :gains_bell => set_bells(player, "C4 C#4 D4 E4 F4 G4")
     :loses_bell => set_bells(player, "C4 D4 E4")
     :moves_octave => set_bells(player, "C5 D5 E5 F5 G5")
-    :family_made_player => player.send(Server.people.set_role(id_of(player, "ann"), :player))
+    :family_made_player => give_role(player, "ann", :player)
   }
 }
 

@@ -8,7 +8,9 @@ import ./tunes
 import ./testing/accounts { invited_family }
 import ./testing/samples { barred, details, short_and_long }
 import ./testing/set_ups { set_up_tower }
-import ./testing/steps { approve, commission, look_at, revise_to, seen_by, send_replacements }
+import ./testing/steps {
+  approve, ask_for_changes, commission, look_at, revise_to, seen_by, send_replacements,
+}
 
 with scenarios
 
@@ -189,7 +191,7 @@ test "a change of rhythm alone does just what a new title does" {
       expect look_at(ann, id).stage is :ready
       expect look_at(ann, id).arrangement.struck() == [60, 67, 62]
 
-      ann.send(Server.commissions.ask_for_changes(seen_by(ann, id), "Higher, please"))
+      ask_for_changes(ann, id, "Higher, please")
       revise_to(ann, id, details(short_and_long))
       expect look_at(ann, id).stage is :changes_asked
       expect look_at(ann, id).arrangement.struck() == [60, 67, 62]

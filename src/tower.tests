@@ -11,7 +11,9 @@ import ./testing/accounts { invited, invited_family, signed_in }
 import ./testing/samples { today, two_missing }
 import ./testing/screens { approval_on }
 import ./testing/set_ups { set_up_approved, set_up_ready, set_up_tower, set_up_two_days }
-import ./testing/steps { approve, commission, look_at, seen_by, send_replacements, set_bells }
+import ./testing/steps {
+  approve, ask_for_changes, commission, look_at, seen_by, send_replacements, set_bells,
+}
 
 with scenarios
 
@@ -232,7 +234,7 @@ test "asking for changes fits a tune to the bells as they are now" {
   play(() => {
     (player, ann, id) = set_up_approved()
     set_bells(player, "C4 C#4 D4 E4 F4 G4")
-    ann.send(Server.commissions.ask_for_changes(seen_by(ann, id), "Use the new bell"))
+    ask_for_changes(ann, id, "Use the new bell")
     expect look_at(ann, id).stage is :changes_asked
       and look_at(ann, id).arrangement.struck_at(1) == 61
   })
@@ -241,7 +243,7 @@ test "asking for changes fits a tune to the bells as they are now" {
 test "a request for changes stands, even if new bells change the tune" {
   play(() => {
     (player, ann, id) = set_up_ready()
-    ann.send(Server.commissions.ask_for_changes(seen_by(ann, id), "Higher, please"))
+    ask_for_changes(ann, id, "Higher, please")
     set_bells(player, "C4 D4 E4 G4")
     expect look_at(ann, id).stage is :changes_asked
     set_bells(player, "C5 C#5 D5 E5 G5")

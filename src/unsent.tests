@@ -2,17 +2,19 @@
 import test_tabs { BrowserTab, becomes_true, css, role }
 import server/scenarios { TestClient, checkpoint, wait }
 import ../share/pitch
-import ./arranging
-import ./commissions
 import ./history
 import ./main { play }
 import ./people
 import ./tunes
-import ./testing/accounts { id_of, sign_in_by_form }
+import ./testing/accounts { give_role, id_of, sign_in_by_form }
+import ./testing/runs { attempt }
 import ./testing/samples { details, melody, today }
 import ./testing/screens { drawn }
 import ./testing/set_ups { set_up_ready, set_up_tower }
-import ./testing/steps { approve, commission, look_at, revise_to, seen_by, set_bells }
+import ./testing/steps {
+  approve, commission, look_at, mark_as_played, revise_to, send_message, send_replacements,
+  set_bells,
+}
 
 with scenarios
 
@@ -21,7 +23,7 @@ with scenarios
 fn set_up_family_as_player() -> (TestClient, TestClient, Text) {
   (admin, ann, id) = set_up_ready()
   revise_to(ann, id, details(melody, day: today))
-  admin.send(Server.people.set_role(id_of(admin, "ann"), :player))
+  give_role(admin, "ann", :player)
   (admin, ann, id)
 }
 
@@ -47,7 +49,7 @@ test "a tune is drawn as it was played, whatever a player had been trying out" w
     approve(ann, id)
     tab = ann.open_tab("/tunes/{id}")
     tab.click("Use the nearest bells")
-    admin.send(Server.arranging.mark_played(seen_by(admin, id)))
+    mark_as_played(admin, id)
     wait(5s)
     expect tab.texts(css("header .badge")) == ["Played"] and drawn(tab, 2) == ("C♯4", "D4")
   })
@@ -58,7 +60,7 @@ test "a player who is made a family again is shown the tune that they'd approve"
     (admin, ann, id) = set_up_family_as_player()
     tab = ann.open_tab("/tunes/{id}")
     tab.click("Use the nearest bells")
-    admin.send(Server.people.set_role(id_of(admin, "ann"), :family))
+    give_role(admin, "ann", :family)
     wait(5s)
     expect drawn(tab, 2) == ("C♯4", "D4") and tab.is_enabled("Approve")
   })
@@ -95,20 +97,17 @@ fn Button.press_in(self, tab: BrowserTab) {
   if tab.count(css("dialog")) > 0 { tab.click(css("dialog button", showing: "Yes, ")) }
 }
 
-// A step that's refused changes nothing, so its answer is ignored.
 fn News.happen(self, admin: TestClient, ann: TestClient, id: Str) {
-  seen = seen_by(admin, id)
   match self {
-    :proposal => _ =
-      admin.post_call(Server.arranging.propose(seen, Map.of([1, 5], it => (it, pitch.Pitch(64)))))
-    :approval => _ = ann.post_call(Server.commissions.approve(seen))
-    :played => _ = admin.post_call(Server.arranging.mark_played(seen))
+    :proposal => attempt(() => send_replacements(admin, id, [(1, 64), (5, 64)]))
+    :approval => attempt(() => approve(ann, id))
+    :played => attempt(() => mark_as_played(admin, id))
     :new_bell => set_bells(admin, "C4 C#4 D4 E4 F4 G4")
     :lost_bell => set_bells(admin, "C4 D4 E4 G4")
     :lost_choice => set_bells(admin, "D4 E4 F4 G4")
     :longer_note => retype(ann, id, "{melody} -")
     :other_note => retype(ann, id, "C4 C#4 D4 E4 G4 F#4 C4 E4")
-    :demotion => admin.send(Server.people.set_role(id_of(admin, "ann"), :family))
+    :demotion => give_role(admin, "ann", :family)
   }
 }
 
@@ -248,7 +247,7 @@ test "an unsent message outlasts its family's being disabled, which stops the ma
     expect becomes_true(60s, () => tab.is_visible("Your session has ended."))
     expect tab.texts(css(".sign-in button")) == ["Sign in"]
 
-    admin.send(Server.history.write(id, "Hello"))
+    send_message(admin, id, "Hello")
     wait(1m)
     admin.send(Server.people.set_disabled(ann_id, false))
     sign_in_by_form(tab, "ann", "a-password")

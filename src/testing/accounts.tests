@@ -29,6 +29,10 @@ pub fn id_of(staff: TestClient, name: Str) -> Text {
   copy (everyone.first_where(it => it.email == "{name}@example.com") else panic("not listed")).id
 }
 
+pub fn give_role(admin: TestClient, name: Str, role: Role) {
+  admin.send(Server.people.set_role(id_of(admin, name), role))
+}
+
 // Returns the code that ends the link in the newest mail to them.
 pub fn mailed_code(name: Str, since: Checkpoint) -> Text {
   to_them: Text = "MAIL {name.lower_ascii()}@example.com"

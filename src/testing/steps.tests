@@ -7,6 +7,8 @@ import ../../share/pitch { Pitch }
 import ../../share/ringing { Limit }
 import ../arranging
 import ../commissions
+import ../entry { Message }
+import ../history
 import ../tower
 import ../tune { Details }
 import ../tunes { ShownTune, Version }
@@ -16,6 +18,10 @@ pub fn look_at(client: TestClient, id: Str) -> ShownTune { client.send(Server.tu
 
 pub fn seen_by(client: TestClient, id: Str) -> Seen<Version> {
   Seen.of(look_at(client, id).version)
+}
+
+pub fn send_message(client: TestClient, id: Str, message: Message) {
+  client.send(Server.history.write(id, message))
 }
 
 // ## A family's steps
@@ -37,6 +43,10 @@ pub fn approve(family: TestClient, id: Str) {
   family.send(Server.commissions.approve(seen_by(family, id)))
 }
 
+pub fn ask_for_changes(family: TestClient, id: Str, message: Message) {
+  family.send(Server.commissions.ask_for_changes(seen_by(family, id), message))
+}
+
 // ## A player's steps
 
 pub fn set_bells(player: TestClient, names: Str) {
@@ -51,4 +61,12 @@ pub fn set_limit(player: TestClient, limit: Limit?) {
 // Each choice is a note's position and a bell, where C4 is 60.
 pub fn send_replacements(player: TestClient, id: Str, choices: [(Int, Pitch)]) {
   player.send(Server.arranging.propose(seen_by(player, id), Map.of(choices, it => it)))
+}
+
+pub fn fit_it_again(player: TestClient, id: Str) {
+  player.send(Server.arranging.fit_again(seen_by(player, id)))
+}
+
+pub fn mark_as_played(player: TestClient, id: Str) {
+  player.send(Server.arranging.mark_played(seen_by(player, id)))
 }
