@@ -1,6 +1,6 @@
 // How a player and a family get a tune approved, and what can come between them.
 import tasks
-import test_tabs { becomes_true, css }
+import test_tabs { css }
 import server/scenarios { kill, start, wait }
 import ../share/pitch { Pitch }
 import ./commissions
@@ -8,7 +8,6 @@ import ./main { play }
 import ./tune
 import ./testing/accounts { give_role, invited_family }
 import ./testing/samples { details, melody }
-import ./testing/screens { drawn }
 import ./testing/set_ups { set_up_approved, set_up_ready, set_up_tune }
 import ./testing/steps {
   approve, ask_for_changes, commission, look_at, revise_to, seen_by, send_replacements, set_bells,
@@ -146,42 +145,6 @@ test "if a family approves just as the player proposes again, only one of them s
 
 // ## Through the page
 
-test "a player's choices show on the chart, and reach the family once they're sent" with test_tabs {
-  play(() => {
-    (player, ann, id) = set_up_tune()
-    (desk, home) = (player.open_tab("/tunes/{id}"), ann.open_tab("/tunes/{id}"))
-    expect home.texts(css(".changes td"))
-      == ["2", "C♯4", "C♯4", "Not chosen yet", "6", "C♯4", "C♯4", "Not chosen yet"]
-    expect home.count(css("select")) == 0 and not home.is_visible("Use the nearest bells")
-
-    desk.type("Bell for note 2", "62")
-    expect drawn(desk, 2) == ("C♯4", "D4") and drawn(desk, 6) == ("C♯4", "D4")
-    desk.type("Bell for note 6", "")
-    expect desk.is_visible("Save for now")
-    expect desk.has_text(css(".summary"), "Of its 8 notes, 1 is replaced and 1 has no bell.")
-    desk.type("Bell for note 6", "65")
-    expect look_at(ann, id).stage is :needs_replacements
-
-    desk.click("Send to the family")
-    expect not desk.is_visible("Send to the family") and desk.count(css(".toast")) == 0
-    expect becomes_true(15s, () => home.is_visible("Ready for you to approve"))
-    expect home.texts(css(".changes td:last-child")) == ["D4, up 1 semitone", "F4, up 4 semitones"]
-    expect home.texts(css(".replaced .number")) == ["2", "6"] and drawn(home, 6) == ("C♯4", "F4")
-  })
-}
-
-test "a player's unsent choices are dropped if the family changes the melody" with test_tabs {
-  play(() => {
-    (player, ann, id) = set_up_tune()
-    desk = player.open_tab("/tunes/{id}")
-    desk.click("Use the nearest bells")
-    expect desk.value("Bell for note 6") == "60"
-    revise_to(ann, id, details("C4 Eb4 D4 E4 G4 F4 C4 E4 G4"))
-    expect becomes_true(15s, () => desk.has_text(css("body"), "please choose again"))
-    expect desk.value("Bell for note 2") == "" and not desk.is_visible("Send to the family")
-  })
-}
-
 test "a family approves, edits, and is asked to approve again" with test_tabs {
   play(() => {
     (player, ann, id) = set_up_tune()
@@ -244,20 +207,5 @@ test "a tune is marked as played from its day on, and then nothing changes it" w
     // It's still drawn as it was played, though those bells have gone.
     desk.reload()
     expect desk.count(css(".note.missing")) == 0 and desk.count(css(".note.replaced")) == 2
-  })
-}
-
-test "a player's choices outlast an approval, which they're told of before sending" with test_tabs {
-  play(() => {
-    (player, ann, id) = set_up_ready()
-    desk = player.open_tab("/tunes/{id}")
-    desk.click("Use the nearest bells")
-    approve(ann, id)
-    expect becomes_true(15s, () => desk.is_visible("Sending these cancels the family's approval."))
-    expect desk.value("Bell for note 2") == "60"
-    desk.click("Send to the family")
-    expect look_at(ann, id).stage is :approved
-    desk.click("Undo changes")
-    expect desk.value("Bell for note 2") == "62"
   })
 }

@@ -1,20 +1,270 @@
-// What becomes of the choices that a player makes while a save of their own is on its way.
+// What becomes of the replacements that a player has chosen on the page, and hasn't sent yet.
 import test_server { NetworkMode }
 import test_tabs { BrowserTab, becomes_true, css }
 import server/scenarios { TestClient, wait }
 import ../share/pitch { Pitch }
 import ../site/src/sound { Speaker }
 import ./main { play }
-import ./testing/accounts { invited }
-import ./testing/samples { details, two_missing }
-import ./testing/set_ups { set_up_tower }
+import ./tunes
+import ./testing/accounts { give_role, invited }
+import ./testing/elsewhere { News }
+import ./testing/samples { barred, details, short_and_long, two_missing }
+import ./testing/screens { drawn }
+import ./testing/set_ups { set_up_family_as_player, set_up_ready, set_up_tower, set_up_tune }
 import ./testing/steps {
-  ask_for_changes, commission, look_at, revise_to, send_replacements, set_bells,
+  approve, ask_for_changes, commission, look_at, mark_as_played, revise_to, send_replacements,
+  set_bells,
 }
 
-with scenarios, Speaker = Silence {}
+with scenarios
 
-// The simulated browser has no sound, and is far quicker than a real one.
+fn chosen_on(desk: BrowserTab) -> List<Text> { [2, 6].map(n => desk.value("Bell for note {n}")) }
+fn notices_on(desk: BrowserTab) -> List<Text> { desk.texts(css(".toast")) }
+
+// ## Choosing and sending
+
+test "a player's choices show on the chart, and reach the family once they're sent" with test_tabs {
+  play(() => {
+    (player, ann, id) = set_up_tune()
+    (desk, home) = (player.open_tab("/tunes/{id}"), ann.open_tab("/tunes/{id}"))
+    expect home.texts(css(".changes td"))
+      == ["2", "C♯4", "C♯4", "Not chosen yet", "6", "C♯4", "C♯4", "Not chosen yet"]
+    expect home.count(css("select")) == 0 and not home.is_visible("Use the nearest bells")
+
+    desk.type("Bell for note 2", "62")
+    expect drawn(desk, 2) == ("C♯4", "D4") and drawn(desk, 6) == ("C♯4", "D4")
+    desk.type("Bell for note 6", "")
+    expect desk.is_visible("Save for now")
+    expect desk.has_text(css(".summary"), "Of its 8 notes, 1 is replaced and 1 has no bell.")
+    desk.type("Bell for note 6", "65")
+    expect look_at(ann, id).stage is :needs_replacements
+
+    desk.click("Send to the family")
+    expect not desk.is_visible("Send to the family") and desk.count(css(".toast")) == 0
+    expect becomes_true(15s, () => home.is_visible("Ready for you to approve"))
+    expect home.texts(css(".changes td:last-child")) == ["D4, up 1 semitone", "F4, up 4 semitones"]
+    expect home.texts(css(".replaced .number")) == ["2", "6"] and drawn(home, 6) == ("C♯4", "F4")
+  })
+}
+
+test "a suggestion takes the place of earlier choices, and saves nothing" with test_tabs {
+  play(() => {
+    (player, ann) = set_up_tower()
+    set_bells(player, "C4 D4 E4 F4 G4 C#6")
+    id = commission(ann, two_missing)
+    expect look_at(ann, id).arrangement.shift == 0
+    desk = player.open_tab("/tunes/{id}")
+    desk.click("Use other octaves")
+    expect chosen_on(desk) == ["85", "65"]
+    desk.click("Use the nearest bells")
+    expect chosen_on(desk) == ["60", "65"] and desk.is_visible("Not sent yet")
+    expect look_at(ann, id).arrangement.replacements.is_empty()
+  })
+}
+
+// ## A chart that shows unsent choices
+
+test "a tune isn't approved or marked as played while its chart shows unsent choices"
+    with test_tabs {
+  play(() => {
+    (_, ann, id) = set_up_family_as_player()
+    decision = each("Approve", "Mark as played")
+    if decision == "Mark as played" { approve(ann, id) }
+    tab = ann.open_tab("/tunes/{id}")
+    tab.click("Use the nearest bells")
+    expect drawn(tab, 2) == ("C♯4", "C4") and tab.is_disabled(decision)
+    tab.click("Undo changes")
+    expect drawn(tab, 2) == ("C♯4", "D4") and tab.is_enabled(decision)
+  })
+}
+
+test "a tune is drawn as it was played, whatever a player had been trying out" with test_tabs {
+  play(() => {
+    (admin, ann, id) = set_up_family_as_player()
+    approve(ann, id)
+    tab = ann.open_tab("/tunes/{id}")
+    tab.click("Use the nearest bells")
+    mark_as_played(admin, id)
+    wait(5s)
+    expect tab.texts(css("header .badge")) == ["Played"] and drawn(tab, 2) == ("C♯4", "D4")
+  })
+}
+
+test "a player who is made a family again is shown the tune that they'd approve" with test_tabs {
+  play(() => {
+    (admin, ann, id) = set_up_family_as_player()
+    tab = ann.open_tab("/tunes/{id}")
+    tab.click("Use the nearest bells")
+    give_role(admin, "ann", :family)
+    wait(5s)
+    expect drawn(tab, 2) == ("C♯4", "D4") and tab.is_enabled("Approve")
+  })
+}
+
+table Button     | label: Str {
+  suggest        | "Use the nearest bells"
+  undo           | "Undo changes"
+  send           | "Send to the family"
+  approve        | "Approve"
+  mark_as_played | "Mark as played"
+  fit_again      | "Fit it again"
+}
+
+type Event = press(Button) | hear(News)
+type Events = List<Event> where it.size <= 6
+
+// Does nothing if the screen doesn't offer that button.
+fn Button.press_in(self, tab: BrowserTab) {
+  if not tab.is_visible(@label) or tab.is_disabled(@label) { return }
+  tab.click(@label)
+  if tab.count(css("dialog")) > 0 { tab.click(css("dialog button", showing: "Yes, ")) }
+}
+
+fn on_chart(tab: BrowserTab) -> List<Text> {
+  List.filled_by(tab.count(css(".note")), i => drawn(tab, i + 1).1)
+}
+
+fn on_server(client: TestClient, id: Str) -> List<Text> {
+  look_at(client, id).arrangement.struck().map(pitch.name)
+}
+
+test "a decision is about the notes on the chart, and any that aren't saved can be taken back" (
+  events: Events,
+) with test_tabs {
+  set_time_limit(120s)
+  play(() => {
+    (admin, ann, id) = set_up_family_as_player()
+    tab = ann.open_tab("/tunes/{id}")
+    for event in [Event.press(:suggest)] + events {
+      (shown, stage) = (on_chart(tab), look_at(ann, id).stage)
+      match event {
+        :press(button) => {
+          button.press_in(tab)
+          after = look_at(ann, id).stage
+          if after != stage and after is :approved | :played { expect on_server(ann, id) == shown }
+        }
+        :hear(news) => news.happen(admin, ann, id)
+      }
+
+      wait(3s)
+      expect on_chart(tab) == on_server(ann, id) or tab.is_visible("Undo changes")
+    }
+  })
+}
+
+// ## Changes from elsewhere
+
+test "a player's unsent choices are dropped if the family changes the melody" with test_tabs {
+  play(() => {
+    (player, ann, id) = set_up_tune()
+    desk = player.open_tab("/tunes/{id}")
+    desk.click("Use the nearest bells")
+    expect desk.value("Bell for note 6") == "60"
+    revise_to(ann, id, details("C4 Eb4 D4 E4 G4 F4 C4 E4 G4"))
+    expect becomes_true(15s, () => desk.has_text(css("body"), "please choose again"))
+    expect desk.value("Bell for note 2") == "" and not desk.is_visible("Send to the family")
+  })
+}
+
+test "a player's unsent choices outlast a new rhythm" with test_tabs {
+  play(() => {
+    (player, ann) = set_up_tower()
+    id = commission(ann, short_and_long)
+    desk = player.open_tab("/tunes/{id}")
+    desk.click("Use the nearest bells")
+    revise_to(ann, id, barred("C4 G4 | C#4 R", 2))
+    expect becomes_true(15s, () => desk.has_text(css(".rhythm"), "2 beats in a bar"))
+    expect desk.value("Bell for note 3") == "60" and desk.count(css(".toast")) == 0
+  })
+}
+
+test "a player's choices outlast an approval, which they're told of before sending" with test_tabs {
+  play(() => {
+    (player, ann, id) = set_up_ready()
+    desk = player.open_tab("/tunes/{id}")
+    desk.click("Use the nearest bells")
+    approve(ann, id)
+    expect becomes_true(15s, () => desk.is_visible("Sending these cancels the family's approval."))
+    expect desk.value("Bell for note 2") == "60"
+    desk.click("Send to the family")
+    expect look_at(ann, id).stage is :approved
+    desk.click("Undo changes")
+    expect desk.value("Bell for note 2") == "62"
+  })
+}
+
+test "a player's choices outlast a change that doesn't touch them, and can then be sent"
+    with test_tabs {
+  play(() => {
+    (admin, ann, id) = set_up_ready()
+    tab = admin.open_tab("/tunes/{id}")
+    tab.click("Use the nearest bells")
+    each(News.longer_note, :lost_bell).happen(admin, ann, id)
+    wait(5s)
+    expect drawn(tab, 2) == ("C♯4", "C4") and tab.count(css(".toast")) == 0
+
+    // The first press is stopped if the tune has changed, so that the player can check it.
+    for _ in 0..2 {
+      Button.send.press_in(tab)
+      wait(1s)
+    }
+
+    expect look_at(ann, id).arrangement.struck() == [60, 60, 62, 64, 67, 60, 60, 64]
+  })
+}
+
+test "a choice whose bell has gone gives way to the saved replacement" with test_tabs {
+  play(() => {
+    (admin, ann, id) = set_up_ready()
+    tab = admin.open_tab("/tunes/{id}")
+    tab.click("Use the nearest bells")
+    for news in [News.other_note, :lost_choice] {
+      news.happen(admin, ann, id)
+      wait(3s)
+    }
+
+    expect drawn(tab, 2) == ("C♯4", "D4") and not tab.is_visible("Undo changes")
+  })
+}
+
+type Changes = List<News> where it.size <= 3
+
+test "an unsent choice is kept just while it stands, and the player is told if one goes" (
+  changes: Changes,
+) with test_tabs {
+  set_time_limit(120s)
+  play(() => {
+    (admin, ann, id) = set_up_family_as_player()
+    tab = admin.open_tab("/tunes/{id}")
+    tab.click("Use the nearest bells")
+    var standing: List<Int> = [1, 5]
+    for news in changes {
+      (was, earlier_count) = (look_at(admin, id).arrangement, standing.size)
+      news.happen(admin, ann, id)
+      wait(3s)
+
+      shown = admin.send(Server.tunes.one(id))
+      is_now = shown.tune.arrangement
+      is_answered = news is :proposal and is_now != was
+      can_choose = tab.is_visible("Use the nearest bells") and not is_answered
+      standing.retain(position => {
+        can_choose
+          and (is_now.melody.notes[position].pitch, is_now.shift) == (61, 0)
+          and shown.bells.has(60)
+          and not shown.bells.has(61)
+      })
+
+      var expected = on_server(admin, id)
+      for position in standing { expected[position] = "C4" }
+      expect on_chart(tab) == expected
+      if standing.size < earlier_count { expect tab.count(css(".toast")) > 0 }
+    }
+  })
+}
+
+// ## While the player's own save is on its way
+
+// With this, choosing a bell needs no real browser, and the simulated one is far quicker.
 data Silence {}
 
 Silence is Speaker {
@@ -32,25 +282,8 @@ fn set_up_saving(network: NetworkMode) -> (BrowserTab, TestClient, Text) {
   (desk, ann, id)
 }
 
-fn chosen_on(desk: BrowserTab) -> List<Text> { [2, 6].map(n => desk.value("Bell for note {n}")) }
-fn notices_on(desk: BrowserTab) -> List<Text> { desk.texts(css(".toast")) }
-
-test "a suggestion takes the place of earlier choices, and saves nothing" with test_tabs {
-  play(() => {
-    (player, ann) = set_up_tower()
-    set_bells(player, "C4 D4 E4 F4 G4 C#6")
-    id = commission(ann, two_missing)
-    expect look_at(ann, id).arrangement.shift == 0
-    desk = player.open_tab("/tunes/{id}")
-    desk.click("Use other octaves")
-    expect chosen_on(desk) == ["85", "65"]
-    desk.click("Use the nearest bells")
-    expect chosen_on(desk) == ["60", "65"] and desk.is_visible("Not sent yet")
-    expect look_at(ann, id).arrangement.replacements.is_empty()
-  })
-}
-
-test "a choice that's made before the reply to a save stays, and can then be sent" with test_tabs {
+test "a choice that's made before the reply to a save stays, and can then be sent"
+    with test_tabs, Speaker = Silence {} {
   play(() => {
     (desk, ann, id) =
       set_up_saving(each(NetworkMode.late_request(1s), :late_reply(1s), :lost_reply(1)))
@@ -66,7 +299,8 @@ test "a choice that's made before the reply to a save stays, and can then be sen
   })
 }
 
-test "so does a change to the note that's being saved, or clearing it" with test_tabs {
+test "so does a change to the note that's being saved, or clearing it"
+    with test_tabs, Speaker = Silence {} {
   play(() => {
     desk = set_up_saving(each(NetworkMode.late_request(1s), :late_reply(1s))).0
     bell = each("64", "")
@@ -80,7 +314,8 @@ test "so does a change to the note that's being saved, or clearing it" with test
   })
 }
 
-test "going back to what was saved before counts as unsent, even before the reply" with test_tabs {
+test "going back to what was saved before counts as unsent, even before the reply"
+    with test_tabs, Speaker = Silence {} {
   play(() => {
     (desk, _, id) = set_up_saving(:late_request(2s))
     make([each(Move.no_second, :undo)], desk)
@@ -91,7 +326,8 @@ test "going back to what was saved before counts as unsent, even before the repl
   })
 }
 
-test "a player is told if another fills a note that they had cleared" with test_tabs {
+test "a player is told if another fills a note that they had cleared"
+    with test_tabs, Speaker = Silence {} {
   play(() => {
     (desk, _, id) = set_up_saving(:ok)
     desk.type("Bell for note 2", "")
@@ -102,7 +338,7 @@ test "a player is told if another fills a note that they had cleared" with test_
 }
 
 test "another player's proposal drops those choices, just before the save or just after it"
-    with test_tabs {
+    with test_tabs, Speaker = Silence {} {
   play(() => {
     pia = invited("pia", :player).0
     (network, bell) = each(
@@ -120,7 +356,7 @@ test "another player's proposal drops those choices, just before the save or jus
   })
 }
 
-// ## Any choices, on any network
+// ## Any choices during that save, on any network
 
 // A move with no bell is a button.
 table Move  | control: Str            | bell: Str? {
@@ -173,7 +409,7 @@ test "what a player last chose stays through their own save, and only another's 
   during: Moves,
   trouble: Trouble,
   meanwhile: Meanwhile,
-) with test_tabs {
+) with test_tabs, Speaker = Silence {} {
   set_time_limit(120s)
   play(() => {
     ((player, ann), pia) = (set_up_tower(), invited("pia", :player).0)

@@ -199,18 +199,6 @@ test "a change of rhythm alone does just what a new title does" {
   })
 }
 
-test "a player's unsent choices outlast a new rhythm" with test_tabs {
-  play(() => {
-    (player, ann) = set_up_tower()
-    id = commission(ann, short_and_long)
-    desk = player.open_tab("/tunes/{id}")
-    desk.click("Use the nearest bells")
-    revise_to(ann, id, barred("C4 G4 | C#4 R", 2))
-    expect becomes_true(15s, () => desk.has_text(css(".rhythm"), "2 beats in a bar"))
-    expect desk.value("Bell for note 3") == "60" and desk.count(css(".toast")) == 0
-  })
-}
-
 // ## The sheet
 
 const waltz = "R/2 G4/2 | E/3 D/3 C/3 R - | D. E/2 F | -/2 r/2 G"

@@ -1,223 +1,17 @@
-// What becomes of the work that someone has done on the page, and hasn't sent yet.
+// What becomes of the work that someone has done on the page, and hasn't sent yet. A player's
+// choices of replacements are in choosing.tests.
 import test_tabs { BrowserTab, becomes_true, css, role }
-import server/scenarios { TestClient, checkpoint, wait }
-import ../share/pitch
+import server/scenarios { checkpoint, wait }
 import ./history
 import ./main { play }
 import ./people
-import ./tunes
-import ./testing/accounts { give_role, id_of, sign_in_by_form }
-import ./testing/runs { attempt }
-import ./testing/samples { details, melody, today }
-import ./testing/screens { drawn }
-import ./testing/set_ups { set_up_ready, set_up_tower }
-import ./testing/steps {
-  approve, commission, look_at, mark_as_played, revise_to, send_message, send_replacements,
-  set_bells,
-}
+import ./testing/accounts { id_of, sign_in_by_form }
+import ./testing/elsewhere { News }
+import ./testing/samples { melody }
+import ./testing/set_ups { set_up_family_as_player, set_up_ready, set_up_tower }
+import ./testing/steps { commission, look_at, send_message }
 
 with scenarios
-
-// Ann's tune is ready and its day has come, and she has been made a player, so her screen has every
-// button. Its second note is replaced by a D, where the nearest bell would be a C.
-fn set_up_family_as_player() -> (TestClient, TestClient, Text) {
-  (admin, ann, id) = set_up_ready()
-  revise_to(ann, id, details(melody, day: today))
-  give_role(admin, "ann", :player)
-  (admin, ann, id)
-}
-
-// ## A chart that shows unsent choices
-
-test "a tune isn't approved or marked as played while its chart shows unsent choices"
-    with test_tabs {
-  play(() => {
-    (_, ann, id) = set_up_family_as_player()
-    decision = each("Approve", "Mark as played")
-    if decision == "Mark as played" { approve(ann, id) }
-    tab = ann.open_tab("/tunes/{id}")
-    tab.click("Use the nearest bells")
-    expect drawn(tab, 2) == ("C♯4", "C4") and tab.is_disabled(decision)
-    tab.click("Undo changes")
-    expect drawn(tab, 2) == ("C♯4", "D4") and tab.is_enabled(decision)
-  })
-}
-
-test "a tune is drawn as it was played, whatever a player had been trying out" with test_tabs {
-  play(() => {
-    (admin, ann, id) = set_up_family_as_player()
-    approve(ann, id)
-    tab = ann.open_tab("/tunes/{id}")
-    tab.click("Use the nearest bells")
-    mark_as_played(admin, id)
-    wait(5s)
-    expect tab.texts(css("header .badge")) == ["Played"] and drawn(tab, 2) == ("C♯4", "D4")
-  })
-}
-
-test "a player who is made a family again is shown the tune that they'd approve" with test_tabs {
-  play(() => {
-    (admin, ann, id) = set_up_family_as_player()
-    tab = ann.open_tab("/tunes/{id}")
-    tab.click("Use the nearest bells")
-    give_role(admin, "ann", :family)
-    wait(5s)
-    expect drawn(tab, 2) == ("C♯4", "D4") and tab.is_enabled("Approve")
-  })
-}
-
-table Button     | label: Str {
-  suggest        | "Use the nearest bells"
-  undo           | "Undo changes"
-  send           | "Send to the family"
-  approve        | "Approve"
-  mark_as_played | "Mark as played"
-  fit_again      | "Fit it again"
-}
-
-// What happens away from Ann's screen.
-type News =
-  | proposal
-  | approval
-  | played
-  | new_bell
-  | lost_bell
-  | lost_choice
-  | longer_note
-  | other_note
-  | demotion
-
-type Event = press(Button) | hear(News)
-type Events = List<Event> where it.size <= 6
-
-// Does nothing if the screen doesn't offer that button.
-fn Button.press_in(self, tab: BrowserTab) {
-  if not tab.is_visible(@label) or tab.is_disabled(@label) { return }
-  tab.click(@label)
-  if tab.count(css("dialog")) > 0 { tab.click(css("dialog button", showing: "Yes, ")) }
-}
-
-fn News.happen(self, admin: TestClient, ann: TestClient, id: Str) {
-  match self {
-    :proposal => attempt(() => send_replacements(admin, id, [(1, 64), (5, 64)]))
-    :approval => attempt(() => approve(ann, id))
-    :played => attempt(() => mark_as_played(admin, id))
-    :new_bell => set_bells(admin, "C4 C#4 D4 E4 F4 G4")
-    :lost_bell => set_bells(admin, "C4 D4 E4 G4")
-    :lost_choice => set_bells(admin, "D4 E4 F4 G4")
-    :longer_note => retype(ann, id, "{melody} -")
-    :other_note => retype(ann, id, "C4 C#4 D4 E4 G4 F#4 C4 E4")
-    :demotion => give_role(admin, "ann", :family)
-  }
-}
-
-fn retype(family: TestClient, id: Str, typed: Str) {
-  if look_at(family, id).stage is :played { return }
-  revise_to(family, id, details(typed, day: today))
-}
-
-fn on_chart(tab: BrowserTab) -> List<Text> {
-  List.filled_by(tab.count(css(".note")), i => drawn(tab, i + 1).1)
-}
-
-fn on_server(client: TestClient, id: Str) -> List<Text> {
-  look_at(client, id).arrangement.struck().map(pitch.name)
-}
-
-test "a decision is about the notes on the chart, and any that aren't saved can be taken back" (
-  events: Events,
-) with test_tabs {
-  set_time_limit(120s)
-  play(() => {
-    (admin, ann, id) = set_up_family_as_player()
-    tab = ann.open_tab("/tunes/{id}")
-    for event in [Event.press(:suggest)] + events {
-      (shown, stage) = (on_chart(tab), look_at(ann, id).stage)
-      match event {
-        :press(button) => {
-          button.press_in(tab)
-          after = look_at(ann, id).stage
-          if after != stage and after is :approved | :played { expect on_server(ann, id) == shown }
-        }
-        :hear(news) => news.happen(admin, ann, id)
-      }
-
-      wait(3s)
-      expect on_chart(tab) == on_server(ann, id) or tab.is_visible("Undo changes")
-    }
-  })
-}
-
-// ## Changes from elsewhere
-
-test "a player's choices outlast a change that doesn't touch them, and can then be sent"
-    with test_tabs {
-  play(() => {
-    (admin, ann, id) = set_up_ready()
-    tab = admin.open_tab("/tunes/{id}")
-    tab.click("Use the nearest bells")
-    each(News.longer_note, :lost_bell).happen(admin, ann, id)
-    wait(5s)
-    expect drawn(tab, 2) == ("C♯4", "C4") and tab.count(css(".toast")) == 0
-
-    // The first press is stopped if the tune has changed, so that the player can check it.
-    for _ in 0..2 {
-      Button.send.press_in(tab)
-      wait(1s)
-    }
-
-    expect look_at(ann, id).arrangement.struck() == [60, 60, 62, 64, 67, 60, 60, 64]
-  })
-}
-
-test "a choice whose bell has gone gives way to the saved replacement" with test_tabs {
-  play(() => {
-    (admin, ann, id) = set_up_ready()
-    tab = admin.open_tab("/tunes/{id}")
-    tab.click("Use the nearest bells")
-    for news in [News.other_note, :lost_choice] {
-      news.happen(admin, ann, id)
-      wait(3s)
-    }
-
-    expect drawn(tab, 2) == ("C♯4", "D4") and not tab.is_visible("Undo changes")
-  })
-}
-
-type Changes = List<News> where it.size <= 3
-
-test "an unsent choice is kept just while it stands, and the player is told if one goes" (
-  changes: Changes,
-) with test_tabs {
-  set_time_limit(120s)
-  play(() => {
-    (admin, ann, id) = set_up_family_as_player()
-    tab = admin.open_tab("/tunes/{id}")
-    tab.click("Use the nearest bells")
-    var standing: List<Int> = [1, 5]
-    for news in changes {
-      (was, earlier_count) = (look_at(admin, id).arrangement, standing.size)
-      news.happen(admin, ann, id)
-      wait(3s)
-
-      shown = admin.send(Server.tunes.one(id))
-      is_now = shown.tune.arrangement
-      is_answered = news is :proposal and is_now != was
-      can_choose = tab.is_visible("Use the nearest bells") and not is_answered
-      standing.retain(position => {
-        can_choose
-          and (is_now.melody.notes[position].pitch, is_now.shift) == (61, 0)
-          and shown.bells.has(60)
-          and not shown.bells.has(61)
-      })
-
-      var expected = on_server(admin, id)
-      for position in standing { expected[position] = "C4" }
-      expect on_chart(tab) == expected
-      if standing.size < earlier_count { expect tab.count(css(".toast")) > 0 }
-    }
-  })
-}
 
 // ## A message in the conversation
 

@@ -1,8 +1,8 @@
 // Where scenes begin. The player is the admin, and Ann is a family.
 import server/scenarios { TestClient }
-import ./accounts { invited_family, signed_in }
-import ./samples { melody }
-import ./steps { approve, commission, send_replacements, set_bells, set_limit }
+import ./accounts { give_role, invited_family, signed_in }
+import ./samples { details, melody, today }
+import ./steps { approve, commission, revise_to, send_replacements, set_bells, set_limit }
 
 // ## With no tune
 
@@ -40,6 +40,15 @@ pub fn set_up_approved() -> (TestClient, TestClient, Text) {
   (player, ann, id) = set_up_ready()
   approve(ann, id)
   (player, ann, id)
+}
+
+// Ann's tune is ready and its day has come, and she has been made a player, so her screen has every
+// button. Its second note is replaced by a D, where the nearest bell would be a C.
+pub fn set_up_family_as_player() -> (TestClient, TestClient, Text) {
+  (admin, ann, id) = set_up_ready()
+  revise_to(ann, id, details(melody, day: today))
+  give_role(admin, "ann", :player)
+  (admin, ann, id)
 }
 
 // Ann has approved "Ours" for 2 March and "Later" for 12 June, and both use every bell. Returns the
