@@ -1,49 +1,16 @@
-// Says where a tune stands, and has the buttons for whoever has to decide next.
+// The banner that says where a tune stands, with the buttons for whoever has to decide next.
 import calls
 import icons { Icon }
-import router
-import widgets/dialog
-import ../../src/arranging
-import ../../src/commissions
 import ../../src/tune { Stage }
 import ../../src/tunes { ShownTune }
+import ./ask_for_changes { AskDialog, Request }
+import ./decisions { Decisions, may_approve, may_mark_played }
 import ./stages
 
-// While the chart has unsent choices, it doesn't show the version that a decision would be about.
 pub view NextStep(tune: ShownTune, has_unsent: Bool) {
+  // The buttons and the dialog share this, so a change to the tune stops just one press among them.
   live decision = calls.deciding_on(tune.version)
-  live may_approve = tune.allowed.has(:decide) and tune.stage is :ready | :changes_asked
-  live may_mark_played = tune.allowed.has(:arrange) and tune.can_be_marked_played
-  var is_asking = false
-
-  // This outlasts its dialog, which closes at Escape or at a click on the page.
-  var message = ""
-  live has_message = not @message.is_blank()
-
-  task ask_before_leaving {
-    run while @has_message
-
-    await router.ask_before_leaving("Leave without sending your request for changes?")
-  }
-
-  fn end_request() {
-    @is_asking = false
-    @message = ""
-  }
-
-  fn fit_again() {
-    detail = "That changes the arrangement, so the family will have to approve it again."
-    if await dialog.confirm("Fit it to the bells again?", detail, accept: "Yes, fit it") {
-      await Server.arranging.fit_again(@decision.seen)
-    }
-  }
-
-  fn mark_played() {
-    detail = "It will be kept just as it is, and this can't be undone."
-    if await dialog.confirm("Has it been played?", detail, accept: "Yes, it's been played") {
-      await Server.arranging.mark_played(@decision.seen)
-    }
-  }
+  var request = Request {}
 
   <div class="next-step {stages.tone(tune.stage, tune.is_own)}" tabindex="-1">
     <Icon name={symbol(tune.stage)}/>
@@ -52,58 +19,15 @@ pub view NextStep(tune: ShownTune, has_unsent: Bool) {
       if tune.has_better_fit {
         " The tower's bells have changed since, and the tune could now fit them better."
       }
-      if has_unsent and (@may_approve or @may_mark_played) {
+      if has_unsent and (may_approve(tune) or may_mark_played(tune)) {
         " The chart has choices that you haven't sent, so send or undo those first."
       }
     </p>
     <div class="row">
-      if @may_approve {
-        <button
-          class="primary"
-          disabled={has_unsent}
-          on.click={await Server.commissions.approve(@decision.seen)}
-        >
-          <Icon name={icons.check}/>
-          "Approve"
-        </button>
-      }
-      // Whatever has become of the tune, this is the only way back to an unsent message.
-      if @has_message or (tune.allowed.has(:decide) and tune.stage is :ready | :approved) {
-        <button on.click={@is_asking = true}>"Ask for changes"</button>
-      }
-      if tune.allowed.has(:arrange) and tune.has_better_fit {
-        <button on.click={await fit_again()}>"Fit it again"</button>
-      }
-      if @may_mark_played {
-        <button class="primary" disabled={has_unsent} on.click={await mark_played()}>
-          "Mark as played"
-        </button>
-      }
+      <Decisions tune={tune} has_unsent={has_unsent} decision={@decision} request={edit @request}/>
     </div>
   </div>
-  if @is_asking {
-    <dialog.Dialog aria-label="Ask for changes" on.close={@is_asking = false}>
-      <form
-        on.submit={
-          await Server.commissions.ask_for_changes(@decision.seen, form)
-          end_request()
-        }
-      >
-        <h2>"Ask for changes"</h2>
-        if tune.stage is :approved {
-          <p class="alert warning">"This takes back your approval."</p>
-        }
-        <label>
-          "What would you like changed?"
-          <textarea name="message" value={edit @message} rows="3" required autofocus></textarea>
-        </label>
-        <footer>
-          <button class="primary">"Send to the player"</button>
-          <button type="button" on.click={end_request()}>"Cancel"</button>
-        </footer>
-      </form>
-    </dialog.Dialog>
-  }
+  <AskDialog tune={tune} decision={@decision} request={edit @request}/>
 }
 
 table advice(stage: Stage, is_own: Bool) -> Str {
