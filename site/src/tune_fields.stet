@@ -1,12 +1,13 @@
 // The fields of a tune's form, with a preview of how its melody fits the bells.
 import editing { Draft }
 import icons { Icon }
+import json { Json }
 import ../../share/arrangement { Arrangement }
 import ../../share/fitting { Bells }
 import ../../share/melody { Melody }
 import ../../share/notation
 import ../../share/pitch
-import ../../share/rhythm { Ending }
+import ../../share/rhythm { BeatsInBar, Ending, Tempo }
 import ../../share/ringing { Limit }
 import ../../src/tune { Details, Notation, Title }
 import ./comparison { Comparison }
@@ -24,17 +25,11 @@ pub view TuneFields(
 ) {
   live typed = @draft.notation.text()
 
-  fn set_notation(text: Str) {
-    if Notation.of(text) is some(short_enough) { @draft.notation.set(short_enough) }
-  }
-
-  // What's left may still be too long for `set_notation`.
-  fn take_back() {
-    editing.enter(edit @draft.notation, notation.without_last_sign(@typed))
-  }
+  // This takes any text, as typing does, so a melody that's too long can still be shortened.
+  fn write_melody(text: Str) { editing.enter(edit @draft.notation, text) }
 
   fn start_from(known: WellKnown) {
-    set_notation(known.notation)
+    write_melody(known.notation)
     @draft.beats_in_bar.set(known.beats_in_bar)
     @draft.tempo.set(known.tempo)
     if @draft.title.text().is_blank() and Title.of(known.title) is some(title) {
@@ -90,7 +85,7 @@ pub view TuneFields(
       }
     </div>
   }
-  <NotePicker typed={@typed} on.change={set_notation(value)} on.take_back={take_back()}/>
+  <NotePicker typed={@typed} on.change={write_melody(value)} on.take_back={write_melody(notation.without_last_sign(@typed))}/>
   <Preview draft={@draft} bells={bells} limit={limit} earlier={earlier}/>
   <label>
     "Wishes for the player"
@@ -107,7 +102,8 @@ view NotePicker(typed: Str, on.change: Text, on.take_back) {
   var ending = Ending.whole
 
   fn append_word(word: Str) {
-    on.change(if typed.is_blank() { word } else { "{typed} {word}" })
+    longer = if typed.is_blank() { Text(word) } else { "{typed} {word}" }
+    if Notation.of(longer) is some(short_enough) { on.change(short_enough) }
   }
 
   fn append(name: Str) { append_word("{name}{@ending.text}") }
@@ -171,15 +167,24 @@ type Reading = melody(Melody, Pace) | mistake(Text)
 fn read(draft: Draft<Details>, limit: Limit?) -> Reading {
   beats_in_bar = draft.beats_in_bar.value()
   if beats_in_bar is none and not draft.beats_in_bar.text().is_blank() {
-    return :mistake("Enter from 2 to 12 beats in a bar, as a whole number, or leave it blank.")
+    return :mistake(wrong_beats_in_bar)
   }
 
   melody = notation.read(draft.notation.text(), beats_in_bar) catch wrong {
     return :mistake(wrong.message)
   }
 
-  tempo = draft.tempo.value()
-    else return :mistake("Enter a tempo from 30 to 360, as a whole number of beats a minute.")
+  tempo = draft.tempo.value() else return :mistake(wrong_tempo)
   slowed_to = ringing.slowed_tempo(melody.notes, tempo, limit)
   :melody(melody, Pace { typed_tempo: tempo, slowed_to, beats_in_bar })
+}
+
+// A type's `where` can't take its message from a constant, so these are read from the types as the
+// page is built.
+const wrong_beats_in_bar = refusal_of_zero<BeatsInBar>()
+const wrong_tempo = refusal_of_zero<Tempo>()
+
+fn refusal_of_zero<T: Json + Owned>() -> Text {
+  _ = json.decode<T>("0") catch refusal { return "{refusal.reason}" }
+  panic("the type allows 0")
 }
