@@ -31,7 +31,8 @@ fn add_line(
 
 // Saves Ann's tune, with the line that an approval has to add.
 fn save(edit db: State, new: Tune, author: Str) {
-  if new.status is :approved and not db.has_approved("1") {
+  was_approved = db.tunes.get("1") is some(row) and opened(row).status is :approved
+  if new.status is :approved and not was_approved {
     add_line(edit db, "new", author, step: :approved)
   }
 
