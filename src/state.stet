@@ -79,43 +79,40 @@ pub State is saved_state.Stored {
 
   // These are also tested on the rows that a new release starts with.
   fn invariants(before: State, after: State, edit checks: saved_state.Checks) {
-    playable = all_tunes(before, after, it => tune_rules.is_playable_if_approved(it, after.bells))
+    playable = all_tunes(before, after, :bells, (_, it) => {
+      tune_rules.is_playable_if_approved(it, after.bells)
+    })
+
     kept_playable = checks.keeps_rule("an approved arrangement uses no missing bell", playable)
     proved require kept_playable
 
-    fitted = all_tunes(before, after, it => tune_rules.is_fitted_until_approved(it, after.bells))
+    fitted = all_tunes(before, after, :bells, (_, it) => {
+      tune_rules.is_fitted_until_approved(it, after.bells)
+    })
+
     kept_fitted = checks.keeps_rule("a tune has the best fit until it's approved", fitted)
     proved require kept_fitted
 
-    unhurried = all_new_timings(before, after, it => tune_rules.is_never_hurried(it))
+    unhurried = all_tunes(before, after, :tune_alone, (was, it) => {
+      tune_rules.has_same_timing(was, it) or tune_rules.is_never_hurried(it)
+    })
+
     kept_unhurried = checks.keeps_rule("no tune goes faster than its family typed", unhurried)
     proved require kept_unhurried
 
-    in_time = if after.limit != before.limit {
-      after.tunes.all()
-        .values()
-        .all(row => tune_rules.suits_limit_until_played(opened(row), after.limit))
-    } else {
-      all_new_timings(before, after, it => tune_rules.suits_limit_until_played(it, after.limit))
-    }
+    in_time = all_tunes(before, after, :limit, (was, it) => {
+      tune_rules.has_same_timing(was, it) or tune_rules.suits_limit_until_played(it, after.limit)
+    })
 
     kept_in_time =
       checks.keeps_rule("a tune is slowed just to the limit until it's played", in_time)
     proved require kept_in_time
 
-    right_bars = after.tunes.all_changes(before.tunes, (_, old_row, new_row) => {
-      row = new_row else return true
-      tune_rules.keeps_right_bars(old_row.map(it => opened(it)), opened(row))
-    })
-
+    right_bars = all_tunes(before, after, :tune_alone, tune_rules.keeps_right_bars)
     kept_right_bars = checks.keeps_rule("no tune is saved with a wrong bar", right_bars)
     proved require kept_right_bars
 
-    as_typed = after.tunes.all_changes(before.tunes, (_, old_row, new_row) => {
-      row = new_row else return true
-      tune_rules.has_typed_melody(old_row.map(it => opened(it)), opened(row))
-    })
-
+    as_typed = all_tunes(before, after, :tune_alone, tune_rules.has_typed_melody)
     kept_as_typed = checks.keeps_rule("a tune's melody is the one that its family typed", as_typed)
     proved require kept_as_typed
   }
@@ -275,26 +272,30 @@ fn rules_on_size(before: State, after: State, edit tx: saved_state.Tx) {
 
 // ## Which tunes a rule looks at
 
-// Tests each tune that has changed, or all of them if the bells have.
-fn all_tunes(before: State, after: State, holds: fn(Tune) -> Bool) -> Bool {
-  if after.bells != before.bells {
-    return after.tunes.all().values().all(row => holds(opened(row)))
+// What an invariant reads besides the tune.
+type Reads = bells | limit | tune_alone
+
+// For an invariant. `holds` gets each tune that has changed, after its earlier version if it had
+// one. If something else that the invariant reads has changed, it gets every tune, as if it were
+// new.
+fn all_tunes(before: State, after: State, reads: Reads, holds: fn(Tune?, Tune) -> Bool) -> Bool {
+  affects_all = match reads {
+    :bells => after.bells != before.bells
+    :limit => after.limit != before.limit
+    :tune_alone => false
   }
 
-  after.tunes.all_changes(before.tunes, (_, _, new_row) => {
-    row = new_row else return true
-    holds(opened(row))
-  })
-}
+  if affects_all {
+    return after.tunes.all().values().all(row => holds(none, opened(row)))
+  }
 
-// Tests each tune that's new, or has changed in a way that bears on its tempo.
-fn all_new_timings(before: State, after: State, holds: fn(Tune) -> Bool) -> Bool {
   after.tunes.all_changes(before.tunes, (_, old_row, new_row) => {
     row = new_row else return true
-    tune_rules.has_same_timing(old_row.map(it => opened(it)), opened(row)) or holds(opened(row))
+    holds(old_row.map(it => opened(it)), opened(row))
   })
 }
 
+// For a rule about a change. `holds` gets each tune that was added, changed or deleted.
 fn all_tune_changes(
   before: State,
   after: State,
@@ -318,7 +319,9 @@ fn all_tune_changes(
 // ## Opening rows
 
 // This is only for the rules, and src/main.stet claims that nothing else gets to a row through it.
-pub fn opened<T: Copy + Owned>(row: Private<T>) -> T {
+pub fn opened<T>(row: Private<T>) -> read T {
+  from row
+
   row.read(private_rows.read_as(row.owner)) else panic("its owner can always read a row")
 }
 
