@@ -5,6 +5,7 @@ import server/backend { Staff, Tx, User }
 import ../share/arrangement { Replacements }
 import ./history { take_step }
 import ./state { State }
+import ./tune_specs
 import ./tunes { Version }
 
 // These take the place of all the earlier replacements. Some notes may be left for later.
@@ -31,11 +32,10 @@ export mutation fit_again(player: Staff, edit db: State, edit tx: Tx, seen: Seen
   found = tunes.as_seen(db, User.of_staff(player), seen, :arrange)
   take_step(edit db, edit tx, found, :fitted_again, (tune, bells) => tune.fit_again(bells))
 
-  // The proofs of the rules about its melody and its tempo need this spelled out.
+  // The proofs of the rules need this spelled out.
   prove (old db).saved_tune(found.id) is some(was)
     and db.saved_tune(found.id) is some(saved)
-    and (saved.details, saved.slowed_to) == (was.details, was.slowed_to)
-    and saved.arrangement.melody == was.arrangement.melody
+    and tune_specs.is_refit_of(saved, was, db.bells)
 }
 
 export mutation mark_played(player: Staff, edit db: State, edit tx: Tx, seen: Seen<Version>) {

@@ -7,6 +7,7 @@ import ./entry { Message }
 import ./history { take_step }
 import ./state { State, max_tunes }
 import ./tune { Details, Tune }
+import ./tune_specs
 import ./tunes { Version }
 
 // Returns the new tune's id.
@@ -58,8 +59,8 @@ export mutation revise(
   prove if details == found.tune.details { identical(db.tunes, old db.tunes) }
   prove if details != found.tune.details {
     db.saved_tune(id) is some(saved)
-      and tune.is_edit_of(saved, found.tune, db.bells)
-      and tune.keeps_time(saved, db.limit)
+      and tune_specs.is_edit_of(saved, found.tune, db.bells)
+      and tune_specs.keeps_time(saved, db.limit)
   }
 
   details

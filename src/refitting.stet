@@ -9,6 +9,7 @@ import ./history { take_step }
 import ./state { State }
 import ./tune { Tune }
 import ./tune_rules
+import ./tune_specs
 
 // `earlier` is the bells as they were, and `db` already has the new ones.
 pub fn refit_every_tune(edit db: State, edit tx: Tx, player: User, earlier: Bells) {
@@ -104,7 +105,7 @@ spec fn is_same_or_reopened(
   (some(before), some(after)) = (old_row, new_row) else return old_row is none and new_row is none
   identical(before, after)
     or (before.owner == after.owner
-      and tune.is_refit_of(state.contents(after), state.contents(before), bells))
+      and tune_specs.has_followed_bells(state.contents(after), state.contents(before), bells))
 }
 
 spec fn suits(row: Private<Tune>?, bells: Bells) -> Bool {
@@ -118,13 +119,13 @@ spec fn is_same_or_retimed(old_row: Private<Tune>?, new_row: Private<Tune>?, bel
   (some(before), some(after)) = (old_row, new_row) else return old_row is none and new_row is none
   identical(before, after)
     or (before.owner == after.owner
-      and tune.is_retiming_of(state.contents(after), state.contents(before), bells))
+      and tune_specs.has_followed_limit(state.contents(after), state.contents(before), bells))
 }
 
 spec fn is_in_time(row: Private<Tune>?, limit: Limit?) -> Bool {
   stored = row else return false
   saved = state.contents(stored)
-  saved.status is :played(_) or tune.keeps_time(saved, limit)
+  saved.status is :played(_) or tune_specs.keeps_time(saved, limit)
 }
 
 spec fn only_adds_lines(before: State, after: State, author_id: Str) -> Bool {

@@ -1,5 +1,5 @@
 // A tune that a family has commissioned, and the steps that it goes through. Who may take each step
-// is in access.stet.
+// is in access.stet, and the terms that their claims use are in tune_specs.stet.
 import calls
 import time
 import server/store
@@ -11,6 +11,7 @@ import ../share/rhythm { BeatsInBar, Tempo }
 import ../share/ringing { Limit }
 import ./before_rhythm { TuneV1 }
 import ./tune_rules
+import ./tune_specs { has_followed_bells, has_followed_limit, is_edit_of, is_refit_of, keeps_time }
 
 // A form shows the message that follows each `where`.
 pub type Title = Text
@@ -97,17 +98,6 @@ pub fn Tune.revise(edit self, take details: Details, bells: Bells, limit: Limit?
   @slowed_to = @slowed_by(limit)
 }
 
-// What the rules need to know about a family's edit.
-pub spec fn is_edit_of(edited: Tune, earlier: Tune, bells: Bells) -> Bool {
-  earlier.status is not :played(_)
-    and is_reopened(edited.status, earlier.status)
-    and edited.revision > earlier.revision
-    and notation.read(edited.details.notation, edited.details.beats_in_bar) returns typed
-    and edited.arrangement.melody == typed
-    and edited.arrangement.is_fitted_to(bells)
-    and tune_rules.keeps_just_what_stands(earlier.arrangement, edited.arrangement, bells)
-}
-
 pub fn Tune.approve(edit self, bells: Bells) {
   // The rules would all hold if nothing could be approved, so this says exactly when a tune can be.
   claim succeeds == old (@status is not :played(_) and @arrangement.is_playable_on(bells))
@@ -189,7 +179,7 @@ pub fn Tune.follow_bells(edit self, earlier: Bells, bells: Bells) {
     identical(self, old self)
   }
 
-  claim identical(self, old self) or is_refit_of(self, old self, bells)
+  claim identical(self, old self) or has_followed_bells(self, old self, bells)
   claim tune_rules.is_playable_if_approved(self, bells)
     and tune_rules.is_fitted_until_approved(self, bells)
 
@@ -202,18 +192,6 @@ pub fn Tune.follow_bells(edit self, earlier: Bells, bells: Bells) {
   if not is_unaffected { @reopen(@arrangement.refitted_to(bells)) }
 }
 
-// What the rules need to know about a tune that new bells have changed.
-pub spec fn is_refit_of(is_now: Tune, was: Tune, bells: Bells) -> Bool {
-  was.status is not :played(_)
-    and not (was.status is :approved and arrangement.has_every_bell(was.arrangement, bells))
-    and is_reopened(is_now.status, was.status)
-    and is_now.revision > was.revision
-    and is_now.details == was.details
-    and is_now.slowed_to == was.slowed_to
-    and is_now.arrangement.melody == was.arrangement.melody
-    and tune_rules.keeps_just_what_stands(was.arrangement, is_now.arrangement, bells)
-}
-
 pub fn Tune.would_lose_approval(self, bells: Bells) -> Bool {
   @status is :approved and not @arrangement.is_playable_on(bells)
 }
@@ -224,6 +202,8 @@ pub fn Tune.has_better_fit(self, bells: Bells) -> Bool {
 }
 
 pub fn Tune.fit_again(edit self, bells: Bells) {
+  claim if succeeds { is_refit_of(self, old self, bells) }
+
   if not @has_better_fit(bells) { fail calls.invalid("There's no better fit for this tune.") }
   @reopen(@arrangement.refitted_to(bells))
 }
@@ -232,7 +212,7 @@ pub fn Tune.fit_again(edit self, bells: Bells) {
 
 // A family approves a tune at one tempo, so another is an edit, even if it's nearer the typed one.
 pub fn Tune.follow_limit(edit self, bells: Bells, limit: Limit?) {
-  claim identical(self, old self) or is_retiming_of(self, old self, bells)
+  claim identical(self, old self) or has_followed_limit(self, old self, bells)
   claim @status is :played(_) or keeps_time(self, limit)
 
   if not @would_change_tempo(limit) { return }
@@ -240,23 +220,6 @@ pub fn Tune.follow_limit(edit self, bells: Bells, limit: Limit?) {
 
   // This only changes a tune that its approval had kept from a better fit.
   @reopen(@arrangement.refitted_to(bells))
-}
-
-// What the rules need to know about a tune that a new limit has changed.
-pub spec fn is_retiming_of(is_now: Tune, was: Tune, bells: Bells) -> Bool {
-  was.status is not :played(_)
-    and is_reopened(is_now.status, was.status)
-    and is_now.revision > was.revision
-    and is_now.details == was.details
-    and is_now.arrangement.melody == was.arrangement.melody
-    and is_now.arrangement.is_fitted_to(bells)
-    and tune_rules.keeps_just_what_stands(was.arrangement, is_now.arrangement, bells)
-    and is_now.slowed_to != was.slowed_to
-    and (is_now.arrangement == was.arrangement or not was.arrangement.is_fitted_to(bells))
-}
-
-pub spec fn keeps_time(saved: Tune, limit: Limit?) -> Bool {
-  tune_rules.is_never_hurried(saved) and tune_rules.suits_limit_until_played(saved, limit)
 }
 
 pub fn Tune.would_change_tempo(self, limit: Limit?) -> Bool {
@@ -273,10 +236,6 @@ fn Tune.slowed_by(self, limit: Limit?) -> Tempo? {
 fn Tune.reopen(edit self, take arranged: Arrangement) {
   @arrangement = arranged
   @move_to(if @status is :changes_asked { :changes_asked } else { :open })
-}
-
-spec fn is_reopened(status: Status, earlier: Status) -> Bool {
-  if earlier is :changes_asked { status is :changes_asked } else { status is :open }
 }
 
 fn Tune.move_to(edit self, take status: Status) {
