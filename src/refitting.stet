@@ -3,7 +3,6 @@ import server/backend { Tx, User }
 import server/private_rows { Private }
 import ../share/arrangement
 import ../share/fitting { Bells }
-import ../share/ringing { Limit }
 import ./access
 import ./history { take_step }
 import ./state { State }
@@ -11,121 +10,79 @@ import ./tune { Tune }
 import ./tune_rules
 import ./tune_specs
 
-// `earlier` is the bells as they were, and `db` already has the new ones.
-pub fn refit_every_tune(edit db: State, edit tx: Tx, player: User, earlier: Bells) {
+// What has changed about the tower. `earlier` is the bells as they were.
+pub type Cause = new_bells(earlier: Bells) | new_limit
+
+// `db` already has the new bells, or the new limit.
+pub fn update_every_tune(edit db: State, edit tx: Tx, player: User, cause: Cause) {
   claim if succeeds {
-    every id: Text {
-      db.tunes.row(id) is none or suits(db.tunes.row(id), db.bells)
-    }
+    every id: Text { db.tunes.row(id) is none or is_up_to_date(db, id, cause) }
   }
 
   spec start = db
   ids = db.tunes.all().keys()
   for done, id in ids {
     invariant every any_id: Text {
-      is_same_or_reopened(start.tunes.row(any_id), db.tunes.row(any_id), db.bells)
+      is_same_or_updated(start.tunes.row(any_id), db.tunes.row(any_id), db.bells, cause)
     }
 
     invariant only_adds_lines(start, db, tx.user_id)
-    invariant every i in 0..done { suits(db.tunes.row(ids[i]), db.bells) }
+    invariant every i in 0..done { is_up_to_date(db, ids[i], cause) }
     invariant every i in done..ids.size { identical(db.tunes.row(ids[i]), start.tunes.row(ids[i])) }
 
-    refit(edit db, edit tx, player, id, earlier)
+    update_tune(edit db, edit tx, player, id, cause)
   }
 }
 
-fn refit(edit db: State, edit tx: Tx, player: User, id: Str, earlier: Bells) {
+fn update_tune(edit db: State, edit tx: Tx, player: User, id: Str, cause: Cause) {
   claim if succeeds { db.tunes.differs_only_at(old db.tunes, id) }
   claim if succeeds {
-    is_same_or_reopened((old db).tunes.row(id), db.tunes.row(id), db.bells)
+    is_same_or_updated((old db).tunes.row(id), db.tunes.row(id), db.bells, cause)
   }
 
-  claim if succeeds { suits(db.tunes.row(id), db.bells) }
-  claim if succeeds { only_adds_lines(old db, db, tx.user_id) }
-
-  found = access.tune(db, player, id, :arrange)
-  take_step(
-    edit db,
-    edit tx,
-    found,
-    :changed_bells,
-    (tune, bells) => tune.follow_bells(earlier, bells),
-  )
-}
-
-// `db` already has the new limit.
-pub fn retime_every_tune(edit db: State, edit tx: Tx, player: User) {
-  claim if succeeds {
-    every id: Text {
-      db.tunes.row(id) is none or is_in_time(db.tunes.row(id), db.limit)
-    }
-  }
-
-  spec start = db
-  ids = db.tunes.all().keys()
-  for done, id in ids {
-    invariant every any_id: Text {
-      is_same_or_retimed(start.tunes.row(any_id), db.tunes.row(any_id), db.bells)
-    }
-
-    invariant only_adds_lines(start, db, tx.user_id)
-    invariant every i in 0..done { is_in_time(db.tunes.row(ids[i]), db.limit) }
-    invariant every i in done..ids.size { identical(db.tunes.row(ids[i]), start.tunes.row(ids[i])) }
-
-    retime(edit db, edit tx, player, id)
-  }
-}
-
-fn retime(edit db: State, edit tx: Tx, player: User, id: Str) {
-  claim if succeeds { db.tunes.differs_only_at(old db.tunes, id) }
-  claim if succeeds {
-    is_same_or_retimed((old db).tunes.row(id), db.tunes.row(id), db.bells)
-  }
-
-  claim if succeeds { is_in_time(db.tunes.row(id), db.limit) }
+  claim if succeeds { is_up_to_date(db, id, cause) }
   claim if succeeds { only_adds_lines(old db, db, tx.user_id) }
 
   (found, limit) = (access.tune(db, player, id, :arrange), db.limit)
-  take_step(
-    edit db,
-    edit tx,
-    found,
-    :changed_limit,
-    (tune, bells) => tune.follow_limit(bells, limit),
-  )
+
+  // These are two calls since the prover can't follow one whose step depends on the cause.
+  match cause {
+    :new_bells(earlier) => take_step(edit db, edit tx, found, :changed_bells, (tune, bells) => {
+      tune.follow_bells(earlier, bells)
+    })
+    :new_limit => take_step(edit db, edit tx, found, :changed_limit, (tune, bells) => {
+      tune.follow_limit(bells, limit)
+    })
+  }
 }
 
-// ## What the proof of the rules needs to know about those loops
+// ## What the proof of the rules needs to know about that loop
 
-spec fn is_same_or_reopened(
+spec fn is_same_or_updated(
   old_row: Private<Tune>?,
   new_row: Private<Tune>?,
   bells: Bells,
+  cause: Cause,
 ) -> Bool {
   (some(before), some(after)) = (old_row, new_row) else return old_row is none and new_row is none
-  identical(before, after)
-    or (before.owner == after.owner
-      and tune_specs.has_followed_bells(state.contents(after), state.contents(before), bells))
+  (was, is_now) = (state.contents(before), state.contents(after))
+  has_followed = match cause {
+    :new_bells(_) => tune_specs.has_followed_bells(is_now, was, bells)
+    :new_limit => tune_specs.has_followed_limit(is_now, was, bells)
+  }
+
+  identical(before, after) or (before.owner == after.owner and has_followed)
 }
 
-spec fn suits(row: Private<Tune>?, bells: Bells) -> Bool {
-  stored = row else return false
+spec fn is_up_to_date(db: State, id: Str, cause: Cause) -> Bool {
+  stored = db.tunes.row(id) else return false
   saved = state.contents(stored)
-  (saved.status is not :approved or arrangement.has_every_bell(saved.arrangement, bells))
-    and tune_rules.is_fitted_until_approved(saved, bells)
-}
-
-spec fn is_same_or_retimed(old_row: Private<Tune>?, new_row: Private<Tune>?, bells: Bells) -> Bool {
-  (some(before), some(after)) = (old_row, new_row) else return old_row is none and new_row is none
-  identical(before, after)
-    or (before.owner == after.owner
-      and tune_specs.has_followed_limit(state.contents(after), state.contents(before), bells))
-}
-
-spec fn is_in_time(row: Private<Tune>?, limit: Limit?) -> Bool {
-  stored = row else return false
-  saved = state.contents(stored)
-  saved.status is :played(_) or tune_specs.keeps_time(saved, limit)
+  match cause {
+    :new_bells(_) => (saved.status is not :approved
+        or arrangement.has_every_bell(saved.arrangement, db.bells))
+      and tune_rules.is_fitted_until_approved(saved, db.bells)
+    :new_limit => saved.status is :played(_) or tune_specs.keeps_time(saved, db.limit)
+  }
 }
 
 spec fn only_adds_lines(before: State, after: State, author_id: Str) -> Bool {

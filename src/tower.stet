@@ -5,7 +5,7 @@ import server/backend { Now, Staff, Tx, User }
 import ../share/fitting { Bells }
 import ../share/ringing { Limit }
 import ./access
-import ./refitting { refit_every_tune, retime_every_tune }
+import ./refitting { update_every_tune }
 import ./state { State }
 import ./tune { Tune }
 
@@ -58,7 +58,7 @@ export mutation save_bells(
   change: Edit<Bells>,
 ) -> Bells {
   earlier = replace(edit db.bells, change.over(db.bells))
-  refit_every_tune(edit db, edit tx, User.of_staff(player), earlier)
+  update_every_tune(edit db, edit tx, User.of_staff(player), :new_bells(earlier))
   db.bells
 }
 
@@ -70,6 +70,6 @@ export mutation save_limit(
   change: Edit<Limit?>,
 ) -> Limit? {
   db.limit = change.over(db.limit)
-  retime_every_tune(edit db, edit tx, User.of_staff(player))
+  update_every_tune(edit db, edit tx, User.of_staff(player), :new_limit)
   db.limit
 }
