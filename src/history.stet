@@ -8,7 +8,7 @@ import ./account
 import ./entry { Entry, Message, Step }
 import ./news
 import ./state { State }
-import ./tune { Tune, has_passed }
+import ./tune { Tune }
 
 const most_shown = 200
 
@@ -106,19 +106,14 @@ pub fn record(
   step: Step,
   canceled_approval: Bool = false,
 ) {
-  access.check_may_add_line(db, tx.role, found.id, step)
   line = Entry { at: tx.now, author_id: tx.user_id, step, canceled_approval }
+  add_line(edit db, edit tx, found, line)
+  news.tell_family(edit tx, found, line, db.bells)
+}
+
+fn add_line(edit db: State, edit tx: Tx, found: Found, line: Entry) {
+  access.check_may_add_line(db, tx.role, found.id, line.step)
   db.history.insert((found.id, tx.new_id()), Private(found.family_id, line))
-
-  if tx.user_id == found.family_id { return }
-
-  // Nobody wants to be asked to approve a tune after the wedding.
-  if step is :changed_bells | :changed_limit and has_passed(found.tune.details.day, tx.now) {
-    return
-  }
-
-  kind = news.kind_for(step, found.tune.stage(db.bells), canceled_approval) else return
-  news.queue(edit tx, found.family_id, found.id, kind)
 }
 
 pub fn erase(edit db: State, id: Str) { _ = db.history.remove_range(:under(id)) }

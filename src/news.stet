@@ -6,10 +6,12 @@ import smtp
 import server/backend { Tx }
 import server/jobs
 import server/mail
-import ./entry { Step }
+import ../share/fitting { Bells }
+import ./access { Found }
+import ./entry { Entry, Step }
 import ./mail_settings { Mailer }
 import ./state { database }
-import ./tune { Stage }
+import ./tune { Stage, has_passed }
 
 pub table Kind      | subject: Str {
   approval_canceled | "Your tune has changed, and needs your approval again"
@@ -17,13 +19,40 @@ pub table Kind      | subject: Str {
   message           | "The carillon player has written to you"
 }
 
-// What to tell a family after a player's step, if anything.
-pub table kind_for(step: Step, stage: Stage, canceled_approval: Bool) -> Kind? {
-  :wrote(_)      | _      | _     => :message
-  _              | _      | true  => :approval_canceled
-  :changed_limit | _      | false => none
-  _              | :ready | false => :ready
-  _              | _      | false => none
+// Queues the mail, if any, that a new line in a tune's history calls for. `found` has the tune as
+// that step has left it.
+pub fn tell_family(edit tx: Tx, found: Found, line: Entry, bells: Bells) {
+  kind = kind_for(
+    line.step,
+    is_by_family: line.author_id == found.family_id,
+    is_past: has_passed(found.tune.details.day, line.at),
+    canceled_approval: line.canceled_approval,
+    stage: found.tune.stage(bells),
+  ) else return
+
+  NewsQueue {}.add(edit tx, found.family_id, News {
+    family_id: found.family_id,
+    tune_id: found.id,
+    kind,
+  })
+}
+
+// The whole rule of what a family is mailed. `is_past` says that the tune's day has passed, since
+// nobody wants to be asked to approve a tune after the wedding.
+table kind_for(
+  step: Step,
+  is_by_family: Bool,
+  is_past: Bool,
+  canceled_approval: Bool,
+  stage: Stage,
+) -> Kind? {
+  _                                | true  | _    | _     | _      => none
+  :changed_bells or :changed_limit | false | true | _     | _      => none
+  :wrote(_)                        | false | _    | _     | _      => :message
+  _                                | false | _    | true  | _      => :approval_canceled
+  :changed_limit                   | false | _    | false | _      => none
+  _                                | false | _    | false | :ready => :ready
+  _                                | false | _    | false | _      => none
 }
 
 data News { family_id: Text, tune_id: Text, kind: Kind }
@@ -35,10 +64,6 @@ data NewsQueue {}
 NewsQueue is jobs.Queue {
   name = "news"
   Value = News
-}
-
-pub fn queue(edit tx: Tx, family_id: Str, tune_id: Str, kind: Kind) {
-  NewsQueue {}.add(edit tx, family_id, News { family_id, tune_id, kind })
 }
 
 // Runs until the server stops. account_mail.stet logs what's wrong with the settings.
