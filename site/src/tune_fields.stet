@@ -85,7 +85,11 @@ pub view TuneFields(
       }
     </div>
   }
-  <NotePicker typed={@typed} on.change={write_melody(value)} on.take_back={write_melody(notation.without_last_sign(@typed))}/>
+  <NotePicker
+    typed={@typed}
+    on.change={write_melody(value)}
+    on.take_back={write_melody(notation.without_last_sign(@typed))}
+  />
   <Preview draft={@draft} bells={bells} limit={limit} earlier={earlier}/>
   <label>
     "Wishes for the player"
