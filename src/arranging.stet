@@ -23,6 +23,12 @@ export mutation propose(
 
   found = tunes.as_seen(db, User.of_staff(player), seen, :arrange)
   take_step(edit db, edit tx, found, :proposed, (tune, bells) => tune.propose(replacements, bells))
+
+  // The proofs of the rules need this spelled out.
+  prove identical(db.tunes, old db.tunes)
+    or ((old db).saved_tune(found.id) is some(was)
+      and db.saved_tune(found.id) is some(saved)
+      and tune_specs.is_proposal_for(saved, was, db.bells))
 }
 
 export mutation fit_again(player: Staff, edit db: State, edit tx: Tx, seen: Seen<Version>) {
@@ -46,10 +52,10 @@ export mutation mark_played(player: Staff, edit db: State, edit tx: Tx, seen: Se
   now = tx.now
   take_step(edit db, edit tx, found, :played, (tune, bells) => tune.mark_played(bells, now))
 
-  // The proof of the rule about played tunes needs these spelled out.
+  // The proofs of the rules need these spelled out.
   prove db.bells == (old db).bells and tx.now == now
-  prove db.saved_tune(found.id) is some(saved)
-    and saved.status is :played(recorded)
-    and recorded == db.bells
+  prove (old db).saved_tune(found.id) is some(was)
+    and db.saved_tune(found.id) is some(saved)
+    and tune_specs.is_playing_of(saved, was, db.bells)
     and saved.details.day <= time.date(now + 14h)
 }

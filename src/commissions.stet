@@ -117,4 +117,9 @@ export mutation ask_for_changes(
     :asked_for_changes(message),
     (tune, bells) => tune.ask_for_changes(bells),
   )
+
+  // The proofs of the rules need this spelled out.
+  prove (old db).saved_tune(found.id) is some(was)
+    and db.saved_tune(found.id) is some(saved)
+    and tune_specs.is_request_about(saved, was, db.bells)
 }

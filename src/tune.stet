@@ -11,7 +11,10 @@ import ../share/rhythm { BeatsInBar, Tempo }
 import ../share/ringing { Limit }
 import ./before_rhythm { TuneV1 }
 import ./tune_rules
-import ./tune_specs { has_followed_bells, has_followed_limit, is_edit_of, is_refit_of, keeps_time }
+import ./tune_specs {
+  has_followed_bells, has_followed_limit, is_edit_of, is_proposal_for, is_refit_of,
+  is_request_about, keeps_time,
+}
 
 // A form shows the message that follows each `where`.
 pub type Title = Text
@@ -114,6 +117,7 @@ pub fn Tune.approve(edit self, bells: Bells) {
 // This also takes back an approval.
 pub fn Tune.ask_for_changes(edit self, bells: Bells) {
   claim succeeds == old (@status is not :played(_))
+  claim if succeeds { is_request_about(self, old self, bells) }
 
   @check_not_played()
   @arrangement = @arrangement.refitted_to(bells)
@@ -131,6 +135,10 @@ pub fn Tune.propose(edit self, take replacements: Replacements, bells: Bells) {
 
   claim if succeeds {
     @arrangement == Arrangement { ..old @arrangement, replacements }
+  }
+
+  claim if succeeds {
+    identical(self, old self) or is_proposal_for(self, old self, bells)
   }
 
   // The rules would all hold if no request could be answered, so this says exactly when one is.
